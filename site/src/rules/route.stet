@@ -1,0 +1,175 @@
+// A route is a list of stops, and the bends that lead to each. Stops at the same point are visits
+// to the same place, so they're named and moved together.
+import json { Json }
+import ./stage { Point }
+import ./timeline { ClipLength, most_clips }
+
+// Each stop has a pause, and each but the first has a leg, and all those have to fit in the film.
+pub const most_stops = (most_clips + 1) / 2
+
+pub type Height = Int where -500 <= it <= 9000, "Enter a height from -500 to 9000 meters."
+pub type Day = Int where 1 <= it <= 365, "Enter a day from 1 to 365."
+
+pub table Kind | label: Str | is_overnight: Bool {
+  camp         | "Camp"     | true
+  village      | "Village"  | true
+  pass         | "Pass"     | false
+  summit       | "Summit"   | false
+  lake         | "Lake"     | false
+}
+
+pub table Priority | label: Str | rank: Int {
+  low              | "Low"      | 0
+  normal           | "Normal"   | 1
+  high             | "High"     | 2
+}
+
+pub data Place { name: Text, height: Height, kind: Kind = :camp, priority: Priority = :normal }
+
+pub data Stop {
+  at: Point,
+  place: Place,
+  day: Day,
+  bends: List<Point> = [],
+  held_leg: ClipLength? = none,
+  held_pause: ClipLength? = none,
+}
+
+pub type Route { pub readonly stops: List<Stop> = [] }
+  claim @stops.size <= most_stops
+  // The days never run backward.
+  // allow(slow-guard): a route has at most a hundred stops.
+  claim every later in 0..@stops.size {
+    every earlier in 0..later { @stops[earlier].day <= @stops[later].day }
+  }
+
+pub Route is Json
+
+pub fn Route.new() -> Route { Route {} }
+pub fn Route.is_full(self) -> Bool { @stops.size >= most_stops }
+
+// The first visit to this point.
+pub fn Route.stop_at(self, point: Point) -> Int? { @stops.find_where(stop => stop.at == point) }
+
+// The points of the leg that leads to a stop, with both of its ends.
+pub fn Route.leg_points(self, to: Int) -> List<Point> {
+  [@stops[to - 1].at] + @stops[to].bends + [@stops[to].at]
+}
+
+// Adds a stop at the end, unless the route is full.
+pub fn Route.extend(edit self, bends: [Point], to: Point) {
+  if @is_full() { return }
+  place = @place_at(to, height: @stops.last()?.place.height else 2000)
+  day = @next_day()
+  @stops.push(Stop { at: to, place, day, bends: if @stops.is_empty() { [] } else { bends } })
+}
+
+// The place that's already at a point, or else a new camp whose number isn't in use.
+fn Route.place_at(self, point: Point, height: Height = 0) -> Place {
+  if @stop_at(point) is some(visit) { return @stops[visit].place }
+  if @stops.is_empty() { return Place { name: "Trailhead", height, kind: :village } }
+
+  var number = 1
+  while @stops.any(stop => stop.place.name == "Camp {number}") { number += 1 }
+  Place { name: "Camp {number}", height }
+}
+
+// People set off from the trailhead on the first day, and don't sleep on a pass.
+fn Route.next_day(self) -> Day {
+  last = @stops.last() else return 1
+  if @stops.size == 1 or not last.place.kind.is_overnight { return last.day }
+  Day.of(last.day + 1) else last.day
+}
+
+// The stop from which the route first came to where it now ends.
+pub fn Route.way_back(self) -> Int? {
+  first_visit = try @stop_at((try @stops.last()).at)
+  if first_visit == 0 { none } else { first_visit - 1 }
+}
+
+pub fn Route.walk_back(edit self) {
+  previous = @way_back() else return
+  @extend(@stops[previous + 1].bends.reversed(), @stops[previous].at)
+}
+
+pub fn Route.describe(edit self, point: Point, place: Place) {
+  @stops = @stops.map(stop => if stop.at == point { Stop { ..stop, place } } else { stop })
+}
+
+// Later stops keep their distance in days from this one. Earlier ones move only if they have to.
+pub fn Route.set_day(edit self, index: Int, day: Day) {
+  require 0 <= index < @stops.size
+  claim @stops.size == old @stops.size and @stops[index].day == day
+
+  shift = day - @stops[index].day
+  @stops = List.filled_by(@stops.size, i => {
+    stop = @stops[i]
+    Stop { ..stop, day: if i < index { min(stop.day, day) } else { min(stop.day + shift, 365) } }
+  })
+}
+
+// A stop between two others stays on as a bend, so the trail keeps its shape.
+pub fn Route.remove_stop(edit self, index: Int) {
+  require 0 <= index < @stops.size
+
+  removed = @stops.remove(index)
+  if index == @stops.size { return }
+  bends = if index == 0 {
+    List<Point>()
+  } else {
+    removed.bends + [removed.at] + @stops[index].bends
+  }
+
+  @stops[index] = Stop { ..@stops[index], bends, held_leg: none }
+}
+
+// Moves every stop and bend that's at `from`. Nothing can land on a stop, which would swallow it.
+pub fn Route.move_point(edit self, from: Point, to: Point) {
+  if @stop_at(to) is not none { return }
+  @stops = @stops.map(stop => Stop {
+    ..stop,
+    at: if stop.at == from { to } else { stop.at },
+    bends: stop.bends.map(bend => if bend == from { to } else { bend }),
+  })
+}
+
+pub fn Route.remove_bend(edit self, point: Point) {
+  @stops = @stops.map(stop => Stop { ..stop, bends: stop.bends.filter(bend => bend != point) })
+}
+
+// Adds a bend wherever the route goes straight between two points, in either direction.
+pub fn Route.add_bend(edit self, ends: (Point, Point), bend: Point) {
+  @stops = List.filled_by(@stops.size, i => {
+    bends = if i == 0 { List<Point>() } else { bends_with(@leg_points(i), ends, bend) }
+    Stop { ..@stops[i], bends }
+  })
+}
+
+fn bends_with(leg: [Point], ends: (Point, Point), bend: Point) -> List<Point> {
+  var bends = List<Point>()
+  for i in 1..leg.size {
+    if (leg[i - 1], leg[i]) == ends or (leg[i], leg[i - 1]) == ends { bends.push(bend) }
+    if i < leg.size - 1 { bends.push(leg[i]) }
+  }
+
+  bends
+}
+
+// Makes a stop of a bend, each time that the route passes it, for as long as there's room.
+pub fn Route.stop_at_bend(edit self, point: Point) {
+  while not @is_full() {
+    index = @stops.find_where(stop => stop.bends.has(point)) else return
+    if index == 0 { return }
+    @split_leg(index, point)
+  }
+}
+
+fn Route.split_leg(edit self, index: Int, point: Point) {
+  require 1 <= index < @stops.size and not @is_full()
+
+  next = copy @stops[index]
+  at = next.bends.find(point) else panic("the leg has this bend")
+  place = @place_at(point, height: (@stops[index - 1].place.height + next.place.height) / 2)
+  @stops[index] = Stop { ..next, bends: next.bends[at + 1..], held_leg: none }
+  @stops.insert(index, Stop { at: point, place, day: next.day, bends: next.bends[..at] })
+}
