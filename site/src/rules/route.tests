@@ -1,5 +1,5 @@
 import json
-import ./routes { Edit, point, route_after, route_through }
+import ./routes { Edits, point, route_after, route_through }
 
 fn names(route: Route) -> List<Text> { route.stops.map(stop => stop.place.name) }
 fn days(route: Route) -> List<Int> { route.stops.map(stop => Int(stop.day)) }
@@ -61,7 +61,7 @@ test "a route stops growing at a hundred stops" {
   expect route.stops.size == 100
 }
 
-test "every visit to a point describes the same place, and a route reads back" (edits: List<Edit>) {
+test "every visit to a point describes the same place, and a route reads back" (edits: Edits) {
   route = route_after(edits)
   expect route.stops.all(a => route.stops.all(b => a.at != b.at or a.place == b.place))
   expect json.decode<Route>(json.encode(route)) == route

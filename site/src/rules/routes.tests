@@ -16,8 +16,11 @@ pub data Cell { column: Int, row: Int } where 0 <= column <= 5 and 0 <= row <= 3
 
 fn Cell.point(self) -> Point { point(32 + @column * 70, 32 + @row * 45) }
 
+pub type Bends = List<Cell> where it.size <= 3
+pub type Edits = List<Edit> where it.size <= 24
+
 pub type Edit =
-  | extend(List<Cell>, Cell)
+  | extend(Bends, Cell)
   | walk_back
   | describe(Cell, Height, Kind, Priority)
   | set_day(u8, Day)

@@ -1,0 +1,104 @@
+// The line that's drawn for a route, as points a small step apart.
+import ./curve
+import ./lanes
+import ./route { Route }
+import ./stage { Point, Vector }
+
+const shortest_step = 3.0
+
+// A very long trail takes longer steps, so that editing it stays quick.
+const most_steps = 2500.0
+
+// Lanes close up within this distance of a stop, so that the marker lands right on it.
+const closing_distance = 12.0
+
+// A position along the trail is a whole number, with this many to each step.
+pub const units_per_step = 1000
+
+pub type Trail {
+  pub readonly points: List<Vector>,
+  // For each stop, which of the points it is.
+  pub readonly marks: List<Int>,
+  // For each stop, the length of the leg that leads to it, in the stage's pixels.
+  pub readonly leg_lengths: List<F64>,
+}
+  claim @marks.size >= 1 and @marks[0] == 0 and @marks[@marks.size - 1] == @points.size - 1
+  claim every later in 0..@marks.size {
+    every earlier in 0..later { @marks[earlier] < @marks[later] }
+  }
+
+pub fn Trail.new(route: Route) -> Trail {
+  require not route.stops.is_empty()
+  claim result.marks.size == route.stops.size
+
+  // However the lanes are shifted, the line goes through every stop.
+  claim every i in 0..route.stops.size {
+    identical(result.points[result.marks[i]], route.stops[i].at.vector())
+  }
+
+  legs = List.filled_by(route.stops.size, to => center_line(route, to))
+  leg_lengths = legs.map(leg => curve.length(leg))
+  step = max(shortest_step, leg_lengths.sum() / most_steps)
+  between = in_lanes(route, legs.map(leg => curve.divide(leg, steps_in(leg, step))), step)
+
+  var points: List<Vector> = [route.stops[0].at.vector()], marks: List<Int> = [0]
+  for to in 1..route.stops.size {
+    invariant marks.size == to and marks[0] == 0 and marks[to - 1] == points.size - 1
+    invariant every later in 0..to {
+      every earlier in 0..later { marks[earlier] < marks[later] }
+    }
+
+    invariant every i in 0..to {
+      0 <= marks[i] < points.size and identical(points[marks[i]], route.stops[i].at.vector())
+    }
+
+    points.extend(between[to])
+    marks.push(points.size)
+    points.push(route.stops[to].at.vector())
+  }
+
+  Trail { points, marks, leg_lengths }
+}
+
+fn center_line(route: Route, to: Int) -> List<Vector> {
+  if to == 0 { return [route.stops[0].at.vector()] }
+  curve.smooth(route.leg_points(to).map(Point.vector))
+}
+
+fn steps_in(leg: [Vector], step: F64) -> Int {
+  (curve.length(leg) / step).round().to_int_clamped(1)
+}
+
+// Takes the points between each leg's ends, and moves them into their lanes.
+fn in_lanes(route: Route, take legs: List<List<Vector>>, step: F64) -> List<List<Vector>> {
+  var line = List<Vector>()
+  for to, leg in legs { line += leg + [route.stops[to].at.vector()] }
+
+  shifts = lanes.shifts(line, step)
+  var at = 0
+  for edit leg in legs {
+    count = leg.size
+    for i in 0..count {
+      from_stop = F64(min(i + 1, count - i)) * step
+      leg[i] += shifts[at + i] * min(from_stop / closing_distance, 1.0)
+    }
+
+    at += count + 1
+  }
+
+  legs
+}
+
+pub fn Trail.position_of(self, stop: Int) -> Int { @marks[stop] * units_per_step }
+
+pub fn Trail.point_at(self, position: Int) -> Vector {
+  (step, rest) = (position / units_per_step, position % units_per_step)
+  if rest == 0 { return @points[step] }
+  @points[step].mix(@points[step + 1], F64(rest) / F64(units_per_step))
+}
+
+// The line from one position to a later one.
+pub fn Trail.between(self, from: Int, to: Int) -> List<Vector> {
+  first = from / units_per_step + 1
+  [@point_at(from)] + @points[first..max(to.ceil_div(units_per_step), first)] + [@point_at(to)]
+}
