@@ -1,0 +1,100 @@
+// Everything about a trek's animation that doesn't depend on how it's painted.
+import ./motion { Motion, is_pause, leg_clip, pause_clip, stop_of }
+import ./names
+import ./pacing
+import ./placement { Label }
+import ./route { Stop }
+import ./stage { Vector, stage_width }
+import ./timeline { Frame, Timeline, Wish }
+import ./trail { Trail }
+import ./trek { Trek }
+
+pub type Film {
+  pub readonly trek: Trek,
+  pub readonly wishes: List<Wish>,
+  pub readonly motion: Motion,
+  pub readonly labels: List<Label>,
+}
+
+// There's no film until the route has a stop.
+pub fn Film.of(trek: Trek) -> Film? {
+  claim (result is none) == trek.route.stops.is_empty()
+
+  if trek.route.stops.is_empty() { return none }
+  trail = Trail(trek.route)
+  wishes = pacing.wishes(trek.route, trail.leg_lengths, trek.pacing)
+  motion = Motion { trail, timeline: Timeline(wishes) }
+  Film { trek, wishes, motion, labels: names.labels(trek.route, motion) }
+}
+
+pub fn Film.stop(self, index: Int) -> read Stop { @trek.route.stops[index] }
+pub fn Film.stop_count(self) -> Int { @trek.route.stops.size }
+
+// The label of the place that a stop visits. A place with no name has none.
+pub fn Film.label_of(self, stop: Int) -> read Label? {
+  @labels.first_where(label => @stop(label.request.stop).at == @stop(stop).at)
+}
+
+// The stops whose names found no clear space.
+pub fn Film.crowded_out(self) -> List<Int> {
+  @labels.filter(label => label.spot is none).map(label => label.request.stop)
+}
+
+pub fn Film.stop_name(self, stop: Int) -> Text {
+  name = @stop(stop).place.name
+  if name.is_blank() { "Stop {stop + 1}" } else { name.trim() }
+}
+
+pub fn Film.clip_name(self, clip: Int) -> Text {
+  to = stop_of(clip)
+  if is_pause(clip) { @stop_name(to) } else { "{@stop_name(to - 1)} to {@stop_name(to)}" }
+}
+
+pub fn Film.kilometers(self, pixels: F64) -> F64 {
+  pixels * F64(@trek.map_width) / F64(stage_width)
+}
+
+pub fn Film.distance_to(self, stop: Int) -> F64 {
+  @kilometers(@motion.trail.leg_lengths[..stop + 1].sum())
+}
+
+pub fn Film.distance(self) -> F64 { @distance_to(@stop_count() - 1) }
+pub fn Film.day_count(self) -> Int { @stop(@stop_count() - 1).day - @stop(0).day + 1 }
+
+// The meters that are gained from each stop to the next, leaving out the descents.
+pub fn Film.climb(self) -> Int {
+  var total = 0
+  for to in 1..@stop_count() {
+    total += max(@stop(to).place.height - @stop(to - 1).place.height, 0)
+  }
+
+  total
+}
+
+// A point of the trail, as the map and the profile both show it.
+pub data Reading { at: Vector, kilometers: F64, height: F64 }
+
+// The reading at a position on the leg that leads to a stop. Heights are known only at the stops,
+// so between them the profile is a curve that goes neither above nor below its two ends.
+pub fn Film.reading(self, to: Int, position: Int) -> Reading {
+  trail = @motion.trail
+  from = max(to - 1, 0)
+  span = trail.position_of(to) - trail.position_of(from)
+  part = F64(position - trail.position_of(from)) / F64(max(span, 1))
+  rise = (part + part * part * (3.0 - 2.0 * part)) / 2.0
+  (low, high) = (F64(@stop(from).place.height), F64(@stop(to).place.height))
+  Reading {
+    at: trail.point_at(position),
+    kilometers: @distance_to(from) + @kilometers(trail.leg_lengths[to]) * part,
+    height: low + (high - low) * rise,
+  }
+}
+
+// What one frame shows. `stop` is the one that the marker is at, or is heading for.
+pub data Shot { frame: Frame, clip: Int, stop: Int, position: Int, marker: Reading }
+
+pub fn Film.shot(self, frame: Frame) -> Shot {
+  clip = @motion.timeline.clip_at(frame)
+  (stop, position) = (stop_of(clip), @motion.position(frame))
+  Shot { frame, clip, stop, position, marker: @reading(stop, position) }
+}

@@ -1,0 +1,102 @@
+import vectors { vec2 }
+import ./curve
+import ./placement { Rect }
+import ./route { Place, Priority, Route }
+import ./routes { Edits, point, route_after, route_through }
+
+fn film_of(route: Route) -> Film {
+  Film.of(Trek { id: "test", route, map_width: 128 }) else panic("the route has stops")
+}
+
+// Ten pixels are a kilometer, so this climbs for 30 km on day 1, and drops for 10 on day 2.
+fn over_a_hill() -> Film {
+  var route = route_through([(100, 200), (400, 200), (400, 300)])
+  route.describe(point(400, 200), Place { name: "Top", height: 3000 })
+  route.describe(point(400, 300), Place { name: " ", height: 2600 })
+  film_of(route)
+}
+
+test "the totals count climbs and not descents" {
+  film = over_a_hill()
+  expect (film.distance().round(), film.climb(), film.day_count()) == (40.0, 1000, 2)
+}
+
+test "halfway through a leg, the map and the profile are both halfway" {
+  // The first leg runs from frame 45 to 555.
+  marker = over_a_hill().shot(300).marker
+  expect (marker.at.x.round(), marker.kilometers.round(), marker.height) == (250.0, 15.0, 2500.0)
+}
+
+test "a name is fully there as the marker arrives, and a blank one is neither shown nor reported" {
+  film = over_a_hill()
+  spot = film.label_of(1)?.spot else panic("there's room")
+  expect [546, 547, 555, 1199].map(frame => names.opacity(spot, frame)) == [0.0, 0.125, 1.0, 1.0]
+  expect film.labels.size == 2 and film.crowded_out().is_empty()
+  expect film.clip_name(3) == "Top to Stop 3"
+}
+
+test "a name moves to the side that the trail doesn't leave by" {
+  eastward =
+    film_of(route_through([(300, 200), (600, 200)])).labels[0].spot else panic("there's room")
+  westward =
+    film_of(route_through([(300, 200), (50, 200)])).labels[0].spot else panic("there's room")
+  expect eastward.box.bottom < 200 and westward.box.left > 300
+}
+
+// Two stops in a corner, fenced in by the trail ahead so that there's room for one long name.
+fn pen_for_one(first: Priority, second: Priority) -> Film {
+  var route = route_through([(32, 32), (32, 50), (32, 72), (600, 72), (600, 100), (32, 100)])
+
+  // A long single day makes the two come too close together to take turns.
+  for row in 0..6 { route.extend([], point(32 + row % 2 * 600, 200 + row * 30)) }
+  route.set_day(11, 1)
+  route.describe(point(32, 32), Place { name: "The first long name", height: 0, priority: first })
+  route.describe(point(32, 50), Place { name: "The other long name", height: 0, priority: second })
+  for stop in copy route.stops[2..] { route.describe(stop.at, Place { name: "", height: 0 }) }
+  film_of(route)
+}
+
+test "when two names compete, the one with the lower priority is reported" {
+  expect pen_for_one(:high, :low).crowded_out() == [1]
+  expect pen_for_one(:normal, :high).crowded_out() == [0]
+}
+
+fn distance(box: Rect, point: Vector) -> F64 {
+  nearest = point.max(vec2(F64(box.left), F64(box.top))).min(vec2(F64(box.right), F64(box.bottom)))
+  (point - nearest).length()
+}
+
+test "no name is ever off the map, on a stop, or on the trail ahead" (edits: Edits) {
+  route = route_after(edits)
+  if route.stops.is_empty() { return }
+  film = film_of(route)
+  trail = film.motion.trail
+  for spot in film.labels.filter_map(label => label.spot) {
+    box = spot.box
+    expect box.left >= 0 and box.top >= 0 and box.right <= 1280 and box.bottom <= 570
+    expect route.stops.all(stop => distance(box, stop.at.vector()) >= 12.0)
+    ahead = trail.between(film.shot(spot.from).position, trail.position_of(route.stops.size - 1))
+    expect ahead.all(point => distance(box, point) >= 8.99)
+  }
+}
+
+test "each place's name is either shown through one of its pauses, or reported" (edits: Edits) {
+  route = route_after(edits)
+  if route.stops.is_empty() { return }
+  film = film_of(route)
+  expect film.labels.size == Set.of(route.stops.map(stop => stop.at)).size
+  for label in film.labels {
+    stop = label.request.stop
+    spot = label.spot else {
+      expect film.crowded_out().has(stop)
+      continue
+    }
+
+    visits =
+      List.filled_by(route.stops.size, i => i).filter(i => film.stop(i).at == film.stop(stop).at)
+    expect visits.any(visit => {
+      names.opacity(spot, film.motion.pause_start(visit)) == 1.0
+        and names.opacity(spot, film.motion.pause_end(visit) - 1) == 1.0
+    })
+  }
+}
