@@ -98,3 +98,10 @@ pub fn Film.shot(self, frame: Frame) -> Shot {
   (stop, position) = (stop_of(clip), @motion.position(frame))
   Shot { frame, clip, stop, position, marker: @reading(stop, position) }
 }
+
+// A round number of kilometers for the scale bar, and how wide that is on the stage.
+pub fn Film.scale(self) -> (F64, F64) {
+  lengths = [0.1, 0.2, 0.5, 1.0, 2.0, 5.0, 10.0, 20.0, 50.0, 100.0, 200.0, 500.0]
+  kilometers = lengths.last_where(length => length <= @kilometers(150.0)) else lengths[0]
+  (kilometers, kilometers / @kilometers(1.0))
+}

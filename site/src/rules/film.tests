@@ -1,5 +1,4 @@
 import vectors { vec2 }
-import ./curve
 import ./placement { Rect }
 import ./route { Place, Priority, Route }
 import ./routes { Edits, point, route_after, route_through }
@@ -99,4 +98,8 @@ test "each place's name is either shown through one of its pauses, or reported" 
         and names.opacity(spot, film.motion.pause_end(visit) - 1) == 1.0
     })
   }
+}
+
+test "the scale bar is the longest round distance that fits" {
+  expect over_a_hill().scale() == (10.0, 100.0)
 }

@@ -1,0 +1,32 @@
+// The picture of the current frame.
+import browser
+import ../paint/frame { picture_height, picture_width }
+import ../rules/film { Film }
+import ../rules/lettering { meters }
+import ./player
+import ./project
+
+pub view Preview() {
+  task repaint {
+    restart on project.film, player.frame
+
+    await next_draw()
+    canvas = document.element("canvas#preview")
+    frame.paint(canvas, project.film, player.frame)
+  }
+
+  <canvas
+    id="preview"
+    width={picture_width}
+    height={picture_height}
+    role="img"
+    aria-label={if project.film is some(film) { describe(film) } else { "An empty map" }}
+  ></canvas>
+}
+
+fn describe(film: Film) -> Text {
+  shot = film.shot(player.frame)
+  height = meters(shot.marker.height.round().to_int_clamped())
+  distance = "{shot.marker.kilometers.to_fixed(1)} km"
+  "Day {film.stop(shot.stop).day}, {film.clip_name(shot.clip)}, {height}, {distance}"
+}

@@ -1,0 +1,73 @@
+// Paints the names on the map, and its scale.
+import browser
+import vectors { vec2 }
+import ../rules/film { Film }
+import ../rules/lettering { height_size, label_padding, meters, name_size }
+import ../rules/names { gaps, scale_bar }
+import ../rules/placement { Rect }
+import ../rules/route { Stop }
+import ../rules/stage { Vector }
+import ./pen { Pen, ink, sans, stroke, trace }
+
+const outline = "rgb(251 247 238 / 0.88)"
+
+pub fn paint(pen: Pen, film: Film, frame: Int) {
+  for label in film.labels {
+    spot = label.spot else continue
+    pen.global_alpha = names.opacity(spot, frame)
+    if spot.has_frame(frame) { paint_label(pen, film.stop(label.request.stop), spot.box) }
+  }
+
+  pen.global_alpha = 1
+}
+
+// The words line up along the side that's nearest the stop.
+fn paint_label(pen: Pen, stop: Stop, box: Rect) {
+  paint_leader(pen, stop.at.vector(), box)
+  (left, right) = (box.left + label_padding, box.right - label_padding)
+  var x = (left + right) / 2
+  pen.text_align = :center
+  if box.left > stop.at.x {
+    x = left
+    pen.text_align = :left
+  } else if box.right < stop.at.x {
+    x = right
+    pen.text_align = :right
+  }
+
+  pen.font = sans(name_size)
+  write(pen, stop.place.name.trim(), x, box.top + 16, right - left, ink)
+  pen.font = sans(height_size)
+  write(pen, meters(stop.place.height), x, box.top + 30, right - left, "#565049")
+}
+
+fn paint_leader(pen: Pen, stop: Vector, box: Rect) {
+  nearest = stop.max(vec2(F64(box.left), F64(box.top))).min(vec2(F64(box.right), F64(box.bottom)))
+  if (nearest - stop).length() < (gaps[0] + gaps[1]) / 2.0 { return }
+  trace(pen, [stop + (nearest - stop).normalize_or_zero() * 12.0, nearest])
+  stroke(pen, ink, 1.2)
+}
+
+fn write(pen: Pen, text: Str, x: Int, y: Int, widest: Int, color: Str) {
+  pen.stroke_style = outline
+  pen.line_width = 4.5
+  pen.stroke_text(text, x, y, widest)
+  pen.fill_style = color
+  pen.fill_text(text, x, y, widest)
+}
+
+pub fn paint_scale(pen: Pen, film: Film) {
+  (kilometers, width) = film.scale()
+  (left, y) = (F64(scale_bar.left + 8), F64(scale_bar.top + 17))
+  trace(pen, [
+    vec2(left, y - 5.0),
+    vec2(left, y),
+    vec2(left + width, y),
+    vec2(left + width, y - 5.0),
+  ])
+  stroke(pen, outline, 5.0)
+  stroke(pen, ink, 1.6)
+  pen.font = sans(12)
+  pen.text_align = :left
+  write(pen, "{kilometers} km", (left + width).to_int_clamped() + 8, scale_bar.top + 18, 52, ink)
+}
