@@ -7,7 +7,7 @@ test "the film plays from the start, takes forty seconds, and stops on its last 
   tab.set_frame_rate(5)
   expect tab.texts(css(".clock")) == ["39.97 s frame 1200 of 1200"]
   tab.click("Play")
-  expect tab.name_of(css("canvas")) == "Day 1, Lukla, 2,860 m, 0.0 km"
+  expect tab.name_of(css("canvas")) == "Day 1 · Lukla · 2,860 m · 0.0 km"
   wait(39.5s)
   expect tab.is_visible("Pause")
   wait(1s)

@@ -2,7 +2,6 @@
 import browser
 import ../paint/frame { picture_height, picture_width }
 import ../rules/film { Film }
-import ../rules/lettering { meters }
 import ./player
 import ./project
 
@@ -26,7 +25,5 @@ pub view Preview() {
 
 fn describe(film: Film) -> Text {
   shot = film.shot(player.frame)
-  height = meters(shot.marker.height.round().to_int_clamped())
-  distance = "{shot.marker.kilometers.to_fixed(1)} km"
-  "Day {film.stop(shot.stop).day}, {film.clip_name(shot.clip)}, {height}, {distance}"
+  "Day {film.stop(shot.stop).day} · {film.clip_name(shot.clip)} · {shot.marker.figures()}"
 }

@@ -5,6 +5,7 @@ import ../rules/stage { map_height, stage_height, stage_width }
 import ../rules/timeline { Frame }
 import ./labels
 import ./map
+import ./panel
 
 // The canvas has this many pixels, on the screen and in the video.
 pub const picture_width = 1920
@@ -18,9 +19,12 @@ pub fn paint(canvas: HTMLCanvasElement, film: Film?, frame: Frame) {
   pen.line_join = :round
   pen.fill_style = "#e6e0cd"
   pen.fill_rect(0, 0, stage_width, map_height)
+  panel.paint_background(pen)
 
   if film is some(shown) {
-    map.paint(pen, shown, shown.shot(frame))
+    shot = shown.shot(frame)
+    map.paint(pen, shown, shot)
+    panel.paint(pen, shown, shot)
     labels.paint(pen, shown, frame)
     labels.paint_scale(pen, shown)
   }

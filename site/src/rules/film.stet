@@ -1,4 +1,5 @@
 // Everything about a trek's animation that doesn't depend on how it's painted.
+import ./lettering { meters }
 import ./motion { Motion, is_pause, leg_clip, pause_clip, stop_of }
 import ./names
 import ./pacing
@@ -71,8 +72,17 @@ pub fn Film.climb(self) -> Int {
   total
 }
 
+pub fn Film.summary(self) -> Text {
+  days = @day_count().with_noun("day", "days")
+  "{days} · {@distance().to_fixed(1)} km · {meters(@climb())} of climbing"
+}
+
 // A point of the trail, as the map and the profile both show it.
 pub data Reading { at: Vector, kilometers: F64, height: F64 }
+
+pub fn Reading.figures(self) -> Text {
+  "{meters(@height.round().to_int_clamped())} · {@kilometers.to_fixed(1)} km"
+}
 
 // The reading at a position on the leg that leads to a stop. Heights are known only at the stops,
 // so between them the profile is a curve that goes neither above nor below its two ends.

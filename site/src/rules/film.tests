@@ -17,7 +17,7 @@ fn over_a_hill() -> Film {
 
 test "the totals count climbs and not descents" {
   film = over_a_hill()
-  expect (film.distance().round(), film.climb(), film.day_count()) == (40.0, 1000, 2)
+  expect film.summary() == "2 days · 40.0 km · 1,000 m of climbing"
 }
 
 test "halfway through a leg, the map and the profile are both halfway" {
