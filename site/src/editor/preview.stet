@@ -2,16 +2,17 @@
 import browser
 import ../paint/frame { picture_height, picture_width }
 import ../rules/film { Film }
+import ./backdrop
 import ./player
 import ./project
 
 pub view Preview() {
   task repaint {
-    restart on project.film, player.frame
+    restart on project.film, player.frame, backdrop.version
 
     await next_draw()
     canvas = document.element("canvas#preview")
-    frame.paint(canvas, project.film, player.frame)
+    frame.paint(canvas, backdrop.image, project.film, player.frame)
   }
 
   <canvas

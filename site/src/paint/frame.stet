@@ -11,7 +11,7 @@ import ./panel
 pub const picture_width = 1920
 pub const picture_height = 1080
 
-pub fn paint(canvas: HTMLCanvasElement, film: Film?, frame: Frame) {
+pub fn paint(canvas: HTMLCanvasElement, backdrop: ImageBitmap?, film: Film?, frame: Frame) {
   pen = canvas.get_context("2d") else return
   scale = F64(picture_width) / F64(stage_width)
   pen.set_transform(scale, 0, 0, scale, 0, 0)
@@ -19,6 +19,7 @@ pub fn paint(canvas: HTMLCanvasElement, film: Film?, frame: Frame) {
   pen.line_join = :round
   pen.fill_style = "#e6e0cd"
   pen.fill_rect(0, 0, stage_width, map_height)
+  if backdrop is some(image) { pen.draw_image(image, 0, 0, stage_width, map_height) }
   panel.paint_background(pen)
 
   if film is some(shown) {
