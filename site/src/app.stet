@@ -1,13 +1,27 @@
+import widgets/toasts
 import widgets/tooltips
+import ./editor/clip_form { ClipForm }
+import ./editor/clips { Clips }
 import ./editor/preview { Preview }
+import ./editor/project
+import ./editor/top_bar { TopBar }
 import ./editor/transport { Transport }
 
 view Page() {
   <div class="editor dark">
+    <TopBar/>
     <main>
-      <Preview/>
-      <Transport/>
+      <div class="stage-room"><div class="stage"><Preview/></div></div>
     </main>
+    <aside></aside>
+    <section class="timeline" aria-label="Timeline">
+      <div class="timeline-bar">
+        <Transport/>
+        if project.film is some(film) { <ClipForm film={film}/> }
+      </div>
+      <div class="track-room"><Clips/></div>
+    </section>
+    <toasts.ToastList/>
     <tooltips.Tooltips/>
   </div>
 }

@@ -173,3 +173,6 @@ fn Route.split_leg(edit self, index: Int, point: Point) {
   @stops[index] = Stop { ..next, bends: next.bends[at + 1..], held_leg: none }
   @stops.insert(index, Stop { at: point, place, day: next.day, bends: next.bends[..at] })
 }
+
+pub fn Route.hold_leg(edit self, to: Int, length: ClipLength?) { @stops[to].held_leg = length }
+pub fn Route.hold_pause(edit self, at: Int, length: ClipLength?) { @stops[at].held_pause = length }

@@ -1,0 +1,19 @@
+// All the treks that are kept in this browser.
+import json { Json }
+import ./trek { Trek }
+
+pub data Library { treks: List<Trek> = [] }
+pub Library is Json
+
+// Saves a trek in place of the one with its id, or else at the end.
+pub fn Library.put(edit self, trek: Trek) {
+  claim @treks.any(saved => identical(saved, trek))
+  claim every i in 0..old @treks.size {
+    (old @treks)[i].id == trek.id or identical(@treks[i], (old @treks)[i])
+  }
+
+  match @treks.find_where(saved => saved.id == trek.id) {
+    some(at) => @treks[at] = trek
+    none => @treks.push(trek)
+  }
+}
