@@ -4,6 +4,8 @@ import ./editor/clip_form { ClipForm }
 import ./editor/clips { Clips }
 import ./editor/preview { Preview }
 import ./editor/project
+import ./editor/side_panel { SidePanel }
+import ./editor/toolbar { Toolbar }
 import ./editor/top_bar { TopBar }
 import ./editor/transport { Transport }
 
@@ -11,9 +13,10 @@ view Page() {
   <div class="editor dark">
     <TopBar/>
     <main>
+      <Toolbar/>
       <div class="stage-room"><div class="stage"><Preview/></div></div>
     </main>
-    <aside></aside>
+    <SidePanel/>
     <section class="timeline" aria-label="Timeline">
       <div class="timeline-bar">
         <Transport/>

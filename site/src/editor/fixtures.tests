@@ -38,3 +38,10 @@ pub fn enter(tab: BrowserTab, field: Str, text: Str) {
 }
 
 pub fn picture(tab: BrowserTab) -> Text { tab.name_of(css("canvas")) }
+
+// What the table says of each stop, as in "Inn 1000 1".
+pub fn itinerary(tab: BrowserTab) -> List<Text> {
+  List.filled_by(tab.count(css("input.day")), i => {
+    ["Name", "Height", "Day"].map(field => tab.value("{field} of stop {i + 1}")).join(" ")
+  })
+}

@@ -1,0 +1,86 @@
+import test_tabs { css }
+import ../rules/route { Place, Route }
+import ../rules/routes { point, route_through }
+import ./fixtures { clip_lengths, enter, itinerary, open_with, picture, short_route }
+
+with test_tabs
+
+test "names, heights and days reach the film, and a run of typing is one step to undo" {
+  tab = open_with(short_route())
+  expect itinerary(tab) == ["Inn 1000 1", "Meadow 1800 1", "Col 3000 2", "Tarn 2200 2"]
+  enter(tab, "Height of stop 3", "3250")
+  enter(tab, "Day of stop 3", "3")
+  tab.type("Name of stop 3", "Windy Gap")
+  expect itinerary(tab)[2..] == ["Windy Gap 3250 3", "Tarn 2200 3"]
+  expect picture(tab) == "Day 3 · Windy Gap · 3,250 m · 40.0 km"
+  tab.click("Undo")
+  expect itinerary(tab)[2] == "Col 3250 3"
+}
+
+test "a height or a day that can't be right is turned down" {
+  tab = open_with(short_route())
+  enter(tab, "Height of stop 2", "18000")
+  enter(tab, "Day of stop 2", "0")
+  enter(tab, "Height of stop 1", "")
+  tab.click("Go to the start")
+  expect itinerary(tab)[..2] == ["Inn 1000 1", "Meadow 1800 1"] and tab.is_disabled("Undo")
+}
+
+test "stops can be removed until there are none" {
+  tab = open_with(short_route())
+  tab.click("Name of stop 2")
+  tab.click("Remove this stop")
+  expect itinerary(tab) == ["Inn 1000 1", "Col 3000 2", "Tarn 2200 2"]
+  expect clip_lengths(tab).size == 5 and clip_lengths(tab).sum() == 1200
+  for _ in 0..3 {
+    tab.click("Name of stop 1")
+    tab.click("Remove this stop")
+  }
+
+  expect picture(tab) == "An empty map"
+}
+
+test "the settings change the pacing and the distances" {
+  tab = open_with(short_route())
+  tab.click("Trek")
+  expect tab.is_visible("2 days · 100.0 km · 2,000 m of climbing")
+  tab.type("Screen time", "By distance walked")
+  expect tab.texts(css(".days li")) == ["Day 1 8.00 s", "Day 2 32.00 s"]
+  enter(tab, css(".settings [inputmode]"), "64")
+  expect tab.is_visible("2 days · 50.0 km · 2,000 m of climbing")
+}
+
+test "each name is listed with the time that it's there" {
+  tab = open_with(short_route())
+  tab.click("Names")
+
+  // Each appears 8 frames before its pause, and those begin on frames 0, 555, 731 and 1155.
+  expect tab.texts(css(".report li button")) == [
+    "Inn 0.00 s to the end",
+    "Meadow 18.23 s to the end",
+    "Col 24.10 s to the end",
+    "Tarn 38.23 s to the end",
+  ]
+}
+
+// Two stops in a corner, fenced in by the trail ahead so that there's room for one name.
+fn crowded_corner() -> Route {
+  var route = route_through([(32, 32), (32, 50), (32, 72), (600, 72), (600, 100), (32, 100)])
+  for stop in copy route.stops { route.describe(stop.at, Place { name: "", height: 0 }) }
+  route.describe(point(32, 32), Place { name: "The Upper Meadows", height: 0, priority: :high })
+  route.describe(point(32, 50), Place { name: "The Lower Meadows", height: 0, priority: :low })
+  route
+}
+
+test "a name with no room is reported, until its rival's priority lets it have a turn" {
+  tab = open_with(crowded_corner())
+  tab.click("No room for “The Lower Meadows”")
+  expect tab.texts(css(".report li button"))
+    == ["The Lower Meadows No clear space", "The Upper Meadows 0.00 s to the end"]
+  tab.type("Priority of The Upper Meadows", "Low")
+
+  // Day 1 has 240 frames, of which the last 36 are the second pause. That name comes 8 before it.
+  expect tab.texts(css(".report li button"))
+    == ["The Upper Meadows 0.00 s to 6.53 s", "The Lower Meadows 6.53 s to the end"]
+  expect tab.count(css(".crowding button")) == 0
+}

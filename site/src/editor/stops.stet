@@ -1,0 +1,137 @@
+// The itinerary as a table, with a form for the rest of the selected stop.
+import fields
+import icons { Icon }
+import extra/data_table
+import ../paint/pen { day_color }
+import ../rules/motion { pause_clip }
+import ../rules/route { Kind, Place, Priority, Stop }
+import ./project
+import ./selection
+
+data Row { index: Int, name: Text, height: Int, day: Int }
+Row is fields.Fields
+
+pub view Stops() {
+  live stops = project.trek.route.stops
+  live rows = List.filled_by(@stops.size, index => {
+    stop = @stops[index]
+    Row { index, name: stop.place.name, height: stop.place.height, day: stop.day }
+  })
+
+  // The order is the route's, so nothing sorts.
+  live columns = [
+    data_table.column("name", "Name", sortable: false),
+    data_table.column("height", "Height (m)", sortable: false, width: 92, numeric: true),
+    data_table.column("day", "Day", sortable: false, width: 64, numeric: true),
+  ]
+  live table = data_table.table(@rows, row => "{row.index}", @columns, is_paged: false)
+
+  <data_table.Table
+    class="stop-table"
+    table={@table}
+    label="Stops"
+    empty="There are no stops yet. Draw on the map to add some."
+    cards={false}
+  >
+    view cell(row, field) {
+      if @stops.get(row.index) is some(stop) { <Cell index={row.index} stop={stop} field={field}/> }
+    }
+  </data_table.Table>
+  if selection.stop is some(index) and @stops.get(index) is some(stop) {
+    <StopForm index={index} stop={stop}/>
+  }
+}
+
+view Cell(index: Int, stop: Stop, field: Str) {
+  <div
+    class="cell"
+    class.selected={selection.stop == index}
+    style.--day={day_color(stop.day)}
+    on.focusin={selection.go_to_clip(pause_clip(index))}
+  >
+    match field {
+      "name" => {
+        <KindIcon kind={stop.place.kind}/>
+        <input
+          id="name-{index}"
+          aria-label="Name of stop {index + 1}"
+          placeholder="No label"
+          maxlength="40"
+          value={stop.place.name}
+          on.input={describe(stop, Place { ..stop.place, name: value }, field: "name {index}")}
+        />
+      }
+      "height" => {
+        <input
+          class="height"
+          inputmode="numeric"
+          aria-label="Height of stop {index + 1}"
+          value={stop.place.height}
+          on.change={describe(stop, Place { ..stop.place, height: value })}
+        />
+      }
+      else => {
+        <input
+          class="day"
+          inputmode="numeric"
+          aria-label="Day of stop {index + 1}"
+          value={stop.day}
+          on.change={project.change(trek => trek.route.set_day(index, value))}
+        />
+      }
+    }
+  </div>
+}
+
+view KindIcon(kind: Kind) {
+  <Icon
+    name={match kind {
+      :camp => icons.tent
+      :village => icons.house
+      :pass => icons.flag_triangle_right
+      :summit => icons.mountain
+      :lake => icons.droplet
+    }}
+  />
+}
+
+view StopForm(index: Int, stop: Stop) {
+  <section class="stop-form" aria-label="The selected stop">
+    <label>
+      "Kind"
+      <select
+        value={stop.place.kind}
+        on.change={describe(stop, Place { ..stop.place, kind: value })}
+      >
+        for kind in Kind.all { <option value={kind.name}>{kind.label}</option> }
+      </select>
+    </label>
+    <label>
+      "Name’s priority"
+      <PrioritySelect stop={stop}/>
+    </label>
+    <button aria-label="Remove this stop" on.click={remove(index)}>
+      <Icon name={icons.trash}/>
+      "Remove"
+    </button>
+  </section>
+}
+
+pub view PrioritySelect(stop: Stop, ...select) {
+  <select
+    value={stop.place.priority}
+    on.change={describe(stop, Place { ..stop.place, priority: value })}
+    ...
+  >
+    for priority in Priority.all { <option value={priority.name}>{priority.label}</option> }
+  </select>
+}
+
+fn describe(stop: Stop, place: Place, field: Str = "") {
+  project.change(trek => trek.route.describe(stop.at, place), field: field)
+}
+
+pub fn remove(index: Int) {
+  selection.clear()
+  project.change(trek => trek.route.remove_stop(index))
+}
