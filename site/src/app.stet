@@ -2,6 +2,7 @@ import widgets/toasts
 import widgets/tooltips
 import ./editor/clip_form { ClipForm }
 import ./editor/clips { Clips }
+import ./editor/overlay { Overlay }
 import ./editor/preview { Preview }
 import ./editor/project
 import ./editor/side_panel { SidePanel }
@@ -14,7 +15,7 @@ view Page() {
     <TopBar/>
     <main>
       <Toolbar/>
-      <div class="stage-room"><div class="stage"><Preview/></div></div>
+      <div class="stage-room"><div class="stage"><Preview/><Overlay/></div></div>
     </main>
     <SidePanel/>
     <section class="timeline" aria-label="Timeline">

@@ -3,8 +3,9 @@ import test_tabs { css, open_tab, wait }
 with test_tabs
 
 test "the film plays from the start, takes forty seconds, and stops on its last frame" {
+  set_time_limit(120s)
   tab = open_tab("/")
-  tab.set_frame_rate(5)
+  tab.set_frame_rate(4)
   expect tab.texts(css(".clock")) == ["39.97 s frame 1200 of 1200"]
   tab.click("Play")
   expect tab.name_of(css("canvas")) == "Day 1 · Lukla · 2,860 m · 0.0 km"

@@ -1,23 +1,35 @@
 // What's selected. Selecting a stop is the same as selecting its pause.
 import ../rules/motion { pause_clip, stop_of }
+import ../rules/stage { Point }
 import ./player
 import ./project
 
-var chosen_clip: Int? = none
+type Choice = nothing | clip(Int) | bend(Point)
 
-// An undo can take away what was chosen.
-pub live clip = if @chosen_clip is some(chosen)
-    and stop_of(chosen) < project.trek.route.stops.size {
-  some(chosen)
+var choice = Choice.nothing
+
+live stops = project.trek.route.stops
+
+// An undo can take away what was chosen, so these check that it's still there.
+pub live clip = if @choice is :clip(index) and stop_of(index) < @stops.size {
+  some(index)
+} else {
+  none
+}
+
+pub live bend = if @choice is :bend(at) and @stops.any(stop => stop.bends.has(at)) {
+  some(at)
 } else {
   none
 }
 
 pub live stop = @clip.map(stop_of)
+pub live point = if @stop is some(index) { some(@stops[index].at) } else { @bend }
 
-pub fn select_clip(index: Int) { @chosen_clip = index }
+pub fn select_clip(index: Int) { @choice = :clip(index) }
 pub fn select_stop(index: Int) { select_clip(pause_clip(index)) }
-pub fn clear() { @chosen_clip = none }
+pub fn select_bend(at: Point) { @choice = :bend(at) }
+pub fn clear() { @choice = :nothing }
 
 // Selects a clip, and moves the playhead to its first frame.
 pub fn go_to_clip(index: Int) {

@@ -7,6 +7,7 @@ import ../rules/motion { pause_clip }
 import ../rules/route { Kind, Place, Priority, Stop }
 import ./project
 import ./selection
+import ./tools
 
 data Row { index: Int, name: Text, height: Int, day: Int }
 Row is fields.Fields
@@ -26,7 +27,17 @@ pub view Stops() {
   ]
   live table = data_table.table(@rows, row => "{row.index}", @columns, is_paged: false)
 
+  // A stop that's chosen on the map or the timeline may be out of sight here.
+  task reveal_selected {
+    restart on selection.stop
+
+    index = selection.stop else return
+    await next_draw()
+    Window.reveal_row("stop-table", "{index}")
+  }
+
   <data_table.Table
+    id="stop-table"
     class="stop-table"
     table={@table}
     label="Stops"
@@ -38,7 +49,7 @@ pub view Stops() {
     }
   </data_table.Table>
   if selection.stop is some(index) and @stops.get(index) is some(stop) {
-    <StopForm index={index} stop={stop}/>
+    <StopForm stop={stop}/>
   }
 }
 
@@ -53,7 +64,6 @@ view Cell(index: Int, stop: Stop, field: Str) {
       "name" => {
         <KindIcon kind={stop.place.kind}/>
         <input
-          id="name-{index}"
           aria-label="Name of stop {index + 1}"
           placeholder="No label"
           maxlength="40"
@@ -95,7 +105,7 @@ view KindIcon(kind: Kind) {
   />
 }
 
-view StopForm(index: Int, stop: Stop) {
+view StopForm(stop: Stop) {
   <section class="stop-form" aria-label="The selected stop">
     <label>
       "Kind"
@@ -110,7 +120,7 @@ view StopForm(index: Int, stop: Stop) {
       "Name’s priority"
       <PrioritySelect stop={stop}/>
     </label>
-    <button aria-label="Remove this stop" on.click={remove(index)}>
+    <button aria-label="Remove this stop" on.click={tools.remove_selected()}>
       <Icon name={icons.trash}/>
       "Remove"
     </button>
@@ -129,9 +139,4 @@ pub view PrioritySelect(stop: Stop, ...select) {
 
 fn describe(stop: Stop, place: Place, field: Str = "") {
   project.change(trek => trek.route.describe(stop.at, place), field: field)
-}
-
-pub fn remove(index: Int) {
-  selection.clear()
-  project.change(trek => trek.route.remove_stop(index))
 }

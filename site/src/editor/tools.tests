@@ -1,0 +1,121 @@
+import test_tabs { BrowserTab, css, wait }
+import ../rules/route { Route }
+import ../rules/routes { route_through }
+import ./fixtures { clip_lengths, itinerary, open_with, picture, short_route }
+
+with test_tabs
+
+// Presses at the first point and drags through the rest, without letting go.
+fn hold(tab: BrowserTab, path: [(Int, Int)]) {
+  for i, (x, y) in path {
+    tab.point_at("Map", F64(x), F64(y))
+    if i == 0 { tab.pointer_down() }
+  }
+}
+
+fn stroke(tab: BrowserTab, path: [(Int, Int)]) {
+  hold(tab, path)
+  tab.pointer_up()
+}
+
+// Where the handles of one kind are, to the nearest ten pixels.
+fn handles(tab: BrowserTab, kind: Str) -> List<(Int, Int)> {
+  map = tab.bounding_box("Map")
+  if tab.count(css(".handles .{kind}")) == 0 { return [] }
+  tab.bounding_boxes(css(".handles .{kind}")).map(
+    box => (
+      ((box.x + box.width / 2.0 - map.x) * 128.0 / map.width).round().to_int_clamped() * 10,
+      ((box.y + box.height / 2.0 - map.y) * 128.0 / map.width).round().to_int_clamped() * 10,
+    )
+  )
+}
+
+test "a route is drawn with strokes and clicks, and walked back" {
+  tab = open_with(Route())
+  expect tab.is_visible("Where does the trek begin?") and tab.is_disabled("Walk back")
+  stroke(tab, [(100, 100), (200, 100), (300, 100), (300, 300)])
+  stroke(tab, [(700, 300)])
+  stroke(tab, [(702, 301)])
+  tab.click("Walk back")
+  expect itinerary(tab) == ["Trailhead 2000 1", "Camp 1 2000 1", "Camp 2 2000 2", "Camp 1 2000 3"]
+  expect tab.texts(css(".days li")) == ["Day 1 13.33 s", "Day 2 13.33 s", "Day 3 13.33 s"]
+  tab.click("Adjust")
+  expect handles(tab, "stop") == [(100, 100), (300, 300), (700, 300)]
+  expect handles(tab, "bend") == [(300, 100)]
+}
+
+test "a stop is dragged as one step, and can't leave the map" {
+  tab = open_with(short_route())
+  stroke(tab, [(1100, 300), (1000, 300), (900, 300)])
+  expect handles(tab, "stop")[3] == (900, 300)
+  stroke(tab, [(900, 300), (900, 700)])
+  expect handles(tab, "stop")[3] == (900, 540)
+  tab.click("Undo")
+  tab.click("Undo")
+  expect handles(tab, "stop")[3] == (1100, 300) and tab.is_disabled("Undo")
+}
+
+test "a click on a stop selects it and changes nothing" {
+  tab = open_with(short_route())
+  stroke(tab, [(505, 303), (506, 303)])
+  expect tab.value("Kind") == "pass" and tab.is_disabled("Undo")
+}
+
+test "a bend is pulled out of a leg, made a stop, and removed again" {
+  tab = open_with(short_route())
+  stroke(tab, [(800, 300), (800, 200)])
+  expect handles(tab, "bend") == [(800, 200)]
+  tab.click("Make it a stop")
+  expect itinerary(tab)[2..] == ["Col 3000 2", "Camp 1 2600 2", "Tarn 2200 2"]
+  tab.click("Remove this stop")
+  stroke(tab, [(800, 200)])
+  tab.click("Remove the bend")
+  expect handles(tab, "bend").is_empty() and picture(tab) == "Day 2 · Tarn · 2,200 m · 100.0 km"
+}
+
+test "a touch that's interrupted leaves the route as it was" {
+  tab = open_with(short_route())
+  tab.finger_down("Map", 500.0, 300.0)
+  tab.finger_move("Map", 500.0, 100.0)
+  expect handles(tab, "stop")[2] == (500, 100)
+  tab.cancel_touch()
+  tab.click("Draw")
+  tab.finger_down("Map", 1100.0, 300.0)
+  tab.finger_move("Map", 1100.0, 100.0)
+  tab.cancel_touch()
+  expect picture(tab) == "Day 2 · Tarn · 2,200 m · 100.0 km" and tab.is_disabled("Undo")
+}
+
+test "a second finger doesn't join in a drag" {
+  tab = open_with(short_route())
+  tab.finger_down("Map", 500.0, 300.0)
+  tab.finger_down("Map", 300.0, 300.0, finger: 2)
+  tab.finger_move("Map", 300.0, 500.0, finger: 2)
+  tab.finger_up(finger: 2)
+  tab.finger_move("Map", 500.0, 100.0)
+  tab.finger_up()
+  expect handles(tab, "stop") == [(100, 300), (300, 300), (500, 100), (1100, 300)]
+}
+
+test "a route can be made with the keyboard" {
+  tab = open_with(Route())
+  tab.press_in("Map", "enter")
+  tab.press("enter")
+  for _ in 0..5 { tab.press("right") }
+  expect picture(tab) == "Day 1 · Camp 1 · 2,000 m · 11.0 km"
+}
+
+test "a full route says so, and keeps its length" {
+  tab = open_with(route_through(List.filled_by(100, i => (100 + i % 20 * 50, 100 + i / 20 * 80))))
+  tab.click("Draw")
+  stroke(tab, [(1200, 500)])
+  expect tab.is_visible("Forty seconds has room for 100 stops at most.")
+  expect tab.count(css(".clip")) == 199 and tab.is_disabled("Undo")
+}
+
+test "choosing a stop on the map brings its row into sight" {
+  tab = open_with(route_through(List.filled_by(60, i => (100 + i % 20 * 50, 100 + i / 20 * 80))))
+  stroke(tab, [(1050, 260)])
+  wait(500ms)
+  expect tab.bounding_box("Name of stop 60").overlaps(tab.bounding_box(css("#stop-table")))
+}

@@ -1,0 +1,93 @@
+// What a click or a stroke on the map adds to a route.
+import ./curve
+import ./route { Route }
+import ./stage { Point, Vector }
+
+// A stroke that ends this near a stop ends on it, and no two bends are closer than this.
+const reach = 14.0
+
+// A wobble smaller than this is taken for the hand's, and not the trail's.
+const tolerance = 4.0
+
+// The stop that's within reach, or else the point itself.
+pub fn snap(route: Route, point: Point) -> Point {
+  nearest = route.stops.min_by(stop => stop.at.distance(point)) else return point
+  if nearest.at.distance(point) <= reach { nearest.at } else { point }
+}
+
+// Adds a leg that follows the stroke, and a stop at its end. A click is a stroke of one point.
+pub fn draw(edit route: Route, stroke: [Point]) {
+  if route.stops.is_empty() { route.extend([], stroke.first() else return) }
+  from = route.stops[route.stops.size - 1].at
+  to = snap(route, stroke.last() else return)
+  is_click = stroke.all(point => point.distance(stroke[0]) <= reach)
+  if is_click and to == from { return }
+  route.extend(if is_click { known_way(route, from, to) } else { bends(from, stroke, to) }, to)
+}
+
+// The bends of a leg that already joins two stops, so that a click can walk it again.
+fn known_way(route: Route, from: Point, to: Point) -> List<Point> {
+  for i in 1..route.stops.size {
+    ends = (route.stops[i - 1].at, route.stops[i].at)
+    if ends == (from, to) { return route.stops[i].bends }
+    if ends == (to, from) { return route.stops[i].bends.reversed() }
+  }
+
+  []
+}
+
+fn bends(from: Point, stroke: [Point], to: Point) -> List<Point> {
+  corners = curve.simplify(([from] + stroke + [to]).map(Point.vector), tolerance)
+  var kept = List<Point>()
+  for corner in corners[1..corners.size - 1].map(Point.near) {
+    if corner.distance(kept.last() else from) > reach and corner.distance(to) > reach {
+      kept.push(corner)
+    }
+  }
+
+  kept
+}
+
+// Something on the map to take hold of. A `gap` is midway between two points, where a bend can go.
+pub type Role = stop(index: Int) | bend | gap(ends: (Point, Point))
+pub data Handle { at: Point, role: Role }
+
+// Where handles coincide there's only one, and a stop comes before a bend, and that before a gap.
+pub fn handles(route: Route) -> List<Handle> {
+  var all = List.filled_by(route.stops.size, i => Handle { at: route.stops[i].at, role: :stop(i) })
+  for stop in route.stops { all += stop.bends.map(at => Handle { at, role: :bend }) }
+  for to in 1..route.stops.size { all += gaps(route.leg_points(to)) }
+
+  var seen = Set<Point>(), distinct = List<Handle>()
+  for handle in all {
+    if not seen.has(handle.at) { distinct.push(handle) }
+    seen.add(handle.at)
+  }
+
+  distinct
+}
+
+fn gaps(leg: [Point]) -> List<Handle> {
+  corners = leg.map(Point.vector)
+  var found = List<Handle>()
+  for span in 0..leg.size - 1 {
+    if leg[span].distance(leg[span + 1]) < 3.0 * reach { continue }
+    at = Point.near(curve.point_on_span(corners, span, 0.5))
+    found.push(Handle { at, role: :gap((leg[span], leg[span + 1])) })
+  }
+
+  found
+}
+
+pub fn handle_near(route: Route, at: Vector, within: F64) -> Handle? {
+  all = handles(route)
+  nearest = try all.min_by(handle => (handle.at.vector() - at).length())
+  if (nearest.at.vector() - at).length() <= within { nearest } else { none }
+}
+
+// Returns false if there's a stop in the way.
+pub fn move_handle(edit route: Route, handle: Handle, to: Point) -> ignorable Bool {
+  if route.stop_at(to) is not none { return false }
+  if handle.role is :gap(ends) { route.add_bend(ends, to) } else { route.move_point(handle.at, to) }
+  true
+}
