@@ -1,7 +1,9 @@
+import widgets/dialog
 import widgets/toasts
 import widgets/tooltips
 import ./editor/clip_form { ClipForm }
 import ./editor/clips { Clips }
+import ./editor/commands
 import ./editor/overlay { Overlay }
 import ./editor/preview { Preview }
 import ./editor/project
@@ -11,9 +13,14 @@ import ./editor/top_bar { TopBar }
 import ./editor/transport { Transport }
 
 view Page() {
-  <div class="editor dark">
+  <div class="editor dark" on.keydown={commands.press(event)}>
     <TopBar/>
     <main>
+      if project.is_unreadable {
+        <p class="alert danger" role="alert">
+          "The treks that were saved here couldn’t be read, so this is the sample."
+        </p>
+      }
       <Toolbar/>
       <div class="stage-room"><div class="stage"><Preview/><Overlay/></div></div>
     </main>
@@ -25,6 +32,8 @@ view Page() {
       </div>
       <div class="track-room"><Clips/></div>
     </section>
+    <commands.Help/>
+    <dialog.ConfirmDialog/>
     <toasts.ToastList/>
     <tooltips.Tooltips/>
   </div>

@@ -12,7 +12,15 @@ live library = storage.slot(
   on.outside_change: forget_history(),
 )
 
-live saved = @library.value.treks.first() else Trek { id: "first" }
+live open_id = storage.slot("open", Text(""), area: :tab)
+
+pub live treks = @library.value.treks
+pub live is_unreadable = @library.is_unreadable
+
+// With every trek deleted, there's a blank one, which is saved once it's changed.
+live saved = @treks.first_where(it => it.id == @open_id.value)
+  else @treks.first()
+  else Trek { id: "blank" }
 
 // During a drag, this is the trek as it would be if the drag ended now.
 var draft: Trek? = none
@@ -67,6 +75,18 @@ pub fn undo_change() {
 pub fn redo_change() {
   var later = copy @saved
   if @history.redo(edit later) { save(later) }
+}
+
+pub fn open(id: Str) {
+  if id != @saved.id { forget_history() }
+  @open_id.set(id)
+}
+
+pub fn add(new: Trek) { @library.change(it => it.put(new)) }
+
+pub fn remove(id: Str) {
+  forget_history()
+  @library.change(it => it.remove(id))
 }
 
 fn forget_history() {

@@ -1,12 +1,15 @@
 // The bar along the top of the page.
 import icons { Icon }
+import ./commands
 import ./project
+import ./treks { TrekMenu }
 
 pub view TopBar() {
   <header>
-    <h1><Icon name={icons.mountain_snow}/><span>"Animated Trek Map"</span></h1>
+    <h1><Icon name={icons.mountain_snow}/><span class="wide-only">"Animated Trek Map"</span></h1>
+    <TrekMenu/>
     <button
-      class="ghost icon"
+      class="ghost icon undo"
       aria-label="Undo"
       data-tip="Undo"
       disabled={not project.can_undo}
@@ -22,6 +25,9 @@ pub view TopBar() {
       on.click={project.redo_change()}
     >
       <Icon name={icons.redo_2}/>
+    </button>
+    <button class="ghost icon" aria-label="Help" data-tip="Help" on.click={commands.show_help()}>
+      <Icon name={icons.circle_question_mark}/>
     </button>
   </header>
 }

@@ -17,3 +17,9 @@ pub fn Library.put(edit self, trek: Trek) {
     none => @treks.push(trek)
   }
 }
+
+pub fn Library.remove(edit self, id: Str) {
+  claim identical(@treks, (old @treks).filter(trek => trek.id != id))
+
+  @treks.retain(trek => trek.id != id)
+}

@@ -19,3 +19,26 @@ pub data Trek {
 }
 
 pub Trek is Json
+
+pub fn Trek.name(self) -> Str {
+  if @title.is_blank() { "Untitled trek" } else { @title.trim() }
+}
+
+// The title, without the characters that a file's name can't have.
+pub fn Trek.file_name(self, extension: Str) -> Text {
+  var stem = ""
+  for character in @name().chars {
+    is_reserved = character is '/' | '\\' | ':' | '*' | '?' | '"' | '<' | '>' | '|'
+    stem.push_char(if is_reserved { '-' } else { character })
+  }
+
+  "{stem}.{extension}"
+}
+
+expect Trek { id: "", title: " Up/down: Zürs " }.file_name("webm") == "Up-down- Zürs.webm"
+expect Trek { id: "", title: "" }.file_name("json") == "Untitled trek.json"
+
+// Most fields have defaults, so only a strict reading tells a trek from any other JSON with an id.
+pub fn Trek.read(text: Str) -> Trek? {
+  json.decode_strict<Trek>(text) catch _ { return none }
+}

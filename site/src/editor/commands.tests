@@ -1,0 +1,45 @@
+import test_tabs { css }
+import ./fixtures { clip_lengths, itinerary, open_with, picture, short_route }
+
+with test_tabs
+
+test "keys play, step, remove and undo, but are left alone in a field" {
+  tab = open_with(short_route())
+  tab.press("space")
+  expect tab.is_visible("Pause")
+  tab.click("Pause at Col, 1.50 s")
+  tab.press(".")
+  expect tab.texts(css(".clock")) == ["24.40 s frame 733 of 1200"]
+  tab.press("delete")
+  expect itinerary(tab).size == 3
+  tab.press("ctrl+z")
+  tab.type("Name of stop 1", "a d.")
+  expect itinerary(tab) == ["a d. 1000 1", "Meadow 1800 1", "Col 3000 2", "Tarn 2200 2"]
+}
+
+test "Escape drops a stroke, and an undo ends a drag" {
+  tab = open_with(short_route())
+  tab.press("d")
+  tab.point_at("Map", 1100.0, 300.0)
+  tab.pointer_down()
+  tab.point_at("Map", 1100.0, 100.0)
+  tab.press("escape")
+  tab.pointer_up()
+  expect tab.is_disabled("Undo")
+
+  tab.click("Walk back")
+  tab.point_at(css(".clip:nth-child(8) .grip"), 2.0, 20.0)
+  tab.pointer_down()
+  tab.press("ctrl+z")
+  tab.point_at(css("#track"), 300.0, 70.0)
+  tab.pointer_up()
+  expect clip_lengths(tab) == [45, 510, 45, 131, 45, 379, 45]
+}
+
+test "the help opens and closes" {
+  tab = open_with(short_route())
+  tab.press("?")
+  expect tab.is_visible("Play or pause")
+  tab.click("Close")
+  expect not tab.is_visible("Play or pause")
+}

@@ -1,0 +1,94 @@
+// Choosing among the treks, and making, copying, saving and opening them.
+import browser
+import icons { Icon }
+import json
+import page
+import uploads
+import widgets/dialog
+import widgets/menus
+import widgets/toasts
+import ../rules/sample
+import ../rules/timeline { last_frame }
+import ../rules/trek { Trek }
+import ./player
+import ./project
+import ./selection
+import ./tools
+
+pub view TrekMenu() {
+  <menus.Menu class="chooser" aria-label="Treks">
+    view label() {
+      <span>{project.trek.name()}</span>
+      <Icon name={icons.chevron_down}/>
+    }
+    for trek in project.treks {
+      <menus.RadioItem checked={trek.id == project.trek.id} on.click={open(trek.id)}>
+        {trek.name()}
+      </menus.RadioItem>
+    }
+    <hr/>
+    <menus.MenuItem on.click={add(Trek { ..project.trek, title: "Copy of {project.trek.name()}" })}>
+      "Make a copy"
+    </menus.MenuItem>
+    <menus.MenuItem on.click={add(sample.everest(""))}>"Add the sample trek"</menus.MenuItem>
+    <menus.MenuItem on.click={save_file()}>"Save as a file"</menus.MenuItem>
+    <menus.MenuItem on.click={delete()}>"Delete this trek"</menus.MenuItem>
+  </menus.Menu>
+  <button class="ghost" aria-label="New trek" on.click={add(Trek { id: "" })}>
+    <Icon name={icons.plus}/>
+    <span class="wide-only">"New trek"</span>
+  </button>
+  <uploads.FileButton
+    class="ghost"
+    aria-label="Open a file"
+    accept=".json,application/json"
+    on.files={for file in value { open_file(file) }}
+  >
+    <Icon name={icons.folder_open}/>
+    <span class="wide-only">"Open a file"</span>
+  </uploads.FileButton>
+}
+
+fn open(id: Str) {
+  project.open(id)
+  selection.clear()
+  tools.choose(:adjust)
+  player.seek(last_frame)
+}
+
+// It gets an id of its own, so that opening an old file can't overwrite newer work.
+fn add(trek: Trek) {
+  id = page.uuid()
+  project.add(Trek { ..trek, id })
+  open(id)
+}
+
+action delete() {
+  skip if running
+
+  (id, name) = (copy project.trek.id, "{project.trek.name()}")
+  is_sure = await dialog.confirm(
+    "Delete “{name}”?",
+    detail: "This can’t be undone.",
+    accept: "Delete",
+    is_destructive: true,
+  )
+  if not is_sure { return }
+  project.remove(id)
+  open("")
+}
+
+fn save_file() {
+  Files.download(File([json.encode(project.trek)], project.trek.file_name("trek.json")))
+}
+
+action open_file(file: File) {
+  queue if running
+
+  text = await Files.read_text(file) else ""
+  if Trek.read(text) is some(trek) {
+    add(trek)
+  } else {
+    toasts.show("{Files.name(file)} isn’t a trek that was saved from this page.", kind: :error)
+  }
+}

@@ -1,0 +1,71 @@
+import test_tabs { BrowserTab, css, open_blank_tab, role, wait }
+import ./fixtures { clip_lengths, enter, itinerary, open_with, picture, short_route }
+
+with test_tabs
+
+fn pick(tab: BrowserTab, item: Str) {
+  tab.click("Treks")
+  tab.click(css("[role^=menuitem]", text: item))
+}
+
+fn titles(tab: BrowserTab) -> List<Text> {
+  tab.click("Treks")
+  found = tab.texts(role(:menuitemradio))
+  tab.press("escape")
+  found
+}
+
+test "a copy is changed on its own, and undo doesn't reach across treks" {
+  tab = open_with(short_route())
+  pick(tab, "Make a copy")
+  tab.type("Name of stop 1", "Hut")
+  tab.reload()
+  expect itinerary(tab)[0] == "Hut 1000 1"
+  tab.type("Name of stop 1", "Barn")
+  pick(tab, "Over the Col")
+  expect itinerary(tab)[0] == "Inn 1000 1" and tab.is_disabled("Undo")
+  expect titles(tab) == ["Over the Col", "Copy of Over the Col"]
+}
+
+test "a trek is deleted only once that's confirmed, and deleting the last leaves a blank one" {
+  tab = open_with(short_route())
+  pick(tab, "Delete this trek")
+  tab.click("Cancel")
+  expect titles(tab) == ["Over the Col"]
+  pick(tab, "Delete this trek")
+  tab.click("Delete")
+  expect picture(tab) == "An empty map" and titles(tab).is_empty()
+  tab.press_in("Map", "enter")
+  tab.click("New trek")
+  expect titles(tab) == ["Untitled trek", "Untitled trek"] and picture(tab) == "An empty map"
+}
+
+test "a saved file opens as another trek, with its timing" {
+  tab = open_with(short_route())
+  tab.press_in("Stretch Pause at Inn", "right")
+  lengths = clip_lengths(tab)
+  pick(tab, "Save as a file")
+  file = tab.downloads()[0]
+  expect file.name == "Over the Col.trek.json"
+  tab.click("Reset timing")
+  tab.add_file(file.name, "application/json", file.body)
+  tab.type(css("header input[type=file]"), file.name)
+  wait(100ms)
+  expect clip_lengths(tab) == lengths and titles(tab).size == 2
+}
+
+test "a file that isn't a trek is refused" {
+  tab = open_with(short_route())
+  tab.add_file("notes.json", "application/json", `{"id": "7", "name": "Something else"}`)
+  tab.type(css("header input[type=file]"), "notes.json")
+  wait(100ms)
+  expect tab.is_visible("notes.json isn’t a trek that was saved from this page.")
+  expect titles(tab) == ["Over the Col"]
+}
+
+test "saved treks that can't be read are reported" {
+  tab = open_blank_tab()
+  tab.store(:local, "treks", `{"treks": [7]}`)
+  tab.visit("/")
+  expect tab.is_visible("The treks that were saved here couldn’t be read, so this is the sample.")
+}
