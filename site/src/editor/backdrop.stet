@@ -1,25 +1,58 @@
 // The ground that the route is drawn on.
 import browser
 import worker
+import widgets/toasts
 import ../rules/stage { map_height, stage_width }
 import ../rules/terrain { Sample }
 import ./project
+
+type Source = picture(key: Text) | landscape(List<Sample>)
 
 pub var image: ImageBitmap? = none
 
 // This counts the images, since two handles can't be compared.
 pub var version = 0
 
-live samples = if project.film is some(film) { terrain.samples(film) } else { List<Sample>() }
+var shown: Source? = none
+var lost_pictures: List<Text> = []
 
-task grow_landscape {
-  restart on @samples
+live source: Source = if project.trek.picture is some(key) and not @lost_pictures.has(key) {
+  :picture(key)
+} else {
+  :landscape(project.film.map(film => terrain.samples(film)) else [])
+}
 
+pub live is_ready = @shown == @source
+
+task prepare {
+  restart on @source
+
+  wanted = copy @source
+  made = match wanted {
+    :picture(key) => await load(key) else return report_lost(key)
+    :landscape(samples) => await grow(samples)
+  }
+
+  (@image, @shown) = (made, some(wanted))
+  @version += 1
+}
+
+fn load(key: Str) -> ImageBitmap? {
+  :found(file) = await Storage.get_file(key) else return none
+  await window.create_image_bitmap(file) catch _ { return none }
+}
+
+fn report_lost(key: Str) {
+  @lost_pictures.push(key)
+  toasts.show(
+    "This trek’s map picture isn’t in this browser, so the landscape is invented.",
+    kind: :warning,
+  )
+}
+
+fn grow(samples: List<Sample>) -> ImageBitmap? {
   // Waiting lets a drag or a run of typing finish first.
   if @image is not none { await sleep(250ms) }
-  wanted = @samples
-  pixels = await worker.run(() => terrain.pixels(wanted)) else return
-  @image =
-    await window.create_image_bitmap(ImageData(Uint8ClampedArray(pixels), stage_width, map_height))
-  @version += 1
+  pixels = try await worker.run(() => terrain.pixels(samples))
+  await window.create_image_bitmap(ImageData(Uint8ClampedArray(pixels), stage_width, map_height))
 }

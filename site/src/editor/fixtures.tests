@@ -45,3 +45,10 @@ pub fn itinerary(tab: BrowserTab) -> List<Text> {
     ["Name", "Height", "Day"].map(field => tab.value("{field} of stop {i + 1}")).join(" ")
   })
 }
+
+// The color of the preview at a point of the stage.
+pub fn color_at(tab: BrowserTab, x: Int, y: Int) -> (Int, Int, Int) {
+  scale = tab.bounding_box(css("canvas")).width / 1280.0
+  color = tab.color_at(css("canvas"), F64(x) * scale, F64(y) * scale)
+  (color.r, color.g, color.b)
+}

@@ -1,5 +1,6 @@
 // The settings that are for a whole trek.
 import ../rules/trek { Pacing }
+import ./own_map { OwnMap }
 import ./project
 
 pub view Settings() {
@@ -29,5 +30,6 @@ pub view Settings() {
         if project.film is some(film) { {film.summary()} } else { "This sets every distance." }
       </small>
     </label>
+    <OwnMap/>
   </div>
 }

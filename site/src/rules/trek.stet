@@ -16,6 +16,8 @@ pub data Trek {
   pacing: Pacing = :even,
   // How much ground the map covers from side to side, which gives every distance.
   map_width: Kilometers = 40,
+  // The key of a stored picture of a map, to show in place of the invented landscape.
+  picture: Text? = none,
 }
 
 pub Trek is Json

@@ -1,0 +1,119 @@
+// Lets someone draw on a picture of a real map, in place of the invented landscape.
+import browser
+import icons { Icon }
+import page
+import uploads
+import extra/zoomable/cropper { Cropper }
+import widgets/dialog
+import widgets/toasts
+import ../paint/frame { picture_width }
+import ../rules/stage { map_height, stage_width }
+import ./project
+
+const key_prefix = "map "
+
+pub view OwnMap() {
+  var chosen: File? = none
+
+  action choose(file: File) {
+    restart if running
+
+    _ = await window.create_image_bitmap(file) catch _ {
+      toasts.show("{Files.name(file)} isn’t a picture that this browser can read.", kind: :error)
+      return
+    }
+
+    @chosen = file
+  }
+
+  <fieldset>
+    <legend>"Background"</legend>
+    <p class="muted">
+      if project.trek.picture is none {
+        "This landscape is invented to suit your heights. To show the real ground, draw on a map of your own."
+      } else {
+        "Your picture is kept in this browser, and isn’t in a saved file."
+      }
+    </p>
+    <div class="row">
+      <uploads.FileButton
+        accept="image/*"
+        multiple={false}
+        on.files={for file in value { choose(file) }}
+      >
+        <Icon name={icons.image}/>
+        "Choose a picture"
+      </uploads.FileButton>
+      if project.trek.picture is not none {
+        <button class="ghost" on.click={project.change(trek => trek.picture = none)}>
+          "Remove it"
+        </button>
+      }
+    </div>
+  </fieldset>
+  if @chosen is some(file) { <Framing file={file} on.close={@chosen = none}/> }
+}
+
+view Framing(file: File, on.close) {
+  var part = page.Rect { x: 0.0, y: 0.0, width: 1.0, height: 1.0 }
+
+  <dialog.Dialog aria-label="Frame the map" on.close={on.close()}>
+    <h2>"Frame the map"</h2>
+    <p>"Drag and zoom until the frame holds the whole trek."</p>
+    <Cropper label="Your map" shape={F64(stage_width) / F64(map_height)} part={edit @part}>
+      <img file={file} alt=""/>
+    </Cropper>
+    <footer>
+      <button on.click={on.close()}>"Cancel"</button>
+      <button
+        class="primary"
+        on.click={
+          await keep(file, @part)
+          await on.close()
+        }
+      >
+        "Use this map"
+      </button>
+    </footer>
+  </dialog.Dialog>
+}
+
+fn keep(file: File, part: page.Rect) {
+  (trek_id, key) = (copy project.trek.id, key_prefix + page.uuid())
+  framed = await crop(file, part) catch _ { none }
+  if framed is none or not await Storage.set_file(key, framed) {
+    toasts.show("This browser couldn’t keep the picture.", kind: :error)
+  } else if project.trek.id == trek_id {
+    project.change(trek => trek.picture = copy key)
+  }
+}
+
+fn crop(file: File, part: page.Rect) -> File? {
+  image = await window.create_image_bitmap(file)
+  (width, height) = (F64(image.width), F64(image.height))
+  canvas = OffscreenCanvas(picture_width, picture_width * map_height / stage_width)
+  pen = try canvas.get_context("2d")
+  pen.image_smoothing_quality = :high
+  (left, top) = (part.x * width, part.y * height)
+  pen.draw_image(
+    image,
+    left,
+    top,
+    part.width * width,
+    part.height * height,
+    0,
+    0,
+    canvas.width,
+    canvas.height,
+  )
+  File([await canvas.convert_to_blob()], "map.png")
+}
+
+// A picture that's been removed is kept for Undo, until the page is next opened.
+task drop_unused_pictures {
+  stored = await Storage.files(key_prefix) else return
+  if project.is_unreadable { return }
+  for (key, _) in stored {
+    if not project.treks.any(trek => trek.picture == key) { _ = await Storage.set_file(key, none) }
+  }
+}
