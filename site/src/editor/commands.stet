@@ -57,6 +57,7 @@ pub view Help() {
         " by its edge. It’s then held, and the others share what’s left of the forty seconds."
       </li>
       <li><b>"Check the names."</b>" Any that has no clear space is reported above the map."</li>
+      <li><b>"Export"</b>" the video, as a WebM file."</li>
     </ol>
     <shortcuts.Sheet commands={commands}/>
     <footer><button on.click={@is_helping = false}>"Close"</button></footer>

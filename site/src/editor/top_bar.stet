@@ -2,6 +2,7 @@
 import icons { Icon }
 import ./commands
 import ./project
+import ./recorder { ExportButton }
 import ./treks { TrekMenu }
 
 pub view TopBar() {
@@ -29,5 +30,6 @@ pub view TopBar() {
     <button class="ghost icon" aria-label="Help" data-tip="Help" on.click={commands.show_help()}>
       <Icon name={icons.circle_question_mark}/>
     </button>
+    <ExportButton/>
   </header>
 }

@@ -11,7 +11,7 @@ import ./panel
 pub const picture_width = 1920
 pub const picture_height = 1080
 
-pub fn paint(canvas: HTMLCanvasElement, backdrop: ImageBitmap?, film: Film?, frame: Frame) {
+pub fn paint(canvas: HTMLCanvasElement, backdrop: ImageBitmap?, film: read Film?, frame: Frame) {
   pen = canvas.get_context("2d") else return
   scale = F64(picture_width) / F64(stage_width)
   pen.set_transform(scale, 0, 0, scale, 0, 0)
