@@ -20,7 +20,7 @@
 .stage canvas { display: block; width: 100%; border-radius: 8px; box-shadow: 0 0 0 1px var(--border), 0 8px 30px #0008; }
 
 .timeline { grid-area: time; min-width: 0; border-top: 1px solid var(--border); background: var(--card); }
-.timeline-bar { display: flex; flex-wrap: wrap; align-items: center; justify-content: space-between; gap: 6px 16px; padding: 10px 16px 4px; }
+.timeline-bar { display: flex; align-items: center; justify-content: space-between; gap: 4px 16px; min-height: 46px; padding: 8px 16px 4px; }
 .track-room { display: grid; overflow-x: auto; padding: 0 16px 14px; }
 
 .toasts { --toasts-inset: auto auto 11rem 1rem; }
@@ -29,6 +29,7 @@
   .editor { grid-template: "top" "map" "time" "side" / minmax(0, 1fr); height: auto; }
   .editor > main { padding-inline: 8px; }
   .editor > aside { border-inline-start: 0; border-top: 1px solid var(--border); }
+  .timeline-bar { flex-direction: column; align-items: stretch; }
   .stage-room { container-type: normal; }
   .stage { width: 100%; }
   .toasts { --toasts-inset: auto 1rem 1rem; }

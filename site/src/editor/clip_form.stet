@@ -18,12 +18,16 @@ pub view ClipForm(film: Film) {
     } else if selection.clip is some(clip) {
       <Length key={clip} film={film} clip={clip}/>
     } else {
-      <p class="muted">"Drag a clip’s edge to stretch it. The others share what’s left."</p>
+      <p class="muted">"Drag a clip’s edge, and the others share what’s left."</p>
     }
     if @held > 0 {
-      <button class="ghost small" on.click={project.change(trek => timing.release_all(edit trek))}>
+      <button
+        class="ghost small"
+        aria-label="Reset timing"
+        on.click={project.change(trek => timing.release_all(edit trek))}
+      >
         <Icon name={icons.rotate_ccw}/>
-        "Reset timing"
+        <span class="wide-only">"Reset timing"</span>
       </button>
     }
   </div>

@@ -21,13 +21,16 @@ const commands: List<Command<Action>> = [
   Command { id: :help, label: "Help", keys: "?" },
 ]
 
+// A Mac's delete key is Backspace, which the help needn't list twice.
+const aliases: List<Command<Action>> = [Command { id: :remove, label: "Remove", keys: "backspace" }]
+
 var listener = shortcuts.Listener()
 var is_helping = false
 
 pub fn show_help() { @is_helping = true }
 
 pub fn press(event: KeyEvent) {
-  pressed = @listener.press(event, commands) else return
+  pressed = @listener.press(event, commands + aliases) else return
   match pressed {
     :play => player.toggle()
     :back => player.seek(player.frame - 1)

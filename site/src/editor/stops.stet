@@ -32,6 +32,9 @@ pub view Stops() {
     restart on selection.stop
 
     index = selection.stop else return
+
+    // On a narrow screen the table is below the map, which would be scrolled out from under a drag.
+    if Window.matches_media("(width < 900px)") { return }
     await next_draw()
     Window.reveal_row("stop-table", "{index}")
   }

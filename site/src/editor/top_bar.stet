@@ -7,7 +7,7 @@ import ./treks { TrekMenu }
 
 pub view TopBar() {
   <header>
-    <h1><Icon name={icons.mountain_snow}/><span class="wide-only">"Animated Trek Map"</span></h1>
+    <h1><Icon name={icons.mountain_snow}/>"Animated Trek Map"</h1>
     <TrekMenu/>
     <button
       class="ghost icon undo"

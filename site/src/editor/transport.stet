@@ -16,7 +16,7 @@ pub view Transport() {
     <p class="clock">
       <b>{seconds(player.frame)}</b>
       " "
-      <span class="muted">"frame {player.frame + 1} of {total_frames}"</span>
+      <span class="muted wide-only">"frame {player.frame + 1} of {total_frames}"</span>
     </p>
   </div>
 }

@@ -1,2 +1,2 @@
-.chooser { max-width: min(18rem, 44vw); }
+.chooser { flex: 0 1 auto; min-width: 0; max-width: 18rem; }
 .chooser span { overflow: hidden; text-overflow: ellipsis; white-space: nowrap; }

@@ -21,13 +21,10 @@ pub fn Profile.new(film: Film) -> Profile {
   (lowest, highest) = (heights.min() else 0, heights.max() else 0)
   step = [50, 100, 200, 500, 1000, 2000].first_where(step => step * 3 >= highest - lowest) else 4000
 
-  // The lowest stop is always above the chart's floor, so that its ground shows.
-  Profile {
-    low: (lowest - 1).floor_div(step) * step,
-    high: highest.ceil_div(step) * step,
-    step,
-    distance: film.distance(),
-  }
+  // The lowest stop is above the floor, so that its ground shows, and a flat trek is in the middle.
+  low = (lowest - 1).floor_div(step) * step
+  high = max(highest.ceil_div(step) * step, low + 2 * step)
+  Profile { low, high, step, distance: film.distance() }
 }
 
 pub fn Profile.y(self, height: F64) -> F64 {
