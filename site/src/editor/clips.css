@@ -41,7 +41,8 @@
   line-height: 20px;
   text-indent: 5px;
 }
-.days span { color: var(--muted-foreground); font-variant-numeric: tabular-nums; }
+.days b { white-space: nowrap; }
+.days span { white-space: nowrap; color: var(--muted-foreground); font-variant-numeric: tabular-nums; }
 
 .clips { display: flex; height: 50px; }
 .clip { position: relative; flex: none; container-type: inline-size; }

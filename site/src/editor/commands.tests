@@ -36,6 +36,13 @@ test "Escape drops a stroke, and an undo ends a drag" {
   expect clip_lengths(tab) == [45, 510, 45, 131, 45, 379, 45]
 }
 
+test "Space pauses once, though the Play button has the focus" {
+  tab = open_with(short_route())
+  tab.click("Play")
+  tab.press("space")
+  expect tab.is_visible("Play")
+}
+
 test "the help opens and closes" {
   tab = open_with(short_route())
   tab.press("?")

@@ -16,6 +16,10 @@ pub type Film {
   pub readonly motion: Motion,
   pub readonly labels: List<Label>,
 }
+  claim @motion.trail.marks.size == @trek.route.stops.size
+  claim every i in 0..@trek.route.stops.size {
+    identical(@motion.trail.points[@motion.trail.marks[i]], @trek.route.stops[i].at.vector())
+  }
 
 // There's no film until the route has a stop.
 pub fn Film.of(trek: Trek) -> Film? {
@@ -104,6 +108,18 @@ pub fn Film.reading(self, to: Int, position: Int) -> Reading {
 pub data Shot { frame: Frame, clip: Int, stop: Int, position: Int, marker: Reading }
 
 pub fn Film.shot(self, frame: Frame) -> Shot {
+  // Throughout a stop's pause, the marker is at the very point where that stop was drawn.
+  claim every i in 0..@stop_count() {
+    if @motion.pause_start(i) <= frame < @motion.pause_end(i) {
+      result.stop == i and identical(result.marker.at, @stop(i).at.vector())
+    }
+  }
+
+  // Until the frame where the pause begins, it's short of the stop.
+  claim every i in 0..@stop_count() {
+    if frame < @motion.pause_start(i) { result.position < @motion.trail.position_of(i) }
+  }
+
   clip = @motion.timeline.clip_at(frame)
   (stop, position) = (stop_of(clip), @motion.position(frame))
   Shot { frame, clip, stop, position, marker: @reading(stop, position) }
