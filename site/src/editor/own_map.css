@@ -1,2 +1,3 @@
 fieldset { display: grid; gap: 8px; }
 fieldset p { margin: 0; font-size: 13px; }
+.framing { width: min(60rem, 100vw - 2rem); }

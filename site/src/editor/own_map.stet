@@ -57,7 +57,7 @@ pub view OwnMap() {
 view Framing(file: File, on.close) {
   var part = page.Rect { x: 0.0, y: 0.0, width: 1.0, height: 1.0 }
 
-  <dialog.Dialog aria-label="Frame the map" on.close={on.close()}>
+  <dialog.Dialog class="framing" aria-label="Frame the map" on.close={on.close()}>
     <h2>"Frame the map"</h2>
     <p>"Drag and zoom until the frame holds the whole trek."</p>
     <Cropper label="Your map" shape={F64(stage_width) / F64(map_height)} part={edit @part}>
