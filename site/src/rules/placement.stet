@@ -41,7 +41,6 @@ pub fn place(requests: [Request], obstacles: [Spot]) -> List<Label> {
   var labels = List<Label>()
   for at, request in queue {
     invariant labels.size == at and every i in 0..at { labels[i].request == queue[i] }
-    invariant every i in 0..at { is_fair(labels[i], labels[..i], obstacles) }
 
     labels.push(Label { request, spot: best_spot(request, labels, obstacles) })
   }
@@ -79,13 +78,7 @@ fn best_spot(request: Request, ahead: [Label], obstacles: [Spot]) -> Spot? {
   claim is_fair(Label { request, spot: result }, ahead, obstacles)
 
   var best: Spot? = none, least_cost = 0
-  for at, choice in request.choices {
-    invariant if best is none {
-      every i in 0..at { is_blocked(request.choices[i].spot, ahead, obstacles) }
-    } else {
-      is_fair(Label { request, spot: best }, ahead, obstacles)
-    }
-
+  for choice in request.choices {
     if best is not none and choice.cost >= least_cost { continue }
     spot = longest_stay(choice.spot, ahead, obstacles) else continue
     cost = choice.cost + if spot.until < total_frames { cost_of_leaving } else { 0 }

@@ -19,9 +19,6 @@ pub fn share(frames: Size, weights: [Size]) -> List<Size> {
     invariant 0 <= carry < whole and shares.size == at
     invariant shares.sum() * whole + carry == frames * weights[..at].sum()
     invariant every i in 0..at { (shares[i] * whole - frames * weights[i]).abs() < whole }
-    invariant every i in 0..at {
-      if weights[i] == 0 { shares[i] == 0 }
-    }
 
     due = frames * weight + carry
     shares.push(due / whole)

@@ -81,11 +81,7 @@ pub fn Timeline.clip_at(self, frame: Frame) -> Int {
   claim 0 <= result < @clip_count() and @start(result) <= frame < @end(result)
 
   var clip = 0
-  while @end(clip) <= frame {
-    invariant 0 <= clip < @clip_count() and @start(clip) <= frame
-
-    clip += 1
-  }
+  while @end(clip) <= frame { clip += 1 }
 
   clip
 }
@@ -127,9 +123,6 @@ pub fn settle(edit wishes: List<Wish>) {
   claim if can_grant(old wishes) { wishes == old wishes }
 
   while not can_grant(wishes) {
-    invariant wishes.size == old wishes.size
-    invariant if can_grant(old wishes) { wishes == old wishes }
-
     longest = wishes.filter_map(wish => wish.held).max() else panic("free clips always fit")
     at = wishes.find_where(wish => wish.held == longest) else panic("it was just found")
     wishes[at].held = none

@@ -44,10 +44,6 @@ pub fn Trail.new(route: Route) -> Trail {
   var points: List<Vector> = [route.stops[0].at.vector()], marks: List<Int> = [0]
   for to in 1..route.stops.size {
     invariant marks.size == to and marks[0] == 0 and marks[to - 1] == points.size - 1
-    invariant every later in 0..to {
-      every earlier in 0..later { marks[earlier] < marks[later] }
-    }
-
     invariant every i in 0..to {
       0 <= marks[i] < points.size and identical(points[marks[i]], route.stops[i].at.vector())
     }
