@@ -24,7 +24,11 @@ test "the trail and the profile are drawn as far as the marker, in each day's co
 
   // The marker is 10 km along a chart of 100, and at 1,400 m on an axis from 0 to 3,000.
   expect color_at(tab, 200, 303) == first_day and color_at(tab, 528, 644) == first_day
+
+  // At 17 km, the ground is at 1,716 m.
+  expect color_at(tab, 584, 634) != first_day
   seek(tab, 731)
+  expect color_at(tab, 584, 634) == first_day
   expect color_at(tab, 250, 300) == first_day and color_at(tab, 400, 300) == second_day
   expect color_at(tab, 500, 300) == second_day and color_at(tab, 768, 590) == second_day
   expect color_at(tab, 700, 300) != second_day

@@ -42,6 +42,24 @@ test "a name moves to the side that the trail doesn't leave by" {
   expect eastward.box.bottom < 200 and westward.box.left > 300
 }
 
+test "a name keeps off the trail behind and the scale bar when it can" {
+  arrival =
+    film_of(route_through([(600, 200), (300, 200)])).labels[1].spot else panic("there's room")
+  low = film_of(route_through([(100, 538)])).labels[0].spot else panic("there's room")
+  expect arrival.box.bottom < 200 and low.box.bottom <= 542
+}
+
+test "a name that's fenced in by the trail ahead waits for a later visit, when that's behind" {
+  var route = route_through([(300, 300)])
+  zigzag = List.filled_by(20, i => point(40 + i % 2 * 600, 150 + i * 15))
+  route.extend(zigzag, point(900, 300))
+  expect film_of(route).crowded_out() == [0]
+
+  route.extend([], point(300, 300))
+  film = film_of(route)
+  expect film.label_of(2)?.spot?.from == film.motion.pause_start(2) - 8
+}
+
 // Two stops in a corner, fenced in by the trail ahead so that there's room for one long name.
 fn pen_for_one(first: Priority, second: Priority) -> Film {
   var route = route_through([(32, 32), (32, 50), (32, 72), (600, 72), (600, 100), (32, 100)])
