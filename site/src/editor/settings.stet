@@ -1,5 +1,7 @@
 // The settings that are for a whole trek.
-import ../rules/trek { Pacing }
+import widgets/toasts
+import ../rules/entry { whole_number }
+import ../rules/trek { Kilometers, Pacing, width_advice }
 import ./own_map { OwnMap }
 import ./project
 
@@ -23,8 +25,9 @@ pub view Settings() {
       "Width of the map (km)"
       <input
         inputmode="numeric"
-        value={project.trek.map_width}
-        on.change={project.change(trek => trek.map_width = value)}
+        aria-label="Width of the map (km)"
+        value="{project.trek.map_width}"
+        on.change={set_width(value)}
       />
       <small>
         if project.film is some(film) { {film.summary()} } else { "This sets every distance." }
@@ -32,4 +35,12 @@ pub view Settings() {
     </label>
     <OwnMap/>
   </div>
+}
+
+fn set_width(typed: Str) {
+  if whole_number(typed) is some(number) and Kilometers.of(number) is some(width) {
+    project.change(trek => trek.map_width = width)
+  } else {
+    toasts.show(width_advice, kind: :warning)
+  }
 }

@@ -1,4 +1,4 @@
-import test_tabs { css }
+import test_tabs { BrowserTab, css, wait }
 import ../rules/route { Place, Route }
 import ../rules/routes { point, route_through }
 import ./fixtures { clip_lengths, enter, itinerary, open_with, picture, short_route }
@@ -24,6 +24,46 @@ test "a height or a day that can't be right is turned down" {
   enter(tab, "Height of stop 1", "")
   tab.click("Go to the start")
   expect itinerary(tab)[..2] == ["Inn 1000 1", "Meadow 1800 1"] and tab.is_disabled("Undo")
+}
+
+// Expects that an entry gets this advice, and that the field goes back to what it held.
+fn expect_turned_down(tab: BrowserTab, field: Str, entry: Str, advice: Str) {
+  before = tab.value(field)
+  expect not tab.is_visible(advice)
+  enter(tab, field, entry)
+  expect tab.is_visible(advice)
+  expect tab.value(field) == before and tab.is_disabled("Undo")
+  wait(10s)
+}
+
+test "an entry that's out of range, or isn't a whole number, is told the range" {
+  tab = open_with(short_route())
+  for height in ["9001", "-501", "high", ""] {
+    expect_turned_down(tab, "Height of stop 2", height, "Enter a height from -500 to 9000 meters.")
+  }
+
+  for day in ["0", "366", "1.5"] {
+    expect_turned_down(tab, "Day of stop 2", day, "Enter a day from 1 to 365.")
+  }
+
+  tab.click("Trek")
+  for width in ["0", "5001", "99999999999999999999"] {
+    expect_turned_down(tab, "Width of the map (km)", width, "Enter a width from 1 to 5000 km.")
+  }
+}
+
+test "both ends of each range are accepted" {
+  tab = open_with(short_route())
+  enter(tab, "Height of stop 1", "-500")
+  enter(tab, "Height of stop 2", "9000")
+  enter(tab, "Day of stop 3", "1")
+  enter(tab, "Day of stop 4", "365")
+  expect itinerary(tab) == ["Inn -500 1", "Meadow 9000 1", "Col 3000 1", "Tarn 2200 365"]
+  tab.click("Trek")
+  enter(tab, "Width of the map (km)", "1")
+  expect tab.is_visible("365 days · 0.8 km · 9,500 m of climbing")
+  enter(tab, "Width of the map (km)", "5000")
+  expect tab.is_visible("365 days · 3906.3 km · 9,500 m of climbing")
 }
 
 test "stops can be removed until there are none" {

@@ -2,9 +2,11 @@
 import fields
 import icons { Icon }
 import extra/data_table
+import widgets/toasts
 import ../paint/pen { day_color }
+import ../rules/entry { whole_number }
 import ../rules/motion { pause_clip }
-import ../rules/route { Kind, Place, Priority, Stop }
+import ../rules/route { Day, Height, Kind, Place, Priority, Stop, day_advice, height_advice }
 import ./project
 import ./selection
 import ./tools
@@ -79,8 +81,8 @@ view Cell(index: Int, stop: Stop, field: Str) {
           class="height"
           inputmode="numeric"
           aria-label="Height of stop {index + 1}"
-          value={stop.place.height}
-          on.change={describe(stop, Place { ..stop.place, height: value })}
+          value="{stop.place.height}"
+          on.change={set_height(stop, value)}
         />
       }
       else => {
@@ -88,12 +90,29 @@ view Cell(index: Int, stop: Stop, field: Str) {
           class="day"
           inputmode="numeric"
           aria-label="Day of stop {index + 1}"
-          value={stop.day}
-          on.change={project.change(trek => trek.route.set_day(index, value))}
+          value="{stop.day}"
+          on.change={set_day(index, value)}
         />
       }
     }
   </div>
+}
+
+// The fields hold text, since one that held a Height or a Day wouldn't say what its range is.
+fn set_height(stop: Stop, typed: Str) {
+  if whole_number(typed) is some(number) and Height.of(number) is some(height) {
+    describe(stop, Place { ..stop.place, height })
+  } else {
+    toasts.show(height_advice, kind: :warning)
+  }
+}
+
+fn set_day(index: Int, typed: Str) {
+  if whole_number(typed) is some(number) and Day.of(number) is some(day) {
+    project.change(trek => trek.route.set_day(index, day))
+  } else {
+    toasts.show(day_advice, kind: :warning)
+  }
 }
 
 view KindIcon(kind: Kind) {

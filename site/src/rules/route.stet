@@ -7,8 +7,11 @@ import ./timeline { ClipLength, most_clips }
 // Each stop has a pause, and each but the first has a leg, and all those have to fit in the film.
 pub const most_stops = (most_clips + 1) / 2
 
-pub type Height = Int where -500 <= it <= 9000, "Enter a height from -500 to 9000 meters."
-pub type Day = Int where 1 <= it <= 365, "Enter a day from 1 to 365."
+pub type Height = Int where -500 <= it <= 9000
+pub const height_advice = "Enter a height from -500 to 9000 meters."
+
+pub type Day = Int where 1 <= it <= 365
+pub const day_advice = "Enter a day from 1 to 365."
 
 pub table Kind | label: Str | is_overnight: Bool {
   camp         | "Camp"     | true

@@ -2,7 +2,8 @@
 import json { Json }
 import ./route { Route }
 
-pub type Kilometers = Int where 1 <= it <= 5000, "Enter a width from 1 to 5000 km."
+pub type Kilometers = Int where 1 <= it <= 5000
+pub const width_advice = "Enter a width from 1 to 5000 km."
 
 pub table Pacing | label: Str {
   even           | "The same for each day"
