@@ -2,7 +2,7 @@
 import ./lettering { meters }
 import ./motion { Motion, is_pause, leg_clip, pause_clip, stop_of }
 import ./names
-import ./pacing
+import ./pacing { holds_fit, stored_hold }
 import ./placement { Label }
 import ./route { Stop }
 import ./stage { Vector, stage_width }
@@ -21,9 +21,17 @@ pub type Film {
     identical(@motion.trail.points[@motion.trail.marks[i]], @trek.route.stops[i].at.vector())
   }
 
+  // If the trek's holds fit, as they do after any stretch, each held clip has just that length.
+  claim if holds_fit(@trek.route) {
+    every clip in 0..@motion.timeline.clip_count() {
+      if stored_hold(@trek.route, clip) is some(held) { @motion.timeline.length(clip) == held }
+    }
+  }
+
 // There's no film until the route has a stop.
 pub fn Film.of(trek: Trek) -> Film? {
   claim (result is none) == trek.route.stops.is_empty()
+  claim if result is some(film) { identical(film.trek, trek) }
 
   if trek.route.stops.is_empty() { return none }
   trail = Trail(trek.route)

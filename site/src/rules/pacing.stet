@@ -3,7 +3,9 @@
 import ./motion { is_pause, stop_of }
 import ./route { Route }
 import ./sharing { share }
-import ./timeline { Wish, can_grant, frames_per_second, settle, shortest_clip, total_frames }
+import ./timeline {
+  ClipLength, Wish, can_grant, frames_per_second, settle, shortest_clip, total_frames,
+}
 import ./trek { Pacing }
 
 // Pauses take this much of a day, but none is longer than it takes to read a name.
@@ -30,10 +32,49 @@ pub fn days_of(route: Route) -> List<DayStops> {
   days
 }
 
+// The hold that a route stores for a clip. Its clips are a pause, and then a leg and a pause for
+// each later stop.
+pub spec fn stored_hold(route: Route, clip: Int) -> ClipLength? {
+  stop = route.stops.get((clip + 1) / 2) else return none
+  if clip % 2 == 0 { stop.held_pause } else { stop.held_leg }
+}
+
+pub spec fn stores_holds(route: Route, wishes: [Wish]) -> Bool {
+  wishes.size == 2 * route.stops.size - 1
+    and every clip in 0..wishes.size { wishes[clip].held == stored_hold(route, clip) }
+}
+
+// The frames that the first `clips` clips need, if those that are free are at their shortest.
+pub spec fn frames_needed(route: Route, clips: Int) -> Int {
+  if clips <= 0 { return 0 }
+  frames_needed(route, clips - 1) + (stored_hold(route, clips - 1) else shortest_clip)
+}
+
+// Whether all the stored holds can be kept, with a free clip to take up the slack.
+pub spec fn holds_fit(route: Route) -> Bool {
+  clips = 2 * route.stops.size - 1
+  frames_needed(route, clips) <= total_frames
+    and any clip in 0..clips { stored_hold(route, clip) is none }
+}
+
+pub proof fn needs_agree(route: Route, wishes: [Wish], clips: Int) {
+  require stores_holds(route, wishes) and 0 <= clips <= wishes.size
+  claim frames_needed(route, clips) == wishes[..clips].sum(Wish.least)
+
+  if clips > 0 { needs_agree(route, wishes, clips - 1) }
+}
+
 // A wish for each clip, given the length of the leg that leads to each stop.
 pub fn wishes(route: Route, leg_lengths: [F64], pacing: Pacing) -> List<Wish> {
   require not route.stops.is_empty()
   claim can_grant(result) and result.size == 2 * route.stops.size - 1
+
+  // No hold is made up, and none is set aside if they all fit.
+  claim every clip in 0..result.size {
+    result[clip].held is none or result[clip].held == stored_hold(route, clip)
+  }
+
+  claim if holds_fit(route) { stores_holds(route, result) }
 
   distances = leg_lengths.map(length => Size(length.round().to_int_clamped(1, 1_000_000)))
   naturals = natural_lengths(days_of(route), distances, pacing)
@@ -45,6 +86,7 @@ pub fn wishes(route: Route, leg_lengths: [F64], pacing: Pacing) -> List<Wish> {
     }
   })
 
+  proof needs_agree(route, all, all.size)
   settle(edit all)
   all
 }

@@ -15,7 +15,7 @@ pub type ClipLength = Int where shortest_clip <= it <= total_frames
 // A clip would like its `natural` length, unless someone has stretched it, and so `held` it.
 pub data Wish { natural: Size, held: ClipLength? = none }
 
-fn Wish.least(self) -> Int { @held else shortest_clip }
+pub fn Wish.least(self) -> Int { @held else shortest_clip }
 
 // Free clips share the spare frames by how much they'd like beyond the least.
 fn Wish.weight(self) -> Size {
@@ -98,6 +98,8 @@ pub fn stretch(edit wishes: List<Wish>, clip: Int, frames: Int) {
       or (held < frames and wishes.sum(Wish.least) == total_frames))
   claim if has_another_free(old wishes, clip) {
     every i in 0..wishes.size { i == clip or wishes[i] == (old wishes)[i] }
+  } else {
+    every i in 0..wishes.size { i == clip or wishes[i].held is none }
   }
 
   if not has_another_free(wishes, clip) { wishes = wishes.map(wish => Wish { ..wish, held: none }) }
@@ -121,6 +123,7 @@ pub fn settle(edit wishes: List<Wish>) {
   require 1 <= wishes.size <= most_clips
   claim can_grant(wishes) and wishes.size == old wishes.size
   claim if can_grant(old wishes) { wishes == old wishes }
+  claim every i in 0..wishes.size { wishes[i].held is none or wishes[i] == (old wishes)[i] }
 
   while not can_grant(wishes) {
     longest = wishes.filter_map(wish => wish.held).max() else panic("free clips always fit")

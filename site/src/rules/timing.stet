@@ -1,26 +1,87 @@
 // The changes that someone can make to a trek's timing.
 import ./motion { is_pause, stop_of }
-import ./pacing
-import ./timeline
+import ./pacing { frames_needed, holds_fit, stored_hold }
+import ./timeline { shortest_clip, total_frames }
+import ./route { Stop }
 import ./trail { Trail }
 import ./trek { Trek }
 
 pub fn stretch(edit trek: Trek, clip: Int, frames: Int) {
+  require trek.route.stops.size >= 2 and 0 <= clip < 2 * trek.route.stops.size - 1
+  spec clips = 2 * (old trek).route.stops.size - 1
+  claim differ_only_in_holds(trek, old trek) and holds_fit(trek.route)
+
+  // It gets what was asked, unless that's too short or the free clips have nothing left to give.
+  claim stored_hold(trek.route, clip) is some(held)
+    and (held == max(frames, shortest_clip)
+      or (held < frames and frames_needed(trek.route, clips) == total_frames))
+
+  // No other clip gets a new hold, and none loses one if there's a free clip to take up the slack.
+  spec has_slack = holds_fit((old trek).route) and any other in 0..clips {
+    other != clip and stored_hold((old trek).route, other) is none
+  }
+
+  claim every other in 0..clips {
+    other == clip
+      or stored_hold(trek.route, other) == stored_hold((old trek).route, other)
+      or (stored_hold(trek.route, other) is none and not has_slack)
+  }
+
   var wishes = pacing.wishes(trek.route, Trail(trek.route).leg_lengths, trek.pacing)
   timeline.stretch(edit wishes, clip, frames)
-  for i, wish in wishes { hold(edit trek, i, wish.held) }
+  for i, wish in wishes {
+    invariant differ_only_in_holds(trek, old trek)
+    invariant every done in 0..i { stored_hold(trek.route, done) == wishes[done].held }
+
+    hold(edit trek, i, wish.held)
+  }
+
+  proof pacing.needs_agree(trek.route, wishes, wishes.size)
 }
 
-pub fn release(edit trek: Trek, clip: Int) { hold(edit trek, clip, none) }
+pub fn release(edit trek: Trek, clip: Int) {
+  require 0 <= clip < 2 * trek.route.stops.size - 1
+  claim differ_only_in_holds(trek, old trek) and stored_hold(trek.route, clip) is none
+  claim every other in 0..2 * trek.route.stops.size - 1 {
+    other == clip or stored_hold(trek.route, other) == stored_hold((old trek).route, other)
+  }
+
+  hold(edit trek, clip, none)
+}
 
 pub fn release_all(edit trek: Trek) {
-  for clip in 0..2 * trek.route.stops.size - 1 { release(edit trek, clip) }
+  claim differ_only_in_holds(trek, old trek)
+  claim every clip in 0..2 * trek.route.stops.size - 1 { stored_hold(trek.route, clip) is none }
+
+  for clip in 0..2 * trek.route.stops.size - 1 {
+    invariant differ_only_in_holds(trek, old trek)
+    invariant every done in 0..clip { stored_hold(trek.route, done) is none }
+
+    release(edit trek, clip)
+  }
 }
 
 fn hold(edit trek: Trek, clip: Int, length: timeline.ClipLength?) {
+  require 0 <= clip < 2 * trek.route.stops.size - 1
+  claim differ_only_in_holds(trek, old trek) and stored_hold(trek.route, clip) == length
+  claim every other in 0..2 * trek.route.stops.size - 1 {
+    other == clip or stored_hold(trek.route, other) == stored_hold((old trek).route, other)
+  }
+
   if is_pause(clip) {
     trek.route.hold_pause(stop_of(clip), length)
   } else {
     trek.route.hold_leg(stop_of(clip), length)
   }
 }
+
+// Changing the timing must never cost someone their route, their names or their settings.
+spec fn differ_only_in_holds(a: Trek, b: Trek) -> Bool {
+  identical(a, Trek { ..b, route: a.route })
+    and a.route.stops.size == b.route.stops.size
+    and every i in 0..a.route.stops.size {
+      identical(without_holds(a.route.stops[i]), without_holds(b.route.stops[i]))
+    }
+}
+
+spec fn without_holds(stop: Stop) -> Stop { Stop { ..stop, held_leg: none, held_pause: none } }
