@@ -1,11 +1,15 @@
 // Everything about a trek's animation that doesn't depend on how it's painted.
 import ./lettering { meters }
 import ./motion { Motion, is_pause, leg_clip, pause_clip, stop_of }
+import ./name_promises {
+  are_apart, gives_way_fairly, is_inside_map, is_off_the_stops, is_off_the_trail_ahead,
+  is_one_for_each_name, is_there_for_a_pause,
+}
 import ./names
 import ./pacing { holds_fit, stored_hold }
 import ./placement { Label }
 import ./route { Stop }
-import ./stage { Vector, stage_width }
+import ./stage { Point, Vector, stage_width }
 import ./timeline { Frame, Timeline, Wish }
 import ./trail { Trail }
 import ./trek { Trek }
@@ -28,10 +32,31 @@ pub type Film {
     }
   }
 
+  // Each named place has one label, and so one box for the whole film. No two overlap in any frame.
+  claim is_one_for_each_name(@labels, @trek.route) and are_apart(@labels)
+  // A name that's shown is on the map, and is never on a stop or on the trail ahead.
+  claim every label in @labels {
+    if label.spot is some(spot) {
+      is_inside_map(spot.box)
+        and is_off_the_stops(spot.box, @trek.route)
+        and is_off_the_trail_ahead(spot, @motion)
+    }
+  }
+  claim every label in @labels {
+    if label.spot is some(spot) {
+      is_there_for_a_pause(spot, label.request.stop, @trek.route, @motion)
+    }
+  }
+
 // There's no film until the route has a stop.
 pub fn Film.of(trek: Trek) -> Film? {
   claim (result is none) == trek.route.stops.is_empty()
   claim if result is some(film) { identical(film.trek, trek) }
+  claim if result is some(film) {
+    every label in film.labels {
+      gives_way_fairly(label, film.labels, trek.route, names.all_obstacles(trek.route, film.motion))
+    }
+  }
 
   if trek.route.stops.is_empty() { return none }
   trail = Trail(trek.route)
@@ -50,7 +75,20 @@ pub fn Film.label_of(self, stop: Int) -> read Label? {
 
 // The stops whose names found no clear space.
 pub fn Film.crowded_out(self) -> List<Int> {
+  // No name goes missing unreported, and none is reported that's shown.
+  claim every stop in @trek.route.stops {
+    if not stop.place.name.is_blank() {
+      @shows_name_at(stop.at) != any reported in result { @stop(reported).at == stop.at }
+    }
+  }
+
   @labels.filter(label => label.spot is none).map(label => label.request.stop)
+}
+
+pub spec fn Film.shows_name_at(self, at: Point) -> Bool {
+  any label in @labels {
+    @stop(label.request.stop).at == at and label.spot is not none
+  }
 }
 
 pub fn Film.stop_name(self, stop: Int) -> Text {

@@ -1,3 +1,4 @@
+import json
 import vectors { vec2 }
 import ./placement { Rect }
 import ./route { Place, Priority, Route }
@@ -74,8 +75,21 @@ fn pen_for_one(first: Priority, second: Priority) -> Film {
 }
 
 test "when two names compete, the one with the lower priority is reported" {
-  expect pen_for_one(:high, :low).crowded_out() == [1]
-  expect pen_for_one(:normal, :high).crowded_out() == [0]
+  for (higher, lower) in [(Priority.high, Priority.normal), (:high, :low), (:normal, :low)] {
+    expect pen_for_one(higher, lower).crowded_out() == [1]
+    expect pen_for_one(lower, higher).crowded_out() == [0]
+  }
+}
+
+test "between equal priorities, the later stop wins" {
+  for priority in Priority.all { expect pen_for_one(priority, priority).crowded_out() == [0] }
+}
+
+test "a place that a file names only on its second visit still gets its name" {
+  text = json.encode(route_through([(100, 200), (400, 200), (100, 200)]))
+  (before, some(after)) = text.cut_text("Trailhead") else panic("that's the first stop's name")
+  film = film_of(json.decode<Route>("{before}{after}"))
+  expect film.label_of(2)?.spot?.from == film.motion.pause_start(2) - 8
 }
 
 fn distance(box: Rect, point: Vector) -> F64 {

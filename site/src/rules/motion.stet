@@ -41,6 +41,7 @@ pub fn Motion.position(self, frame: Frame) -> Int {
 fn eased(distance: Int, elapsed: Int, frames: Int) -> Int {
   require distance > 0 and 0 <= elapsed < frames
   claim 0 <= result < distance
+  claim result == distance * progress(elapsed, frames) / (2 * frames * frames * frames)
 
   left = frames - elapsed
   whole = 2 * frames * frames * frames
@@ -49,3 +50,30 @@ fn eased(distance: Int, elapsed: Int, frames: Int) -> Int {
 }
 
 expect [0, 25, 50, 75, 99].map(elapsed => eased(1000, elapsed, 100)) == [0, 203, 500, 796, 994]
+
+pub proof fn never_goes_back(motion: Motion, earlier: Frame, later: Frame) {
+  require earlier <= later
+  claim motion.position(earlier) <= motion.position(later)
+
+  clip = motion.timeline.clip_at(earlier)
+  if clip == motion.timeline.clip_at(later) and not is_pause(clip) {
+    distance = motion.trail.position_of(stop_of(clip)) - motion.trail.position_of(stop_of(clip) - 1)
+    start = motion.timeline.start(clip)
+    easing_never_goes_back(distance, earlier - start, later - start, motion.timeline.length(clip))
+  }
+}
+
+proof fn easing_never_goes_back(distance: Int, a: Int, b: Int, frames: Int) {
+  require 0 < distance <= Int.max_value() and 0 <= a <= b < frames <= 1200
+  claim eased(distance, a, frames) <= eased(distance, b, frames)
+
+  prove 3 * frames * (a + b) >= 2 * (a * a + a * b + b * b)
+  prove progress(b, frames) - progress(a, frames)
+    == (b - a) * (frames * frames + 3 * frames * (a + b) - 2 * (a * a + a * b + b * b))
+  prove progress(a, frames) <= progress(b, frames)
+  prove distance * progress(a, frames) <= distance * progress(b, frames)
+}
+
+spec fn progress(elapsed: Int, frames: Int) -> Int {
+  elapsed * (frames * frames + 3 * frames * elapsed - 2 * elapsed * elapsed)
+}

@@ -2,10 +2,14 @@
 import math { tau }
 import vectors { vec2 }
 import ./lettering { label_height, label_width }
-import ./motion { Motion }
+import ./motion { Motion, never_goes_back }
+import ./name_promises {
+  are_apart, comes_within, gives_way_fairly, is_inside_map, is_off_the_stops,
+  is_off_the_trail_ahead, is_one_for_each_name, is_past, is_there_for_a_pause, may_displace,
+}
 import ./placement { Choice, Label, Rect, Request, Spot }
 import ./route { Route }
-import ./stage { Vector, map_height, stage_width }
+import ./stage { Point, Vector, map_height, stage_width }
 import ./timeline { frames_per_second, last_frame, total_frames }
 import ./trail { units_per_step }
 
@@ -31,25 +35,141 @@ const cost_of_waiting = 200
 
 // A label for each place that has a name, in the order that they're first reached.
 pub fn labels(route: Route, motion: Motion) -> List<Label> {
-  trail = trail_ahead(motion)
-  var requests = List<Request>()
-  for i, stop in route.stops {
-    if route.stop_at(stop.at) == i and not stop.place.name.is_blank() {
-      requests.push(request(route, motion, i, trail))
+  require motion.trail.marks.size == route.stops.size
+  claim is_one_for_each_name(result, route)
+  claim are_apart(result)
+  claim every label in result {
+    if label.spot is some(spot) {
+      is_there_for_a_pause(spot, label.request.stop, route, motion) and is_inside_map(spot.box)
     }
+  }
+
+  claim every label in result {
+    if label.spot is some(spot) {
+      is_off_the_stops(spot.box, route) and is_off_the_trail_ahead(spot, motion)
+    }
+  }
+
+  claim every label in result {
+    gives_way_fairly(label, result, route, all_obstacles(route, motion))
+  }
+
+  trail = trail_ahead(motion)
+  asked = requests_for(route, motion, trail)
+  in_the_way = obstacles(route, trail)
+  by_rank = placement.place(asked, in_the_way)
+  spec placed = by_rank
+  prove every label in placed { is_sound(label.request, route, motion) }
+  prove every later in 0..placed.size {
+    every earlier in 0..later { placed[earlier].request.stop != placed[later].request.stop }
+  }
+
+  prove every later in 0..placed.size {
+    every earlier in 0..later {
+      may_displace(placed[earlier].request.stop, placed[later].request.stop, route)
+    }
+  }
+
+  in_order = by_rank.sorted_by(label => label.request.stop)
+  prove every i in 0..placed.size { gives_way_fairly(placed[i], in_order, route, in_the_way) } by {
+    is_fair_in_any_order(placed[i], placed[..i], in_order, route, in_the_way)
+  }
+
+  in_order
+}
+
+proof fn is_fair_in_any_order(
+  label: Label,
+  ahead: [Label],
+  all: [Label],
+  route: Route,
+  in_the_way: [Spot],
+) {
+  require placement.is_fair(label, ahead, in_the_way)
+  require every rival in ahead {
+    all.has(rival) and may_displace(rival.request.stop, label.request.stop, route)
+  }
+
+  claim gives_way_fairly(label, all, route, in_the_way)
+}
+
+fn requests_for(route: Route, motion: Motion, trail: [Spot]) -> List<Request> {
+  require motion.trail.marks.size == route.stops.size
+  claim every asked in result { is_sound(asked, route, motion) }
+  claim every i in 0..route.stops.size {
+    if needs_label(route, i) {
+      any asked in result { asked.stop == i }
+    }
+  }
+
+  claim every later in 0..result.size {
+    every earlier in 0..later { result[earlier].stop < result[later].stop }
+  }
+
+  var requests = List<Request>()
+  for i in 0..route.stops.size {
+    invariant every asked in requests { asked.stop < i }
+
+    if needs_label(route, i) { requests.push(request(route, motion, i, trail)) }
+  }
+
+  requests
+}
+
+fn needs_label(route: Route, stop: Int) -> Bool {
+  first_named_visit(route, route.stops[stop].at) == stop
+}
+
+// A file that was edited by hand may name a place on only some of its visits.
+fn first_named_visit(route: Route, at: Point) -> Int? {
+  route.stops.find_where(stop => stop.at == at and not stop.place.name.is_blank())
+}
+
+spec fn is_sound(asked: Request, route: Route, motion: Motion) -> Bool {
+  0 <= asked.stop < route.stops.size
+    and needs_label(route, asked.stop)
+    and asked.rank == route.stops[asked.stop].place.priority.rank
+    and every choice in asked.choices {
+      is_inside_map(choice.spot.box)
+        and is_there_for_a_pause(choice.spot, asked.stop, route, motion)
+    }
+}
+
+// The trail ahead, the stops and the scale bar.
+pub spec fn all_obstacles(route: Route, motion: Motion) -> [Spot] {
+  obstacles(route, trail_ahead(motion))
+}
+
+fn obstacles(route: Route, trail: [Spot]) -> List<Spot> {
+  claim result.size == trail.size + route.stops.size + 1
+  claim every i in 0..trail.size { result[i] == trail[i] }
+  claim every i in 0..route.stops.size {
+    spot = result[trail.size + i]
+    at = route.stops[i].at.vector()
+    spot.from == 0 and spot.until == total_frames and fences(spot.box, 12.0, at, at)
   }
 
   symbols = route.stops.map(stop => around(stop.at.vector(), stop.at.vector(), stop_clearance))
   fixed = (symbols + [scale_bar]).map(box => Spot { box, from: 0, until: total_frames })
-  placement.place(requests, trail + fixed).sorted_by(label => label.request.stop)
+  trail + fixed
 }
 
 // Each step of the trail is an obstacle until the marker has left it behind.
 fn trail_ahead(motion: Motion) -> List<Spot> {
+  claim result.size == motion.trail.points.size - 1
+  claim every end in 1..motion.trail.points.size { guards_step(result[end - 1], motion, end) }
+
   points = motion.trail.points
   var spots = List<Spot>(), frame = 0
   for end in 1..points.size {
+    invariant spots.size == end - 1 and 0 <= frame <= last_frame
+    invariant every done in 1..end { guards_step(spots[done - 1], motion, done) }
+
     while frame < last_frame and motion.position(frame) <= end * units_per_step { frame += 1 }
+    prove every later in frame + 1..total_frames { is_past(motion, later, end) } by {
+      never_goes_back(motion, frame, later)
+    }
+
     box = around(points[end - 1], points[end], trail_clearance)
     spots.push(Spot { box, from: 0, until: frame + 1 })
   }
@@ -57,17 +177,54 @@ fn trail_ahead(motion: Motion) -> List<Spot> {
   spots
 }
 
-fn around(a: Vector, b: Vector, clearance: F64) -> Rect {
-  Rect {
-    left: (min(a.x, b.x) - clearance).floor().to_int_clamped(),
-    top: (min(a.y, b.y) - clearance).floor().to_int_clamped(),
-    right: (max(a.x, b.x) + clearance).ceil().to_int_clamped(),
-    bottom: (max(a.y, b.y) + clearance).ceil().to_int_clamped(),
+spec fn guards_step(obstacle: Spot, motion: Motion, end: Int) -> Bool {
+  points = motion.trail.points
+  1 <= end < points.size
+    and fences(obstacle.box, 9.0, points[end - 1], points[end])
+    and obstacle.from == 0
+    and every frame in obstacle.until..total_frames { is_past(motion, frame, end) }
+}
+
+// Whether no box can come within `gap` of a line without overlapping the fence.
+spec fn fences(fence: Rect, gap: F64, a: Vector, b: Vector) -> Bool {
+  every box: Rect {
+    if comes_within(box, gap, a, b) { box.overlaps(fence) }
   }
+}
+
+fn around(a: Vector, b: Vector, clearance: F64) -> Rect {
+  claim fences(result, clearance, a, b)
+
+  Rect {
+    left: pixel_below(min(a.x, b.x) - clearance),
+    top: pixel_below(min(a.y, b.y) - clearance),
+    right: pixel_above(max(a.x, b.x) + clearance),
+    bottom: pixel_above(max(a.y, b.y) + clearance),
+  }
+}
+
+fn pixel_below(edge: F64) -> Int {
+  claim every pixel in 0..=stage_width {
+    if edge < F64(pixel) { result < pixel }
+  }
+
+  edge.floor().to_int_clamped()
+}
+
+fn pixel_above(edge: F64) -> Int {
+  claim every pixel in 0..=stage_width {
+    if F64(pixel) < edge { pixel < result }
+  }
+
+  edge.ceil().to_int_clamped()
 }
 
 // A place that has no room on the first visit gets another chance on each later one.
 fn request(route: Route, motion: Motion, first_visit: Int, trail: [Spot]) -> Request {
+  require motion.trail.marks.size == route.stops.size and 0 <= first_visit < route.stops.size
+  claim result.stop == first_visit
+  claim if needs_label(route, first_visit) { is_sound(result, route, motion) }
+
   stop = route.stops[first_visit]
   boxes = boxes_near(stop.at.vector(), label_width(stop.place)).map(((box, cost)) => {
     (box, cost + if trail.any(step => step.box.overlaps(box)) { cost_of_covering } else { 0 })
@@ -90,6 +247,9 @@ fn request(route: Route, motion: Motion, first_visit: Int, trail: [Spot]) -> Req
 
 // The boxes round a stop that are on the map, each with its cost.
 fn boxes_near(stop: Vector, width: Int) -> List<(Rect, Int)> {
+  require width > 0
+  claim every near in result { is_inside_map(near.0) }
+
   var boxes = List<(Rect, Int)>()
   for ring, gap in gaps {
     for turn in 0..directions {

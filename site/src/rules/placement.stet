@@ -51,7 +51,7 @@ pub fn place(requests: [Request], obstacles: [Spot]) -> List<Label> {
 
 // A label is judged only against those `ahead` of it, whose rank is at least its own. It clashes
 // with none of them, and only they or an obstacle can make it leave early or go without.
-spec fn is_fair(label: Label, ahead: [Label], obstacles: [Spot]) -> Bool {
+pub spec fn is_fair(label: Label, ahead: [Label], obstacles: [Spot]) -> Bool {
   choices = label.request.choices
   spot = label.spot
     else return every choice in choices { is_blocked(choice.spot, ahead, obstacles) }
