@@ -22,7 +22,7 @@ test "the way out and the way back lie side by side" {
 }
 
 test "three passes get three lanes" {
-  expect lanes_of([(100, 200), (400, 200), (100, 200), (400, 200)]) == [209.0, 200.0, 191.0]
+  expect lanes_of([(100, 200), (400, 200), (100, 200), (400, 200)]) == [209.0, 191.0, 200.0]
 }
 
 test "a stretch that's walked twice in the same direction gets two lanes" {
@@ -30,11 +30,85 @@ test "a stretch that's walked twice in the same direction gets two lanes" {
   expect (found[0], found[3]) == (204.5, 195.5)
 }
 
-test "a way back that's drawn a little to either side gets the same gap" {
+test "a way back that's drawn a little to either side gets the same gap, on that side" {
   for miss in [-5, 5] {
     found = lanes_of([(100, 200), (400, 200), (400, 200 + miss), (100, 200 + miss)])
-    expect (found[0] - found[2]).is_near(9.0, 0.2)
+    expect (found[2] - found[0]).is_near(if miss > 0 { 9.0 } else { -9.0 }, 0.2)
   }
+}
+
+fn leg_line(trail: Trail, to: Int) -> List<Vector> {
+  trail.points[trail.marks[to - 1]..trail.marks[to] + 1]
+}
+
+// Whether the line through a and b has c on one side and d on the other.
+fn separates(a: Vector, b: Vector, c: Vector, d: Vector) -> Bool {
+  (b - a).cross(c - a) * (b - a).cross(d - a) < 0.0
+}
+
+fn crossings(trail: Trail, first: Int, second: Int) -> Int {
+  (one, other) = (leg_line(trail, first), leg_line(trail, second))
+  var count = 0
+  for i in 1..one.size {
+    for j in 1..other.size {
+      (a, b, c, d) = (one[i - 1], one[i], other[j - 1], other[j])
+      if separates(a, b, c, d) and separates(c, d, a, b) { count += 1 }
+    }
+  }
+
+  count
+}
+
+// Whether the first two legs never cross, and are a lane apart except near the stops.
+fn are_side_by_side(route: Route) -> Bool {
+  trail = Trail(route)
+  (out, back) = (leg_line(trail, 1), leg_line(trail, 2))
+  crossings(trail, 1, 2) == 0
+    and out[6..out.size - 6].all(at => back.all(other => (at - other).length() > 7.0))
+}
+
+fn out_and_back_by(bends: [Point]) -> Route {
+  var route = route_through([(100, 300), (700, 300)])
+  route.extend(bends, point(100, 300))
+  route
+}
+
+test "a way back that bows to either side isn't braided with the way out" {
+  expect are_side_by_side(out_and_back_by([point(400, each(270..331))]))
+}
+
+test "a way back that leaves the way out only in the middle keeps to that side throughout" {
+  bends = [(600, 300), (500, 300), (400, each(270, 330)), (300, 300), (200, 300)]
+  var route = route_through([(100, 300), (700, 300)])
+  for (x, y) in bends { route.extend([], point(x, y)) }
+  trail = Trail(route)
+  for leg in 2..=6 { expect crossings(trail, 1, leg) == 0 }
+}
+
+test "a way back that was drawn across the way out crosses it just once" {
+  miss = each(-8, -3, 3, 8)
+  route = out_and_back_by([point(550, 300 + miss), point(260, 300 - miss)])
+  expect crossings(Trail(route), 1, 2) == 1
+}
+
+test "a traced way back that's walked again makes three lanes that don't cross" {
+  bend = point(400, each(280, 288, 296, 304, 312, 320))
+  var route = out_and_back_by([bend])
+  route.extend([bend], point(700, 300))
+  trail = Trail(route)
+  expect [crossings(trail, 1, 2), crossings(trail, 1, 3), crossings(trail, 2, 3)] == [0, 0, 0]
+}
+
+type Bow = Int where -80 <= it <= 80
+type Miss = Int where -20 <= it <= 20
+
+test "a curve that's traced back in any direction isn't braided" (turn: u8, bow: Bow, miss: Miss) {
+  (middle, along) = (vec2(640.0, 285.0), vec2(F64(turn).cos(), F64(turn).sin()))
+  (start, end) = (Point.near(middle - along * 200.0), Point.near(middle + along * 200.0))
+  var route = route_through([(start.x, start.y)])
+  route.extend([Point.near(middle + along.perpendicular() * F64(bow))], end)
+  route.extend([Point.near(middle + along.perpendicular() * F64(bow + miss))], start)
+  expect are_side_by_side(route)
 }
 
 test "trails that only cross aren't moved" {
