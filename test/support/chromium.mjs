@@ -1,0 +1,73 @@
+// Serves the built site, and opens it in Chromium for a script.
+import assert from "node:assert/strict"
+import { spawn } from "node:child_process"
+import { once } from "node:events"
+import { existsSync, mkdtempSync, readFileSync, rmSync } from "node:fs"
+import { createServer } from "node:http"
+import { tmpdir } from "node:os"
+import { extname, join } from "node:path"
+
+const types = { ".html": "text/html", ".js": "text/javascript", ".mjs": "text/javascript" }
+
+const server = createServer((request, response) => {
+  const path = new URL(request.url, "http://localhost").pathname
+  const file = join(process.env.SITE, path === "/" ? "index.html" : path)
+  if (!existsSync(file)) return response.writeHead(404).end()
+  response.writeHead(200, { "content-type": types[extname(file)] ?? "application/octet-stream" })
+  response.end(readFileSync(file))
+}).listen(0, "127.0.0.1")
+await once(server, "listening")
+
+// Chromium's sandbox can't start for root, as in a container.
+const profile = mkdtempSync(join(tmpdir(), "trek-"))
+const flags = ["--headless", "--remote-debugging-pipe", `--user-data-dir=${profile}`]
+if (process.getuid() === 0) flags.push("--no-sandbox")
+const chromium = spawn(process.env.CHROME_PATH ?? "chromium", flags, {
+  stdio: ["ignore", "ignore", "ignore", "pipe", "pipe"],
+  timeout: 300_000,
+})
+
+// The DevTools protocol's messages are JSON, with a zero byte after each.
+const waiting = []
+export const downloads = []
+let unread = ""
+chromium.stdio[4].on("data", text => {
+  const messages = (unread + text).split("\0")
+  unread = messages.pop()
+  for (const message of messages.map(JSON.parse)) {
+    waiting[message.id]?.(message)
+    if (message.method === "Browser.downloadWillBegin") downloads.push(message.params.suggestedFilename)
+  }
+})
+const exited = once(chromium, "exit")
+
+async function call(method, params, sessionId) {
+  const answer = new Promise(resolve => waiting.push(resolve))
+  chromium.stdio[3].write(JSON.stringify({ id: waiting.length - 1, method, params, sessionId }) + "\0")
+  const { result, error } = await Promise.race([answer, exited.then(() => ({ error: "it exited" }))])
+  assert.ok(result && !result.exceptionDetails, JSON.stringify(error ?? result.exceptionDetails))
+  return result
+}
+
+// Gives `steps` a function that runs another in the page.
+export async function withPage(steps) {
+  try {
+    await call("Browser.setDownloadBehavior", { behavior: "deny", eventsEnabled: true })
+    const { targetId } = await call("Target.createTarget", { url: "about:blank" })
+    const { sessionId } = await call("Target.attachToTarget", { targetId, flatten: true })
+
+    // The page itself never plays a video, so its content policy doesn't allow that.
+    await call("Page.setBypassCSP", { enabled: true }, sessionId)
+    await call("Page.navigate", { url: `http://127.0.0.1:${server.address().port}/` }, sessionId)
+    await steps(async (code, argument) => {
+      const expression = `(${code})(${JSON.stringify(argument)})`
+      const run = { expression, awaitPromise: true, returnByValue: true }
+      return (await call("Runtime.evaluate", run, sessionId)).result.value
+    })
+  } finally {
+    chromium.kill()
+    await exited
+    server.close()
+    rmSync(profile, { recursive: true, force: true, maxRetries: 10 })
+  }
+}
