@@ -92,6 +92,15 @@ test "a place that a file names only on its second visit still gets its name" {
   expect film.label_of(2)?.spot?.from == film.motion.pause_start(2) - 8
 }
 
+type Letters = Int where 1 <= it <= 40
+
+// The claims would all hold of a film that reported every name.
+test "a name with the map to itself is shown, wherever its stop is" (at: Point, letters: Letters) {
+  var route = route_through([(at.x, at.y)])
+  route.describe(at, Place { name: "富".repeat(letters), height: 0 })
+  expect film_of(route).label_of(0)?.spot is not none
+}
+
 fn distance(box: Rect, point: Vector) -> F64 {
   nearest = point.max(vec2(F64(box.left), F64(box.top))).min(vec2(F64(box.right), F64(box.bottom)))
   (point - nearest).length()
