@@ -19,20 +19,28 @@ Treks are kept in the browser, and can be saved as files. The landscape is inven
 
 ## The rules, and how they're checked
 
-The proofs are about the functions in site/src/rules, for calls that return. What the page paints from their answers is only tested.
+The proofs are about a `Film`, which says what each frame shows, and the functions that make it. They cover the calls that return, so they don't rule out a panic. What the page paints or lists from a film is only tested.
 
 | Rule | Proved | Only tested |
 |-|-|-|
 | The length stays fixed | Every timeline is 1,200 frames, with no gap, and no clip under 6 frames. | Playback and the exported video last 40 seconds. |
-| The marker reaches each stop on the frame where its pause begins | It's short of the stop on every earlier frame, and on the stop's own point throughout the pause. | It never goes backward along a leg. |
-| Stretching a clip shares the rest among the others | The clip gets what was asked, unless that's too short or the free clips have no more to give. Other held clips stay as they are, if any other is free. Free clips share the spare frames by weight, to within a frame. | Working out the weights, so that the days are even or go by distance. Storing the holds in the trek. |
-| Names stay clear of the trail ahead, and of each other | In no frame does a name's box overlap another's, or any obstacle that it was given. | Turning the trail ahead and the stops into those obstacles. |
-| A name with no clear space is reported, and lower priorities give way first | Every name that asks gets a spot or is marked as having none. It goes without, or leaves early, only because of an obstacle or a name of at least its own priority. | Making the 48 candidate spots round each stop, and showing the report. |
-| Names never jump while visible | There's no claim. A name has one box for the whole film, so its type has no way to say that it moves. | Each place has one name, however often it's visited. |
+| The marker reaches each stop on the frame where its pause begins | It's short of the stop on every earlier frame, and on the stop's own point throughout the pause. It never goes backward. | It's painted there, and the caption has that stop's day, name and height. |
+| Stretching a clip shares the rest among the others | The trek stores what was asked, unless that's too short or the free clips have no more to give, and its film has just that length. Other holds stay as they are, if they fitted and another clip is free. Stretching and releasing change nothing in a trek but its holds. Free clips share the spare frames by weight, to within a frame. | Working out the weights, so that the days are even or go by distance. Turning a drag or typed seconds into frames, and saving the trek. |
+| Names stay clear of the trail ahead, and of each other | In every frame, a name's box is on the map, overlaps no other's, and is at least 9 pixels from the trail ahead and 12 from every stop. | The painted words keep clear too, even if they have to be narrowed. Names keep off the scale bar. |
+| A name with no clear space is reported | Each named place is either shown throughout one of its pauses, or is on the list to report, and never both. | A name is shown when there's room. The page shows the list, and paints each name for the time that it gives, with the right height. |
+| Lower priorities give way first | A name goes without only if each spot that it tried is taken by an obstacle, or by a name of at least its priority. Only those make it leave early. High is above Normal, and Normal above Low. | Making the 48 spots to try round each stop, and making no needless obstacles. |
+| Names never jump while visible | Each named place has just one label, however often it's visited. A label has at most one box for the whole film. | Its words are painted at the same point in every frame. |
 | Days never run backward | Every route keeps its days in order. | |
-| Stretches walked twice are offset, and the profile matches the map | | Both, by examples and by reading back the canvas. |
+| Stretches walked twice are offset, and the profile matches the map | However the lanes shift it, the line goes through every stop. | A way back, exact or traced by hand, lies beside the way out and isn't braided with it. The profile is checked by examples and by reading back the canvas. |
 
-Page tests cover drawing, stretching, the forms, interrupted gestures, undo, two tabs, files and a phone's screen. test/video.mjs exports the sample in Chromium, plays the file back, and checks its length and the frame of one arrival. It needs `chromium` on the PATH, or CHROME_PATH.
+These are checked as the page runs: the range of each height, day and width that's typed or read from a file, and a saved route's size and order of days.
+
+Page tests cover drawing, stretching, the forms and their advice, interrupted gestures, undo, two tabs, files and a phone's screen. Two scripts drive the built site, and need `chromium` on the PATH, or CHROME_PATH:
+
+- test/painting.mjs watches what's sent to the canvas in all 1,200 frames of one crowded trek, and measures the names in their real font.
+- test/video.mjs exports the sample, plays the file back, and checks its length and the frame of one arrival.
+
+The whole check is:
 
     stet prove --thorough && stet test --thorough --scripts
 
@@ -43,6 +51,7 @@ Page tests cover drawing, stretching, the forms, interrupted gestures, undo, two
 - A route has at most 100 stops, since no clip is under a fifth of a second.
 - Stretching the last free clip releases the others. If adding or removing a stop leaves holds that can't all be kept, the longest are set aside.
 - Stops at the same point are one place, with one name and height. A blank name gets no label.
+- Where the trail runs over itself, each pass keeps the side that it was drawn on. An exact return goes on the left of the way out.
 - A name fades in just before the marker arrives, and stays until a name of at least its priority needs the room. Between equals, the later stop wins. If there's no room on the first visit, it tries the later ones.
 - As a last resort, a name lies over trail that has been walked. The thin line from a distant name to its stop, and the ripple on arrival, may cross anything.
 - Names are placed one at a time, so one may be reported though a different arrangement would have fitted them all.
@@ -51,7 +60,7 @@ Page tests cover drawing, stretching, the forms, interrupted gestures, undo, two
 
 ## The code
 
-- **site/src/rules** has no vars or views. A `Trek` has a `Route`, which becomes a `Trail` and a `Timeline`. Those make a `Motion`, and with the labels, a `Film`.
+- **site/src/rules** has no vars or views. A `Trek` has a `Route`, which becomes a `Trail` and a `Timeline`. Those make a `Motion`, and with the labels, a `Film`. name_promises.stet has the wording of its claims about names.
 - **site/src/paint** paints one frame of a film, for both the preview and the video.
 - **site/src/editor** has the state and the views. Every change goes through project.stet.
 
