@@ -104,7 +104,12 @@ fn Survey.neighbor(self, at: Int, other: Int) -> Neighbor {
   along = (@headings[at] + @headings[other] * if is_oncoming { -1.0 } else { 1.0 }) * 0.5
   to_left = (@line[other] - @line[at]).cross(along)
   if to_left.abs() < least_offset {
-    Neighbor { at: other, is_oncoming, is_on_left: other > at or is_oncoming, seen_from: @line.size }
+    Neighbor {
+      at: other,
+      is_oncoming,
+      is_on_left: other > at or is_oncoming,
+      seen_from: @line.size,
+    }
   } else {
     Neighbor { at: other, is_oncoming, is_on_left: to_left > 0.0, seen_from: 0 }
   }

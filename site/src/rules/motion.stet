@@ -67,13 +67,10 @@ proof fn easing_never_goes_back(distance: Int, a: Int, b: Int, frames: Int) {
   require 0 < distance <= Int.max_value() and 0 <= a <= b < frames <= 1200
   claim eased(distance, a, frames) <= eased(distance, b, frames)
 
-  prove 3 * frames * (a + b) >= 2 * (a * a + a * b + b * b)
-  prove progress(b, frames) - progress(a, frames)
-    == (b - a) * (frames * frames + 3 * frames * (a + b) - 2 * (a * a + a * b + b * b))
   prove progress(a, frames) <= progress(b, frames)
-  prove distance * progress(a, frames) <= distance * progress(b, frames)
 }
 
+// The part of the distance that `eased` has covered, out of twice the cube of `frames`.
 spec fn progress(elapsed: Int, frames: Int) -> Int {
   elapsed * (frames * frames + 3 * frames * elapsed - 2 * elapsed * elapsed)
 }

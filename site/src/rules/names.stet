@@ -108,8 +108,6 @@ fn requests_for(route: Route, motion: Motion, trail: [Spot]) -> List<Request> {
 
   var requests = List<Request>()
   for i in 0..route.stops.size {
-    invariant every asked in requests { asked.stop < i }
-
     if needs_label(route, i) { requests.push(request(route, motion, i, trail)) }
   }
 
@@ -162,9 +160,6 @@ fn trail_ahead(motion: Motion) -> List<Spot> {
   points = motion.trail.points
   var spots = List<Spot>(), frame = 0
   for end in 1..points.size {
-    invariant spots.size == end - 1 and 0 <= frame <= last_frame
-    invariant every done in 1..end { guards_step(spots[done - 1], motion, done) }
-
     while frame < last_frame and motion.position(frame) <= end * units_per_step { frame += 1 }
     prove every later in frame + 1..total_frames { is_past(motion, later, end) } by {
       never_goes_back(motion, frame, later)

@@ -30,7 +30,6 @@ pub fn stretch(edit trek: Trek, clip: Int, frames: Int) {
   var wishes = pacing.wishes(trek.route, Trail(trek.route).leg_lengths, trek.pacing)
   timeline.stretch(edit wishes, clip, frames)
   for i, wish in wishes {
-    invariant differ_only_in_holds(trek, old trek)
     invariant every done in 0..i { stored_hold(trek.route, done) == wishes[done].held }
 
     hold(edit trek, i, wish.held)
@@ -53,12 +52,7 @@ pub fn release_all(edit trek: Trek) {
   claim differ_only_in_holds(trek, old trek)
   claim every clip in 0..2 * trek.route.stops.size - 1 { stored_hold(trek.route, clip) is none }
 
-  for clip in 0..2 * trek.route.stops.size - 1 {
-    invariant differ_only_in_holds(trek, old trek)
-    invariant every done in 0..clip { stored_hold(trek.route, done) is none }
-
-    release(edit trek, clip)
-  }
+  for clip in 0..2 * trek.route.stops.size - 1 { release(edit trek, clip) }
 }
 
 fn hold(edit trek: Trek, clip: Int, length: timeline.ClipLength?) {
