@@ -124,6 +124,9 @@ fn Survey.neighbors(self) -> List<List<Neighbor>> {
 }
 
 fn inherit_sides(edit all: List<List<Neighbor>>, at: Int, from: Int) {
+  // Along an exact return, no side has been seen, so there's none to pass on.
+  if all[from].all(neighbor => neighbor.seen_from == all.size) { return }
+
   var start = 0
   for i in 0..all[at].size {
     here = copy all[at][i]
