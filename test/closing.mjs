@@ -8,19 +8,28 @@ import { join } from "node:path"
 
 const support = name => join(import.meta.dirname, "support", name)
 
-function runScript(steps) {
+function runScript(helper, isPageRight) {
   const scratch = mkdtempSync(join(tmpdir(), "closing-"))
   const script = `
     const { withPage } = await import(${JSON.stringify(support("chromium.mjs"))})
-    await withPage(async () => { ${steps} })`
+    await withPage(async () => { if (!${isPageRight}) throw new Error("the page is " + "wrong") })`
   const { status, stderr } = spawnSync(process.execPath, ["--input-type=module", "--eval", script], {
-    env: { ...process.env, CHROME_PATH: support("untidy_browser.mjs"), TMPDIR: scratch },
+    env: { ...process.env, CHROME_PATH: support("untidy_browser.mjs"), HELPER: helper, TMPDIR: scratch },
     encoding: "utf8",
   })
   return { status, stderr, scratch }
 }
 
-const { status, stderr, scratch } = runScript("")
-assert.equal(status, 0, stderr)
-assert.deepEqual(readdirSync(scratch), [])
-rmSync(scratch, { recursive: true })
+// The hidden helpers go first, so that they've finished by the end.
+const folders = []
+for (const helper of ["hidden", "lingering"]) {
+  for (const isPageRight of [true, false]) {
+    const { status, stderr, scratch } = runScript(helper, isPageRight)
+    assert.equal(status, isPageRight ? 0 : 1, stderr)
+    assert.equal(stderr.includes("the page is wrong"), !isPageRight, stderr)
+    if (helper === "lingering") assert.deepEqual(readdirSync(scratch), [])
+    folders.push(scratch)
+  }
+}
+
+for (const folder of folders) rmSync(folder, { recursive: true })

@@ -1,5 +1,6 @@
 #!/usr/bin/env node
 // Stands in for Chromium, whose helpers go on writing to its folder for a moment after it has gone.
+// If HELPER is "hidden", the helper lets go of the browser's output, so nobody can wait for it.
 import { spawn } from "node:child_process"
 import { once } from "node:events"
 import { createReadStream, mkdirSync, writeFileSync, writeSync } from "node:fs"
@@ -21,7 +22,7 @@ if (process.argv.includes("--helper")) {
 }
 
 const helper = spawn(process.execPath, [process.argv[1], flag, "--helper"], {
-  stdio: ["ignore", "ignore", "inherit", "ipc"],
+  stdio: ["ignore", "ignore", process.env.HELPER === "hidden" ? "ignore" : "inherit", "ipc"],
 })
 await once(helper, "message")
 
