@@ -23,9 +23,13 @@ const profile = mkdtempSync(join(tmpdir(), "trek-"))
 const flags = ["--headless", "--remote-debugging-pipe", `--user-data-dir=${profile}`]
 if (process.getuid() === 0) flags.push("--no-sandbox")
 const chromium = spawn(process.env.CHROME_PATH ?? "chromium", flags, {
-  stdio: ["ignore", "ignore", "ignore", "pipe", "pipe"],
+  stdio: ["ignore", "ignore", "pipe", "pipe", "pipe"],
   timeout: 300_000,
 })
+
+// Chromium's helpers outlive it, and still write to its folder. They share its error output, which
+// closes once the last of them has gone.
+const helpersGone = once(chromium.stderr.resume(), "close")
 
 // The DevTools protocol's messages are JSON, with a zero byte after each.
 const waiting = []
@@ -66,8 +70,17 @@ export async function withPage(steps) {
     })
   } finally {
     chromium.kill()
-    await exited
+    await Promise.all([exited, helpersGone])
     server.close()
-    rmSync(profile, { recursive: true, force: true, maxRetries: 10 })
+    removeProfile()
+  }
+}
+
+// A folder that's left behind says nothing about the page, so it doesn't fail the script.
+function removeProfile() {
+  try {
+    rmSync(profile, { recursive: true, force: true })
+  } catch (error) {
+    console.warn(`${profile} is left behind: ${error.message}`)
   }
 }
