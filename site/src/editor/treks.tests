@@ -1,5 +1,5 @@
 import test_tabs { BrowserTab, css, open_blank_tab, role, wait }
-import ./fixtures { clip_lengths, enter, itinerary, open_with, picture, short_route }
+import ./fixtures { clip_lengths, color_at, enter, itinerary, open_with, picture, short_route }
 
 with test_tabs
 
@@ -52,6 +52,34 @@ test "a saved file opens as another trek, with its timing" {
   tab.type(css("header input[type=file]"), file.name)
   wait(100ms)
   expect clip_lengths(tab) == lengths and titles(tab).size == 2
+}
+
+// It was edited by hand, so that its last stop is at its first, but has another name and height.
+const lukla_and_airstrip = """
+  \{"id": "edited", "route": \{"stops": [
+    \{"at": \{"x": 100, "y": 300}, "place": \{"name": "Lukla", "height": 2860}, "day": 1},
+    \{"at": \{"x": 700, "y": 300}, "place": \{"name": "Namche", "height": 3440}, "day": 1},
+    \{"at": \{"x": 100, "y": 300}, "place": \{"name": "Airstrip", "height": 2000}, "day": 2}
+  ]}}
+  """
+
+test "a file's visits to one point open as one place" {
+  tab = open_with(short_route())
+  tab.add_file("edited.json", "application/json", lukla_and_airstrip)
+  tab.type(css("header input[type=file]"), "edited.json")
+  wait(100ms)
+  expect itinerary(tab) == ["Lukla 2860 1", "Namche 3440 1", "Lukla 2860 2"]
+  expect picture(tab) == "Day 2 · Lukla · 2,860 m · 37.5 km"
+
+  // The marker ends in the second day's color, at 2,860 m on an axis from 2,800 to 3,600.
+  expect color_at(tab, 1248, 684) == (0xf2, 0x9a, 0x0e)
+}
+
+test "a trek that's kept in the browser still opens if its visits to one point disagree" {
+  tab = open_blank_tab()
+  tab.store(:local, "treks", "\{\"treks\": [{lukla_and_airstrip}]}")
+  tab.visit("/")
+  expect itinerary(tab).size == 3 and itinerary(tab)[1] == "Namche 3440 1"
 }
 
 test "a file that isn't a trek is refused" {
