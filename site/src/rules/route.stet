@@ -54,6 +54,12 @@ pub fn Route.is_full(self) -> Bool { @stops.size >= most_stops }
 // The first visit to this point.
 pub fn Route.stop_at(self, point: Point) -> Int? { @stops.find_where(stop => stop.at == point) }
 
+pub spec fn Route.has_one_place_per_point(self) -> Bool {
+  every a in @stops {
+    every b in @stops { a.at != b.at or a.place == b.place }
+  }
+}
+
 // The points of the leg that leads to a stop, with both of its ends.
 pub fn Route.leg_points(self, to: Int) -> List<Point> {
   [@stops[to - 1].at] + @stops[to].bends + [@stops[to].at]

@@ -43,5 +43,8 @@ expect Trek { id: "", title: "" }.file_name("json") == "Untitled trek.json"
 
 // Most fields have defaults, so only a strict reading tells a trek from any other JSON with an id.
 pub fn Trek.read(text: Str) -> Trek? {
+  // Whatever the file says, visits to one point agree about the place.
+  claim if result is some(trek) { trek.route.has_one_place_per_point() }
+
   json.decode_strict<Trek>(text) catch _ { return none }
 }
