@@ -30,6 +30,7 @@ The proofs are about a `Film`, which says what each frame shows, and the functio
 | A name with no clear space is reported | Each named place is either shown throughout one of its pauses, or is on the list to report, and never both. | A name is shown when there's room. The page shows the list, and paints each name for the time that it gives, with the right height. |
 | Lower priorities give way first | A name goes without only if each spot that it tried is taken by an obstacle, or by a name of at least its priority. Only those make it leave early. High is above Normal, and Normal above Low. | Making the 48 spots to try round each stop, and making no needless obstacles. |
 | Names never jump while visible | Each named place has just one label, however often it's visited. A label has at most one box for the whole film. | Its words are painted at the same point in every frame. |
+| A file's visits to one point are one place | In any trek that's read from a file, they have the same name, height, kind and priority. | Which visit they come from, and that such a file isn't refused or otherwise changed. The page's own edits keep them alike. |
 | Days never run backward | Every route keeps its days in order. | |
 | Stretches walked twice are offset, and the profile matches the map | However the lanes shift it, the line goes through every stop. | A way back, exact or traced by hand, lies beside the way out and isn't braided with it. The profile is checked by examples and by reading back the canvas. |
 
@@ -51,6 +52,7 @@ The whole check is:
 - A route has at most 100 stops, since no clip is under a fifth of a second.
 - Stretching the last free clip releases the others. If adding or removing a stop leaves holds that can't all be kept, the longest are set aside.
 - Stops at the same point are one place, with one name and height. A blank name gets no label.
+- When a file is opened, every visit to a point takes the name, height, kind and priority of the first visit that has a name, or of the first visit if none has. Treks that are already kept in the browser open as they are.
 - Where the trail runs over itself, each pass keeps the side that it was drawn on. An exact return goes on the left of the way out.
 - A name fades in just before the marker arrives, and stays until a name of at least its priority needs the room. Between equals, the later stop wins. If there's no room on the first visit, it tries the later ones.
 - As a last resort, a name lies over trail that has been walked. The thin line from a distant name to its stop, and the ripple on arrival, may cross anything.

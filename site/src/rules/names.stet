@@ -114,13 +114,9 @@ fn requests_for(route: Route, motion: Motion, trail: [Spot]) -> List<Request> {
   requests
 }
 
+// A trek that's kept in the browser may name a place on only some of its visits.
 fn needs_label(route: Route, stop: Int) -> Bool {
-  first_named_visit(route, route.stops[stop].at) == stop
-}
-
-// A file that was edited by hand may name a place on only some of its visits.
-fn first_named_visit(route: Route, at: Point) -> Int? {
-  route.stops.find_where(stop => stop.at == at and not stop.place.name.is_blank())
+  route.first_named_visit(route.stops[stop].at) == stop
 }
 
 spec fn is_sound(asked: Request, route: Route, motion: Motion) -> Bool {

@@ -54,6 +54,10 @@ pub fn Route.is_full(self) -> Bool { @stops.size >= most_stops }
 // The first visit to this point.
 pub fn Route.stop_at(self, point: Point) -> Int? { @stops.find_where(stop => stop.at == point) }
 
+pub fn Route.first_named_visit(self, point: Point) -> Int? {
+  @stops.find_where(stop => stop.at == point and not stop.place.name.is_blank())
+}
+
 pub spec fn Route.has_one_place_per_point(self) -> Bool {
   every a in @stops {
     every b in @stops { a.at != b.at or a.place == b.place }
@@ -103,6 +107,17 @@ pub fn Route.walk_back(edit self) {
 
 pub fn Route.describe(edit self, point: Point, place: Place) {
   @stops = @stops.map(stop => if stop.at == point { Stop { ..stop, place } } else { stop })
+}
+
+// In a file that was edited by hand, visits to one point may disagree. The first that has a name
+// decides, or else the very first.
+pub fn Route.unite_visits(edit self) {
+  claim @has_one_place_per_point()
+
+  @stops = @stops.map(stop => {
+    visit = @first_named_visit(stop.at) else @stop_at(stop.at) else panic("this stop is there")
+    Stop { ..stop, place: @stops[visit].place }
+  })
 }
 
 // Later stops keep their distance in days from this one. Earlier ones move only if they have to.

@@ -46,5 +46,7 @@ pub fn Trek.read(text: Str) -> Trek? {
   // Whatever the file says, visits to one point agree about the place.
   claim if result is some(trek) { trek.route.has_one_place_per_point() }
 
-  json.decode_strict<Trek>(text) catch _ { return none }
+  var trek = json.decode_strict<Trek>(text) catch _ { return none }
+  trek.route.unite_visits()
+  trek
 }
