@@ -1,6 +1,7 @@
-// Routes for the other tests to use.
+// Routes for the other tests to use, and ways to measure their trails.
 import ./route { Day, Height, Kind, Place, Priority, Route }
-import ./stage { Point }
+import ./stage { Point, Vector }
+import ./trail { Trail }
 
 pub fn point(x: Int, y: Int) -> Point { Point { x, y } }
 
@@ -50,4 +51,33 @@ pub fn route_after(edits: [Edit]) -> Route {
   }
 
   route
+}
+
+pub fn leg_line(trail: Trail, to: Int) -> List<Vector> {
+  trail.points[trail.marks[to - 1]..trail.marks[to] + 1]
+}
+
+// Whether the line through a and b has c on one side and d on the other. A point that's right on it
+// counts for one side, so that a crossing there isn't missed.
+fn separates(a: Vector, b: Vector, c: Vector, d: Vector) -> Bool {
+  ((b - a).cross(c - a) < 0.0) != ((b - a).cross(d - a) < 0.0)
+}
+
+pub fn crossings(trail: Trail, first: Int, second: Int) -> Int {
+  crossings_of(leg_line(trail, first), leg_line(trail, second))
+}
+
+pub fn crossings_of(one: [Vector], other: [Vector]) -> Int {
+  var count = 0
+  for i in 1..one.size {
+    for j in 1..other.size {
+      (a, b, c, d) = (one[i - 1], one[i], other[j - 1], other[j])
+      if not separates(a, b, c, d) or not separates(c, d, a, b) { continue }
+
+      // Lanes close up to one point at a stop, which isn't a crossing.
+      if a != c and a != d and b != c and b != d { count += 1 }
+    }
+  }
+
+  count
 }

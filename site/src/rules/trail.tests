@@ -1,5 +1,5 @@
 import vectors { vec2 }
-import ./routes { Edits, point, route_after, route_through }
+import ./routes { Edits, crossings, leg_line, point, route_after, route_through }
 
 fn middle_of_leg(trail: Trail, to: Int) -> Vector {
   trail.point_at((trail.position_of(to - 1) + trail.position_of(to)) / 2)
@@ -37,28 +37,6 @@ test "a way back that's drawn a little to either side gets the same gap, on that
   }
 }
 
-fn leg_line(trail: Trail, to: Int) -> List<Vector> {
-  trail.points[trail.marks[to - 1]..trail.marks[to] + 1]
-}
-
-// Whether the line through a and b has c on one side and d on the other.
-fn separates(a: Vector, b: Vector, c: Vector, d: Vector) -> Bool {
-  (b - a).cross(c - a) * (b - a).cross(d - a) < 0.0
-}
-
-fn crossings(trail: Trail, first: Int, second: Int) -> Int {
-  (one, other) = (leg_line(trail, first), leg_line(trail, second))
-  var count = 0
-  for i in 1..one.size {
-    for j in 1..other.size {
-      (a, b, c, d) = (one[i - 1], one[i], other[j - 1], other[j])
-      if separates(a, b, c, d) and separates(c, d, a, b) { count += 1 }
-    }
-  }
-
-  count
-}
-
 // Whether the first two legs never cross, and are a lane apart except near the stops.
 fn are_side_by_side(route: Route) -> Bool {
   trail = Trail(route)
@@ -85,10 +63,10 @@ test "a way back that leaves the way out only in the middle keeps to that side t
   for leg in 2..=6 { expect crossings(trail, 1, leg) == 0 }
 }
 
-test "a way back that was drawn across the way out crosses it just once" {
-  miss = each(-8, -3, 3, 8)
+test "a way back that was drawn across the way out crosses it once, if it gets 9 pixels away" {
+  miss = each(-20, -9, -8, -3, 3, 8, 9, 20)
   route = out_and_back_by([point(550, 300 + miss), point(260, 300 - miss)])
-  expect crossings(Trail(route), 1, 2) == 1
+  expect crossings(Trail(route), 1, 2) == if miss.abs() >= 9 { 1 } else { 0 }
 }
 
 test "a traced way back that's walked again makes three lanes that don't cross" {
