@@ -1,4 +1,5 @@
 import test_tabs { BrowserTab, wait }
+import ../rules/routes { point }
 import ./fixtures { color_at, open_with, short_route }
 
 with test_tabs
@@ -40,6 +41,16 @@ test "a stretch that's walked twice shows both days side by side" {
   tab = open_with(route)
   seek(tab, 1199)
   expect color_at(tab, 800, 305) == second_day and color_at(tab, 800, 295) == third_day
+}
+
+test "a way back that wobbles is painted on one side all the way" {
+  var route = short_route()
+  route.extend([point(950, 302), point(800, 298), point(650, 302)], point(500, 300))
+  tab = open_with(route)
+  seek(tab, 1199)
+  for x in [650, 800, 950] {
+    expect color_at(tab, x, 295) == second_day and color_at(tab, x, 304) == third_day
+  }
 }
 
 test "a name is painted from its stop's pause on, and not long before" {

@@ -1,7 +1,11 @@
 // Lanes are judged on the finished trail, as it's painted.
+import random
+import ./curve
 import ./route { Route }
-import ./routes { crossings, leg_line, point, route_through }
+import ./routes { crossings, crossings_of, leg_line, point, route_through }
+import ./sample
 import ./sketch
+import ./stage { Point }
 import ./trail { Trail }
 
 fn walk(edit route: Route, bends: [(Int, Int)], to: (Int, Int)) {
@@ -91,4 +95,270 @@ test "three passes that wobble get three lanes" {
 test "a way back that's wholly to one side keeps that side" {
   miss = each(-12, -4, -1, 1, 4, 12)
   expect gaps(Trail(back_by([(400, 300 + miss)]))).all(gap => gap * F64(miss) > 0.0)
+}
+
+// The line that a pass is painted as, from one stop to a later one.
+fn painted(trail: Trail, from: Int, to: Int) -> List<Vector> {
+  trail.points[trail.marks[from]..trail.marks[to] + 1]
+}
+
+fn distance_to(line: [Vector], at: Vector) -> F64 {
+  List.filled_by(line.size - 1, i => curve.distance_to_segment(at, line[i], line[i + 1])).min()
+    else panic("a line has two points")
+}
+
+// Whether two lines never cross, and are at least this far apart except near the stops.
+fn lie_apart(one: [Vector], other: [Vector], route: Route, least: F64) -> Bool {
+  crossings_of(one, other) == 0 and one.all(at => {
+    route.stops.any(stop => (stop.at.vector() - at).length() < 24.0)
+      or distance_to(other, at) > least
+  })
+}
+
+// A straight path of 440 pixels through the middle of the map, in any direction.
+data Path { turn: u8 }
+
+fn Path.along(self) -> Vector { vec2(F64(@turn).cos(), F64(@turn).sin()) }
+
+fn Path.point(self, along: Int, right: Int) -> Point {
+  Point.near(
+    vec2(640.0, 285.0) + @along() * F64(along - 220) + @along().perpendicular() * F64(right)
+  )
+}
+
+type Stride = Int where 16 <= it <= 120
+type Wobble = Int where -8 <= it <= 8
+type Detour = Int where -30 <= it <= 30
+type Aim = wobble(Wobble) | detour(Detour)
+data Stroke { stride: Stride, aim: Aim, is_stop: Bool }
+type Strokes = List<Stroke> where it.size <= 12
+
+// The rule, for a way back beside a straight way out. Its sides, in order, are those on which it's
+// drawn 9 pixels or more away. If there are none, it keeps to one side.
+test "lines cross only between partings to opposite sides" (path: Path, strokes: Strokes) {
+  (home, top) = (path.point(0, 0), path.point(440, 0))
+  var route = route_through([(home.x, home.y), (top.x, top.y)]), bends = List<Point>(), along = 440
+  for stroke in strokes {
+    along -= stroke.stride
+    if along < 16 { break }
+    at = path.point(along, match stroke.aim {
+      :wobble(right) => right
+      :detour(right) => right
+    })
+
+    if stroke.is_stop { route.extend(replace(edit bends, []), at) } else { bends.push(at) }
+  }
+
+  route.extend(bends, home)
+  right = (top.vector() - home.vector()).normalize_or_zero().perpendicular()
+  var drawn = List<F64>()
+  for to in 2..route.stops.size {
+    line = curve.smooth(route.leg_points(to).map(Point.vector))
+    drawn += line.map(at => (at - home.vector()).dot(right))
+  }
+
+  // The trail's points are 3 pixels apart, so a peak that only grazes the limit may count or not.
+  sides = sides_beyond(drawn, 9.0)
+  if sides_beyond(drawn, 8.9) != sides or sides_beyond(drawn, 9.6) != sides { return }
+
+  trail = Trail(route)
+  (out, back) = (painted(trail, 0, 1), painted(trail, 1, route.stops.size - 1))
+  expect crossings_of(out, back) == max(sides.size - 1, 0)
+
+  // A lane is left gradually, so the lines come closer where one swings away.
+  if sides.size <= 1 {
+    expect lie_apart(back, out, route, if sides.is_empty() { 6.0 } else { 4.0 })
+  }
+
+  // It sets off on the side of its first parting, or else on the only side that it's drawn on.
+  hints = sides_beyond(drawn, 0.6)
+  side = sides.first()
+    else if hints.size == 1 and sides_beyond(drawn, 0.01) == hints { hints[0] } else { return }
+  expect ((back[2] - out[out.size - 3]).dot(right) > 0.0) == side
+}
+
+// Whether each turn to a new side is to the right, counting only offsets of at least `limit`.
+fn sides_beyond(offsets: [F64], limit: F64) -> List<Bool> {
+  var sides = List<Bool>()
+  for offset in offsets {
+    if offset.abs() >= limit and sides.last() != (offset > 0.0) { sides.push(offset > 0.0) }
+  }
+
+  sides
+}
+
+// Adds a pass along a path, within 3 pixels of it. It stops on the path at each of `stops`.
+fn wander(edit route: Route, edit rng: random.Rng, path: Path, from: Int, stops: [Int]) {
+  var along = from
+  for stop in stops {
+    var bends = List<Point>()
+    loop {
+      stride = 16 + rng.below(70)
+      if (stop - along).abs() < stride + 16 { break }
+      along += if stop > along { stride } else { -stride }
+      bends.push(path.point(along, rng.below(5) - 2))
+    }
+
+    along = stop
+    route.extend(bends, path.point(stop, 0))
+  }
+}
+
+// Walks to and fro, with a list of stops for each pass, and says whether all lie side by side.
+fn are_side_by_side(path: Path, seed: Int, passes: [List<Int>], least: F64) -> Bool {
+  var route = Route(), rng = random.new(seed), ends: List<Int> = [0], along = 0
+  route.extend([], path.point(0, 0))
+  for stops in passes {
+    wander(edit route, edit rng, path, along, stops)
+    along = stops[stops.size - 1]
+    ends.push(route.stops.size - 1)
+  }
+
+  trail = Trail(route)
+  lines = List.filled_by(passes.size, i => painted(trail, ends[i], ends[i + 1]))
+  for i, line in lines {
+    if not lines[..i].all(other => lie_apart(line, other, route, least)) { return false }
+  }
+
+  true
+}
+
+type Passes = Int where 2 <= it <= 5
+type Camp = Int where 1 <= it <= 10
+
+test "passes that wobble lie side by side, through the stops that they share" (
+  path: Path,
+  seed: u16,
+  count: Passes,
+  camp: Camp,
+) {
+  passes = List.filled_by(count, i => List<Int>() + [camp * 40, if i % 2 == 0 { 440 } else { 0 }])
+  expect are_side_by_side(path, seed, passes, 8.0)
+}
+
+test "passes make way for a stop that only one of them visits" (path: Path, seed: u16, camp: Camp) {
+  var passes: List<List<Int>> = [[440], [0], [440]]
+  passes[each(0..3)].insert(0, camp * 40)
+  expect are_side_by_side(path, seed, passes, 8.0)
+}
+
+test "a pass that turns back halfway keeps its side" (path: Path, seed: u16, camp: Camp) {
+  expect are_side_by_side(path, seed, [[440], [camp * 40], [440]], 8.0)
+}
+
+// Bends from one end of the way out to the other, at most `most` pixels from it.
+fn wobbly_bends(edit rng: random.Rng, most: Int) -> List<(Int, Int)> {
+  List.filled_by(5, i => (200 + i * 100, 300 - most + rng.below(2 * most + 1)))
+}
+
+test "two passes that part from each other don't cross a third that's near both" (seed: u16) {
+  var rng = random.new(seed)
+  var route = back_by(wobbly_bends(edit rng, 7).reversed())
+  walk(edit route, wobbly_bends(edit rng, 7), (700, 300))
+  trail = Trail(route)
+  expect crossings(trail, 1, 2) == 0 and crossings(trail, 1, 3) == 0
+}
+
+test "a pass that joins two from one side and leaves by the other crosses each once" (seed: u16) {
+  var rng = random.new(seed)
+  var route = back_by(wobbly_bends(edit rng, 2).reversed())
+  walk(edit route, [], (100, 280))
+  walk(edit route, wobbly_bends(edit rng, 2), (720, 320))
+  trail = Trail(route)
+  expect [crossings(trail, 1, 2), crossings(trail, 1, 4), crossings(trail, 2, 4)] == [0, 1, 1]
+}
+
+test "four passes that are each wholly to one side keep the order that they were drawn in" {
+  misses = each([0, 2, 4, 6], [0, -2, 3, -5], [0, 4, -3, 2], [0, -6, -2, -4])
+  var route = route_through([(100, 300), (700, 300)])
+  for i, miss in misses[1..] {
+    walk(edit route, [(400, 300 + miss)], (100 + i % 2 * 600, 300))
+  }
+
+  (trail, legs) = (Trail(route), [1, 2, 3, 4])
+  expect legs.sorted_by(leg => height_at(trail, leg, 400)) == legs.sorted_by(leg => misses[leg - 1])
+}
+
+test "the passes of a trail so long that its steps grow still don't cross" {
+  set_time_limit(2m)
+  passes = List.filled_by(24, i => List<Int>() + [if i % 2 == 0 { 440 } else { 0 }])
+  expect are_side_by_side(Path { turn: 1 }, 7, passes, 1.0)
+}
+
+test "two stops that are abreast are passed on the sides that they were put on" {
+  var route = route_through([(100, 300), (400, 300), (700, 300)])
+  walk(edit route, [(550, 306)], (402, 297))
+  walk(edit route, [(250, 306)], (100, 300))
+  trail = Trail(route)
+  expect lie_apart(painted(trail, 0, 2), painted(trail, 2, 4), route, 8.0)
+}
+
+test "the way out makes way for a stop that the way back dives to" {
+  var route = route_through([(420, 285), (860, 285)])
+  walk(edit route, [(843, 305)], (826, 277))
+  walk(edit route, [(810, 285)], (420, 285))
+  trail = Trail(route)
+  expect crossings_of(painted(trail, 0, 1), painted(trail, 1, 3)) == 0
+}
+
+test "lines that have to cross do so clear of a stop" {
+  var route = route_through([(100, 300), (400, 300), (700, 300)])
+  walk(edit route, [(620, 340), (540, 302)], (400, 300))
+  walk(edit route, [(260, 298), (180, 260)], (100, 300))
+  trail = Trail(route)
+  expect crossings_of(painted(trail, 0, 2), painted(trail, 2, 4)) == 1
+}
+
+test "forty valleys that are traced back within 2 pixels aren't twisted" {
+  var rng = random.new(each(0..40))
+  corners = List.filled_by(6, i => vec2(100.0 + 160.0 * F64(i), 220.0 + rng.float() * 140.0))
+  valley = curve.divide(curve.smooth(corners), 200)
+  sway = 3.0 + rng.float() * 12.0
+  traced = List.filled_by(valley.size, i => {
+    valley[i] + curve.heading(valley, i).perpendicular() * (2.0 * (F64(i) / sway).sin())
+  })
+
+  var route = Route()
+  for stroke in [valley, traced.reversed()] { sketch.draw(edit route, stroke.map(Point.near)) }
+  trail = Trail(route)
+  expect lie_apart(leg_line(trail, 1), leg_line(trail, 2), route, 8.0)
+}
+
+test "switchbacks that are traced back aren't twisted" (seed: u16, has_stops: Bool) {
+  var rng = random.new(seed), route = route_through([(300, 100)]), bends = List<Point>()
+  corners = List.filled_by(6, i => (300 + i % 2 * 140, 100 + i * 30))
+  for i in [1, 2, 3, 4, 5, 4, 3, 2, 1, 0] {
+    (x, y) = corners[i]
+    if has_stops or i == 0 or i == 5 {
+      route.extend(replace(edit bends, []), point(x, y))
+    } else {
+      bends.push(point(x + rng.below(5) - 2, y + rng.below(5) - 2))
+    }
+  }
+
+  (trail, top) = (Trail(route), route.stops.size / 2)
+  expect lie_apart(painted(trail, 0, top), painted(trail, top, 2 * top), route, 5.0)
+}
+
+test "an exact return is on the left, whatever the shape of the way out" (seed: u16) {
+  var rng = random.new(seed), route = route_through([(100, 300)])
+  for leg in 0..3 {
+    ys = List.filled_by(3, _ => 260 + rng.below(80))
+    walk(edit route, [(180 + leg * 240, ys[0]), (260 + leg * 240, ys[1])], (340 + leg * 240, ys[2]))
+  }
+
+  for _ in 0..3 { route.walk_back() }
+  trail = Trail(route)
+  for leg in 1..=3 {
+    below = gaps(trail, out: leg, back: 7 - leg, from: leg * 240 - 120, to: leg * 240 + 80)
+    expect below.all(gap => gap < -8.0)
+  }
+}
+
+test "the sample's way back lies beside its way out" {
+  route = sample.everest("").route
+  trail = Trail(route)
+  for (out, back) in [(1, 16), (2, 15), (6, 9), (7, 8)] {
+    expect lie_apart(leg_line(trail, out), leg_line(trail, back), route, 8.0)
+  }
 }
