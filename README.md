@@ -32,7 +32,7 @@ The proofs are about a `Film`, which says what each frame shows, and the functio
 | Names never jump while visible | Each named place has just one label, however often it's visited. A label has at most one box for the whole film. | Its words are painted at the same point in every frame. |
 | A file's visits to one point are one place | In any trek that's read from a file, they have the same name, height, kind and priority. | Which visit they come from, and that such a file isn't refused or otherwise changed. The page's own edits keep them alike. |
 | Days never run backward | Every route keeps its days in order. | |
-| Stretches walked twice are offset, and the profile matches the map | However the lanes shift it, the line goes through every stop. | A way back, exact or traced by hand, lies beside the way out and isn't braided with it. The profile is checked by examples and by reading back the canvas. |
+| Stretches walked twice are offset, and the profile matches the map | However the lanes shift it, the line goes through every stop. | The rule for lanes, below, by examples and on generated routes. The profile is checked by examples and by reading back the canvas. |
 
 These are checked as the page runs: the range of each height, day and width that's typed or read from a file, and a saved route's size and order of days.
 
@@ -41,9 +41,26 @@ Page tests cover drawing, stretching, the forms and their advice, interrupted ge
 - test/painting.mjs watches what's sent to the canvas in all 1,200 frames of one crowded trek, and measures the names in their real font.
 - test/video.mjs exports the sample, plays the file back, and checks its length and the frame of one arrival.
 
+A third, test/closing.mjs, checks that those two pass or fail by the page alone, however the browser shuts down.
+
 The whole check is:
 
     stet prove --thorough && stet test --thorough --scripts
+
+## Where the trail runs over itself
+
+The limit is **9 pixels** of the map, which is 1,280 wide.
+
+- Passes that are drawn along each other, less than 9 pixels apart, are on the same path. They keep one order of lanes along all of that stretch, and through any stop on it, however the hand wandered.
+- Where passes part by 9 pixels or more, each is on the side that it was drawn on, and the stretch that leads there takes that side too. If a stretch's two ends call for opposite sides, the lines cross once, near its middle.
+- Otherwise, a way back that's wholly to one side keeps that side, and an exact return is on the left. One that wanders to both sides gets the side that it's mostly on.
+
+In detail:
+
+- The distance is between each two passes' smoothed lines. Smoothing can move a stroke by several pixels, most of all round a sharp corner.
+- Lanes close up at a stop, which isn't a crossing. A pass that doesn't visit that stop swerves to stay on its own side.
+- Not crossing comes before keeping the drawn side. So a pass that turns back beside another stays on one side of it, and a third pass fits into the order of the first two. If three passes part in ways that no one order fits, two of them cross.
+- Lines can still touch or cross at the tip of a hairpin that's tighter than the lanes, or at a stop where one of four or more passes turns back.
 
 ## Where the brief was silent
 
@@ -53,7 +70,6 @@ The whole check is:
 - Stretching the last free clip releases the others. If adding or removing a stop leaves holds that can't all be kept, the longest are set aside.
 - Stops at the same point are one place, with one name and height. A blank name gets no label.
 - When a file is opened, every visit to a point takes the name, height, kind and priority of the first visit that has a name, or of the first visit if none has. Treks that are already kept in the browser open as they are.
-- Where the trail runs over itself, each pass keeps the side that it was drawn on. An exact return goes on the left of the way out.
 - A name fades in just before the marker arrives, and stays until a name of at least its priority needs the room. Between equals, the later stop wins. If there's no room on the first visit, it tries the later ones.
 - As a last resort, a name lies over trail that has been walked. The thin line from a distant name to its stop, and the ripple on arrival, may cross anything.
 - Names are placed one at a time, so one may be reported though a different arrangement would have fitted them all.
@@ -62,7 +78,7 @@ The whole check is:
 
 ## The code
 
-- **site/src/rules** has no vars or views. A `Trek` has a `Route`, which becomes a `Trail` and a `Timeline`. Those make a `Motion`, and with the labels, a `Film`. name_promises.stet has the wording of its claims about names.
+- **site/src/rules** has no vars or views. A `Trek` has a `Route`, which becomes a `Trail` and a `Timeline`. Those make a `Motion`, and with the labels, a `Film`. A trail's lanes come from survey.stet, stretches.stet, lane_order.stet and lanes.stet, in that order. name_promises.stet has the wording of its claims about names.
 - **site/src/paint** paints one frame of a film, for both the preview and the video.
 - **site/src/editor** has the state and the views. Every change goes through project.stet.
 

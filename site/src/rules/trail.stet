@@ -9,9 +9,6 @@ const shortest_step = 3.0
 // A very long trail takes longer steps, so that editing it stays quick.
 const most_steps = 2500.0
 
-// Lanes close up within this distance of a stop, so that the marker lands right on it.
-const closing_distance = 12.0
-
 // A position along the trail is a whole number, with this many to each step.
 pub const units_per_step = 1000
 
@@ -67,19 +64,17 @@ fn steps_in(leg: [Vector], step: F64) -> Int {
 
 // Takes the points between each leg's ends, and moves them into their lanes.
 fn in_lanes(route: Route, take legs: List<List<Vector>>, step: F64) -> List<List<Vector>> {
-  var line = List<Vector>()
-  for to, leg in legs { line += leg + [route.stops[to].at.vector()] }
+  var line = List<Vector>(), stops = List<Int>()
+  for to, leg in legs {
+    line += leg + [route.stops[to].at.vector()]
+    stops.push(line.size - 1)
+  }
 
-  shifts = lanes.shifts(line, step)
+  placed = lanes.spread(line, step, stops)
   var at = 0
   for edit leg in legs {
-    count = leg.size
-    for i in 0..count {
-      from_stop = F64(min(i + 1, count - i)) * step
-      leg[i] += shifts[at + i] * min(from_stop / closing_distance, 1.0)
-    }
-
-    at += count + 1
+    leg = placed[at..at + leg.size]
+    at += leg.size + 1
   }
 
   legs
