@@ -10,13 +10,15 @@ const flag = process.argv.find(word => word.startsWith("--user-data-dir="))
 const folder = join(flag.split("=")[1], "Default")
 
 if (process.argv.includes("--helper")) {
-  const until = Date.now() + 2000
+  let until = Infinity
   for (let count = 0; Date.now() < until; count++) {
     try {
       mkdirSync(folder, { recursive: true })
       writeFileSync(join(folder, `${count % 500}`), "")
     } catch {}
-    if (count === 500) process.send("busy")
+    if (count !== 500) continue
+    process.send("busy")
+    until = Date.now() + 2000
   }
   process.exit()
 }
