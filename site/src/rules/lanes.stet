@@ -40,10 +40,11 @@ pub fn spread(points: [Vector], step: F64, stops: [Int]) -> List<Vector> {
 data Lane { others: Int, to_middle: Vector, to_lane: Vector }
 
 fn Lane.of(at: Int, survey: Survey, order: LaneOrder) -> Lane {
+  others = order.neighbors[at].size
   var heading = survey.headings[at], across = vec2(0.0, 0.0), gaps_to_right = 0.0
   for neighbor in order.neighbors[at] {
-    // Lanes are square to the bundle, except where it fans out, as it does at a hairpin.
-    if survey.are_aligned(at, neighbor.at) {
+    // Lanes are square to the bundle, except where several passes fan out, as at a hairpin.
+    if others == 1 or survey.are_aligned(at, neighbor.at) {
       heading += survey.heading_with(neighbor.at, neighbor.is_oncoming)
     }
 
@@ -51,7 +52,6 @@ fn Lane.of(at: Int, survey: Survey, order: LaneOrder) -> Lane {
     gaps_to_right += if order.is_on_left(at, neighbor) == true { 0.5 } else { -0.5 }
   }
 
-  others = order.neighbors[at].size
   right = heading.normalize_or_zero().perpendicular()
   gap = min(lane_gap, widest_bundle / F64(max(others, 1)))
   Lane {

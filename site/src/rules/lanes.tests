@@ -165,9 +165,9 @@ test "lines cross only between partings to opposite sides" (path: Path, strokes:
   (out, back) = (painted(trail, 0, 1), painted(trail, 1, route.stops.size - 1))
   expect crossings_of(out, back) == max(sides.size - 1, 0)
 
-  // A lane is left gradually, so the lines come closer where one swings away.
+  // The lines are 5 pixels wide. A lane is left gradually, so they're closer where one swings away.
   if sides.size <= 1 {
-    expect lie_apart(back, out, route, if sides.is_empty() { 6.0 } else { 4.0 })
+    expect lie_apart(back, out, route, if sides.is_empty() { 5.0 } else { 4.0 })
   }
 
   // It sets off on the side of its first parting, or else on the only side that it's drawn on.
@@ -175,6 +175,16 @@ test "lines cross only between partings to opposite sides" (path: Path, strokes:
   side = sides.first()
     else if hints.size == 1 and sides_beyond(drawn, 0.01) == hints { hints[0] } else { return }
   expect ((back[2] - out[out.size - 3]).dot(right) > 0.0) == side
+}
+
+test "the sharpest zigzag along a path leaves room between the lines" {
+  path = Path { turn: 23 }
+  var route = Route()
+  route.extend([], path.point(0, 0))
+  route.extend([], path.point(440, 0))
+  route.extend([path.point(424, 5), path.point(408, -8), path.point(392, 8)], path.point(0, 0))
+  trail = Trail(route)
+  expect lie_apart(leg_line(trail, 2), leg_line(trail, 1), route, 6.0)
 }
 
 // Whether each turn to a new side is to the right, counting only offsets of at least `limit`.
