@@ -123,3 +123,14 @@ test "a very long trail takes longer steps" {
   trail = Trail(route_through(List.filled_by(100, i => (50 + i % 2 * 1100, 40 + i * 5))))
   expect trail.points.size < 2600 and has_no_gap(trail)
 }
+
+// The marker's radius is 9 pixels, and the map is 1,280 by 570.
+fn keeps_marker_on_map(route: Route) -> Bool {
+  Trail(route).points.all(at => 9.0 <= at.x <= 1271.0 and 9.0 <= at.y <= 561.0)
+}
+
+test "a leg that turns a corner of the map stays on the map" {
+  var route = route_through([(40, 100)])
+  route.extend([point(40, 530)], point(1240, 530))
+  expect keeps_marker_on_map(route)
+}
