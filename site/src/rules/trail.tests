@@ -1,3 +1,4 @@
+import random
 import vectors { vec2 }
 import ./routes { Edits, crossings, leg_line, point, route_after, route_through }
 
@@ -132,5 +133,29 @@ fn keeps_marker_on_map(route: Route) -> Bool {
 test "a leg that turns a corner of the map stays on the map" {
   var route = route_through([(40, 100)])
   route.extend([point(40, 530)], point(1240, 530))
+  expect keeps_marker_on_map(route)
+}
+
+// About half of these are right on the margin.
+fn anywhere(edit rng: random.Rng) -> Point {
+  Point.near(vec2(rng.float() * 1680.0 - 200.0, rng.float() * 770.0 - 100.0))
+}
+
+type Returns = Int where 0 <= it <= 5
+
+test "no route takes the marker off the map" (seed: u16, returns: Returns) {
+  var rng = random.new(seed), route = Route()
+  for _ in 0..2 + rng.below(3) {
+    bends = List.filled_by(rng.below(4), _ => anywhere(edit rng))
+    route.extend(bends, anywhere(edit rng))
+  }
+
+  // Going to and fro along the last leg pushes its lanes outward.
+  last = route.stops.size - 1
+  for pass in 0..returns {
+    way = if pass % 2 == 0 { route.leg_points(last).reversed() } else { route.leg_points(last) }
+    route.extend(way[1..way.size - 1], way[way.size - 1])
+  }
+
   expect keeps_marker_on_map(route)
 }
