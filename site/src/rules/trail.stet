@@ -2,12 +2,15 @@
 import ./curve
 import ./lanes
 import ./route { Route }
-import ./stage { Point, Vector }
+import ./stage { Point, Vector, inside_map, margin }
 
 const shortest_step = 3.0
 
 // A very long trail takes longer steps, so that editing it stays quick.
 const most_steps = 2500.0
+
+// Lanes may use the map's margin, as long as the whole marker stays in the picture.
+const marker_radius = 9
 
 // A position along the trail is a whole number, with this many to each step.
 pub const units_per_step = 1000
@@ -55,7 +58,9 @@ pub fn Trail.new(route: Route) -> Trail {
 
 fn center_line(route: Route, to: Int) -> List<Vector> {
   if to == 0 { return [route.stops[0].at.vector()] }
-  curve.smooth(route.leg_points(to).map(Point.vector))
+
+  // The bends are on the map, but the curve swings wide of them.
+  curve.smooth(route.leg_points(to).map(Point.vector)).map(at => inside_map(at, margin))
 }
 
 fn steps_in(leg: [Vector], step: F64) -> Int {
@@ -70,7 +75,7 @@ fn in_lanes(route: Route, take legs: List<List<Vector>>, step: F64) -> List<List
     stops.push(line.size - 1)
   }
 
-  placed = lanes.spread(line, step, stops)
+  placed = lanes.spread(line, step, stops).map(at => inside_map(at, marker_radius))
   var at = 0
   for edit leg in legs {
     leg = placed[at..at + leg.size]

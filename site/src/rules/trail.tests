@@ -143,7 +143,7 @@ fn anywhere(edit rng: random.Rng) -> Point {
 
 type Returns = Int where 0 <= it <= 5
 
-test "no route takes the marker off the map" (seed: u16, returns: Returns) {
+fn route_to_and_fro(seed: Int, returns: Int) -> Route {
   var rng = random.new(seed), route = Route()
   for _ in 0..2 + rng.below(3) {
     bends = List.filled_by(rng.below(4), _ => anywhere(edit rng))
@@ -157,5 +157,13 @@ test "no route takes the marker off the map" (seed: u16, returns: Returns) {
     route.extend(way[1..way.size - 1], way[way.size - 1])
   }
 
-  expect keeps_marker_on_map(route)
+  route
+}
+
+test "no route takes the marker off the map" (seed: u16, returns: Returns) {
+  expect keeps_marker_on_map(route_to_and_fro(seed, returns))
+}
+
+test "lanes along the margin don't push the marker off the map" {
+  expect keeps_marker_on_map(route_to_and_fro(47002, 2))
 }
