@@ -372,3 +372,20 @@ test "the sample's way back lies beside its way out" {
     expect lie_apart(leg_line(trail, out), leg_line(trail, back), route, 8.0)
   }
 }
+
+// Up a path and back by a hairpin, whose arms end `spread` to each side. They're straight until
+// they're `tip` from the turn. The way home retraces all that exactly.
+fn rounds_hairpin(path: Path, spread: Int, tip: Int) -> Bool {
+  near = spread * tip / 140
+  bends = [path.point(140 - tip, -near), path.point(140, 0), path.point(140 - tip, near)]
+  var route = Route()
+  route.extend([], path.point(0, -spread))
+  route.extend(bends, path.point(0, spread))
+  route.walk_back()
+  trail = Trail(route)
+  lie_apart(leg_line(trail, 1), leg_line(trail, 2), route, 4.0)
+}
+
+test "the way back goes round the tip of a tight hairpin" {
+  expect rounds_hairpin(Path { turn: 0 }, 10, 15)
+}
