@@ -389,3 +389,10 @@ fn rounds_hairpin(path: Path, spread: Int, tip: Int) -> Bool {
 test "the way back goes round the tip of a tight hairpin" {
   expect rounds_hairpin(Path { turn: 0 }, 10, 15)
 }
+
+type Spread = Int where 6 <= it <= 140
+type Tip = Int where 15 <= it <= 70
+
+test "two passes lie side by side round any hairpin" (path: Path, spread: Spread, tip: Tip) {
+  expect rounds_hairpin(path, spread, tip)
+}
