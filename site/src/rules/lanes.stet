@@ -1,5 +1,6 @@
 // Where a trail runs over itself, each pass gets a lane of its own, as on a subway map.
 import vectors { vec2 }
+import ./hairpins
 import ./lane_order { LaneOrder }
 import ./stage { Vector }
 import ./survey { Survey, closing_distance }
@@ -33,7 +34,9 @@ pub fn spread(points: [Vector], step: F64, stops: [Int]) -> List<Vector> {
   })
 
   swerves = swerves_round_stops(placed, lanes, survey, order)
-  List.filled_by(points.size, at => placed[at] + swerves[at] * survey.openness(at))
+  var line = List.filled_by(points.size, at => placed[at] + swerves[at] * survey.openness(at))
+  hairpins.nest(edit line, survey, stops)
+  line
 }
 
 // The way from a point to the middle of the passes there, and from that middle to its own lane.

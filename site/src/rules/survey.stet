@@ -43,13 +43,17 @@ pub fn Survey.new(points: [Vector], step: F64, stops: [Int]) -> Survey {
   Survey { points, step, headings, is_end, halts, nearest_halt, from_halt }
 }
 
-fn turns_back(points: [Vector], at: Int, step: F64) -> Bool {
+// Whether this is the tip of a bend that's sharper than about 75°.
+pub fn is_sharp(points: [Vector], at: Int, step: F64) -> Bool {
   arm = (parting_distance / step).ceil().to_int_clamped(1)
   width = chord(points, at, arm)
-  is_tip = width <= F64(arm) * step * 1.2
+  width <= F64(arm) * step * 1.2
     and width < chord(points, at - 1, arm)
     and width <= chord(points, at + 1, arm)
-  if not is_tip { return false }
+}
+
+fn turns_back(points: [Vector], at: Int, step: F64) -> Bool {
+  if not is_sharp(points, at, step) { return false }
 
   reach = min((turn_back_length / step).ceil().to_int_clamped(1), min(at, points.size - 1 - at))
   for before in max(at - 2 * reach, 0)..at {
