@@ -311,6 +311,14 @@ test "the way out makes way for a stop that the way back dives to" {
   expect crossings_of(painted(trail, 0, 1), painted(trail, 1, 3)) == 0
 }
 
+test "the way out makes way for a stop that the way back bounces off" {
+  var route = route_through([(420, 285), (860, 285)])
+  walk(edit route, [(844, 296)], (828, 283))
+  walk(edit route, [(812, 302), (796, 285)], (420, 285))
+  trail = Trail(route)
+  expect crossings_of(painted(trail, 0, 1), painted(trail, 1, 3)) == 0
+}
+
 test "lines that have to cross do so clear of a stop" {
   var route = route_through([(100, 300), (400, 300), (700, 300)])
   walk(edit route, [(620, 340), (540, 302)], (400, 300))
