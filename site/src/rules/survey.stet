@@ -26,9 +26,11 @@ pub type Survey {
 
 // `stops` says which of the points are stops.
 pub fn Survey.new(points: [Vector], step: F64, stops: [Int]) -> Survey {
-  is_end = List.filled_by(points.size, at => {
-    at == 0 or at == points.size - 1 or turns_back(points, at, step)
-  })
+  var is_end = List<Bool>(), pass_start = 0
+  for at in 0..points.size {
+    is_end.push(at == 0 or at == points.size - 1 or turns_back(points, pass_start, at, step))
+    if is_end[at] { pass_start = at }
+  }
 
   var halts = List<Int>(), nearest_halt = List<Int>()
   for at in 0..points.size {
@@ -52,11 +54,11 @@ pub fn is_sharp(points: [Vector], at: Int, step: F64) -> Bool {
     and width <= chord(points, at + 1, arm)
 }
 
-fn turns_back(points: [Vector], at: Int, step: F64) -> Bool {
+fn turns_back(points: [Vector], pass_start: Int, at: Int, step: F64) -> Bool {
   if not is_sharp(points, at, step) { return false }
 
   reach = min((turn_back_length / step).ceil().to_int_clamped(1), min(at, points.size - 1 - at))
-  for before in max(at - 2 * reach, 0)..at {
+  for before in max(at - 2 * reach, pass_start)..at {
     away = curve.distance_to_segment(points[at + reach], points[before], points[before + 1])
     if away < parting_distance { return true }
   }
