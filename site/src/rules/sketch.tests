@@ -34,3 +34,49 @@ test "a stretch that's walked twice has one set of handles" {
   move_handle(edit route, handles(route)[2], point(200, 160))
   expect route.stops.map(stop => stop.bends.size) == [0, 1, 1]
 }
+
+fn in_steps(line: [Vector]) -> List<Vector> {
+  steps = (curve.length(line) / 2.0).ceil().to_int_clamped(1)
+  [line[0]] + curve.divide(line, steps) + [line[line.size - 1]]
+}
+
+// Whether two people could walk a line each, never stepping back, and never be `limit` apart.
+fn keep_together(one: [Vector], other: [Vector], limit: F64) -> Bool {
+  beside = in_steps(other)
+  var can_reach = List.filled_by(beside.size, i => i == 0)
+  for at in in_steps(one) {
+    var could_reach_last = false
+    for i in 0..beside.size {
+      has_way = can_reach[i] or could_reach_last or (i > 0 and can_reach[i - 1])
+      could_reach_last = can_reach[i]
+      can_reach[i] = has_way and (beside[i] - at).length() < limit
+    }
+  }
+
+  can_reach[beside.size - 1]
+}
+
+// Whether the line that's painted for a first stroke stays within `limit` of it.
+fn follows(stroke: [Point], limit: F64) -> Bool {
+  var route = Route()
+  draw(edit route, stroke)
+  keep_together(
+    stroke.map(Point.vector),
+    curve.smooth(route.leg_points(1).map(Point.vector)),
+    limit,
+  )
+}
+
+test "the line follows the long sides of a sharp corner" {
+  expect follows([point(100, 100), point(100, 450), point(1100, 450)], 6.0)
+  expect follows([point(100, 280), point(1100, 300), point(100, 320)], 6.0)
+}
+
+test "a stroke that loops back to one of its own corners keeps that corner" {
+  loop_from_corner = [point(400, 400), point(400, 150), point(200, 200), point(398, 398)]
+  expect follows([point(900, 400)] + loop_from_corner, 6.0)
+}
+
+test "a stroke that doubles back along itself keeps both turns" {
+  expect follows([point(100, 300), point(500, 300), point(300, 300), point(700, 300)], 6.0)
+}
