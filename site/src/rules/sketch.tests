@@ -1,3 +1,5 @@
+import random
+import vectors { vec2 }
 import ./routes { point, route_through }
 
 test "the first stroke makes a trailhead and a leg, with a bend at its corner" {
@@ -79,4 +81,27 @@ test "a stroke that loops back to one of its own corners keeps that corner" {
 
 test "a stroke that doubles back along itself keeps both turns" {
   expect follows([point(100, 300), point(500, 300), point(300, 300), point(700, 300)], 6.0)
+}
+
+// On a coarse grid, a stroke often comes back to a corner, or along a side.
+data Corner { column: Int, row: Int } where 0 <= column <= 3 and 0 <= row <= 2
+type Corners = List<Corner> where 2 <= it.size <= 6
+
+test "the line follows any stroke of straight sides" (corners: Corners) {
+  if corners.all(corner => corner == corners[0]) { return }
+  expect follows(corners.map(it => point(100 + it.column * 150, 100 + it.row * 70)), 8.0)
+}
+
+// No two bends are within 14 pixels, so a curl that's smaller than that may be cut.
+test "the line follows a hand that wanders, however fast it goes" (seed: u16) {
+  var rng = random.new(seed), at = vec2(640.0, 285.0), heading = 0.0
+  (speed, turn) = (3.0 + rng.float() * 30.0, rng.float() * 2.0)
+  var stroke = List<Point>()
+  for _ in 0..30 {
+    stroke.push(Point.near(at))
+    heading += (rng.float() - 0.5) * turn
+    at += vec2(heading.cos(), heading.sin()) * speed
+  }
+
+  if stroke[0].distance(stroke[stroke.size - 1]) > 14.0 { expect follows(stroke, 18.0) }
 }
