@@ -41,7 +41,7 @@ test "a route is drawn with strokes and clicks, and walked back" {
   expect tab.texts(css(".days li")) == ["Day 1 13.33 s", "Day 2 13.33 s", "Day 3 13.33 s"]
   tab.click("Adjust")
   expect handles(tab, "stop") == [(100, 100), (300, 300), (700, 300)]
-  expect handles(tab, "bend") == [(300, 100)]
+  expect handles(tab, "bend") == [(250, 100), (280, 100), (300, 100), (300, 120), (300, 150)]
 }
 
 test "a stop is dragged as one step, and can't leave the map" {

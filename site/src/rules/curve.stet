@@ -1,41 +1,40 @@
-// From a hand's stroke to a few bends, and from those to a smooth line.
+// The smooth line through a leg's bends, and ways to measure a line.
 import ./stage { Vector }
 
 const pieces_per_span = 16
 
-// The corners of a stroke that's within `tolerance` of the given one, by Douglas and Peucker's
-// method. Both ends are kept.
-pub fn simplify(stroke: [Vector], tolerance: F64) -> List<Vector> {
-  if stroke.size <= 2 { return stroke }
-
-  (first, last) = (stroke[0], stroke[stroke.size - 1])
-  var farthest = 0, most = tolerance
-  for i in 1..stroke.size - 1 {
-    away = distance_to_segment(stroke[i], first, last)
-    if away > most { (farthest, most) = (i, away) }
-  }
-
-  if farthest == 0 { return [first, last] }
-  simplify(stroke[..farthest + 1], tolerance) + simplify(stroke[farthest..], tolerance)[1..]
+pub fn nearest_on_segment(point: Vector, from: Vector, to: Vector) -> Vector {
+  span = to - from
+  from.mix(to, ((point - from).dot(span) / max(span.length_squared(), 1e-9)).clamp(0.0, 1.0))
 }
 
 pub fn distance_to_segment(point: Vector, from: Vector, to: Vector) -> F64 {
-  span = to - from
-  along = ((point - from).dot(span) / max(span.length_squared(), 1e-9)).clamp(0.0, 1.0)
-  (point - from.mix(to, along)).length()
+  (point - nearest_on_segment(point, from, to)).length()
+}
+
+pub fn distance_to_line(point: Vector, line: [Vector]) -> F64 {
+  var least = F64.max_value()
+  for i in 1..line.size {
+    least = min(least, distance_to_segment(point, line[i - 1], line[i]))
+  }
+
+  least
 }
 
 // A smooth line through all the corners. It's the same line if they're given in reverse, so a leg
 // that's walked back lies exactly on the way out.
 pub fn smooth(corners: [Vector]) -> List<Vector> {
   var line: List<Vector> = [corners[0]]
-  for span in 0..corners.size - 1 {
-    for piece in 1..=pieces_per_span {
-      line.push(point_on_span(corners, span, F64(piece) / F64(pieces_per_span)))
-    }
-  }
-
+  for span in 0..corners.size - 1 { line.extend(span_line(corners, span)[1..]) }
   line
+}
+
+// The part of that line from one corner to the next.
+pub fn span_line(corners: [Vector], span: Int) -> List<Vector> {
+  List.filled_by(
+    pieces_per_span + 1,
+    i => point_on_span(corners, span, F64(i) / F64(pieces_per_span)),
+  )
 }
 
 // The point that's a fraction `t` of the way from one corner to the next, on a Bézier curve.

@@ -327,19 +327,30 @@ test "lines that have to cross do so clear of a stop" {
   expect crossings_of(painted(trail, 0, 2), painted(trail, 2, 4)) == 1
 }
 
-test "forty valleys that are traced back within 2 pixels aren't twisted" {
-  var rng = random.new(each(0..40))
-  corners = List.filled_by(6, i => vec2(100.0 + 160.0 * F64(i), 220.0 + rng.float() * 140.0))
-  valley = curve.divide(curve.smooth(corners), 200)
-  sway = 3.0 + rng.float() * 12.0
+// Draws a line with one stroke, and traces it back with another that sways by 2 pixels.
+fn traced_back(line: [Vector], sway: F64) -> Route {
+  valley = curve.divide(line, 200)
   traced = List.filled_by(valley.size, i => {
     valley[i] + curve.heading(valley, i).perpendicular() * (2.0 * (F64(i) / sway).sin())
   })
 
   var route = Route()
   for stroke in [valley, traced.reversed()] { sketch.draw(edit route, stroke.map(Point.near)) }
+  route
+}
+
+test "forty valleys that are traced back within 2 pixels aren't twisted" {
+  var rng = random.new(each(0..40))
+  corners = List.filled_by(6, i => vec2(100.0 + 160.0 * F64(i), 220.0 + rng.float() * 140.0))
+  route = traced_back(curve.smooth(corners), 3.0 + rng.float() * 12.0)
   trail = Trail(route)
   expect lie_apart(leg_line(trail, 1), leg_line(trail, 2), route, 8.0)
+}
+
+test "nor are forty steep ones with sharp corners" {
+  var rng = random.new(each(0..40))
+  corners = List.filled_by(6, i => vec2(100.0 + 200.0 * F64(i), 80.0 + rng.float() * 400.0))
+  expect crossings(Trail(traced_back(corners, 3.0 + rng.float() * 12.0)), 1, 2) == 0
 }
 
 test "switchbacks that are traced back aren't twisted" (seed: u16, has_stops: Bool) {

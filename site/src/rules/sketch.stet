@@ -2,12 +2,10 @@
 import ./curve
 import ./route { Route }
 import ./stage { Point, Vector }
+import ./strokes
 
 // A stroke that ends this near a stop ends on it, and no two bends are closer than this.
 const reach = 14.0
-
-// A wobble smaller than this is taken for the hand's, and not the trail's.
-const tolerance = 4.0
 
 // The stop that's within reach, or else the point itself.
 pub fn snap(route: Route, point: Point) -> Point {
@@ -37,15 +35,7 @@ fn known_way(route: Route, from: Point, to: Point) -> List<Point> {
 }
 
 fn bends(from: Point, stroke: [Point], to: Point) -> List<Point> {
-  corners = curve.simplify(([from] + stroke + [to]).map(Point.vector), tolerance)
-  var kept = List<Point>()
-  for corner in corners[1..corners.size - 1].map(Point.near) {
-    if corner.distance(kept.last() else from) > reach and corner.distance(to) > reach {
-      kept.push(corner)
-    }
-  }
-
-  kept
+  strokes.bends(([from] + stroke + [to]).map(Point.vector), reach).map(Point.near)
 }
 
 // Something on the map to take hold of. A `gap` is midway between two points, where a bend can go.

@@ -7,7 +7,10 @@ test "the first stroke makes a trailhead and a leg, with a bend at its corner" {
   draw(edit route, [
     point(100, 100), point(150, 101), point(200, 100), point(201, 150), point(200, 200),
   ])
-  expect route.leg_points(1) == [point(100, 100), point(200, 100), point(200, 200)]
+
+  // The bends on either side keep the line from swinging wide.
+  expect route.leg_points(1)
+    == [point(100, 100), point(165, 101), point(200, 100), point(201, 127), point(200, 200)]
 }
 
 test "a second click on the last stop adds nothing" {
@@ -27,7 +30,8 @@ test "a click near the stop before walks back by the same bends" {
 test "a stroke may loop back to the stop that it left" {
   var route = route_through([(100, 100)])
   draw(edit route, [point(101, 100), point(200, 100), point(200, 200), point(104, 104)])
-  expect route.leg_points(1) == [point(100, 100), point(200, 100), point(200, 200), point(100, 100)]
+  loop_drawn = [point(100, 100), point(200, 100), point(200, 200), point(100, 100)]
+  expect route.leg_points(1).filter(at => loop_drawn.has(at)) == loop_drawn
 }
 
 test "a stretch that's walked twice has one set of handles" {
@@ -81,6 +85,14 @@ test "a stroke that loops back to one of its own corners keeps that corner" {
 
 test "a stroke that doubles back along itself keeps both turns" {
   expect follows([point(100, 300), point(500, 300), point(300, 300), point(700, 300)], 6.0)
+}
+
+test "a short spur at the end of a stroke is kept" {
+  expect follows([point(600, 400), point(692, 500), point(763, 500), point(742, 500)], 6.0)
+  expect follows(
+    [point(600, 500), point(751, 500), point(745, 500), point(763, 500), point(742, 500)],
+    14.0,
+  )
 }
 
 // On a coarse grid, a stroke often comes back to a corner, or along a side.
