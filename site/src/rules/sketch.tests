@@ -20,6 +20,12 @@ test "a second click on the last stop adds nothing" {
   expect route.stops.size == 1
 }
 
+test "a slip of the hand across the last stop adds nothing" {
+  var route = route_through([(100, 100), (300, 100)])
+  draw(edit route, [point(290, 100), point(300, 100), point(310, 100)])
+  expect route.stops.size == 2
+}
+
 test "a click near the stop before walks back by the same bends" {
   var route = route_through([(100, 100)])
   route.extend([point(150, 50), point(200, 150)], point(300, 100))
