@@ -26,6 +26,14 @@ test "a slip of the hand across the last stop adds nothing" {
   expect route.stops.size == 2
 }
 
+type Miss = Int where -25 <= it <= 25
+
+test "every leg that's drawn goes somewhere" (stroke: List<(Miss, Miss)>) {
+  var route = route_through([(100, 100), (300, 100)])
+  draw(edit route, stroke.map(((x, y)) => point(300 + x, 100 + y)))
+  expect curve.length(route.leg_points(route.stops.size - 1).map(Point.vector)) > 13.0
+}
+
 test "a click near the stop before walks back by the same bends" {
   var route = route_through([(100, 100)])
   route.extend([point(150, 50), point(200, 150)], point(300, 100))
