@@ -20,7 +20,8 @@ pub fn draw(edit route: Route, stroke: [Point]) {
   to = snap(route, stroke.last() else return)
   is_click = stroke.all(point => point.distance(stroke[0]) <= reach)
   if is_click and to == from { return }
-  route.extend(if is_click { known_way(route, from, to) } else { bends(from, stroke, to) }, to)
+  way = if is_click { known_way(route, from, to) } else { bends(from, stroke, to) }
+  if to != from or not way.is_empty() { route.extend(way, to) }
 }
 
 // The bends of a leg that already joins two stops, so that a click can walk it again.
