@@ -29,3 +29,17 @@ test "a hold that no longer fits is set aside, and a later stretch doesn't bring
   stretch(edit trek, 0, 6)
   expect trek.route.stops[1].held_leg is none and lengths(trek)[0] == 6
 }
+
+fn holds_shown(trek: Trek) -> List<timeline.ClipLength?> {
+  film = Film.of(trek) else panic("the route has stops")
+  film.wishes.map(wish => wish.held)
+}
+
+test "releasing one clip doesn't bring back a hold that was set aside" {
+  var trek = two_legs()
+  stretch(edit trek, 0, 100)
+  stretch(edit trek, 1, 1200)
+  trek.route.walk_back()
+  release(edit trek, 0)
+  expect holds_shown(trek).all(held => held is none)
+}
