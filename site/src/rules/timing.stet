@@ -1,7 +1,7 @@
 // The changes that someone can make to a trek's timing.
 import ./motion { is_pause, stop_of }
 import ./pacing { frames_needed, holds_fit, stored_hold }
-import ./timeline { shortest_clip, total_frames }
+import ./timeline { Wish, shortest_clip, total_frames }
 import ./route { Stop }
 import ./trail { Trail }
 import ./trek { Trek }
@@ -27,7 +27,7 @@ pub fn stretch(edit trek: Trek, clip: Int, frames: Int) {
       or (stored_hold(trek.route, other) is none and not has_slack)
   }
 
-  var wishes = pacing.wishes(trek.route, Trail(trek.route).leg_lengths, trek.pacing)
+  var wishes = wishes_of(trek)
   timeline.stretch(edit wishes, clip, frames)
   for i, wish in wishes {
     invariant every done in 0..i { stored_hold(trek.route, done) == wishes[done].held }
@@ -45,6 +45,12 @@ pub fn release(edit trek: Trek, clip: Int) {
     other == clip or stored_hold(trek.route, other) == stored_hold((old trek).route, other)
   }
 
+  // The other clips are held just as the timeline showed them, so none is pinned by surprise.
+  spec shown = wishes_of(old trek)
+  claim holds_fit(trek.route) and every other in 0..shown.size {
+    other == clip or stored_hold(trek.route, other) == shown[other].held
+  }
+
   hold(edit trek, clip, none)
 }
 
@@ -53,6 +59,12 @@ pub fn release_all(edit trek: Trek) {
   claim every clip in 0..2 * trek.route.stops.size - 1 { stored_hold(trek.route, clip) is none }
 
   for clip in 0..2 * trek.route.stops.size - 1 { release(edit trek, clip) }
+}
+
+fn wishes_of(trek: Trek) -> List<Wish> {
+  require not trek.route.stops.is_empty()
+
+  pacing.wishes(trek.route, Trail(trek.route).leg_lengths, trek.pacing)
 }
 
 fn hold(edit trek: Trek, clip: Int, length: timeline.ClipLength?) {
