@@ -1,7 +1,7 @@
 // The changes that someone can make to a trek's timing.
 import ./motion { is_pause, stop_of }
-import ./pacing { frames_needed, holds_fit, stored_hold }
-import ./timeline { Wish, shortest_clip, total_frames }
+import ./pacing { frames_needed, holds_fit, stored_hold, stores_holds }
+import ./timeline { Wish, can_grant, shortest_clip, total_frames }
 import ./route { Stop }
 import ./trail { Trail }
 import ./trek { Trek }
@@ -29,20 +29,16 @@ pub fn stretch(edit trek: Trek, clip: Int, frames: Int) {
 
   var wishes = wishes_of(trek)
   timeline.stretch(edit wishes, clip, frames)
-  for i, wish in wishes {
-    invariant every done in 0..i { stored_hold(trek.route, done) == wishes[done].held }
-
-    hold(edit trek, i, wish.held)
-  }
-
-  proof pacing.needs_agree(trek.route, wishes, wishes.size)
+  store(edit trek, wishes)
 }
 
 pub fn release(edit trek: Trek, clip: Int) {
   require 0 <= clip < 2 * trek.route.stops.size - 1
   claim differ_only_in_holds(trek, old trek) and stored_hold(trek.route, clip) is none
   claim every other in 0..2 * trek.route.stops.size - 1 {
-    other == clip or stored_hold(trek.route, other) == stored_hold((old trek).route, other)
+    other == clip
+      or stored_hold(trek.route, other) == stored_hold((old trek).route, other)
+      or (stored_hold(trek.route, other) is none and not holds_fit((old trek).route))
   }
 
   // The other clips are held just as the timeline showed them, so none is pinned by surprise.
@@ -51,20 +47,37 @@ pub fn release(edit trek: Trek, clip: Int) {
     other == clip or stored_hold(trek.route, other) == shown[other].held
   }
 
-  hold(edit trek, clip, none)
+  var wishes = wishes_of(trek)
+  wishes[clip].held = none
+  store(edit trek, wishes)
 }
 
 pub fn release_all(edit trek: Trek) {
   claim differ_only_in_holds(trek, old trek)
   claim every clip in 0..2 * trek.route.stops.size - 1 { stored_hold(trek.route, clip) is none }
 
-  for clip in 0..2 * trek.route.stops.size - 1 { release(edit trek, clip) }
+  for clip in 0..2 * trek.route.stops.size - 1 { hold(edit trek, clip, none) }
 }
 
 fn wishes_of(trek: Trek) -> List<Wish> {
   require not trek.route.stops.is_empty()
 
   pacing.wishes(trek.route, Trail(trek.route).leg_lengths, trek.pacing)
+}
+
+// This forgets any hold that was set aside.
+fn store(edit trek: Trek, wishes: [Wish]) {
+  require can_grant(wishes) and wishes.size == 2 * trek.route.stops.size - 1
+  claim differ_only_in_holds(trek, old trek) and stores_holds(trek.route, wishes)
+  claim holds_fit(trek.route) and frames_needed(trek.route, wishes.size) == wishes.sum(Wish.least)
+
+  for i, wish in wishes {
+    invariant every done in 0..i { stored_hold(trek.route, done) == wishes[done].held }
+
+    hold(edit trek, i, wish.held)
+  }
+
+  proof pacing.needs_agree(trek.route, wishes, wishes.size)
 }
 
 fn hold(edit trek: Trek, clip: Int, length: timeline.ClipLength?) {
