@@ -1,6 +1,6 @@
 import test_tabs { BrowserTab, css, wait }
 import ../rules/route { Route }
-import ../rules/routes { route_through }
+import ../rules/routes { point, route_through }
 import ./fixtures { clip_lengths, itinerary, open_with, picture, short_route }
 
 with test_tabs
@@ -103,6 +103,15 @@ test "a route can be made with the keyboard" {
   tab.press("enter")
   for _ in 0..5 { tab.press("right") }
   expect picture(tab) == "Day 1 · Camp 1 · 2,000 m · 11.0 km"
+}
+
+test "a stop that's nudged past a bend leaves the bend where it was" {
+  var route = route_through([(100, 300)])
+  route.extend([point(300, 100), point(480, 300)], point(500, 300))
+  tab = open_with(route)
+  tab.click("Name of stop 2")
+  for _ in 0..10 { tab.press_in("Map", "left") }
+  expect handles(tab, "bend") == [(300, 100), (480, 300)] and handles(tab, "stop")[1] == (460, 300)
 }
 
 test "a full route says so, and keeps its length" {
