@@ -134,8 +134,7 @@ pub fn add_stop() {
 
 pub fn nudge(by: Vector) {
   from = selection.point else return
-  to = Point.near(from.vector() + by)
-  if project.trek.route.stop_at(to) is not none { return }
+  to = sketch.nudged(project.trek.route, from, by) else return
   is_bend = selection.bend is not none
   project.change(trek => trek.route.move_point(from, to), field: "nudge {selection.stop else -1}")
   if is_bend { selection.select_bend(to) }

@@ -82,3 +82,14 @@ pub fn move_handle(edit route: Route, handle: Handle, to: Point) -> ignorable Bo
   if handle.role is :gap(ends) { route.add_bend(ends, to) } else { route.move_point(handle.at, to) }
   true
 }
+
+// Where an arrow key takes a stop or a bend.
+pub fn nudged(route: Route, from: Point, by: Vector) -> Point? {
+  // Points that coincide move as one, so the next nudge would carry off whatever it had landed on.
+  claim if result is some(to) {
+    every stop in route.stops { stop.at != to and not stop.bends.has(to) }
+  }
+
+  to = Point.near(from.vector() + by)
+  if route.stop_at(to) is none { to } else { none }
+}
