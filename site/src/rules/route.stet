@@ -54,6 +54,10 @@ pub fn Route.is_full(self) -> Bool { @stops.size >= most_stops }
 // The first visit to this point.
 pub fn Route.stop_at(self, point: Point) -> Int? { @stops.find_where(stop => stop.at == point) }
 
+pub fn Route.has_point(self, point: Point) -> Bool {
+  @stops.any(stop => stop.at == point or stop.bends.has(point))
+}
+
 pub fn Route.first_named_visit(self, point: Point) -> Int? {
   @stops.find_where(stop => stop.at == point and not stop.place.name.is_blank())
 }

@@ -83,13 +83,19 @@ pub fn move_handle(edit route: Route, handle: Handle, to: Point) -> ignorable Bo
   true
 }
 
-// Where an arrow key takes a stop or a bend.
+const longest_hop = 4
+
+// Where an arrow key takes a stop or a bend. It steps over any other that's in the way.
 pub fn nudged(route: Route, from: Point, by: Vector) -> Point? {
   // Points that coincide move as one, so the next nudge would carry off whatever it had landed on.
   claim if result is some(to) {
     every stop in route.stops { stop.at != to and not stop.bends.has(to) }
   }
 
-  to = Point.near(from.vector() + by)
-  if route.stop_at(to) is none { to } else { none }
+  for steps in 1..=longest_hop {
+    to = Point.near(from.vector() + by * F64(steps))
+    if not route.has_point(to) { return to }
+  }
+
+  none
 }
