@@ -1,4 +1,4 @@
-import test_tabs { BrowserTab, becomes_true, css, wait }
+import test_tabs { BrowserTab, becomes_true, css, open_tab, wait }
 import ./fixtures { color_at, open_with, short_route }
 
 with test_tabs
@@ -34,15 +34,30 @@ fn shows_picture(tab: BrowserTab) -> Bool {
 }
 
 test "the framed part of a picture becomes the map, lasts a reload, and can be removed" {
-  tab = open_with(short_route())
-  choose(tab, striped_picture())
-  tab.click("Use this map")
-  expect becomes_true(5s, () => shows_picture(tab))
+  tab = open_with_picture()
   tab.reload()
   expect becomes_true(5s, () => shows_picture(tab))
   tab.click("Trek")
   tab.click("Remove it")
   expect becomes_true(5s, () => color_at(tab, 640, 10) != blue)
+  tab.click("Undo")
+  expect becomes_true(5s, () => shows_picture(tab))
+}
+
+fn open_with_picture() -> BrowserTab {
+  tab = open_with(short_route())
+  choose(tab, striped_picture())
+  tab.click("Use this map")
+  expect becomes_true(5s, () => shows_picture(tab))
+  tab
+}
+
+test "Undo brings a picture back, though another tab has been opened" {
+  tab = open_with_picture()
+  tab.click("Remove it")
+  expect becomes_true(5s, () => color_at(tab, 640, 10) != blue)
+  _ = open_tab("/")
+  wait(1s)
   tab.click("Undo")
   expect becomes_true(5s, () => shows_picture(tab))
 }
