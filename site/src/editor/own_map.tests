@@ -1,5 +1,5 @@
 import test_tabs { BrowserTab, becomes_true, css, open_tab, wait }
-import ./fixtures { color_at, open_with, short_route }
+import ./fixtures { color_at, enter, open_with, short_route }
 
 with test_tabs
 
@@ -60,6 +60,48 @@ test "Undo brings a picture back, though another tab has been opened" {
   wait(1s)
   tab.click("Undo")
   expect becomes_true(5s, () => shows_picture(tab))
+}
+
+type Disuse = removed | replaced | trek_deleted | treks_unreadable
+
+fn saved_treks(tab: BrowserTab) -> Text { tab.stored(:local, "treks") else panic("there's a trek") }
+
+test "a picture that's out of use lasts a month, or while treks that can't be read have it" {
+  disuse = each(Disuse.removed, :replaced, :trek_deleted, :treks_unreadable)
+  tab = open_with(short_route())
+  tab.store_file("map old", striped_picture())
+  tab.store(
+    :local,
+    "treks",
+    saved_treks(tab).replace(`"map_width"`, `"picture":"map old","map_width"`),
+  )
+  tab.reload()
+  tab.click("Trek")
+  match disuse {
+    :removed => tab.click("Remove it")
+    :replaced => {
+      choose(tab, striped_picture())
+      tab.click("Use this map")
+      expect becomes_true(5s, () => not saved_treks(tab).contains("map old"))
+    }
+    :trek_deleted => {
+      tab.click("Treks")
+      tab.click("Delete this trek")
+      tab.click("Delete")
+    }
+    :treks_unreadable => {
+      tab.store(:local, "treks", saved_treks(tab).replace("1800", "18000"))
+      tab.reload()
+      enter(tab, "Height of stop 1", "900")
+    }
+  }
+
+  for (days, is_kept) in [(0, true), (29, true), (2, disuse == :treks_unreadable)] {
+    wait(24h * days)
+    tab.reload()
+    wait(1s)
+    expect (tab.stored_file("map old") is not none) == is_kept
+  }
 }
 
 test "a file that isn't a picture is refused" {
