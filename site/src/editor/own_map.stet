@@ -2,11 +2,13 @@
 import browser
 import icons { Icon }
 import page
+import storage
 import uploads
 import extra/zoomable/cropper { Cropper }
 import widgets/dialog
 import widgets/toasts
 import ../paint/frame { picture_width }
+import ../rules/pictures { Unused }
 import ../rules/stage { map_height, stage_width }
 import ./project
 
@@ -109,11 +111,11 @@ fn crop(file: File, part: page.Rect) -> File? {
   File([await canvas.convert_to_blob()], "map.png")
 }
 
-// A picture that's been removed is kept for Undo, until the page is next opened.
+live unused = storage.slot("unused pictures", Unused {}, shows_notice: false)
+
 task drop_unused_pictures {
   stored = await Storage.files(key_prefix) else return
-  if project.is_unreadable { return }
-  for (key, _) in stored {
-    if not project.treks.any(trek => trek.picture == key) { _ = await Storage.set_file(key, none) }
-  }
+  keys = stored.map(((key, _)) => key).filter(key => not project.uses_picture(key))
+  now = Clock.now()
+  for key in @unused.change(it => it.sweep(keys, now)) { _ = await Storage.set_file(key, none) }
 }

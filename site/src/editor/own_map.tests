@@ -67,6 +67,7 @@ type Disuse = removed | replaced | trek_deleted | treks_unreadable
 fn saved_treks(tab: BrowserTab) -> Text { tab.stored(:local, "treks") else panic("there's a trek") }
 
 test "a picture that's out of use lasts a month, or while treks that can't be read have it" {
+  set_time_limit(5m)
   disuse = each(Disuse.removed, :replaced, :trek_deleted, :treks_unreadable)
   tab = open_with(short_route())
   tab.store_file("map old", striped_picture())

@@ -89,6 +89,13 @@ pub fn remove(id: Str) {
   @library.change(it => it.remove(id))
 }
 
+// Treks that can't be read may yet be mended. The next save moves their text to "treks.unread".
+pub fn uses_picture(key: Str) -> Bool {
+  @is_unreadable
+    or @treks.any(trek => trek.picture == key)
+    or (Storage.get(:local, "treks.unread") else "").contains(key)
+}
+
 fn forget_history() {
   @history.clear()
   @draft = none
