@@ -75,11 +75,12 @@ test "a file's visits to one point open as one place" {
   expect color_at(tab, 1248, 684) == (0xf2, 0x9a, 0x0e)
 }
 
-test "a trek that's kept in the browser still opens if its visits to one point disagree" {
+test "a trek that's kept in the browser opens with its visits to one point as one place" {
   tab = open_blank_tab()
   tab.store(:local, "treks", "\{\"treks\": [{lukla_and_airstrip}]}")
   tab.visit("/")
-  expect itinerary(tab).size == 3 and itinerary(tab)[1] == "Namche 3440 1"
+  expect itinerary(tab) == ["Lukla 2860 1", "Namche 3440 1", "Lukla 2860 2"]
+  expect picture(tab) == "Day 2 · Lukla · 2,860 m · 37.5 km"
 }
 
 test "a file that isn't a trek is refused" {
