@@ -17,10 +17,8 @@ live open_id = storage.slot("open", Text(""), area: :tab)
 pub live treks = @library.value.treks
 pub live is_unreadable = @library.is_unreadable
 
-// With every trek deleted, there's a blank one, which is saved once it's changed.
-live saved = @treks.first_where(it => it.id == @open_id.value)
-  else @treks.first()
-  else Trek { id: "blank" }
+// A blank trek is saved once it's changed.
+live saved = @library.value.open(@open_id.value)
 
 // During a drag, this is the trek as it would be if the drag ended now.
 var draft: Trek? = none

@@ -5,6 +5,13 @@ import ./trek { Trek }
 pub data Library { treks: List<Trek> = [] }
 pub Library is Json
 
+// The trek with this id, or else the first. With every trek deleted, there's a blank one.
+pub fn Library.open(self, id: Str) -> Trek {
+  claim result.route.has_one_place_per_point()
+
+  @treks.first_where(it => it.id == id) else @treks.first() else Trek { id: "blank" }
+}
+
 // Saves a trek in place of the one with its id, or else at the end.
 pub fn Library.put(edit self, trek: Trek) {
   claim @treks.any(saved => identical(saved, trek))
