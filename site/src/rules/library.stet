@@ -9,7 +9,9 @@ pub Library is Json
 pub fn Library.open(self, id: Str) -> Trek {
   claim result.route.has_one_place_per_point()
 
-  @treks.first_where(it => it.id == id) else @treks.first() else Trek { id: "blank" }
+  var trek = @treks.first_where(it => it.id == id) else @treks.first() else Trek { id: "blank" }
+  trek.route.unite_visits()
+  trek
 }
 
 // Saves a trek in place of the one with its id, or else at the end.

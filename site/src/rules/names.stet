@@ -114,7 +114,7 @@ fn requests_for(route: Route, motion: Motion, trail: [Spot]) -> List<Request> {
   requests
 }
 
-// A trek that's kept in the browser may name a place on only some of its visits.
+// A Route's type lets it name a place on only some of its visits.
 fn needs_label(route: Route, stop: Int) -> Bool {
   route.first_named_visit(route.stops[stop].at) == stop
 }
