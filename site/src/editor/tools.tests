@@ -105,6 +105,23 @@ test "a route can be made with the keyboard" {
   expect picture(tab) == "Day 1 · Camp 1 · 2,000 m · 11.0 km"
 }
 
+test "a bend is pulled out, moved and removed with the keyboard" {
+  tab = open_with(short_route())
+  for key in ["n", "n", "up", "up", "up", "up", "up"] { tab.press(key) }
+  expect handles(tab, "bend") == [(200, 280)]
+  for key in ["escape", "n", "n", "n", "down", "down", "down", "down", "down"] { tab.press(key) }
+  expect handles(tab, "bend") == [(200, 300)]
+  tab.press("delete")
+  expect handles(tab, "bend").is_empty() and itinerary(tab).size == 4
+}
+
+test "a circuit is closed with the keyboard" {
+  tab = open_with(short_route())
+  tab.press("n")
+  tab.press("r")
+  expect itinerary(tab)[3..] == ["Tarn 2200 2", "Inn 1000 3"]
+}
+
 test "a stop that's nudged past a bend leaves the bend where it was" {
   var route = route_through([(100, 300)])
   route.extend([point(300, 100), point(480, 300)], point(500, 300))
