@@ -18,11 +18,13 @@ fn stroke(tab: BrowserTab, path: [(Int, Int)]) {
   tab.pointer_up()
 }
 
-// Where the handles of one kind are, to the nearest ten pixels.
-fn handles(tab: BrowserTab, kind: Str) -> List<(Int, Int)> {
+fn handles(tab: BrowserTab, kind: Str) -> List<(Int, Int)> { circles(tab, ".handles .{kind}") }
+
+// Where some circles on the map are, to the nearest ten pixels.
+fn circles(tab: BrowserTab, selector: Str) -> List<(Int, Int)> {
   map = tab.bounding_box("Map")
-  if tab.count(css(".handles .{kind}")) == 0 { return [] }
-  tab.bounding_boxes(css(".handles .{kind}")).map(
+  if tab.count(css(selector)) == 0 { return [] }
+  tab.bounding_boxes(css(selector)).map(
     box => (
       ((box.x + box.width / 2.0 - map.x) * 128.0 / map.width).round().to_int_clamped() * 10,
       ((box.y + box.height / 2.0 - map.y) * 128.0 / map.width).round().to_int_clamped() * 10,
@@ -113,6 +115,24 @@ test "a bend is pulled out, moved and removed with the keyboard" {
   expect handles(tab, "bend") == [(200, 300)]
   tab.press("delete")
   expect handles(tab, "bend").is_empty() and itinerary(tab).size == 4
+}
+
+test "the keys reach every handle that the pointer can, once each and in both directions" {
+  var route = route_through([(100, 300)])
+  route.extend([point(200, 200), point(300, 300)], point(500, 300))
+  route.extend([point(600, 400)], point(700, 300))
+  route.walk_back()
+  route.extend([point(300, 500)], point(100, 300))
+  tab = open_with(route)
+  drawn = handles(tab, "stop") + handles(tab, "bend") + handles(tab, "gap")
+  key = each("n", "p")
+  var reached = List<(Int, Int)>()
+  for _ in drawn {
+    tab.press(key)
+    reached += circles(tab, "circle.selected")
+  }
+
+  expect reached.sorted() == drawn.sorted()
 }
 
 test "a circuit is closed with the keyboard" {
