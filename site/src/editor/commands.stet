@@ -6,7 +6,20 @@ import ./project
 import ./selection
 import ./tools
 
-type Action = play | back | forward | draw | adjust | remove | cancel | undo | redo | help
+type Action =
+  | play
+  | back
+  | forward
+  | draw
+  | adjust
+  | next
+  | previous
+  | revisit
+  | remove
+  | cancel
+  | undo
+  | redo
+  | help
 
 const commands: List<Command<Action>> = [
   Command { id: :play, label: "Play or pause", keys: "space" },
@@ -14,6 +27,13 @@ const commands: List<Command<Action>> = [
   Command { id: :forward, label: "Forward a frame", keys: "." },
   Command { id: :draw, label: "Draw", keys: "d" },
   Command { id: :adjust, label: "Adjust", keys: "a" },
+  Command {
+    id: :next,
+    label: "Select the next stop, bend or dot, for the arrow keys to move",
+    keys: "n",
+  },
+  Command { id: :previous, label: "Select the one before", keys: "p" },
+  Command { id: :revisit, label: "Return to the selected stop", keys: "r" },
   Command { id: :remove, label: "Remove the selected stop or bend", keys: "delete" },
   Command { id: :cancel, label: "Cancel a drag, or select nothing", keys: "escape" },
   Command { id: :undo, label: "Undo", keys: "mod+z" },
@@ -37,6 +57,9 @@ pub fn press(event: KeyEvent) {
     :forward => player.seek(player.frame + 1)
     :draw => tools.choose(:draw)
     :adjust => tools.choose(:adjust)
+    :next => tools.select_next(1)
+    :previous => tools.select_next(-1)
+    :revisit => tools.return_to_selected()
     :remove => tools.remove_selected()
     :cancel => if tools.gesture is :idle { selection.clear() } else { tools.cancel() }
     :undo => project.undo_change()

@@ -11,12 +11,13 @@ const nudge = 4.0
 
 pub view Overlay() {
   <svg
+    id="map"
     class="overlay {tools.tool.name}"
     class.playing={player.is_playing}
     viewBox="0 0 {stage_width} {map_height}"
     role="application"
     aria-label="Map"
-    aria-description="Enter adds a stop, and the arrow keys move the one that’s selected."
+    aria-description="Enter adds a stop, N and P select a stop or a bend, and the arrow keys move it."
     tabindex="0"
     on.pointerdown={tools.press(event)}
     on.pointermove={tools.move(event)}
@@ -32,7 +33,7 @@ pub view Overlay() {
         class="selected"
         cx={at.x}
         cy={at.y}
-        r={if selection.bend is none { 17 } else { 10 }}
+        r={if selection.stop is none { 10 } else { 17 }}
       />
     }
   </svg>

@@ -1,10 +1,11 @@
 // What's selected. Selecting a stop is the same as selecting its pause.
 import ../rules/motion { pause_clip, stop_of }
+import ../rules/sketch { Handle }
 import ../rules/stage { Point }
 import ./player
 import ./project
 
-type Choice = nothing | clip(Int) | bend(Point)
+type Choice = nothing | clip(Int) | bend(Point) | gap(Handle)
 
 var choice = Choice.nothing
 
@@ -23,12 +24,19 @@ pub live bend = if @choice is :bend(at) and @stops.any(stop => stop.bends.has(at
   none
 }
 
+pub live gap = if @choice is :gap(handle) and sketch.handles(project.trek.route).has(handle) {
+  some(handle)
+} else {
+  none
+}
+
 pub live stop = @clip.map(stop_of)
-pub live point = if @stop is some(index) { some(@stops[index].at) } else { @bend }
+pub live point = if @stop is some(index) { some(@stops[index].at) } else { @bend else @gap?.at }
 
 pub fn select_clip(index: Int) { @choice = :clip(index) }
 pub fn select_stop(index: Int) { select_clip(pause_clip(index)) }
 pub fn select_bend(at: Point) { @choice = :bend(at) }
+pub fn select_gap(handle: Handle) { @choice = :gap(handle) }
 pub fn clear() { @choice = :nothing }
 
 // Selects a clip, and moves the playhead to its first frame.

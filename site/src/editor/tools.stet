@@ -59,8 +59,16 @@ fn select(handle: Handle) {
   match handle.role {
     :stop(index) => selection.select_stop(index)
     :bend => selection.select_bend(handle.at)
-    :gap(_) => selection.clear()
+    :gap(_) => selection.select_gap(handle)
   }
+}
+
+// For someone with no pointer, this takes hold of the next handle, which the arrow keys then move.
+pub fn select_next(way: Int) {
+  handle = sketch.handle_after(project.trek.route, selection.point, way) else return
+  choose(:adjust)
+  select(handle)
+  Window.focus("map")
 }
 
 pub fn move(event: PointerEvent) {
@@ -132,12 +140,22 @@ pub fn add_stop() {
   draw([points.first_where(point => route.stop_at(sketch.snap(route, point)) is none) else return])
 }
 
+// This does what a click on the selected stop would while drawing.
+pub fn return_to_selected() {
+  if selection.stop is some(index) { draw([project.trek.route.stops[index].at]) }
+}
+
 pub fn nudge(by: Vector) {
   from = selection.point else return
   to = sketch.nudged(project.trek.route, from, by) else return
-  is_bend = selection.bend is not none
-  project.change(trek => trek.route.move_point(from, to), field: "nudge {selection.stop else -1}")
-  if is_bend { selection.select_bend(to) }
+  (stop, gap) = (copy selection.stop, copy selection.gap)
+  if gap is some(handle) {
+    project.change(trek => sketch.move_handle(edit trek.route, handle, to))
+  } else {
+    project.change(trek => trek.route.move_point(from, to), field: "nudge {stop else -1}")
+  }
+
+  if stop is none { selection.select_bend(to) }
 }
 
 pub fn remove_selected() {

@@ -70,6 +70,25 @@ fn gaps(leg: [Point]) -> List<Handle> {
   found
 }
 
+// The handle that's `way` places on from a point, in the order that they're first walked past.
+pub fn handle_after(route: Route, at: Point?, way: Int) -> Handle? {
+  line = route.stops.flat_map(stop => stop.bends + [stop.at])
+  all = handles(route).sorted_by(handle => place_along(line, handle))
+  if all.is_empty() { return none }
+  current = all.find_where(handle => handle.at == at) else if way > 0 { -1 } else { 0 }
+  all[(current + way).floor_mod(all.size)]
+}
+
+// A gap comes just before the point that it leads to.
+fn place_along(line: [Point], handle: Handle) -> Int {
+  for i, point in line {
+    if i > 0 and handle.role == :gap((line[i - 1], point)) { return 2 * i - 1 }
+    if point == handle.at { return 2 * i }
+  }
+
+  panic("every handle is on the route")
+}
+
 pub fn handle_near(route: Route, at: Vector, within: F64) -> Handle? {
   all = handles(route)
   nearest = try all.min_by(handle => (handle.at.vector() - at).length())
