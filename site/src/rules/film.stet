@@ -166,6 +166,10 @@ pub fn Film.shot(self, frame: Frame) -> Shot {
     if frame < @motion.pause_start(i) { result.position < @motion.trail.position_of(i) }
   }
 
+  // It's at the position that names keep clear ahead of, and that never goes back.
+  claim result.position == @motion.position(frame)
+  claim identical(result.marker.at, @motion.trail.point_at(result.position))
+
   clip = @motion.timeline.clip_at(frame)
   (stop, position) = (stop_of(clip), @motion.position(frame))
   Shot { frame, clip, stop, position, marker: @reading(stop, position) }

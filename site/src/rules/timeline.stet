@@ -32,7 +32,7 @@ pub type Timeline { pub readonly cuts: List<Int> }
   // However it was made, the film is forty seconds long, and no clip is squeezed out of it.
   claim @cuts.size >= 2 and @cuts[0] == 0 and @cuts[@cuts.size - 1] == 1200
   claim every later in 0..@cuts.size {
-    every earlier in 0..later { @cuts[earlier] + shortest_clip <= @cuts[later] }
+    every earlier in 0..later { @cuts[earlier] + 6 <= @cuts[later] }
   }
 
 pub fn Timeline.new(wishes: [Wish]) -> Timeline {
