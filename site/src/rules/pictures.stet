@@ -14,6 +14,9 @@ pub fn Unused.sweep(edit self, keys: [Text], now: Moment) -> List<Text> {
     keys.has(key) and (old @since).get(key) is some(since) and now - since >= 720h
   }
 
+  // No date is made up, and one that's back in use is forgotten.
+  claim every key, since in @since { keys.has(key) and since == ((old @since).get(key) else now) }
+
   expired = keys.filter(key => @since.get(key) is some(since) and now - since >= grace)
   @since = Map.of(keys, key => (key, @since.get(key) else now))
   expired
