@@ -5,6 +5,16 @@ A page that turns a drawn route into a forty-second map animation. It runs in th
     stet run --watch    # serves it at http://127.0.0.1:8080
     stet release        # writes the site to site/dist
 
+## Open questions
+
+1. **Should the treks outlast a crash?** A browser that's killed can lose the last minute of work. Stet's `:unsent` storage would keep it, but the treks would have to move there, and an older version of the page couldn't see them.
+2. **Should there be a way to recover treks that can't be read?** If one is damaged, by hand or by another version, the page shows the sample in place of them all. The first edit moves their text to the key `treks.unread`, and ends the warning.
+3. **Should names be rearranged to fit more?** They're placed one at a time, so one may be reported though a different arrangement would have fitted them all. Raising its priority sometimes finds that.
+4. **Should the thin line from a distant name to its stop keep off the trail ahead?** It may cross anything. Keeping it clear would leave more names with no room.
+5. **Should a file's bends be limited?** Any number is accepted. A hand-made file of 600 laps round a tiny circle takes over 5 seconds for each edit.
+6. **Should removing a stop keep the trail's exact shape?** It stays on as a bend, so its corner is rounded, and long straight legs can bow by tens of pixels.
+7. **Is the last crossing worth more work?** See the last line under "Where the trail runs over itself".
+
 ## Using it
 
 It opens on a sample trek. Press **Play**, or **New trek** to begin your own.
@@ -15,7 +25,7 @@ It opens on a sample trek. Press **Play**, or **New trek** to begin your own.
 4. **Check the names.** Any that has no clear space is reported above the map, and in the Names tab.
 5. **Export video** saves a WebM file, at 1920 × 1080 and 30 frames a second.
 
-Treks are kept in the browser, and can be saved as files. The landscape is invented to suit the heights, so it isn't a real map. The Trek tab can put a picture of one in its place. Press `?` for the keys.
+Treks are kept in the browser, and can be saved as files. The landscape is invented to suit the heights, so it isn't a real map. The Trek tab can put a picture of one in its place. Press `?` for the keys, which can reach every stop and bend.
 
 ## The rules, and how they're checked
 
@@ -24,13 +34,15 @@ The proofs are about a `Film`, which says what each frame shows, and the functio
 | Rule | Proved | Only tested |
 |-|-|-|
 | The length stays fixed | Every timeline is 1,200 frames, with no gap, and no clip under 6 frames. | Playback and the exported video last 40 seconds. |
-| The marker reaches each stop on the frame where its pause begins | It's short of the stop on every earlier frame, and on the stop's own point throughout the pause. It never goes backward. | It's painted there, and the caption has that stop's day, name and height. |
-| Stretching a clip shares the rest among the others | The trek stores what was asked, unless that's too short or the free clips have no more to give, and its film has just that length. Other holds stay as they are, if they fitted and another clip is free. Stretching and releasing change nothing in a trek but its holds. Free clips share the spare frames by weight, to within a frame. | Working out the weights, so that the days are even or go by distance. Turning a drag or typed seconds into frames, and saving the trek. |
+| The marker reaches each stop on the frame where its pause begins | It's short of the stop, along the trail, on every earlier frame, and on the stop's own point throughout the pause. It never goes backward. | It's painted there, and the caption has that stop's day, name and height. |
+| Stretching a clip shares the rest among the others | The trek stores what was asked, unless that's too short or the free clips have no more to give, and its film has just that length. Other holds stay as they are, if they fitted and another clip is free. Releasing a clip leaves the others held as the timeline had them. Stretching and releasing change nothing in a trek but its holds. Free clips share the spare frames by weight, to within a frame. | Working out the weights, so that the days are even or go by distance. Turning a drag or typed seconds into frames, and saving the trek. |
 | Names stay clear of the trail ahead, and of each other | In every frame, a name's box is on the map, overlaps no other's, and is at least 9 pixels from the trail ahead and 12 from every stop. | The painted words keep clear too, even if they have to be narrowed. Names keep off the scale bar. |
 | A name with no clear space is reported | Each named place is either shown throughout one of its pauses, or is on the list to report, and never both. | A name is shown when there's room. The page shows the list, and paints each name for the time that it gives, with the right height. |
 | Lower priorities give way first | A name goes without only if each spot that it tried is taken by an obstacle, or by a name of at least its priority. Only those make it leave early. High is above Normal, and Normal above Low. | Making the 48 spots to try round each stop, and making no needless obstacles. |
 | Names never jump while visible | Each named place has just one label, however often it's visited. A label has at most one box for the whole film. | Its words are painted at the same point in every frame. |
-| A file's visits to one point are one place | In any trek that's read from a file, they have the same name, height, kind and priority. | Which visit they come from, and that such a file isn't refused or otherwise changed. The page's own edits keep them alike. |
+| Visits to one point are one place | In any trek that's opened, from a file or from the browser, they have the same name, height, kind and priority. | Which visit they come from, and that such a trek isn't refused or otherwise changed. The page's own edits keep them alike. |
+| The line follows the drawing, and stays on the map | An arrow key never puts a stop or a bend on another. | The line is within 8 pixels of a stroke with straight sides, and 18 of one with tight curls. The whole marker is always on the map. |
+| A map's picture isn't deleted while it may be wanted | A picture is chosen for deletion only if it's out of use, and was first found so at least 30 days ago. | Finding which are out of use, and deleting only those chosen. |
 | Days never run backward | Every route keeps its days in order. | |
 | Stretches walked twice are offset, and the profile matches the map | However the lanes shift it, the line goes through every stop. | The rule for lanes, below, by examples and on generated routes. The profile is checked by examples and by reading back the canvas. |
 
@@ -57,28 +69,29 @@ The limit is **9 pixels** of the map, which is 1,280 wide.
 
 In detail:
 
-- The distance is between each two passes' smoothed lines. Smoothing can move a stroke by several pixels, most of all round a sharp corner.
+- The distance is between each two passes' smoothed lines. Smoothing moves a stroke by a few pixels, and cuts a curl that's under 14 pixels across.
 - Lanes close up at a stop, which isn't a crossing. A pass that doesn't visit that stop swerves to stay on its own side.
 - Not crossing comes before keeping the drawn side. So a pass that turns back beside another stays on one side of it, and a third pass fits into the order of the first two. If three passes part in ways that no one order fits, two of them cross.
-- Lines can still touch or cross at the tip of a hairpin that's tighter than the lanes, or at a stop where one of four or more passes turns back.
+- At a hairpin, the outer line is lengthened to go round the inner.
+- Lines can still cross on very tight switchbacks that are traced back by hand, or at a stop where one of four or more passes turns back. In trials, that was 4% and 1% of such routes.
 
 ## Where the brief was silent
 
 - A stop's day is the day that it's reached. Changing it carries later stops along. A day with no stop gets no screen time.
 - Each day gets the same time, or time by distance if you choose. Pauses take 30% of a day, up to 1.5 seconds each. A first day with no walking gets only a pause, and a day with too many stops for its share borrows from the others.
 - A route has at most 100 stops, since no clip is under a fifth of a second.
-- Stretching the last free clip releases the others. If adding or removing a stop leaves holds that can't all be kept, the longest are set aside.
+- Stretching the last free clip releases the others. If adding or removing a stop leaves holds that can't all be kept, the longest are set aside. They come back if a later change of route makes room, but the next stretch or release forgets them.
 - Stops at the same point are one place, with one name and height. A blank name gets no label.
-- When a file is opened, every visit to a point takes the name, height, kind and priority of the first visit that has a name, or of the first visit if none has. Treks that are already kept in the browser open as they are.
+- When a trek is opened, every visit to a point takes the name, height, kind and priority of the first visit that has a name, or of the first visit if none has.
 - A name fades in just before the marker arrives, and stays until a name of at least its priority needs the room. Between equals, the later stop wins. If there's no room on the first visit, it tries the later ones.
 - As a last resort, a name lies over trail that has been walked. The thin line from a distant name to its stop, and the ripple on arrival, may cross anything.
-- Names are placed one at a time, so one may be reported though a different arrangement would have fitted them all.
+- A curve that would swing within 32 pixels of the map's edge runs along that margin instead.
 - Heights are in meters, and are known only at the stops, so the climbing leaves out any rises between them. Distances come from the map's width, in the Trek tab.
-- A change in another tab clears this tab's undo. A saved file doesn't include the map's picture.
+- A change in another tab clears this tab's undo. A saved file doesn't include the map's picture. A picture that no trek uses is kept for at least 30 days.
 
 ## The code
 
-- **site/src/rules** has no vars or views. A `Trek` has a `Route`, which becomes a `Trail` and a `Timeline`. Those make a `Motion`, and with the labels, a `Film`. A trail's lanes come from survey.stet, stretches.stet, lane_order.stet and lanes.stet, in that order. name_promises.stet has the wording of its claims about names.
+- **site/src/rules** has no vars or views. A `Trek` has a `Route`, which becomes a `Trail` and a `Timeline`. Those make a `Motion`, and with the labels, a `Film`. strokes.stet turns a stroke into bends. A trail's lanes come from survey.stet, stretches.stet, lane_order.stet, lanes.stet and hairpins.stet, in that order. name_promises.stet has the wording of its claims about names.
 - **site/src/paint** paints one frame of a film, for both the preview and the video.
 - **site/src/editor** has the state and the views. Every change goes through project.stet.
 

@@ -136,7 +136,7 @@ pub fn Route.set_day(edit self, index: Int, day: Day) {
   })
 }
 
-// A stop between two others stays on as a bend, so the trail keeps its shape.
+// A stop between two others stays on as a bend, so the trail still goes through it.
 pub fn Route.remove_stop(edit self, index: Int) {
   require 0 <= index < @stops.size
 
