@@ -327,6 +327,17 @@ test "lines that have to cross do so clear of a stop" {
   expect crossings_of(painted(trail, 0, 2), painted(trail, 2, 4)) == 1
 }
 
+test "lines cross just once on a stretch that's too short to get clear of its stop" {
+  path = Path { turn: 254 }
+  var route = Route()
+  route.extend([], path.point(0, 0))
+  route.extend([], path.point(440, 0))
+  route.extend([path.point(418, 0), path.point(306, 0), path.point(251, -13)], path.point(219, 8))
+  route.extend([path.point(203, -5), path.point(187, 10)], path.point(0, 0))
+  trail = Trail(route)
+  expect crossings_of(painted(trail, 0, 1), painted(trail, 1, 3)) == 1
+}
+
 // Draws a line with one stroke, and traces it back with another that sways by 2 pixels.
 fn traced_back(line: [Vector], sway: F64) -> Route {
   valley = curve.divide(line, 200)
