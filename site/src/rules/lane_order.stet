@@ -186,13 +186,14 @@ fn sides_between(known: [(Int, Side)], stretch: Stretch, survey: Survey) -> List
   sides
 }
 
-// Lines cross midway between two steps, or near there if that keeps the crossing clear of a stop.
+// Lines cross midway between two steps, or near there if that keeps the crossing clearer of a stop.
 fn crossing(stretch: Stretch, from: Int, to: Int, survey: Survey) -> Int {
   (middle, leeway) = ((from + to + 1) / 2, (to - from) / 4)
-  clear = List.filled_by(2 * leeway, i => middle - leeway + i).filter(i => {
+  clearest = List.filled_by(2 * leeway, i => middle - leeway + i).min_by(i => {
     from_halt = min(survey.from_halt[stretch.first + i], survey.from_halt[stretch.beside[i]])
-    from_halt >= 2.0 * closing_distance
+    too_near = (2.0 * closing_distance - from_halt).ceil().to_int_clamped(0)
+    (too_near, (i - middle).abs())
   })
 
-  clear.min_by(i => (i - middle).abs()) else middle
+  clearest else middle
 }
