@@ -327,15 +327,30 @@ test "lines that have to cross do so clear of a stop" {
   expect crossings_of(painted(trail, 0, 2), painted(trail, 2, 4)) == 1
 }
 
-test "lines cross just once on a stretch that's too short to get clear of its stop" {
-  path = Path { turn: 254 }
+// Straight out, and back by some bends and one stop, each given by its way along and to the right.
+fn crossings_back_by(
+  path: Path,
+  before: [(Int, Int)],
+  stop: (Int, Int),
+  after: [(Int, Int)],
+) -> Int {
   var route = Route()
   route.extend([], path.point(0, 0))
   route.extend([], path.point(440, 0))
-  route.extend([path.point(418, 0), path.point(306, 0), path.point(251, -13)], path.point(219, 8))
-  route.extend([path.point(203, -5), path.point(187, 10)], path.point(0, 0))
+  route.extend(before.map(((along, right)) => path.point(along, right)), path.point(stop.0, stop.1))
+  route.extend(after.map(((along, right)) => path.point(along, right)), path.point(0, 0))
   trail = Trail(route)
-  expect crossings_of(painted(trail, 0, 1), painted(trail, 1, 3)) == 1
+  crossings_of(painted(trail, 0, 1), painted(trail, 1, 3))
+}
+
+test "lines cross just once on a stretch that's too short to get clear of its stop" {
+  (before, after) = ([(418, 0), (306, 0), (251, -13)], [(203, -5), (187, 10)])
+  expect crossings_back_by(Path { turn: 254 }, before, (219, 8), after) == 1
+}
+
+test "the limit is 9 pixels for a way back that comes in steeply too" {
+  expect crossings_back_by(Path { turn: 160 }, [], (424, -28), [(408, 9), (392, 1)]) == 1
+  expect crossings_back_by(Path { turn: 229 }, [(420, 0), (385, 13)], (358, -9), []) == 0
 }
 
 // Draws a line with one stroke, and traces it back with another that sways by 2 pixels.
