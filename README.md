@@ -69,7 +69,7 @@ The limit is **9 pixels** of the map, which is 1,280 wide.
 
 In detail:
 
-- The distance is between each two passes' smoothed lines. Smoothing moves a stroke by a few pixels, and cuts a curl that's under 14 pixels across. A stop that's just inside the limit may count as parted.
+- The distance is between each two passes' smoothed lines. Smoothing moves a stroke by a few pixels, and cuts a curl that's under 14 pixels across.
 - Lanes close up at a stop, which isn't a crossing. A pass that doesn't visit that stop swerves to stay on its own side.
 - Not crossing comes before keeping the drawn side. So a pass that turns back beside another stays on one side of it, and a third pass fits into the order of the first two. If three passes part in ways that no one order fits, two of them cross.
 - At a hairpin, the outer line is lengthened to go round the inner.

@@ -1,4 +1,5 @@
 // Finds where a line runs along itself, and how each two passes part again.
+import ./curve
 import ./survey { Survey, parting_distance }
 
 // Two searches for the same place on a pass find points that are at most this many apart.
@@ -29,7 +30,7 @@ pub fn find(survey: Survey) -> List<Stretch> {
       for other in cells.get(home + nearby) else continue {
         is_oncoming = survey.headings[at].dot(survey.headings[other]) < 0.0
         if covered.has(at, other, is_oncoming) { continue }
-        if not runs_along(survey, at, other, is_oncoming) { continue }
+        if not runs_along(survey, at, other) { continue }
         stretch = stretch_through(survey, at, other, is_oncoming)
         covered.add(at, stretch)
         ongoing.push(found.size)
@@ -70,21 +71,22 @@ fn Covered.add(edit self, at: Int, stretch: Stretch) {
   }
 }
 
-fn are_together(survey: Survey, at: Int, other: Int, is_oncoming: Bool) -> Bool {
-  limit = parting_distance * parting_distance
-  survey.distance_squared(at, other) < limit
-    or survey.across(at, other, is_oncoming).length_squared() < limit
+// The points of two passes aren't abreast, so this measures to the steps on each side of `other`.
+fn are_together(survey: Survey, at: Int, other: Int) -> Bool {
+  steps = survey.points[max(other - 1, 0)..other + 2]
+  survey.distance_squared(at, other) < parting_distance * parting_distance
+    or curve.distance_to_line(survey.points[at], steps) < parting_distance
 }
 
 // Whether an earlier point is the nearest of another pass, which runs along this one and doesn't
 // just cross it.
-fn runs_along(survey: Survey, at: Int, other: Int, is_oncoming: Bool) -> Bool {
+fn runs_along(survey: Survey, at: Int, other: Int) -> Bool {
   apart = survey.distance_squared(at, other)
   at - other >= 2
     and apart <= survey.distance_squared(at, other - 1)
     and apart <= survey.distance_squared(at, other + 1)
     and survey.are_aligned(at, other)
-    and are_together(survey, at, other, is_oncoming)
+    and are_together(survey, at, other)
 }
 
 fn stretch_through(survey: Survey, at: Int, other: Int, is_oncoming: Bool) -> Stretch {
@@ -120,7 +122,7 @@ fn follow(
     for count in max(fewest, so_far - search_reach)..=so_far + search_reach {
       other = origin + count * other_way
       if at - other < 2 { break }
-      if are_together(survey, at, other, is_oncoming) {
+      if are_together(survey, at, other) {
         if not is_near { fewest = count }
         is_near = true
         most = max(most, count)
