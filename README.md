@@ -72,8 +72,8 @@ In detail:
 - The distance is between each two passes' smoothed lines. Smoothing moves a stroke by a few pixels, and cuts a curl that's under 14 pixels across.
 - Lanes close up at a stop, which isn't a crossing. A pass that doesn't visit that stop swerves to stay on its own side.
 - Not crossing comes before keeping the drawn side. So a pass that turns back beside another stays on one side of it, and a third pass fits into the order of the first two. If three passes part in ways that no one order fits, two of them cross.
-- At a hairpin, the outer line is lengthened to go round the inner.
-- Lines can still cross on very tight switchbacks that are traced back by hand, or at a stop where one of four or more passes turns back. In trials, that was 4% and 1% of such routes.
+- At a hairpin, the outer line is lengthened to go round the inner. Their edges may touch there.
+- Lines can still cross on very tight switchbacks that are traced back by hand, or at a stop where one of four or more passes turns back. In trials, that was 5% and 1% of such routes.
 
 ## Where the brief was silent
 

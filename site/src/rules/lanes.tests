@@ -428,11 +428,14 @@ fn rounds_hairpin(path: Path, spread: Int, tip: Int) -> Bool {
   route.extend(bends, path.point(0, spread))
   route.walk_back()
   trail = Trail(route)
-  lie_apart(leg_line(trail, 1), leg_line(trail, 2), route, 4.0)
+
+  // Blending narrows a lane round the tip, to a little under 4 pixels at worst.
+  lie_apart(leg_line(trail, 1), leg_line(trail, 2), route, 3.5)
 }
 
 test "the way back goes round the tip of a tight hairpin" {
   expect rounds_hairpin(Path { turn: 0 }, 10, 15)
+  expect rounds_hairpin(Path { turn: 72 }, 43, 19)
 }
 
 type Spread = Int where 6 <= it <= 140
