@@ -1,6 +1,6 @@
 // What the page tests share.
 import json
-import test_tabs { BrowserTab, css, open_blank_tab }
+import test_tabs { BrowserTab, css, open_blank_tab, role, wait }
 import ../rules/library { Library }
 import ../rules/route { Place, Route }
 import ../rules/routes { point, route_through }
@@ -51,4 +51,22 @@ pub fn color_at(tab: BrowserTab, x: Int, y: Int) -> (Int, Int, Int) {
   scale = tab.bounding_box(css("canvas")).width / 1280.0
   color = tab.color_at(css("canvas"), F64(x) * scale, F64(y) * scale)
   (color.r, color.g, color.b)
+}
+
+pub fn pick(tab: BrowserTab, item: Str) {
+  tab.click("Treks")
+  tab.click(css("[role^=menuitem]", text: item))
+}
+
+pub fn titles(tab: BrowserTab) -> List<Text> {
+  tab.click("Treks")
+  found = tab.texts(role(:menuitemradio))
+  tab.press("escape")
+  found
+}
+
+pub fn saved_file(tab: BrowserTab) -> Text {
+  pick(tab, "Save as a file")
+  wait(2s)
+  (tab.downloads().last() else panic("a file was saved")).text()
 }

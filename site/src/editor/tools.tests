@@ -1,7 +1,7 @@
 import test_tabs { BrowserTab, css, wait }
 import ../rules/route { Route }
 import ../rules/routes { point, route_through }
-import ./fixtures { clip_lengths, itinerary, open_with, picture, short_route }
+import ./fixtures { clip_lengths, color_at, itinerary, open_with, picture, saved_file, short_route }
 
 with test_tabs
 
@@ -73,6 +73,25 @@ test "a bend is pulled out of a leg, made a stop, and removed again" {
   stroke(tab, [(800, 200)])
   tab.click("Remove the bend")
   expect handles(tab, "bend").is_empty() and picture(tab) == "Day 2 · Tarn · 2,200 m · 100.0 km"
+}
+
+test "removing a stop at a corner leaves the line there, and is undone in one step" {
+  tab = open_with(Route())
+  for at in [(200, 450), (700, 450), (700, 100)] { stroke(tab, [at]) }
+  before = saved_file(tab)
+  tab.click("Adjust")
+  stroke(tab, [(700, 450)])
+  tab.click("Remove this stop")
+  expect itinerary(tab).size == 2 and clip_lengths(tab).size == 3
+  expect clip_lengths(tab).sum() == 1200
+
+  // The one leg that's left is in the second day's color.
+  for (x, y) in [(300, 450), (550, 450), (698, 449), (700, 330), (700, 180)] {
+    expect color_at(tab, x, y) == (0xf2, 0x9a, 0x0e)
+  }
+
+  tab.click("Undo")
+  expect saved_file(tab) == before
 }
 
 test "a touch that's interrupted leaves the route as it was" {

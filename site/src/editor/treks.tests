@@ -1,19 +1,9 @@
-import test_tabs { BrowserTab, css, open_blank_tab, role, wait }
-import ./fixtures { clip_lengths, color_at, enter, itinerary, open_with, picture, short_route }
+import test_tabs { css, open_blank_tab, wait }
+import ./fixtures {
+  clip_lengths, color_at, enter, itinerary, open_with, pick, picture, short_route, titles,
+}
 
 with test_tabs
-
-fn pick(tab: BrowserTab, item: Str) {
-  tab.click("Treks")
-  tab.click(css("[role^=menuitem]", text: item))
-}
-
-fn titles(tab: BrowserTab) -> List<Text> {
-  tab.click("Treks")
-  found = tab.texts(role(:menuitemradio))
-  tab.press("escape")
-  found
-}
 
 test "a copy is changed on its own, and undo doesn't reach across treks" {
   tab = open_with(short_route())

@@ -1,0 +1,1 @@
+// Joins two legs into one.
