@@ -1,8 +1,10 @@
 // Removing a stop is judged on the trail, and not on the bends that it leaves.
+import random
+import vectors { vec2 }
 import ./curve
 import ./route { Place, Route }
-import ./routes { crossings_of, leg_line, point, route_through }
-import ./stage { Point, Vector }
+import ./routes { Edits, crossings_of, leg_line, point, route_after, route_through }
+import ./stage { Point, Vector, inside_map, margin }
 import ./trail { Trail }
 
 // Whether every pixel of one line is within `limit` of the other.
@@ -36,4 +38,71 @@ test "a way back that loses its stop still runs beside the way out" {
   trail = Trail(route)
   (out, back) = (trail.points[..trail.marks[2] + 1], leg_line(trail, 3))
   expect are_alike(out, back, 12.0) and crossings_of(out, back) == 0
+}
+
+// The line of a leg, with lanes left aside.
+fn center(route: Route, to: Int) -> List<Vector> {
+  curve.smooth(route.leg_points(to).map(Point.vector)).map(at => inside_map(at, margin))
+}
+
+fn keeps_its_line(route: Route, index: Int) -> Bool {
+  var after = route
+  after.remove_stop(index)
+  are_alike(center(route, index) + center(route, index + 1), center(after, index), 8.0)
+}
+
+// Some are on the margin, and some are only a few pixels from the one before.
+fn next_point(edit rng: random.Rng, last: Point) -> Point {
+  reach = [8.0, 60.0, 400.0, 2400.0][rng.below(4)]
+  Point.near(last.vector() + vec2(rng.float() - 0.5, rng.float() - 0.5) * reach)
+}
+
+test "any two legs keep their line when the stop between them is removed" (seed: u32) {
+  var rng = random.new(seed), route = route_through([(640, 285)]), at = point(640, 285)
+  for _ in 0..2 {
+    var bends = List<Point>()
+    for _ in 0..rng.below(4) { bends.push(next_point(edit rng, bends.last() else at)) }
+
+    at = next_point(edit rng, bends.last() else at)
+    route.extend(bends, at)
+  }
+
+  expect keeps_its_line(route, 1)
+}
+
+test "so do legs that loop, or go back over each other" (edits: Edits, choice: u8) {
+  route = route_after(edits)
+  if route.stops.size >= 3 {
+    expect keeps_its_line(route, 1 + Int(choice) % (route.stops.size - 2))
+  }
+}
+
+type Laps = Int where 0 <= it <= 97
+type Across = Int where 300 <= it <= 900
+
+// The longer a trail is, the farther apart its points are.
+test "a trail of any length still reaches the corner" (laps: Laps, across: Across) {
+  set_time_limit(2m)
+  var route = route_through([(100, 40), (across, 40), (across - 100, 200)])
+  for lap in 0..laps {
+    route.extend([], point(if lap % 2 == 0 { 1248 } else { 32 }, 240 + lap * 3))
+  }
+
+  before = Trail(route)
+  route.remove_stop(1)
+  expect are_alike(before.points[..before.marks[2] + 1], leg_line(Trail(route), 1), 8.0)
+}
+
+test "a way back that loses its stop keeps to its lane, at any corner" (turn: u8, bow: i8) {
+  (middle, heading) = (vec2(640.0, 285.0), 0.6 + F64(turn) / 50.0)
+  var route = route_through([(400, 285)])
+  route.extend([point(520, 285 + Int(bow) / 4)], Point.near(middle))
+  route.extend([], Point.near(middle - vec2(heading.cos(), heading.sin()) * 240.0))
+  route.walk_back()
+  route.walk_back()
+  route.remove_stop(3)
+
+  trail = Trail(route)
+  (out, back) = (trail.points[..trail.marks[2] + 1], leg_line(trail, 3))
+  expect are_alike(out, back, 18.0) and crossings_of(out, back) == 0
 }

@@ -139,6 +139,13 @@ pub fn Route.set_day(edit self, index: Int, day: Day) {
 // A stop between two others stays on as a bend, so the trail still goes through it.
 pub fn Route.remove_stop(edit self, index: Int) {
   require 0 <= index < @stops.size
+  claim @stops.size == old @stops.size - 1
+
+  // Only the leg that led on from it changes.
+  claim every i in 0..@stops.size {
+    was = (old @stops)[if i < index { i } else { i + 1 }]
+    identical(@stops[i], if i == index { Stop { ..was, bends: @stops[i].bends, held_leg: none } } else { was })
+  }
 
   removed = @stops.remove(index)
   if index == @stops.size { return }
