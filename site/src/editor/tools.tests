@@ -70,8 +70,12 @@ test "a bend is pulled out of a leg, made a stop, and removed again" {
   tab.click("Make it a stop")
   expect itinerary(tab)[2..] == ["Col 3000 2", "Camp 1 2600 2", "Tarn 2200 2"]
   tab.click("Remove this stop")
-  stroke(tab, [(800, 200)])
-  tab.click("Remove the bend")
+  expect handles(tab, "bend") == [(790, 210), (800, 200), (810, 210)]
+  for at in [(800, 200), (786, 205), (814, 205)] {
+    stroke(tab, [at])
+    tab.click("Remove the bend")
+  }
+
   expect handles(tab, "bend").is_empty() and picture(tab) == "Day 2 · Tarn · 2,200 m · 100.0 km"
 }
 

@@ -76,3 +76,20 @@ pub fn divide(line: [Vector], steps: Int) -> List<Vector> {
 
   points
 }
+
+// The parts that a line falls into when it's cut at these distances along it, which are in order.
+pub fn cut(line: [Vector], distances: [F64]) -> List<List<Vector>> {
+  var parts = List<List<Vector>>(), part: List<Vector> = [line[0]], passed = 0.0
+  for i in 1..line.size {
+    size = (line[i] - line[i - 1]).length()
+    while distances.get(parts.size) is some(goal) and goal <= passed + size {
+      at = line[i - 1].mix(line[i], (goal - passed) / max(size, 1e-9))
+      parts.push(replace(edit part, [at]) + [at])
+    }
+
+    part.push(line[i])
+    passed += size
+  }
+
+  parts + [part]
+}

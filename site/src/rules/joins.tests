@@ -40,6 +40,12 @@ test "a way back that loses its stop still runs beside the way out" {
   expect are_alike(out, back, 12.0) and crossings_of(out, back) == 0
 }
 
+test "a stop on a straight way leaves no bend but its own" {
+  var route = route_through([(100, 300), (400, 300), (700, 302)])
+  route.remove_stop(1)
+  expect route.stops[1].bends == [point(400, 300)]
+}
+
 // The line of a leg, with lanes left aside.
 fn center(route: Route, to: Int) -> List<Vector> {
   curve.smooth(route.leg_points(to).map(Point.vector)).map(at => inside_map(at, margin))

@@ -1,6 +1,7 @@
 // A route is a list of stops, and the bends that lead to each. Stops at the same point are visits
 // to the same place, so they're named and moved together.
 import json { Json }
+import ./joins
 import ./stage { Point }
 import ./timeline { ClipLength, most_clips }
 
@@ -136,7 +137,7 @@ pub fn Route.set_day(edit self, index: Int, day: Day) {
   })
 }
 
-// A stop between two others stays on as a bend, so the trail still goes through it.
+// A stop between two others stays on as a bend, and the trail stays where it was.
 pub fn Route.remove_stop(edit self, index: Int) {
   require 0 <= index < @stops.size
   claim @stops.size == old @stops.size - 1
@@ -144,18 +145,23 @@ pub fn Route.remove_stop(edit self, index: Int) {
   // Only the leg that led on from it changes.
   claim every i in 0..@stops.size {
     was = (old @stops)[if i < index { i } else { i + 1 }]
-    identical(@stops[i], if i == index { Stop { ..was, bends: @stops[i].bends, held_leg: none } } else { was })
+    identical(
+      @stops[i],
+      if i == index { Stop { ..was, bends: @stops[i].bends, held_leg: none } } else { was },
+    )
   }
 
-  removed = @stops.remove(index)
-  if index == @stops.size { return }
-  bends = if index == 0 {
-    List<Point>()
-  } else {
-    removed.bends + [removed.at] + @stops[index].bends
+  if index + 1 < @stops.size {
+    bends = if index == 0 {
+      List<Point>()
+    } else {
+      joins.bends(@leg_points(index), @leg_points(index + 1))
+    }
+
+    @stops[index + 1] = Stop { ..@stops[index + 1], bends, held_leg: none }
   }
 
-  @stops[index] = Stop { ..@stops[index], bends, held_leg: none }
+  _ = @stops.remove(index)
 }
 
 // Moves every stop and bend that's at `from`. Nothing can land on a stop, which would swallow it.
