@@ -93,3 +93,19 @@ pub fn cut(line: [Vector], distances: [F64]) -> List<List<Vector>> {
 
   parts + [part]
 }
+
+// Which points between two others are corners, by Douglas and Peucker's method. Each is measured
+// from what's left of the straight way, so that doubling back along it counts too.
+pub fn corners_between(line: [Vector], first: Int, last: Int, tolerance: F64) -> List<Int> {
+  var farthest = first, most = tolerance, reached = line[first]
+  for at in first + 1..last {
+    reached = nearest_on_segment(line[at], reached, line[last])
+    away = (line[at] - reached).length()
+    if away > most { (farthest, most) = (at, away) }
+  }
+
+  if farthest == first { return [] }
+  corners_between(line, first, farthest, tolerance)
+    + [farthest]
+    + corners_between(line, farthest, last, tolerance)
+}

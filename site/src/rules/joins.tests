@@ -87,8 +87,7 @@ type Laps = Int where 0 <= it <= 97
 type Across = Int where 300 <= it <= 900
 
 // The longer a trail is, the farther apart its points are.
-test "a trail of any length still reaches the corner" (laps: Laps, across: Across) {
-  set_time_limit(2m)
+fn keeps_its_corner(laps: Int, across: Int) -> Bool {
   var route = route_through([(100, 40), (across, 40), (across - 100, 200)])
   for lap in 0..laps {
     route.extend([], point(if lap % 2 == 0 { 1248 } else { 32 }, 240 + lap * 3))
@@ -96,8 +95,15 @@ test "a trail of any length still reaches the corner" (laps: Laps, across: Acros
 
   before = Trail(route)
   route.remove_stop(1)
-  expect are_alike(before.points[..before.marks[2] + 1], leg_line(Trail(route), 1), 8.0)
+  are_alike(before.points[..before.marks[2] + 1], leg_line(Trail(route), 1), 8.0)
 }
+
+test "a trail of any length still reaches the corner" (laps: Laps, across: Across) {
+  set_time_limit(2m)
+  expect keeps_its_corner(laps, across)
+}
+
+test "a step of 40 pixels doesn't cut the corner" { expect keeps_its_corner(79, 425) }
 
 test "a way back that loses its stop keeps to its lane, at any corner" (turn: u8, bow: i8) {
   (middle, heading) = (vec2(640.0, 285.0), 0.6 + F64(turn) / 50.0)

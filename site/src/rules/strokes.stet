@@ -1,5 +1,5 @@
 // From a hand's stroke to a few bends, whose smooth line follows it.
-import ./curve { nearest_on_segment }
+import ./curve
 import ./stage { Vector }
 
 // A wobble smaller than this is taken for the hand's, and not the trail's.
@@ -8,7 +8,8 @@ const tolerance = 4.0
 // No bend is within `spacing` of the next, or of the end that it's next to.
 pub fn bends(drawn: [Vector], spacing: F64) -> List<Vector> {
   stroke = filled_in(drawn)
-  var corners = spaced(stroke, corners_between(stroke, 0, stroke.size - 1), spacing)
+  var corners =
+    spaced(stroke, curve.corners_between(stroke, 0, stroke.size - 1, tolerance), spacing)
 
   // The line swings wide of a sharp corner, by more the longer its sides are, until it's pinned.
   loop {
@@ -35,20 +36,6 @@ fn filled_in(drawn: [Vector]) -> List<Vector> {
   }
 
   stroke
-}
-
-// Which points between two others are corners, by Douglas and Peucker's method. Each is measured
-// from what's left of the straight way, so that doubling back along it counts too.
-fn corners_between(stroke: [Vector], first: Int, last: Int) -> List<Int> {
-  var farthest = first, most = tolerance, reached = stroke[first]
-  for at in first + 1..last {
-    reached = nearest_on_segment(stroke[at], reached, stroke[last])
-    away = (stroke[at] - reached).length()
-    if away > most { (farthest, most) = (at, away) }
-  }
-
-  if farthest == first { return [] }
-  corners_between(stroke, first, farthest) + [farthest] + corners_between(stroke, farthest, last)
 }
 
 // The stroke's two ends, and those of its corners that there's room for.

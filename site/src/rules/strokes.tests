@@ -5,7 +5,7 @@ test "a shaky stroke has only its real corner" {
     vec2(F64(x), F64(y))
   })
 
-  expect corners_between(stroke, 0, 5) == [3]
+  expect curve.corners_between(stroke, 0, 5, tolerance) == [3]
 }
 
 test "a stroke that goes out and comes back keeps its far end" {

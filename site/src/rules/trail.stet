@@ -9,6 +9,9 @@ const shortest_step = 3.0
 // A very long trail takes longer steps, so that editing it stays quick.
 const most_steps = 2500.0
 
+// A long step that would cut a corner by more than this goes by way of that corner.
+const deepest_cut = 2.5
+
 // Lanes may use the map's margin, as long as the whole marker stays in the picture.
 const marker_radius = 9
 
@@ -39,7 +42,7 @@ pub fn Trail.new(route: Route) -> Trail {
   legs = List.filled_by(route.stops.size, to => center_line(route, to))
   leg_lengths = legs.map(leg => curve.length(leg))
   step = max(shortest_step, leg_lengths.sum() / most_steps)
-  between = in_lanes(route, legs.map(leg => curve.divide(leg, steps_in(leg, step))), step)
+  between = in_lanes(route, legs, step)
 
   var points: List<Vector> = [route.stops[0].at.vector()], marks: List<Int> = [0]
   for to in 1..route.stops.size {
@@ -63,26 +66,41 @@ fn center_line(route: Route, to: Int) -> List<Vector> {
   curve.smooth(route.leg_points(to).map(Point.vector)).map(at => inside_map(at, margin))
 }
 
-fn steps_in(leg: [Vector], step: F64) -> Int {
-  (curve.length(leg) / step).round().to_int_clamped(1)
+// The part of a line that each step covers.
+fn in_steps(line: [Vector], step: F64) -> List<List<Vector>> {
+  length = curve.length(line)
+  count = (length / step).round().to_int_clamped(1)
+  curve.cut(line, List.filled_by(count - 1, i => length / F64(count) * F64(i + 1)))
 }
 
-// Takes the points between each leg's ends, and moves them into their lanes.
-fn in_lanes(route: Route, take legs: List<List<Vector>>, step: F64) -> List<List<Vector>> {
-  var line = List<Vector>(), stops = List<Int>()
-  for to, leg in legs {
-    line += leg + [route.stops[to].at.vector()]
-    stops.push(line.size - 1)
+// The points between each leg's ends, in their lanes.
+fn in_lanes(route: Route, legs: [List<Vector>], step: F64) -> List<List<Vector>> {
+  var line: List<Vector> = [route.stops[0].at.vector()], marks: List<Int> = [0]
+  var steps = List<List<Vector>>()
+  for to in 1..legs.size {
+    parts = in_steps(legs[to], step)
+    line += parts[1..].map(part => part[0]) + [route.stops[to].at.vector()]
+    steps += parts
+    marks.push(line.size - 1)
   }
 
-  placed = lanes.spread(line, step, stops).map(at => inside_map(at, marker_radius))
-  var at = 0
-  for edit leg in legs {
-    leg = placed[at..at + leg.size]
-    at += leg.size + 1
+  placed = lanes.spread(line, step, marks)
+  var between: List<List<Vector>> = [[]]
+  for to in 1..legs.size {
+    var points = List<Vector>()
+    for at in marks[to - 1]..marks[to] {
+      shift = (placed[at] - line[at]).mix(placed[at + 1] - line[at + 1], 0.5)
+      points += [placed[at]] + corners_of(steps[at]).map(corner => corner + shift)
+    }
+
+    between.push(points[1..].map(at => inside_map(at, marker_radius)))
   }
 
-  legs
+  between
+}
+
+fn corners_of(step: [Vector]) -> List<Vector> {
+  curve.corners_between(step, 0, step.size - 1, deepest_cut).map(at => step[at])
 }
 
 pub fn Trail.position_of(self, stop: Int) -> Int { @marks[stop] * units_per_step }
