@@ -1,7 +1,7 @@
 // The smooth line through a leg's bends, and ways to measure a line.
 import ./stage { Vector }
 
-const pieces_per_span = 16
+pub const pieces_per_span = 16
 
 pub fn nearest_on_segment(point: Vector, from: Vector, to: Vector) -> Vector {
   span = to - from

@@ -105,16 +105,31 @@ test "a trail of any length still reaches the corner" (laps: Laps, across: Acros
 
 test "a step of 40 pixels doesn't cut the corner" { expect keeps_its_corner(79, 425) }
 
-test "a way back that loses its stop keeps to its lane, at any corner" (turn: u8, bow: i8) {
+// Lanes close up to one point at a stop, under its dot, which isn't a crossing.
+fn crossings_off_the_dot(one: [Vector], other: [Vector], stop: Vector) -> Int {
+  List
+    .filled_by(one.size - 1, i => one[i..i + 2].list())
+    .filter(step => (step[0].mix(step[1], 0.5) - stop).length() > 5.0)
+    .sum(step => crossings_of(step, other))
+}
+
+fn keeps_its_lane(turn: Int, bow: Int, removed: Int) -> Bool {
   (middle, heading) = (vec2(640.0, 285.0), 0.6 + F64(turn) / 50.0)
   var route = route_through([(400, 285)])
-  route.extend([point(520, 285 + Int(bow) / 4)], Point.near(middle))
+  route.extend([point(520, 285 + bow / 4)], Point.near(middle))
   route.extend([], Point.near(middle - vec2(heading.cos(), heading.sin()) * 240.0))
   route.walk_back()
   route.walk_back()
-  route.remove_stop(3)
+  route.remove_stop(removed)
 
   trail = Trail(route)
-  (out, back) = (trail.points[..trail.marks[2] + 1], leg_line(trail, 3))
-  expect are_alike(out, back, 18.0) and crossings_of(out, back) == 0
+  far_end = trail.marks[if removed == 1 { 1 } else { 2 }]
+  (out, back) = (trail.points[..far_end + 1], trail.points[far_end..])
+  are_alike(out, back, 18.0) and crossings_off_the_dot(out, back, middle) == 0
 }
+
+test "a pass that loses its stop keeps to its lane, at any corner" (turn: u8, bow: i8) {
+  expect keeps_its_lane(turn, bow, each(1, 3))
+}
+
+test "a hairpin that loses its stop keeps to its lane" { expect keeps_its_lane(0, 4, 3) }

@@ -1,5 +1,5 @@
 // The line that's drawn for a route, as points a small step apart.
-import ./curve
+import ./curve { pieces_per_span }
 import ./lanes
 import ./route { Route }
 import ./stage { Point, Vector, inside_map, margin }
@@ -66,6 +66,26 @@ fn center_line(route: Route, to: Int) -> List<Vector> {
   curve.smooth(route.leg_points(to).map(Point.vector)).map(at => inside_map(at, margin))
 }
 
+// A hairpin whose tip is on a stop has no room to swerve round it, so its lane closes up there as
+// if it had stopped. This cuts a leg's line at each of those.
+fn runs_between_halts(route: Route, to: Int, line: [Vector]) -> List<List<Vector>> {
+  var runs = List<List<Vector>>(), start = 0
+  for i, bend in route.stops[to].bends {
+    tip = (i + 1) * pieces_per_span
+    if route.stop_at(bend) is none or not is_hairpin(line, tip) { continue }
+    runs.push(line[start..tip + 1])
+    start = tip
+  }
+
+  runs + [line[start..]]
+}
+
+// Whether the ways to the corners on either side are less than 60° apart.
+fn is_hairpin(line: [Vector], tip: Int) -> Bool {
+  (back, on) = (line[tip - pieces_per_span] - line[tip], line[tip + pieces_per_span] - line[tip])
+  back.normalize_or_zero().dot(on.normalize_or_zero()) > 0.5
+}
+
 // The part of a line that each step covers.
 fn in_steps(line: [Vector], step: F64) -> List<List<Vector>> {
   length = curve.length(line)
@@ -76,15 +96,19 @@ fn in_steps(line: [Vector], step: F64) -> List<List<Vector>> {
 // The points between each leg's ends, in their lanes.
 fn in_lanes(route: Route, legs: [List<Vector>], step: F64) -> List<List<Vector>> {
   var line: List<Vector> = [route.stops[0].at.vector()], marks: List<Int> = [0]
-  var steps = List<List<Vector>>()
+  var steps = List<List<Vector>>(), halts: List<Int> = [0]
   for to in 1..legs.size {
-    parts = in_steps(legs[to], step)
-    line += parts[1..].map(part => part[0]) + [route.stops[to].at.vector()]
-    steps += parts
+    for run in runs_between_halts(route, to, legs[to]) {
+      parts = in_steps(run, step)
+      line += parts[1..].map(part => part[0]) + [Point.near(run[run.size - 1]).vector()]
+      steps += parts
+      halts.push(line.size - 1)
+    }
+
     marks.push(line.size - 1)
   }
 
-  placed = lanes.spread(line, step, marks)
+  placed = lanes.spread(line, step, halts)
   var between: List<List<Vector>> = [[]]
   for to in 1..legs.size {
     var points = List<Vector>()
