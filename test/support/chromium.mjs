@@ -22,55 +22,82 @@ await once(server, "listening")
 const profile = mkdtempSync(join(tmpdir(), "trek-"))
 const flags = ["--headless", "--remote-debugging-pipe", `--user-data-dir=${profile}`]
 if (process.getuid() === 0) flags.push("--no-sandbox")
-const chromium = spawn(process.env.CHROME_PATH ?? "chromium", flags, {
-  stdio: ["ignore", "ignore", "pipe", "pipe", "pipe"],
-  timeout: 300_000,
-})
 
-// Chromium's helpers outlive it, and still write to its folder. They share its error output, which
-// closes once the last of them has gone.
-const helpersGone = once(chromium.stderr.resume(), "close")
-
-// The DevTools protocol's messages are JSON, with a zero byte after each.
-const waiting = []
 export const downloads = []
-let unread = ""
-chromium.stdio[4].on("data", text => {
-  const messages = (unread + text).split("\0")
-  unread = messages.pop()
-  for (const message of messages.map(JSON.parse)) {
-    waiting[message.id]?.(message)
-    if (message.method === "Browser.downloadWillBegin") downloads.push(message.params.suggestedFilename)
-  }
-})
-const exited = once(chromium, "exit")
 
-async function call(method, params, sessionId) {
-  const answer = new Promise(resolve => waiting.push(resolve))
-  chromium.stdio[3].write(JSON.stringify({ id: waiting.length - 1, method, params, sessionId }) + "\0")
-  const { result, error } = await Promise.race([answer, exited.then(() => ({ error: "it exited" }))])
-  assert.ok(result && !result.exceptionDetails, JSON.stringify(error ?? result.exceptionDetails))
-  return result
+function startChromium() {
+  // It leads a group of its own, so that its helpers can be killed along with it.
+  const chromium = spawn(process.env.CHROME_PATH ?? "chromium", flags, {
+    stdio: ["ignore", "ignore", "pipe", "pipe", "pipe"],
+    detached: true,
+    timeout: 300_000,
+  })
+
+  // Chromium's helpers outlive it, and still write to its folder. They share its error output, which
+  // closes once the last of them has gone.
+  const helpersGone = once(chromium.stderr.resume(), "close")
+
+  // The DevTools protocol's messages are JSON, with a zero byte after each.
+  const waiting = []
+  let unread = ""
+  chromium.stdio[4].setEncoding("utf8").on("data", text => {
+    const messages = (unread + text).split("\0")
+    unread = messages.pop()
+    for (const message of messages.map(JSON.parse)) {
+      waiting[message.id]?.(message)
+      if (message.method === "Browser.downloadWillBegin") downloads.push(message.params.suggestedFilename)
+    }
+  })
+  const exited = once(chromium, "exit")
+
+  async function call(method, params, sessionId) {
+    const answer = new Promise(resolve => waiting.push(resolve))
+    chromium.stdio[3].write(JSON.stringify({ id: waiting.length - 1, method, params, sessionId }) + "\0")
+    const { result, error } = await Promise.race([answer, exited.then(() => ({ error: "it exited" }))])
+    assert.ok(result && !result.exceptionDetails, JSON.stringify(error ?? result.exceptionDetails))
+    return result
+  }
+
+  return { chromium, call, gone: Promise.all([exited, helpersGone]) }
 }
 
-// Gives `steps` a function that runs another in the page.
-export async function withPage(steps) {
-  try {
-    await call("Browser.setDownloadBehavior", { behavior: "deny", eventsEnabled: true })
-    const { targetId } = await call("Target.createTarget", { url: "about:blank" })
-    const { sessionId } = await call("Target.attachToTarget", { targetId, flatten: true })
+async function openPage({ call }, prelude) {
+  await call("Browser.setDownloadBehavior", { behavior: "deny", eventsEnabled: true })
+  const { targetId } = await call("Target.createTarget", { url: "about:blank" })
+  const { sessionId } = await call("Target.attachToTarget", { targetId, flatten: true })
 
-    // The page itself never plays a video, so its content policy doesn't allow that.
-    await call("Page.setBypassCSP", { enabled: true }, sessionId)
-    await call("Page.navigate", { url: `http://127.0.0.1:${server.address().port}/` }, sessionId)
-    await steps(async (code, argument) => {
-      const expression = `(${code})(${JSON.stringify(argument)})`
-      const run = { expression, awaitPromise: true, returnByValue: true }
-      return (await call("Runtime.evaluate", run, sessionId)).result.value
-    })
+  // The page itself never plays a video, so its content policy doesn't allow that.
+  await call("Page.setBypassCSP", { enabled: true }, sessionId)
+  await call("Page.enable", {}, sessionId)
+  await call("Page.addScriptToEvaluateOnNewDocument", { source: `(${prelude})()` }, sessionId)
+  await call("Page.navigate", { url: `http://127.0.0.1:${server.address().port}/` }, sessionId)
+  return sessionId
+}
+
+// Gives `steps` a function that runs another in the page, and one that kills the browser and opens
+// the page again. Each time, a `prelude` runs in the page before its own code does.
+export async function withPage(steps, prelude = () => {}) {
+  let browser = startChromium(), session
+
+  async function run(code, argument) {
+    const expression = `(${code})(${JSON.stringify(argument)})`
+    const request = { expression, awaitPromise: true, returnByValue: true }
+    return (await browser.call("Runtime.evaluate", request, session)).result.value
+  }
+
+  async function killAndRestart() {
+    process.kill(-browser.chromium.pid, "SIGKILL")
+    await browser.gone
+    browser = startChromium()
+    session = await openPage(browser, prelude)
+  }
+
+  try {
+    session = await openPage(browser, prelude)
+    await steps(run, killAndRestart)
   } finally {
-    chromium.kill()
-    await Promise.all([exited, helpersGone])
+    browser.chromium.kill()
+    await browser.gone
     server.close()
     removeProfile()
   }
