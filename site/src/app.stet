@@ -13,12 +13,18 @@ import ./editor/top_bar { TopBar }
 import ./editor/transport { Transport }
 
 view Page() {
+  if not project.is_ready { return }
   <div class="editor dark" on.keydown={commands.press(event)}>
     <TopBar/>
     <main>
       if project.is_unreadable {
         <p class="alert danger" role="alert">
           "The treks that were saved here couldn’t be read, so this is the sample."
+        </p>
+      }
+      if project.is_cut_off {
+        <p class="alert danger" role="alert">
+          "This browser won’t let the page reach its saved treks, so changes aren’t being kept. Reload to try again, or save your work as a file."
         </p>
       }
       <Toolbar/>

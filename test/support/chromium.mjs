@@ -61,7 +61,7 @@ function startChromium() {
   return { chromium, call, gone: Promise.all([exited, helpersGone]) }
 }
 
-async function openPage({ call }, prelude) {
+async function openPage({ call }, prelude, query = "") {
   await call("Browser.setDownloadBehavior", { behavior: "deny", eventsEnabled: true })
   const { targetId } = await call("Target.createTarget", { url: "about:blank" })
   const { sessionId } = await call("Target.attachToTarget", { targetId, flatten: true })
@@ -70,7 +70,7 @@ async function openPage({ call }, prelude) {
   await call("Page.setBypassCSP", { enabled: true }, sessionId)
   await call("Page.enable", {}, sessionId)
   await call("Page.addScriptToEvaluateOnNewDocument", { source: `(${prelude})()` }, sessionId)
-  await call("Page.navigate", { url: `http://127.0.0.1:${server.address().port}/` }, sessionId)
+  await call("Page.navigate", { url: `http://127.0.0.1:${server.address().port}/${query}` }, sessionId)
   return sessionId
 }
 
@@ -85,11 +85,11 @@ export async function withPage(steps, prelude = () => {}) {
     return (await browser.call("Runtime.evaluate", request, session)).result.value
   }
 
-  async function killAndRestart() {
+  async function killAndRestart(query) {
     process.kill(-browser.chromium.pid, "SIGKILL")
     await browser.gone
     browser = startChromium()
-    session = await openPage(browser, prelude)
+    session = await openPage(browser, prelude, query)
   }
 
   try {

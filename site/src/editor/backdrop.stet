@@ -25,6 +25,7 @@ live source: Source = if project.trek.picture is some(key) and not @lost_picture
 pub live is_ready = @shown == @source
 
 task prepare {
+  run while project.is_ready
   restart on @source
 
   wanted = copy @source

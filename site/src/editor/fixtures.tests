@@ -1,7 +1,7 @@
 // What the page tests share.
 import json
 import test_tabs { BrowserTab, css, open_blank_tab, role, wait }
-import ../rules/library { Library }
+import ../rules/older_page { OldLibrary }
 import ../rules/route { Place, Route }
 import ../rules/routes { point, route_through }
 import ../rules/trek { Trek }
@@ -18,11 +18,32 @@ pub fn short_route() -> Route {
 }
 
 pub fn open_with(route: Route) -> BrowserTab {
-  trek = Trek { id: "short", title: "Over the Col", route, map_width: 128 }
+  open_after_older_page(older_text([Trek { id: "short", title: "Over the Col", route, map_width: 128 }]))
+}
+
+pub fn older_text(treks: [Trek]) -> Text { json.encode(OldLibrary { treks }) }
+
+// Opens the page where an older version has kept this text, and a blue picture for each key.
+pub fn open_after_older_page(text: Str, pictures: [Str] = []) -> BrowserTab {
   tab = open_blank_tab()
-  tab.store(:local, "treks", json.encode(Library { treks: [trek] }))
+  if not pictures.is_empty() { tab.visit("/") }
+  for key in pictures { tab.store_file(key, striped_picture(red_rows: 0)) }
+  tab.store(:local, "treks", text)
   tab.visit("/")
   tab
+}
+
+// Andes has a picture, a first height of 1,800, and a first clip that's held at 3 seconds.
+pub fn three_treks() -> List<Trek> {
+  var route = route_through([(100, 300), (600, 200)])
+  route.describe(point(100, 300), Place { name: "Cusco", height: 1800 })
+  route.hold_pause(0, 90)
+  plain = route_through([(100, 100), (400, 400)])
+  [
+    Trek { id: "c", title: "Alps", route: plain },
+    Trek { id: "a", title: "Andes", route, picture: "map andes" },
+    Trek { id: "b", title: "Atlas", route: plain },
+  ]
 }
 
 // Each clip's length in frames, as its grip gives it.
@@ -69,4 +90,33 @@ pub fn saved_file(tab: BrowserTab) -> Text {
   pick(tab, "Save as a file")
   wait(2s)
   (tab.downloads().last() else panic("a file was saved")).text()
+}
+
+pub fn delete(tab: BrowserTab, title: Str) {
+  pick(tab, title)
+  pick(tab, "Delete this trek")
+  tab.click("Delete")
+}
+
+pub const blue = (0, 0, 255)
+
+// A square BMP that's blue across its middle, and red along its top and bottom.
+pub fn striped_picture(red_rows: Int = 8) -> List<u8> {
+  side = 40
+  var bytes = concat(["BM"])
+  for word in [54 + side * side * 3, 0, 54, 40, side, side, 0x18_0001, 0, 0, 0, 0, 0, 0] {
+    bytes.put_le32(u32(word))
+  }
+
+  for row in 0..side {
+    for _ in 0..side {
+      bytes.extend(if red_rows <= row < side - red_rows { [255, 0, 0] } else { [0, 0, 255] })
+    }
+  }
+
+  bytes
+}
+
+pub fn shows_picture(tab: BrowserTab) -> Bool {
+  color_at(tab, 640, 10) == blue and color_at(tab, 640, 560) == blue
 }

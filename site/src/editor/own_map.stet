@@ -114,6 +114,7 @@ fn crop(file: File, part: page.Rect) -> File? {
 live unused = storage.slot("unused pictures", Unused {}, shows_notice: false)
 
 task drop_unused_pictures {
+  await until project.is_ready
   stored = await Storage.files(key_prefix) else return
   keys = stored.map(((key, _)) => key).filter(key => not project.uses_picture(key))
   now = Clock.now()

@@ -1,36 +1,17 @@
 import test_tabs { BrowserTab, becomes_true, css, open_tab, wait }
-import ./fixtures { color_at, enter, open_with, short_route }
+import ../rules/trek { Trek }
+import ./fixtures {
+  blue, color_at, enter, older_text, open_after_older_page, open_with, short_route, shows_picture,
+  striped_picture,
+}
 
 with test_tabs
-
-const blue = (0, 0, 255)
-
-// A square BMP that's blue across its middle, and red in its top and bottom fifths.
-fn striped_picture() -> List<u8> {
-  side = 40
-  var bytes = concat(["BM"])
-  for word in [54 + side * side * 3, 0, 54, 40, side, side, 0x18_0001, 0, 0, 0, 0, 0, 0] {
-    bytes.put_le32(u32(word))
-  }
-
-  for row in 0..side {
-    for _ in 0..side {
-      bytes.extend(if 8 <= row < 32 { [255, 0, 0] } else { [0, 0, 255] })
-    }
-  }
-
-  bytes
-}
 
 fn choose(tab: BrowserTab, bytes: [u8]) {
   tab.click("Trek")
   tab.add_file("map.bmp", "image/bmp", bytes)
   tab.type(css(".settings input[type=file]"), "map.bmp")
   wait(1s)
-}
-
-fn shows_picture(tab: BrowserTab) -> Bool {
-  color_at(tab, 640, 10) == blue and color_at(tab, 640, 560) == blue
 }
 
 test "the framed part of a picture becomes the map, lasts a reload, and can be removed" {
@@ -64,26 +45,21 @@ test "Undo brings a picture back, though another tab has been opened" {
 
 type Disuse = removed | replaced | trek_deleted | treks_unreadable
 
-fn saved_treks(tab: BrowserTab) -> Text { tab.stored(:local, "treks") else panic("there's a trek") }
-
 test "a picture that's out of use lasts a month, or while treks that can't be read have it" {
   set_time_limit(5m)
   disuse = each(Disuse.removed, :replaced, :trek_deleted, :treks_unreadable)
-  tab = open_with(short_route())
-  tab.store_file("map old", striped_picture())
-  tab.store(
-    :local,
-    "treks",
-    saved_treks(tab).replace(`"map_width"`, `"picture":"map old","map_width"`),
+  text = older_text([Trek { id: "old", route: short_route(), picture: "map old" }])
+  tab = open_after_older_page(
+    if disuse == :treks_unreadable { text.replace("1800", "18000") } else { text },
+    pictures: ["map old"],
   )
-  tab.reload()
   tab.click("Trek")
   match disuse {
     :removed => tab.click("Remove it")
     :replaced => {
       choose(tab, striped_picture())
       tab.click("Use this map")
-      expect becomes_true(5s, () => not saved_treks(tab).contains("map old"))
+      expect becomes_true(5s, () => tab.is_enabled("Undo"))
     }
     :trek_deleted => {
       tab.click("Treks")
@@ -91,8 +67,7 @@ test "a picture that's out of use lasts a month, or while treks that can't be re
       tab.click("Delete")
     }
     :treks_unreadable => {
-      tab.store(:local, "treks", saved_treks(tab).replace("1800", "18000"))
-      tab.reload()
+      tab.click("Stops")
       enter(tab, "Height of stop 1", "900")
     }
   }
@@ -113,9 +88,9 @@ test "a file that isn't a picture is refused" {
 }
 
 test "a trek whose picture is missing says so" {
-  tab = open_with(short_route())
-  saved = tab.stored(:local, "treks") else panic("it was just stored")
-  tab.store(:local, "treks", saved.replace(`"map_width"`, `"picture":"map gone","map_width"`))
+  tab = open_after_older_page(older_text([
+    Trek { id: "old", route: short_route(), picture: "map gone" },
+  ]))
   wait(1s)
   expect tab.is_visible(
     "This trek’s map picture isn’t in this browser, so the landscape is invented."

@@ -1,24 +1,54 @@
 // The trek that's being edited. Every change comes through here, to be saved and to be undoable.
+import json
 import storage
 import extra/undo
 import ../rules/film { Film }
-import ../rules/library { Library }
-import ../rules/sample
+import ../rules/library { Entry, Library }
+import ../rules/older_page { OldLibrary }
 import ../rules/trek { Trek }
 
-live library = storage.slot(
-  "treks",
-  Library { treks: [sample.everest("sample")] },
-  on.outside_change: forget_history(),
-)
+// Unlike a slot, records are on disk a moment after each change.
+live records = storage.records<Entry>("treks", on.outside_change: forget_history())
 
+// If the browser won't say what it has kept, a save could erase that, so changes only go here.
+var stand_in: Library? = none
+
+live library = @stand_in else Library { entries: @records.all }
 live open_id = storage.slot("open", Text(""), area: :tab)
 
-pub live treks = @library.value.treks
-pub live is_unreadable = @library.is_unreadable
+pub var is_ready = false
+pub var is_unreadable = false
+pub live is_cut_off = @stand_in is not none
+pub live treks = @library.treks()
 
 // A blank trek is saved once it's changed.
-live saved = @library.value.open(@open_id.value)
+live saved = @library.open(@open_id.value)
+
+task start {
+  await until not @records.is_loading
+  if @records.is_unavailable { @stand_in = Library {} }
+  if Storage.get(:local, "treks") is some(text) {
+    @is_unreadable = json.try_decode<OldLibrary>(text) is none
+    update(it => older_page.bring_across(edit it, text))
+  }
+
+  @is_ready = true
+}
+
+// The entries that one call changes are saved together or not at all.
+fn update(make_change: fn(edit Library)) {
+  before = copy @library
+  var next = copy before
+  make_change(edit next)
+  if @is_cut_off {
+    @stand_in = next
+    return
+  }
+
+  for key, entry in next.entries {
+    if before.entries.get(key) != entry { @records.set(key, entry) }
+  }
+}
 
 // During a drag, this is the trek as it would be if the drag ended now.
 var draft: Trek? = none
@@ -45,7 +75,7 @@ pub fn change(make_change: fn(edit Trek), field: Str = "") {
 fn save(next: Trek) {
   @draft = none
   @last_field = ""
-  @library.change(it => it.put(next))
+  update(it => it.put(next))
 }
 
 pub fn begin_drag() { @draft = @saved }
@@ -80,16 +110,17 @@ pub fn open(id: Str) {
   @open_id.set(id)
 }
 
-pub fn add(new: Trek) { @library.change(it => it.put(new)) }
+pub fn add(new: Trek) { update(it => it.put(new)) }
 
 pub fn remove(id: Str) {
   forget_history()
-  @library.change(it => it.remove(id))
+  update(it => it.remove(id))
 }
 
-// Treks that can't be read may yet be mended. The next save moves their text to "treks.unread".
+// Treks that can't be read may yet be mended.
 pub fn uses_picture(key: Str) -> Bool {
   @is_unreadable
+    or @is_cut_off
     or @treks.any(trek => trek.picture == key)
     or (Storage.get(:local, "treks.unread") else "").contains(key)
 }
