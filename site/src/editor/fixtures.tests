@@ -92,6 +92,12 @@ pub fn saved_file(tab: BrowserTab) -> Text {
   (tab.downloads().last() else panic("a file was saved")).text()
 }
 
+pub fn open_file(tab: BrowserTab, contents: [u8], name: Str = "trek.json") {
+  tab.add_file(name, "application/json", contents)
+  tab.type(css("header input[type=file]"), name)
+  wait(100ms)
+}
+
 pub fn delete(tab: BrowserTab, title: Str) {
   pick(tab, title)
   pick(tab, "Delete this trek")

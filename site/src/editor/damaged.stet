@@ -1,0 +1,1 @@
+// Warns of the treks that can't be read.
