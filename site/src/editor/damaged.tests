@@ -71,3 +71,24 @@ test "text that an older page set aside counts as one trek, and its file opens a
   tab.reload()
   expect warnings(tab).is_empty() and titles(tab).size == 4
 }
+
+test "a trek that's damaged after it has come across is dealt with in the same way" {
+  set_time_limit(5m)
+  tab = open_after_older_page(older_text(three_treks()), pictures: ["map andes"])
+  record = (tab.stored_file("treks/a") else panic("Andes has come across")).text()
+  damaged = each(record.replace("1800", "18000"), record[..record.size / 2], "")
+  tab.store_file("treks/a", damaged)
+  for days in [0, 31] {
+    wait(24h * days)
+    tab.reload()
+    tab.type("Name of stop 1", "Day {days}")
+    expect titles(tab) == ["Alps", "Atlas"] and warnings(tab) == one_unread
+  }
+
+  expect saved_texts(tab) == [damaged]
+  open_file(tab, record)
+  expect becomes_true(5s, () => shows_picture(tab))
+  discard(tab, "Discard")
+  tab.reload()
+  expect warnings(tab).is_empty() and titles(tab) == ["Alps", "Atlas", "Andes"]
+}

@@ -1,3 +1,5 @@
+import ./routes { route_through }
+
 // With few ids and titles, an older page's treks often share them.
 type Few = Int where 0 <= it <= 3
 type Drawn = List<(Few, Few)> where it.size <= 12
@@ -31,4 +33,39 @@ test "later work in an older page comes across too, and replaces nothing" {
   later = text_of([("a", "Alps, changed there"), ("b", "Andes, changed there"), ("d", "Urals")])
   bring_across(edit library, later)
   expect titles(library) == ["Alps, changed here", "Atlas", "Alps, changed there", "Urals"]
+}
+
+// Each of these leaves the text as JSON, in which the treks can be told apart.
+table Harm       | from: Str  | to: Str {
+  height         | `2000`     | `18000`
+  day            | `"day":1`  | `"day":9`
+  off_the_map    | `"x":100`  | `"x":-1`
+  huge_number    | `"x":100`  | `"x":1e999`
+  no_id          | `"id"`     | `"di"`
+  repeated_field | `"title"`  | `"title":"","title"`
+  unknown_kind   | `"camp"`   | `"hut"`
+  half_a_letter  | `"camp"`   | `"\ud800"`
+  wrong_shape    | `"stops":` | `"stops":7,"was":`
+}
+
+type Harms = List<Harm?> where it.size <= 6
+
+test "whatever happens to some treks, the rest open, and no text is dropped" (harms: Harms) {
+  route = route_through([(100, 100), (200, 100), (300, 100)])
+  var texts = List<Text>(), sound = List<Trek>(), damaged = List<Text>()
+  for i, harm in harms {
+    trek = Trek { id: "{i}", route }
+    if harm is some(it) {
+      damaged.push(json.encode(trek).replace(it.from, it.to))
+      texts.push(damaged[damaged.size - 1])
+    } else {
+      sound.push(trek)
+      texts.push(json.encode(trek))
+    }
+  }
+
+  var library = Library {}
+  bring_across(edit library, "\{\"treks\": [{texts.join(", ")}]}")
+  expect library.treks().filter(trek => trek.id != "sample") == sound
+  expect damaged.all(text => json.encode(library.entries).contains(json.quote(text)))
 }
