@@ -4,6 +4,7 @@ import widgets/tooltips
 import ./editor/clip_form { ClipForm }
 import ./editor/clips { Clips }
 import ./editor/commands
+import ./editor/damaged { Damaged }
 import ./editor/overlay { Overlay }
 import ./editor/preview { Preview }
 import ./editor/project
@@ -12,16 +13,16 @@ import ./editor/toolbar { Toolbar }
 import ./editor/top_bar { TopBar }
 import ./editor/transport { Transport }
 
+// No screen deletes or discards a trek without asking.
+claim before project.remove(_) { dialog.confirm returned true }
+claim before project.discard(_) { dialog.confirm returned true }
+
 view Page() {
   if not project.is_ready { return }
   <div class="editor dark" on.keydown={commands.press(event)}>
     <TopBar/>
     <main>
-      if project.is_unreadable {
-        <p class="alert danger" role="alert">
-          "The treks that were saved here couldn’t be read, so this is the sample."
-        </p>
-      }
+      if not project.damaged.is_empty() { <Damaged/> }
       if project.is_cut_off {
         <p class="alert danger" role="alert">
           "This browser won’t let the page reach its saved treks, so changes aren’t being kept. Reload to try again, or save your work as a file."

@@ -18,7 +18,7 @@ fn saved_texts(tab: BrowserTab) -> List<Text> {
   tab.downloads()[before..].map(file => file.text())
 }
 
-fn discard(tab: BrowserTab, answer: Str) {
+fn ask_to_discard(tab: BrowserTab, answer: Str) {
   tab.click(css(".damaged button", showing: "Discard"))
   tab.click(answer)
 }
@@ -38,9 +38,9 @@ test "a damaged trek hides no other, and can be saved, put right, opened and dis
   expect itinerary(tab)[0] == "Cusco 1800 1" and clip_lengths(tab)[0] == 90
   expect becomes_true(5s, () => shows_picture(tab))
 
-  discard(tab, "Cancel")
+  ask_to_discard(tab, "Cancel")
   expect warnings(tab) == one_unread
-  discard(tab, "Discard")
+  ask_to_discard(tab, "Discard")
   expect warnings(tab).is_empty()
   tab.reload()
   expect warnings(tab).is_empty() and titles(tab) == ["Alps", "Atlas", "Andes"]
@@ -67,7 +67,7 @@ test "text that an older page set aside counts as one trek, and its file opens a
 
   open_file(tab, set_aside.replace("18000", "1800"))
   expect titles(tab) == ["Urals", "Alps", "Andes", "Atlas"]
-  discard(tab, "Discard")
+  ask_to_discard(tab, "Discard")
   tab.reload()
   expect warnings(tab).is_empty() and titles(tab).size == 4
 }
@@ -88,7 +88,7 @@ test "a trek that's damaged after it has come across is dealt with in the same w
   expect saved_texts(tab) == [damaged]
   open_file(tab, record)
   expect becomes_true(5s, () => shows_picture(tab))
-  discard(tab, "Discard")
+  ask_to_discard(tab, "Discard")
   tab.reload()
   expect warnings(tab).is_empty() and titles(tab) == ["Alps", "Atlas", "Andes"]
 }

@@ -18,7 +18,9 @@ pub fn short_route() -> Route {
 }
 
 pub fn open_with(route: Route) -> BrowserTab {
-  open_after_older_page(older_text([Trek { id: "short", title: "Over the Col", route, map_width: 128 }]))
+  open_after_older_page(older_text([
+    Trek { id: "short", title: "Over the Col", route, map_width: 128 },
+  ]))
 }
 
 pub fn older_text(treks: [Trek]) -> Text { json.encode(OldLibrary { treks }) }

@@ -1,10 +1,10 @@
 // The trek that's being edited. Every change comes through here, to be saved and to be undoable.
-import json
+import browser
 import storage
 import extra/undo
 import ../rules/film { Film }
 import ../rules/library { Entry, Library }
-import ../rules/older_page { OldLibrary }
+import ../rules/older_page
 import ../rules/trek { Trek }
 
 // Unlike a slot, records are on disk a moment after each change.
@@ -13,13 +13,13 @@ live records = storage.records<Entry>("treks", on.outside_change: forget_history
 // If the browser won't say what it has kept, a save could erase that, so changes only go here.
 var stand_in: Library? = none
 
-live library = @stand_in else Library { entries: @records.all }
+live library = @stand_in else Library.of(@records.all, @records.unreadable)
 live open_id = storage.slot("open", Text(""), area: :tab)
 
 pub var is_ready = false
-pub var is_unreadable = false
 pub live is_cut_off = @stand_in is not none
 pub live treks = @library.treks()
+pub live damaged = @library.damaged()
 
 // A blank trek is saved once it's changed.
 live saved = @library.open(@open_id.value)
@@ -27,11 +27,8 @@ live saved = @library.open(@open_id.value)
 task start {
   await until not @records.is_loading
   if @records.is_unavailable { @stand_in = Library {} }
-  if Storage.get(:local, "treks") is some(text) {
-    @is_unreadable = json.try_decode<OldLibrary>(text) is none
-    update(it => older_page.bring_across(edit it, text))
-  }
-
+  (kept, set_aside) = (Storage.get(:local, "treks"), Storage.get(:local, "treks.unread"))
+  update(it => older_page.bring_across(edit it, kept, set_aside))
   @is_ready = true
 }
 
@@ -117,12 +114,18 @@ pub fn remove(id: Str) {
   update(it => it.remove(id))
 }
 
-// Treks that can't be read may yet be mended.
+pub fn discard(keys: [Text]) { update(it => it.discard(keys)) }
+
+// A damaged trek's text, just as it's stored.
+pub fn damaged_text(key: Str) -> File? {
+  if @library.entries.get(key) is some(:damaged(some(text))) { return File([text], key) }
+  :found(file) = await Storage.get_file("treks/{key}") else return none
+  file
+}
+
+// There's no telling which pictures are wanted by treks that can't be read.
 pub fn uses_picture(key: Str) -> Bool {
-  @is_unreadable
-    or @is_cut_off
-    or @treks.any(trek => trek.picture == key)
-    or (Storage.get(:local, "treks.unread") else "").contains(key)
+  @is_cut_off or not @damaged.is_empty() or @treks.any(trek => trek.picture == key)
 }
 
 fn forget_history() {

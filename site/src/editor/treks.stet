@@ -10,6 +10,7 @@ import widgets/toasts
 import ../rules/sample
 import ../rules/timeline { last_frame }
 import ../rules/trek { Trek }
+import ../rules/trek_file
 import ./player
 import ./project
 import ./selection
@@ -86,9 +87,9 @@ action open_file(file: File) {
   queue if running
 
   text = await Files.read_text(file) else ""
-  if Trek.read(text) is some(trek) {
-    add(trek)
-  } else {
+  treks = trek_file.read(text)
+  for trek in treks { add(trek) }
+  if treks.is_empty() {
     toasts.show("{Files.name(file)} isn’t a trek that was saved from this page.", kind: :error)
   }
 }

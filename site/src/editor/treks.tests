@@ -86,5 +86,5 @@ test "saved treks that can't be read are reported" {
   tab = open_blank_tab()
   tab.store(:local, "treks", `{"treks": [7]}`)
   tab.visit("/")
-  expect tab.is_visible("The treks that were saved here couldn’t be read, so this is the sample.")
+  expect tab.is_visible("1 trek can’t be read.")
 }

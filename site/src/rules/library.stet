@@ -4,8 +4,14 @@ import json { Json }
 import ./sample
 import ./trek { Trek }
 
-// A `mark` holds nothing. Its key says that something has been done, and mustn't be done again.
-pub type Entry = kept(position: Int, trek: Trek) | deleted | mark
+pub type Entry =
+  | kept(position: Int, trek: Trek)
+  // This has an older page's text, or none if it stands for a record that can't be read.
+  | damaged(text: Text?)
+  | deleted
+  // Its key says that something has been done, and mustn't be done again.
+  | mark
+
 pub Entry is Json
 
 // No key is ever removed.
@@ -14,6 +20,11 @@ pub data Library { entries: Map<Text, Entry> = Map() }
 // The sample comes first, though it's only saved once it's changed, unless there's this mark.
 pub const no_sample = "no sample"
 const sample_id = "sample"
+
+pub fn Library.of(take readable: Map<Text, Entry>, unreadable: [Text]) -> Library {
+  for key in unreadable { readable[key] = :damaged(none) }
+  Library { entries: readable }
+}
 
 // They're in the order that they were added.
 pub fn Library.treks(self) -> List<Trek> {
@@ -49,6 +60,7 @@ fn Library.unused_id(self) -> Text {
 
 // Saves a trek in place of the one with its id, or else at the end.
 pub fn Library.put(edit self, trek: Trek) {
+  require not @is_damaged(trek.id)
   claim @entries.get(trek.id) is some(:kept(_, saved)) and identical(saved, trek)
   claim every key, entry in old @entries {
     key == trek.id or identical(@entries.get(key), some(entry))
@@ -67,4 +79,26 @@ pub fn Library.remove(edit self, id: Str) {
   claim every key, entry in old @entries { key == id or identical(@entries.get(key), some(entry)) }
 
   @entries[id] = :deleted
+}
+
+pub fn Library.is_damaged(self, key: Str) -> Bool { @entries.get(key) is some(:damaged(_)) }
+
+pub fn Library.damaged(self) -> List<Text> {
+  claim every key, entry in @entries { result.has(key) == (entry is :damaged(_)) }
+
+  @entries.keys().filter(key => @is_damaged(key)).sorted()
+}
+
+// One that has been put right since these keys were listed is left alone.
+pub fn Library.discard(edit self, keys: [Text]) {
+  claim every key, entry in old @entries {
+    identical(
+      @entries.get(key),
+      some(if entry is :damaged(_) and keys.has(key) { Entry.deleted } else { entry }),
+    )
+  }
+
+  for key in keys {
+    if @is_damaged(key) { @entries[key] = :deleted }
+  }
 }

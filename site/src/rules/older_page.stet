@@ -9,18 +9,53 @@ import ./trek { Trek }
 pub data OldLibrary { treks: List<Trek> = [] }
 pub OldLibrary is Json { is_saved = true }
 
-pub fn bring_across(edit library: Library, text: Str) {
+type Found = readable(Trek) | damaged(Text)
+
+// `set_aside` is text that the older page itself couldn't read.
+pub fn bring_across(edit library: Library, kept: Str?, set_aside: Str? = none) {
   // Whatever is here already is newer, and that includes a deletion.
   claim every key, entry in old library.entries { identical(library.entries.get(key), some(entry)) }
 
-  found = json.try_decode<OldLibrary>(text) else return
-  _ = library.entries.get_or_insert(no_sample, :mark)
+  var all = List<Found>()
+  if kept is some(text) {
+    all = treks_in(text) catch _ { [Found.damaged(text)] }
+    if all.is_empty() or all.any(it => it is :readable(_)) {
+      _ = library.entries.get_or_insert(no_sample, :mark)
+    }
+  }
+
+  if set_aside is some(text) { all.push(:damaged(text)) }
   var sums = List<u32>()
-  for trek in found.treks {
-    sum = crc.crc32(0, json.encode(trek))
+  for found in all {
+    sum = checksum(found)
     key = "older {sum} {sums.count(earlier => earlier == sum)}"
     sums.push(sum)
-    if not library.entries.has(key) { add(edit library, trek, key) }
+    if library.entries.has(key) { continue }
+    match found {
+      :readable(trek) => add(edit library, trek, key)
+      :damaged(text) => library.entries[key] = :damaged(text)
+    }
+  }
+}
+
+// Fails if the text can't be told apart into treks.
+fn treks_in(text: Str) -> List<Found> {
+  // What's wrong inside a trek is that trek's alone, so this doesn't look inside them.
+  whole = json.parse_with(text, json.Options { max_depth: 2, keep_deeper_raw: true })
+  whole.at("treks").list(f: item => {
+    written = item.raw()
+    if json.try_decode<Trek>(written.text()) is some(trek) {
+      Found.readable(trek)
+    } else {
+      :damaged(written.text())
+    }
+  })
+}
+
+fn checksum(found: Found) -> u32 {
+  match found {
+    :readable(trek) => crc.crc32(0, json.encode(trek))
+    :damaged(text) => crc.crc32(0, text)
   }
 }
 
