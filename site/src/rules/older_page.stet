@@ -9,6 +9,8 @@ import ./trek { Trek }
 pub data OldLibrary { treks: List<Trek> = [] }
 pub OldLibrary is Json { is_saved = true }
 
+const trek_start = `{"id":`
+
 type Found = readable(Trek) | damaged(Text)
 
 // `set_aside` is text that the older page itself couldn't read.
@@ -18,7 +20,7 @@ pub fn bring_across(edit library: Library, kept: Str?, set_aside: Str? = none) {
 
   var all = List<Found>()
   if kept is some(text) {
-    all = treks_in(text) catch _ { [Found.damaged(text)] }
+    all = treks_in(text) catch _ { still_whole(text) + [Found.damaged(text)] }
     if all.is_empty() or all.any(it => it is :readable(_)) {
       _ = library.entries.get_or_insert(no_sample, :mark)
     }
@@ -50,6 +52,18 @@ fn treks_in(text: Str) -> List<Found> {
       :damaged(written.text())
     }
   })
+}
+
+// Text that's no longer JSON may still have whole treks in it. The older page began each one with
+// its id, and those characters can't come inside one.
+fn still_whole(text: Str) -> List<Found> {
+  var whole = List<Found>()
+  for piece in text.split_text(trek_start).list()[1..] {
+    rest = piece.strip_suffix(",") else piece.strip_suffix("]}") else piece
+    if json.try_decode<Trek>(trek_start + rest) is some(trek) { whole.push(:readable(trek)) }
+  }
+
+  whole
 }
 
 fn checksum(found: Found) -> u32 {

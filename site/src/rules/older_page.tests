@@ -1,3 +1,4 @@
+import ./library { Entry }
 import ./routes { route_through }
 
 // With few ids and titles, an older page's treks often share them.
@@ -68,4 +69,29 @@ test "whatever happens to some treks, the rest open, and no text is dropped" (ha
   bring_across(edit library, "\{\"treks\": [{texts.join(", ")}]}")
   expect library.treks().filter(trek => trek.id != "sample") == sound
   expect damaged.all(text => json.encode(library.entries).contains(json.quote(text)))
+}
+
+test "one wrong character spoils only its own trek, and the text is kept" (place: u16) {
+  route = route_through([(100, 100), (200, 100)])
+  treks = ["Alps", `{"id":`, "Atlas"].map(title => Trek { id: title, title, route })
+  middle = json.encode(treks[1])
+  at = 6 + Int(place) % (middle.size - 6)
+  wrong = middle[..at] + each("", "x", `"`, "}", ",") + middle[at + 1..]
+  text = json.encode(OldLibrary { treks }).replace(middle, wrong)
+
+  var library = Library {}
+  bring_across(edit library, text)
+  expect library.treks().first() == treks[0] and library.treks().last() == treks[2]
+  if json.try_decode<Trek>(wrong) is none {
+    expect library.entries.any((_, entry) => entry is :damaged(some(kept)) and kept.contains(wrong))
+  }
+}
+
+test "the treks before a cut open, and all of the text counts as one that can't be read" {
+  text = text_of([("a", "Alps"), ("b", "Andes"), ("c", "Atlas")])
+  cut = text[..text.size - 10]
+  var library = Library {}
+  bring_across(edit library, cut)
+  expect titles(library) == ["Alps", "Andes"]
+  expect library.damaged().map(key => library.entries[key]) == [Entry.damaged(cut)]
 }
