@@ -1,8 +1,8 @@
 import test_tabs { BrowserTab, becomes_true, css, open_tab, wait }
 import ../rules/trek { Trek }
 import ./fixtures {
-  blue, color_at, enter, older_text, open_after_older_page, open_with, short_route, shows_picture,
-  striped_picture,
+  blue, clip_lengths, color_at, delete, enter, itinerary, open_file, pick, saved_file, titles,
+  older_text, open_after_older_page, open_with, short_route, shows_picture, striped_picture,
 }
 
 with test_tabs
@@ -95,4 +95,48 @@ test "a trek whose picture is missing says so" {
   expect tab.is_visible(
     "This trek’s map picture isn’t in this browser, so the landscape is invented."
   )
+}
+
+fn notices(tab: BrowserTab) -> List<Text> { tab.texts(css(".toast, main > .alert")) }
+
+test "a file takes its picture to another browser, where each copy has its own" {
+  set_time_limit(3m)
+  file = saved_file(open_with_picture())
+  tab = open_tab("/", browser: "other")
+  open_file(tab, file)
+  expect becomes_true(5s, () => shows_picture(tab)) and notices(tab).is_empty()
+  tab.reload()
+  expect becomes_true(5s, () => shows_picture(tab)) and notices(tab).is_empty()
+
+  tab.click("Trek")
+  tab.type("Title", "First copy")
+  open_file(tab, file)
+  delete(tab, "First copy")
+  for days in [0, 31, 0] {
+    wait(24h * days)
+    tab.reload()
+    wait(1s)
+  }
+
+  pick(tab, "Over the Col")
+  expect becomes_true(5s, () => shows_picture(tab)) and notices(tab).is_empty()
+}
+
+test "a file whose picture is damaged, or can't be kept, opens without it and says so" {
+  set_time_limit(3m)
+  first = open_with_picture()
+  first.press_in("Stretch Pause at Inn", "right")
+  first.click("Stops")
+  file = saved_file(first)
+  tab = open_tab("/", browser: "other")
+  is_full = each(false, true)
+  tab.set_storage_full(is_full)
+  at = file.size - 200
+  open_file(tab, if is_full { file } else { file[..at] + "damage" + file[at + 6..] })
+
+  expect itinerary(tab) == itinerary(first) and clip_lengths(tab) == clip_lengths(first)
+  expect notices(tab).count(text => text.contains("picture")) == 1
+  expect notices(tab).any(text => text.starts_with("The map’s picture is missing"))
+  wait(2s)
+  expect color_at(tab, 640, 10) != blue
 }
