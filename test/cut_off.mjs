@@ -22,7 +22,7 @@ async function rename(name) {
 
 await withPage(async (run, killAndRestart) => {
   await run(rename, "Kept")
-  await killAndRestart("?refuse")
+  await killAndRestart({ query: "?refuse" })
   assert.match(await run(() => hands.until(() => hands.all("main > .alert")[0]?.innerText)), /aren’t being kept/)
   await run(() => void relent())
   await run(rename, "Not kept")

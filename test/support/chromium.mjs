@@ -85,9 +85,10 @@ export async function withPage(steps, prelude = () => {}) {
     return (await browser.call("Runtime.evaluate", request, session)).result.value
   }
 
-  async function killAndRestart(query) {
+  async function killAndRestart({ query, isNewBrowser = false } = {}) {
     process.kill(-browser.chromium.pid, "SIGKILL")
     await browser.gone
+    if (isNewBrowser) rmSync(profile, { recursive: true })
     browser = startChromium()
     session = await openPage(browser, prelude, query)
   }

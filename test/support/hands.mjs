@@ -33,5 +33,13 @@ export function addHands() {
     return found
   }
 
-  window.hands = { all, sleep, until, control, click, type, titles }
+  async function choose(selector, file) {
+    const chosen = new DataTransfer()
+    chosen.items.add(file)
+    const field = await until(() => all(selector)[0])
+    field.files = chosen.files
+    field.dispatchEvent(new Event("change", { bubbles: true }))
+  }
+
+  window.hands = { all, sleep, until, control, click, type, titles, choose }
 }
