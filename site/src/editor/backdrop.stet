@@ -6,6 +6,8 @@ import ../rules/stage { map_height, stage_width }
 import ../rules/terrain { Sample }
 import ./project
 
+const not_here = "This trek’s map picture isn’t in this browser, so the landscape is invented."
+
 type Source = picture(key: Text) | landscape(List<Sample>)
 
 pub var image: ImageBitmap? = none
@@ -30,7 +32,7 @@ task prepare {
 
   wanted = copy @source
   made = match wanted {
-    :picture(key) => await load(key) else return report_lost(key)
+    :picture(key) => await load(key) else return report_lost(key, not_here)
     :landscape(samples) => await grow(samples)
   }
 
@@ -43,12 +45,9 @@ fn load(key: Str) -> ImageBitmap? {
   await window.create_image_bitmap(file) catch _ { return none }
 }
 
-fn report_lost(key: Str) {
+pub fn report_lost(key: Str, notice: Str) {
   @lost_pictures.push(key)
-  toasts.show(
-    "This trek’s map picture isn’t in this browser, so the landscape is invented.",
-    kind: :warning,
-  )
+  toasts.show(notice, kind: :warning)
 }
 
 fn grow(samples: List<Sample>) -> ImageBitmap? {

@@ -10,6 +10,8 @@ import widgets/toasts
 import ../paint/frame { picture_width }
 import ../rules/pictures { Unused }
 import ../rules/stage { map_height, stage_width }
+import ../rules/trek_file { Picture }
+import ./backdrop
 import ./project
 
 const key_prefix = "map "
@@ -34,7 +36,7 @@ pub view OwnMap() {
       if project.trek.picture is none {
         "This landscape is invented to suit your heights. To show the real ground, draw on a map of your own."
       } else {
-        "Your picture is kept in this browser, and isn’t in a saved file."
+        "Your picture is kept in this browser, and goes into a saved file."
       }
     </p>
     <div class="row">
@@ -109,6 +111,33 @@ fn crop(file: File, part: page.Rect) -> File? {
     canvas.height,
   )
   File([await canvas.convert_to_blob()], "map.png")
+}
+
+pub fn stored_bytes(key: Str) -> List<u8>? {
+  :found(file) = await Storage.get_file(key) else return none
+  await Files.read_bytes(file)
+}
+
+// A file's picture gets a new key, so that it can't replace another trek's. The key is returned
+// even if there's nothing under it, so that the trek goes on saying that its picture is missing.
+pub fn keep_from_file(picture: Picture) -> Text? {
+  key = key_prefix + page.uuid()
+  match picture {
+    :absent => return none
+    :damaged =>
+      backdrop.report_lost(key, "The map’s picture is missing, since it’s damaged in that file.")
+    :whole(bytes) => if not await Storage.set_file(
+      key,
+      Files.from_bytes("map.png", "image/png", bytes),
+    ) {
+      backdrop.report_lost(
+        key,
+        "The map’s picture is missing, since this browser couldn’t keep it.",
+      )
+    }
+  }
+
+  key
 }
 
 live unused = storage.slot("unused pictures", Unused {}, shows_notice: false)

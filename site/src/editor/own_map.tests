@@ -87,7 +87,7 @@ test "a file that isn't a picture is refused" {
   expect tab.is_disabled("Undo")
 }
 
-test "a trek whose picture is missing says so" {
+test "a trek whose picture is missing says so, and again when it's saved as a file" {
   tab = open_after_older_page(older_text([
     Trek { id: "old", route: short_route(), picture: "map gone" },
   ]))
@@ -95,6 +95,8 @@ test "a trek whose picture is missing says so" {
   expect tab.is_visible(
     "This trek’s map picture isn’t in this browser, so the landscape is invented."
   )
+  expect saved_file(tab).contains("Tarn")
+  expect tab.is_visible("The map’s picture is missing, so the file was saved without it.")
 }
 
 fn notices(tab: BrowserTab) -> List<Text> { tab.texts(css(".toast, main > .alert")) }

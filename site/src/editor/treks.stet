@@ -1,7 +1,6 @@
 // Choosing among the treks, and making, copying, saving and opening them.
 import browser
 import icons { Icon }
-import json
 import page
 import uploads
 import widgets/dialog
@@ -10,7 +9,8 @@ import widgets/toasts
 import ../rules/sample
 import ../rules/timeline { last_frame }
 import ../rules/trek { Trek }
-import ../rules/trek_file
+import ../rules/trek_file { Contents }
+import ./own_map
 import ./player
 import ./project
 import ./selection
@@ -79,17 +79,26 @@ action delete() {
   open("")
 }
 
-fn save_file() {
-  Files.download(File([json.encode(project.trek)], project.trek.file_name("trek.json")))
+action save_file() {
+  queue if running
+
+  trek = copy project.trek
+  picture = if trek.picture is some(key) { await own_map.stored_bytes(key) } else { none }
+  Files.download(File([trek_file.write(trek, picture)], trek.file_name("trek.json")))
+  if trek.picture is not none and picture is none {
+    toasts.show("The map’s picture is missing, so the file was saved without it.", kind: :warning)
+  }
 }
 
 action open_file(file: File) {
   queue if running
 
-  text = await Files.read_text(file) else ""
-  treks = trek_file.read(text)
-  for trek in treks { add(trek) }
+  Contents { treks, picture } = trek_file.read(await Files.read_bytes(file) else [])
   if treks.is_empty() {
     toasts.show("{Files.name(file)} isn’t a trek that was saved from this page.", kind: :error)
+    return
   }
+
+  key = await own_map.keep_from_file(picture)
+  for trek in treks { add(Trek { ..trek, picture: key else trek.picture }) }
 }
