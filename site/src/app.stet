@@ -13,10 +13,6 @@ import ./editor/toolbar { Toolbar }
 import ./editor/top_bar { TopBar }
 import ./editor/transport { Transport }
 
-// No screen deletes or discards a trek without asking.
-claim before project.remove(_) { dialog.confirm returned true }
-claim before project.discard(_) { dialog.confirm returned true }
-
 view Page() {
   if not project.is_ready { return }
   <div class="editor dark" on.keydown={commands.press(event)}>

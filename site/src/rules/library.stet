@@ -28,16 +28,33 @@ pub fn Library.of(take readable: Map<Text, Entry>, unreadable: [Text]) -> Librar
 
 // They're in the order that they were added.
 pub fn Library.treks(self) -> List<Trek> {
-  var kept = List<(Int, Trek)>()
-  if not @entries.has(sample_id) and not @entries.has(no_sample) {
-    kept.push((0, sample.everest(sample_id)))
+  // Each one that's kept is listed, whatever the other entries are, and none that's deleted.
+  claim every id, entry in @entries {
+    if entry is :kept(_, trek) { result.has(Trek { ..trek, id }) }
   }
 
-  for id, entry in @entries {
-    if entry is :kept(position, trek) { kept.push((position, Trek { ..trek, id })) }
+  claim every trek in result {
+    @entries.get(trek.id) is some(:kept(_, _))
+      or (trek.id == sample_id and not @entries.has(sample_id))
   }
 
-  kept.sorted_by(((position, trek)) => (position, trek.id[..])).map(((_, trek)) => trek)
+  ids = @entries.keys().sorted_by(id => (@position(id), id[..]))
+  kept = ids.filter_map(id => @kept(id))
+  if @has_unsaved_sample() { [sample.everest(sample_id)] + kept } else { kept }
+}
+
+fn Library.has_unsaved_sample(self) -> Bool {
+  not @entries.has(sample_id) and not @entries.has(no_sample)
+}
+
+fn Library.kept(self, id: Str) -> Trek? {
+  if @entries.get(id) is some(:kept(_, trek)) { Trek { ..trek, id } } else { none }
+}
+
+// A new trek comes after all the others.
+fn Library.position(self, id: Str) -> Int {
+  if @entries.get(id) is some(:kept(position, _)) { return position }
+  if id == sample_id and @has_unsaved_sample() { 0 } else { @entries.size + 1 }
 }
 
 // The trek with this id, or else the first. With every trek deleted, there's a blank one.
@@ -66,12 +83,7 @@ pub fn Library.put(edit self, trek: Trek) {
     key == trek.id or identical(@entries.get(key), some(entry))
   }
 
-  position = match @entries.get(trek.id) {
-    some(:kept(at, _)) => at
-    else => if trek.id == sample_id and not @entries.has(no_sample) { 0 } else { @entries.size + 1 }
-  }
-
-  @entries[trek.id] = :kept(position, trek)
+  @entries[trek.id] = :kept(@position(trek.id), trek)
 }
 
 pub fn Library.remove(edit self, id: Str) {
