@@ -5,16 +5,6 @@ A page that turns a drawn route into a forty-second map animation. It runs in th
     stet run --watch    # serves it at http://127.0.0.1:8080
     stet release        # writes the site to site/dist
 
-## Open questions
-
-1. **Should the treks outlast a crash?** A browser that's killed can lose the last minute of work. Stet's `:unsent` storage would keep it, but the treks would have to move there, and an older version of the page couldn't see them.
-2. **Should there be a way to recover treks that can't be read?** If one is damaged, by hand or by another version, the page shows the sample in place of them all. The first edit moves their text to the key `treks.unread`, and ends the warning.
-3. **Should names be rearranged to fit more?** They're placed one at a time, so one may be reported though a different arrangement would have fitted them all. Raising its priority sometimes finds that.
-4. **Should the thin line from a distant name to its stop keep off the trail ahead?** It may cross anything. Keeping it clear would leave more names with no room.
-5. **Should a file's bends be limited?** Any number is accepted. A hand-made file of 600 laps round a tiny circle takes over 5 seconds for each edit.
-6. **Should removing a stop keep the trail's exact shape?** It stays on as a bend, so its corner is rounded, and long straight legs can bow by tens of pixels.
-7. **Is the last crossing worth more work?** See the last line under "Where the trail runs over itself".
-
 ## Using it
 
 It opens on a sample trek. Press **Play**, or **New trek** to begin your own.
@@ -25,11 +15,28 @@ It opens on a sample trek. Press **Play**, or **New trek** to begin your own.
 4. **Check the names.** Any that has no clear space is reported above the map, and in the Names tab.
 5. **Export video** saves a WebM file, at 1920 × 1080 and 30 frames a second.
 
-Treks are kept in the browser, and can be saved as files. The landscape is invented to suit the heights, so it isn't a real map. The Trek tab can put a picture of one in its place. Press `?` for the keys, which can reach every stop and bend.
+The landscape is invented to suit the heights, so it isn't a real map. The Trek tab can put a picture of one in its place. Press `?` for the keys, which can reach every stop and bend.
+
+## Keeping your work
+
+- **A change is on disk within two seconds,** so it outlasts a browser that's killed. If the browser won't let the page read or keep its treks, the page says so.
+- **A trek that can't be read hides no other.** A warning counts them, until they're discarded. It offers their text as files, which Open a file takes once they've been put right. Meanwhile their text is unchanged, and no picture is deleted.
+- **Text that can't be told apart into treks counts as one,** and so does text that an older page set aside. Any treks that are still whole in the first kind open too. Once its file is right, it opens as all the treks that it has.
+- **An older page's treks come across by themselves,** in order, and one that's then deleted stays deleted. That page's own copy is left in the browser, and it sees no later work. If it goes on to change a trek, that version comes across beside this page's, at the next start.
+- **A saved file has the framed picture,** byte for byte, which can make it 8 MB. If that's damaged or can't be kept, the route opens on the invented landscape, and the page says that the picture is missing. Saving a trek whose picture is missing warns too. An older page can't open a file that has a picture.
+
+## Limits
+
+- Names are placed one at a time, so one may be reported though a different arrangement would have fitted them all. Raising its priority sometimes finds that.
+- The thin line from a distant name to its stop, and the ripple on arrival, may cross anything.
+- A file may have any number of bends. A hand-made one of 600 laps round a tiny circle takes seconds for each edit.
+- The 9 pixels that decide whether two passes share a path are measured between smoothed lines. Smoothing moves a stroke by a few pixels, and cuts a curl that's under 14 pixels across.
+- Lines can still cross on very tight switchbacks that are traced back by hand, or at a stop where one of four or more passes turns back. In trials, that was 5% and 1% of such routes.
+- Release, like a stretch, may forget a hold that didn't fit.
 
 ## The rules, and how they're checked
 
-The proofs are about a `Film`, which says what each frame shows, and the functions that make it. They cover the calls that return, so they don't rule out a panic. What the page paints or lists from a film is only tested.
+Most of the proofs are about a `Film`, which says what each frame shows, and the functions that make it. They cover the calls that return, so they don't rule out a panic. What the page paints or lists from a film is only tested.
 
 | Rule | Proved | Only tested |
 |-|-|-|
@@ -42,18 +49,24 @@ The proofs are about a `Film`, which says what each frame shows, and the functio
 | Names never jump while visible | Each named place has just one label, however often it's visited. A label has at most one box for the whole film. | Its words are painted at the same point in every frame. |
 | Visits to one point are one place | In any trek that's opened, from a file or from the browser, they have the same name, height, kind and priority. | Which visit they come from, and that such a trek isn't refused or otherwise changed. The page's own edits keep them alike. |
 | The line follows the drawing, and stays on the map | An arrow key never puts a stop or a bend on another. | The line is within 8 pixels of a stroke with straight sides, and 18 of one with tight curls. The whole marker is always on the map. |
+| Removing a stop between two others leaves the trail where it was | No other stop changes, except the next one's bends and the hold on its leg. | Lanes aside, the old and new lines are each within 8 pixels of the other, on a trail of any length. A pass that loses its stop keeps to its lane. |
+| A trek is lost only if it's deleted or discarded | Saving or deleting a trek changes no other's entry, and discarding changes only the damaged ones that it's given. Bringing an older page's treks across changes no entry that's there, so it undoes no edit or deletion. Every kept trek is in the list, whatever else is damaged, and no deleted one is. Every damaged entry is counted. | Reading and writing the entries, and that they outlast a killed browser. That each of an older page's treks comes across, whole and in order. The warning, its files, and asking first. |
+| A saved file gives the same film, on the same map | | A file reads back as its trek and its picture, and gives the same pixels in a new browser. Damage to the picture is noticed, and spares the trek. |
 | A map's picture isn't deleted while it may be wanted | A picture is chosen for deletion only if it's out of use, and was first found so at least 30 days ago. | Finding which are out of use, and deleting only those chosen. |
 | Days never run backward | Every route keeps its days in order. | |
 | Stretches walked twice are offset, and the profile matches the map | However the lanes shift it, the line goes through every stop. | The rule for lanes, below, by examples and on generated routes. The profile is checked by examples and by reading back the canvas. |
 
-These are checked as the page runs: the range of each height, day and width that's typed or read from a file, and a saved route's size and order of days.
+These are checked as the page runs: the range of each height, day and width that's typed or read from a file, a saved route's size and order of days, and that no trek is saved over a damaged one.
 
-Page tests cover drawing, stretching, the forms and their advice, interrupted gestures, undo, two tabs, files and a phone's screen. Two scripts drive the built site, and need `chromium` on the PATH, or CHROME_PATH:
+Page tests cover drawing, stretching, the forms and their advice, interrupted gestures, undo, two tabs, files, damaged treks and a phone's screen. These scripts drive the built site, and need `chromium` on the PATH, or CHROME_PATH:
 
 - test/painting.mjs watches what's sent to the canvas in all 1,200 frames of one crowded trek, and measures the names in their real font.
 - test/video.mjs exports the sample, plays the file back, and checks its length and the frame of one arrival.
+- test/killed.mjs and test/killed_after_any_change.mjs kill the browser two seconds after a change, and start it again.
+- test/cut_off.mjs has the browser refuse to read the treks, and checks that they're unharmed.
+- test/handing_over.mjs saves a trek with the largest picture, and compares its frames in a new browser.
 
-A third, test/closing.mjs, checks that those two pass or fail by the page alone, however the browser shuts down.
+Another, test/closing.mjs, checks that they pass or fail by the page alone, however the browser shuts down.
 
 The whole check is:
 
@@ -69,11 +82,9 @@ The limit is **9 pixels** of the map, which is 1,280 wide.
 
 In detail:
 
-- The distance is between each two passes' smoothed lines. Smoothing moves a stroke by a few pixels, and cuts a curl that's under 14 pixels across.
-- Lanes close up at a stop, which isn't a crossing. A pass that doesn't visit that stop swerves to stay on its own side.
+- Lanes close up at a stop, which isn't a crossing. A pass that doesn't visit that stop swerves to stay on its own side, unless it has a hairpin whose tip is on the stop, where it closes up too.
 - Not crossing comes before keeping the drawn side. So a pass that turns back beside another stays on one side of it, and a third pass fits into the order of the first two. If three passes part in ways that no one order fits, two of them cross.
 - At a hairpin, the outer line is lengthened to go round the inner. Their edges may touch there.
-- Lines can still cross on very tight switchbacks that are traced back by hand, or at a stop where one of four or more passes turns back. In trials, that was 5% and 1% of such routes.
 
 ## Where the brief was silent
 
@@ -84,14 +95,15 @@ In detail:
 - Stops at the same point are one place, with one name and height. A blank name gets no label.
 - When a trek is opened, every visit to a point takes the name, height, kind and priority of the first visit that has a name, or of the first visit if none has.
 - A name fades in just before the marker arrives, and stays until a name of at least its priority needs the room. Between equals, the later stop wins. If there's no room on the first visit, it tries the later ones.
-- As a last resort, a name lies over trail that has been walked. The thin line from a distant name to its stop, and the ripple on arrival, may cross anything.
+- As a last resort, a name lies over trail that has been walked.
+- A stop that's removed from between two others stays on as a bend, with more bends beside it if the line needs them.
 - A curve that would swing within 32 pixels of the map's edge runs along that margin instead.
 - Heights are in meters, and are known only at the stops, so the climbing leaves out any rises between them. Distances come from the map's width, in the Trek tab.
-- A change in another tab clears this tab's undo. A saved file doesn't include the map's picture. A picture that no trek uses is kept for at least 30 days.
+- A change in another tab clears this tab's undo. A picture that no trek uses is kept for at least 30 days.
 
 ## The code
 
-- **site/src/rules** has no vars or views. A `Trek` has a `Route`, which becomes a `Trail` and a `Timeline`. Those make a `Motion`, and with the labels, a `Film`. strokes.stet turns a stroke into bends. A trail's lanes come from survey.stet, stretches.stet, lane_order.stet, lanes.stet and hairpins.stet, in that order. name_promises.stet has the wording of its claims about names.
+- **site/src/rules** has no vars or views. A `Trek` has a `Route`, which becomes a `Trail` and a `Timeline`. Those make a `Motion`, and with the labels, a `Film`. strokes.stet turns a stroke into bends, and joins.stet makes one leg of two. A trail's lanes come from survey.stet, stretches.stet, lane_order.stet, lanes.stet and hairpins.stet, in that order. name_promises.stet has the wording of its claims about names. library.stet has the kept treks, older_page.stet brings an older page's across, and trek_file.stet writes and reads files.
 - **site/src/paint** paints one frame of a film, for both the preview and the video.
 - **site/src/editor** has the state and the views. Every change goes through project.stet.
 
