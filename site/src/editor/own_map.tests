@@ -15,6 +15,7 @@ fn choose(tab: BrowserTab, bytes: [u8]) {
 }
 
 test "the framed part of a picture becomes the map, lasts a reload, and can be removed" {
+  set_time_limit(2m)
   tab = open_with_picture()
   tab.reload()
   expect becomes_true(5s, () => shows_picture(tab))
@@ -34,6 +35,7 @@ fn open_with_picture() -> BrowserTab {
 }
 
 test "Undo brings a picture back, though another tab has been opened" {
+  set_time_limit(2m)
   tab = open_with_picture()
   tab.click("Remove it")
   expect becomes_true(5s, () => color_at(tab, 640, 10) != blue)

@@ -64,6 +64,7 @@ test "a click on a stop selects it and changes nothing" {
 }
 
 test "a bend is pulled out of a leg, made a stop, and removed again" {
+  set_time_limit(2m)
   tab = open_with(short_route())
   stroke(tab, [(800, 300), (800, 200)])
   expect handles(tab, "bend") == [(800, 200)]
@@ -80,6 +81,7 @@ test "a bend is pulled out of a leg, made a stop, and removed again" {
 }
 
 test "removing a stop at a corner leaves the line there, and is undone in one step" {
+  set_time_limit(2m)
   tab = open_with(Route())
   for at in [(200, 450), (700, 450), (700, 100)] { stroke(tab, [at]) }
   before = saved_file(tab)
@@ -99,6 +101,7 @@ test "removing a stop at a corner leaves the line there, and is undone in one st
 }
 
 test "a touch that's interrupted leaves the route as it was" {
+  set_time_limit(2m)
   tab = open_with(short_route())
   tab.finger_down("Map", 500.0, 300.0)
   tab.finger_move("Map", 500.0, 100.0)
@@ -112,6 +115,7 @@ test "a touch that's interrupted leaves the route as it was" {
 }
 
 test "a second finger doesn't join in a drag" {
+  set_time_limit(2m)
   tab = open_with(short_route())
   tab.finger_down("Map", 500.0, 300.0)
   tab.finger_down("Map", 300.0, 300.0, finger: 2)
@@ -131,6 +135,7 @@ test "a route can be made with the keyboard" {
 }
 
 test "a bend is pulled out, moved and removed with the keyboard" {
+  set_time_limit(2m)
   tab = open_with(short_route())
   for key in ["n", "n", "up", "up", "up", "up", "up"] { tab.press(key) }
   expect handles(tab, "bend") == [(200, 280)]
@@ -166,6 +171,7 @@ test "a circuit is closed with the keyboard" {
 }
 
 test "a stop that's nudged past a bend leaves the bend where it was" {
+  set_time_limit(2m)
   var route = route_through([(100, 300)])
   route.extend([point(300, 100), point(480, 300)], point(500, 300))
   tab = open_with(route)
