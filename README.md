@@ -17,6 +17,20 @@ It opens on a sample trek. Press **Play**, or **New trek** to begin your own.
 
 The landscape is invented to suit the heights, so it isn't a real map. The Trek tab can put a picture of one in its place. Press `?` for the keys, which can reach every stop and bend.
 
+## A route from a GPX file
+
+**Open a file** makes a new trek from a GPX file, titled with the file's name. It's edited like any other.
+
+- **The track** is the file's tracks in order, or its routes if it has none. Files that are chosen together make one trek, in the order of their first times, or of their names if any has none. A point that's under 20 m from the last one kept is ignored.
+- **A height** that's missing, or outside -500 to 9,000 m, is filled in evenly from its neighbors. With none at all it's 2,000 m, and the page says so.
+- **The map** has north up. The track is centered, on the smallest whole width that keeps it 60 pixels from every edge. **Frame the map** shows the route over a picture, to line them up.
+- **Days** go by the date in the first point's sun time, and never backward. Unless every point has a time, each track is a day.
+- **Stops** are the start, each day's last point, and each named waypoint within 200 m of the track, at the nearest point of its first pass. A start or a day's end within 200 m of a waypoint's stop or an earlier stop is a visit to the nearest. Two visits in a row to one place become the first alone, unless the track went over 200 m away between them.
+- **The page lists the waypoints that it leaves out:** those too far off, on another's pixel, or that would make over 100 stops, where the last in the file go first.
+- **A recorded leg keeps the track's distance over the ground, and its heights,** however its stops and bends are moved, and whatever the map's width. Walk back gives it in reverse. Where a stop's height differs from the track's, the difference fades evenly along each of its legs. Climbing follows the profile, but ignores recorded bumps and dips under 10 m.
+- **Adding or removing a stop partway along** changes neither the distance nor the climbing, unless two visits must share a height. Removing the stop between a recorded leg and a drawn one keeps the figures of both.
+- **A file is refused,** with the reason, if it's broken, has an impossible position, never gets 200 m from its start, or needs over 5,000 km of width, 365 days, or 100 stops without waypoints. So are the GPX files chosen with it, and nothing changes.
+
 ## Keeping your work
 
 - **A change is on disk within two seconds,** so it outlasts a browser that's killed. If the browser won't let the page read or keep its treks, the page says so.
@@ -27,6 +41,9 @@ The landscape is invented to suit the heights, so it isn't a real map. The Trek 
 
 ## Limits
 
+- A gap in a recording is crossed in a straight line.
+- Jitter that's wider than 20 m adds distance, as when a recorder is left on at a camp.
+- Midnight splits a night's walk, with a stop.
 - Names are placed one at a time, so one may be reported though a different arrangement would have fitted them all. Raising its priority sometimes finds that.
 - The thin line from a distant name to its stop, and the ripple on arrival, may cross anything.
 - A file may have any number of bends. A hand-made one of 600 laps round a tiny circle takes seconds for each edit.
@@ -98,7 +115,7 @@ In detail:
 - As a last resort, a name lies over trail that has been walked.
 - A stop that's removed from between two others stays on as a bend, with more bends beside it if the line needs them.
 - A curve that would swing within 32 pixels of the map's edge runs along that margin instead.
-- Heights are in meters, and are known only at the stops, so the climbing leaves out any rises between them. Distances come from the map's width, in the Trek tab.
+- Heights are in meters. On a drawn leg they're known only at the stops, so the climbing leaves out any rises between them, and its distance comes from the map's width, in the Trek tab.
 - A change in another tab clears this tab's undo. A picture that no trek uses is kept for at least 30 days.
 
 ## The code
