@@ -38,9 +38,28 @@ pub fn Library.treks(self) -> List<Trek> {
       or (trek.id == sample_id and not @entries.has(sample_id))
   }
 
-  ids = @entries.keys().sorted_by(id => (@position(id), id[..]))
-  kept = ids.filter_map(id => @kept(id))
-  if @has_unsaved_sample() { [sample.everest(sample_id)] + kept } else { kept }
+  claim result.map(trek => trek.id) == @ids()
+
+  @ids().map(id => @kept(id) else Trek { ..sample.everest(id), id })
+}
+
+fn Library.ids(self) -> List<Text> {
+  claim every id: Text { result.has(id) == @is_listed(id) }
+  claim every later in 0..result.size {
+    every earlier in 0..later { @comes_before(result[earlier], result[later]) }
+  }
+
+  var ids = @entries.keys().filter(id => @entries[id] is :kept(_, _))
+  if @has_unsaved_sample() { ids.push(sample_id) }
+  ids.sorted_by(id => (@position(id), id[..]))
+}
+
+spec fn Library.is_listed(self, id: Str) -> Bool {
+  @entries.get(id) is some(:kept(_, _)) or (id == sample_id and @has_unsaved_sample())
+}
+
+spec fn Library.comes_before(self, id: Str, other: Str) -> Bool {
+  @position(id) < @position(other) or (@position(id) == @position(other) and id < other)
 }
 
 fn Library.has_unsaved_sample(self) -> Bool {
@@ -51,10 +70,22 @@ fn Library.kept(self, id: Str) -> Trek? {
   if @entries.get(id) is some(:kept(_, trek)) { Trek { ..trek, id } } else { none }
 }
 
-// A new trek comes after all the others.
 fn Library.position(self, id: Str) -> Int {
-  if @entries.get(id) is some(:kept(position, _)) { return position }
-  if id == sample_id and @has_unsaved_sample() { 0 } else { @entries.size + 1 }
+  if @entries.get(id) is some(:kept(position, _)) { position } else { 0 }
+}
+
+// A new trek comes after all the others.
+fn Library.position_to_save(self, id: Str) -> Int {
+  claim if @is_listed(id) {
+    result == @position(id)
+  } else {
+    every other: Text { @position(other) < result }
+  }
+
+  if @ids().has(id) { return @position(id) }
+  var last = 0
+  for other in @entries.keys() { last = max(last, @position(other)) }
+  last + 1
 }
 
 // The trek with this id, or else the first. With every trek deleted, there's a blank one.
@@ -77,13 +108,20 @@ fn Library.unused_id(self) -> Text {
 
 // Saves a trek in place of the one with its id, or else at the end.
 pub fn Library.put(edit self, trek: Trek) {
-  require not @is_damaged(trek.id)
+  require not @is_damaged(trek.id) and (trek.id != no_sample or @entries.has(no_sample))
   claim @entries.get(trek.id) is some(:kept(_, saved)) and identical(saved, trek)
   claim every key, entry in old @entries {
     key == trek.id or identical(@entries.get(key), some(entry))
   }
 
-  @entries[trek.id] = :kept(@position(trek.id), trek)
+  // The list keeps its order.
+  spec listed = (old self).treks().map(it => it.id)
+  claim @treks().map(it => it.id) == if listed.has(trek.id) { listed } else { listed + [trek.id] }
+
+  spec before = self
+  @entries[trek.id] = :kept(@position_to_save(trek.id), trek)
+  spec wanted = if before.is_listed(trek.id) { before.ids() } else { before.ids() + [trek.id] }
+  proof same_members_sorted(@ids(), wanted, (a, b) => @comes_before(a, b))
 }
 
 pub fn Library.remove(edit self, id: Str) {
