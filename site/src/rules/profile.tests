@@ -1,6 +1,10 @@
+import crc
+import json
 import ./route { Height, Place }
 import ./routes { point, route_through }
-import ./trek { Trek }
+import ./sample
+import ./terrain
+import ./trek { Pacing, Trek }
 
 // The legs are 300 and 100 pixels long.
 fn film_with(heights: [Height]) -> Film {
@@ -35,4 +39,21 @@ test "any heights stay inside the chart" (a: Height, b: Height, has_legs: Bool) 
     at = Profile(film).point(film.shot(frame).marker)
     expect 447.9 < at.x < 1248.1 and 589.9 < at.y < 692.0
   }
+}
+
+// These checksums were taken before a leg could be recorded.
+test "a drawn trek has the film and the saved text that it always had" {
+  (pacing, checksum) = each((Pacing.even, 3775995392), (Pacing.distance, 22418846))
+  trek = Trek { ..sample.everest(""), pacing }
+  film = Film.of(trek) else panic("the sample has stops")
+  profile = Profile(film)
+  var numbers = terrain.samples(film).map(it => it.level)
+  for frame in 0..1200 {
+    shot = film.shot(frame)
+    line = [shot.marker.at] + profile.leg(film, max(shot.stop, 1), shot.position)
+    numbers += [shot.marker.kilometers, shot.marker.height] + line.flat_map(at => [at.x, at.y])
+  }
+
+  text = json.encode(trek) + film.summary() + numbers.map(it => it.to_fixed(6)).join(" ")
+  expect crc.crc32(0, text) == checksum
 }
