@@ -1,4 +1,5 @@
 // Everything about a trek's animation that doesn't depend on how it's painted.
+import ./figures { Figures }
 import ./lettering { meters }
 import ./motion { Motion, is_pause, leg_clip, pause_clip, stop_of }
 import ./name_promises {
@@ -8,8 +9,8 @@ import ./name_promises {
 import ./names
 import ./pacing { holds_fit, stored_hold }
 import ./placement { Label }
-import ./route { Stop }
-import ./stage { Point, Vector, stage_width }
+import ./route { Stop, drawn_height }
+import ./stage { Point, Vector }
 import ./timeline { Frame, Timeline, Wish }
 import ./trail { Trail }
 import ./trek { Trek }
@@ -19,6 +20,7 @@ pub type Film {
   pub readonly wishes: List<Wish>,
   pub readonly motion: Motion,
   pub readonly labels: List<Label>,
+  pub readonly figures: Frozen<Figures>,
 }
   claim @motion.trail.marks.size == @trek.route.stops.size
   claim every i in 0..@trek.route.stops.size {
@@ -60,9 +62,10 @@ pub fn Film.of(trek: Trek) -> Film? {
 
   if trek.route.stops.is_empty() { return none }
   trail = Trail(trek.route)
-  wishes = pacing.wishes(trek.route, trail.leg_lengths, trek.pacing)
+  wishes = pacing.wishes(trek.route, pacing.leg_lengths(trek, trail.leg_lengths), trek.pacing)
   motion = Motion { trail, timeline: Timeline(wishes) }
-  Film { trek, wishes, motion, labels: names.labels(trek.route, motion) }
+  figures = Frozen.of(Figures(trek.route))
+  Film { trek, wishes, motion, labels: names.labels(trek.route, motion), figures }
 }
 
 pub fn Film.stop(self, index: Int) -> read Stop { @trek.route.stops[index] }
@@ -101,30 +104,25 @@ pub fn Film.clip_name(self, clip: Int) -> Text {
   if is_pause(clip) { @stop_name(to) } else { "{@stop_name(to - 1)} to {@stop_name(to)}" }
 }
 
-pub fn Film.kilometers(self, pixels: F64) -> F64 {
-  pixels * F64(@trek.map_width) / F64(stage_width)
-}
-
 pub fn Film.distance_to(self, stop: Int) -> F64 {
-  @kilometers(@motion.trail.leg_lengths[..stop + 1].sum())
+  var drawn = 0.0, recorded = 0.0
+  for to, leg in @figures.recorded[..stop + 1] {
+    if leg is some(it) {
+      recorded += it.heights.end()
+    } else {
+      drawn += @motion.trail.leg_lengths[to]
+    }
+  }
+
+  @trek.kilometers(drawn) + recorded
 }
 
 pub fn Film.distance(self) -> F64 { @distance_to(@stop_count() - 1) }
 pub fn Film.day_count(self) -> Int { @stop(@stop_count() - 1).day - @stop(0).day + 1 }
 
-// The meters that are gained from each stop to the next, leaving out the descents.
-pub fn Film.climb(self) -> Int {
-  var total = 0
-  for to in 1..@stop_count() {
-    total += max(@stop(to).place.height - @stop(to - 1).place.height, 0)
-  }
-
-  total
-}
-
 pub fn Film.summary(self) -> Text {
   days = @day_count().with_noun("day", "days")
-  "{days} · {@distance().to_fixed(1)} km · {meters(@climb())} of climbing"
+  "{days} · {@distance().to_fixed(1)} km · {meters(@figures.climb)} of climbing"
 }
 
 // A point of the trail, as the map and the profile both show it.
@@ -134,19 +132,23 @@ pub fn Reading.figures(self) -> Text {
   "{meters(@height.round().to_int_clamped())} · {@kilometers.to_fixed(1)} km"
 }
 
-// The reading at a position on the leg that leads to a stop. Heights are known only at the stops,
-// so between them the profile is a curve that goes neither above nor below its two ends.
+// The reading at a position on the leg that leads to a stop.
 pub fn Film.reading(self, to: Int, position: Int) -> Reading {
   trail = @motion.trail
   from = max(to - 1, 0)
   span = trail.position_of(to) - trail.position_of(from)
   part = F64(position - trail.position_of(from)) / F64(max(span, 1))
-  rise = (part + part * part * (3.0 - 2.0 * part)) / 2.0
   (low, high) = (F64(@stop(from).place.height), F64(@stop(to).place.height))
+  (walked, height) = if @figures.recorded[to] is some(leg) {
+    (leg.kilometers(part), leg.heights.at(leg.kilometers(part)))
+  } else {
+    (@trek.kilometers(trail.leg_lengths[to]) * part, drawn_height(low, high, part))
+  }
+
   Reading {
     at: trail.point_at(position),
-    kilometers: @distance_to(from) + @kilometers(trail.leg_lengths[to]) * part,
-    height: low + (high - low) * rise,
+    kilometers: @distance_to(from) + walked,
+    height: if position == trail.position_of(to) { high } else { height },
   }
 }
 
@@ -158,6 +160,13 @@ pub fn Film.shot(self, frame: Frame) -> Shot {
   claim every i in 0..@stop_count() {
     if @motion.pause_start(i) <= frame < @motion.pause_end(i) {
       result.stop == i and identical(result.marker.at, @stop(i).at.vector())
+    }
+  }
+
+  // It's at that stop's height too, whatever the track's was.
+  claim every i in 0..@stop_count() {
+    if @motion.pause_start(i) <= frame < @motion.pause_end(i) {
+      identical(result.marker.height, F64(@stop(i).place.height))
     }
   }
 
@@ -178,6 +187,6 @@ pub fn Film.shot(self, frame: Frame) -> Shot {
 // A round number of kilometers for the scale bar, and how wide that is on the stage.
 pub fn Film.scale(self) -> (F64, F64) {
   lengths = [0.1, 0.2, 0.5, 1.0, 2.0, 5.0, 10.0, 20.0, 50.0, 100.0, 200.0, 500.0]
-  kilometers = lengths.last_where(length => length <= @kilometers(150.0)) else lengths[0]
-  (kilometers, kilometers / @kilometers(1.0))
+  kilometers = lengths.last_where(length => length <= @trek.kilometers(150.0)) else lengths[0]
+  (kilometers, kilometers / @trek.kilometers(1.0))
 }

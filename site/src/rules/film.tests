@@ -2,11 +2,7 @@ import json
 import vectors { vec2 }
 import ./placement { Rect }
 import ./route { Place, Priority, Route }
-import ./routes { Edits, point, route_after, route_through }
-
-fn film_of(route: Route) -> Film {
-  Film.of(Trek { id: "test", route, map_width: 128 }) else panic("the route has stops")
-}
+import ./routes { Edits, film_of, point, route_after, route_through }
 
 // Ten pixels are a kilometer, so this climbs for 30 km on day 1, and drops for 10 on day 2.
 fn over_a_hill() -> Film {

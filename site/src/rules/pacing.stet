@@ -6,7 +6,7 @@ import ./sharing { share }
 import ./timeline {
   ClipLength, Wish, can_grant, frames_per_second, settle, shortest_clip, total_frames,
 }
-import ./trek { Pacing }
+import ./trek { Pacing, Trek }
 
 // Pauses take this much of a day, but none is longer than it takes to read a name.
 const pause_percent = 30
@@ -64,8 +64,22 @@ pub proof fn needs_agree(route: Route, wishes: [Wish], clips: Int) {
   if clips > 0 { needs_agree(route, wishes, clips - 1) }
 }
 
+const longest_leg = 1_000_000
+
+// How long the legs are beside each other, given their lines' lengths on the map.
+pub fn leg_lengths(trek: Trek, pixels: [F64]) -> List<F64> {
+  stops = trek.route.stops
+  if stops.all(stop => stop.recording is none) { return pixels }
+  lengths = List.filled_by(stops.size, to => {
+    stops[to].recording?.kilometers() else trek.kilometers(pixels[to])
+  })
+
+  whole = lengths.sum()
+  if whole > 0.0 { lengths.map(length => length / whole * F64(longest_leg)) } else { lengths }
+}
+
 // A wish for each clip, given the length of the leg that leads to each stop.
-pub fn wishes(route: Route, leg_lengths: [F64], pacing: Pacing) -> List<Wish> {
+pub fn wishes(route: Route, lengths: [F64], pacing: Pacing) -> List<Wish> {
   require not route.stops.is_empty()
   claim can_grant(result) and result.size == 2 * route.stops.size - 1
 
@@ -76,7 +90,7 @@ pub fn wishes(route: Route, leg_lengths: [F64], pacing: Pacing) -> List<Wish> {
 
   claim if holds_fit(route) { stores_holds(route, result) }
 
-  distances = leg_lengths.map(length => Size(length.round().to_int_clamped(1, 1_000_000)))
+  distances = lengths.map(length => Size(length.round().to_int_clamped(1, longest_leg)))
   naturals = natural_lengths(days_of(route), distances, pacing)
   var all = List.filled_by(2 * route.stops.size - 1, clip => {
     stop = route.stops[stop_of(clip)]

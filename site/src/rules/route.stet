@@ -2,6 +2,7 @@
 // to the same place, so they're named and moved together.
 import json { Json }
 import ./joins
+import ./recording { Recording }
 import ./stage { Point }
 import ./timeline { ClipLength, most_clips }
 
@@ -37,6 +38,8 @@ pub data Stop {
   bends: List<Point> = [],
   held_leg: ClipLength? = none,
   held_pause: ClipLength? = none,
+  // The figures of the leg that leads here, unless that's drawn, and so measured on the map.
+  recording: Frozen<Recording>? = none,
 }
 
 pub type Route { pub readonly stops: List<Stop> = [] }
@@ -74,12 +77,30 @@ pub fn Route.leg_points(self, to: Int) -> List<Point> {
   [@stops[to - 1].at] + @stops[to].bends + [@stops[to].at]
 }
 
+// A drawn leg's heights are known only at its ends, so its profile is a curve that goes neither
+// above nor below them.
+pub fn drawn_height(from: F64, to: F64, part: F64) -> F64 {
+  from + (to - from) * ((part + part * part * (3.0 - 2.0 * part)) / 2.0)
+}
+
+// The recording of the leg that leads to a stop, as the profile shows it.
+pub fn Route.recorded_leg(self, to: Int) -> Recording? {
+  if to == 0 { return none }
+  (try @stops[to].recording).fitted(@stops[to - 1].place.height, @stops[to].place.height)
+}
+
 // Adds a stop at the end, unless the route is full.
-pub fn Route.extend(edit self, bends: [Point], to: Point) {
+pub fn Route.extend(edit self, bends: [Point], to: Point, recording: Recording? = none) {
   if @is_full() { return }
   place = @place_at(to, height: @stops.last()?.place.height else 2000)
-  day = @next_day()
-  @stops.push(Stop { at: to, place, day, bends: if @stops.is_empty() { [] } else { bends } })
+  stop = Stop { at: to, place, day: @next_day() }
+  @stops.push(
+    if @stops.is_empty() {
+      stop
+    } else {
+      Stop { ..stop, bends, recording: recording.map(it => Frozen.of(it)) }
+    }
+  )
 }
 
 // The place that's already at a point, or else a new camp whose number isn't in use.

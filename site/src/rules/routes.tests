@@ -1,7 +1,10 @@
 // Routes for the other tests to use, and ways to measure their trails.
+import ./film { Film }
+import ./recording { Recording, Step, level_near, nearest_height }
 import ./route { Day, Height, Kind, Place, Priority, Route }
 import ./stage { Point, Vector }
 import ./trail { Trail }
+import ./trek { Trek }
 
 pub fn point(x: Int, y: Int) -> Point { Point { x, y } }
 
@@ -80,4 +83,35 @@ pub fn crossings_of(one: [Vector], other: [Vector]) -> Int {
   }
 
   count
+}
+
+// A recording with these heights, a kilometer apart.
+pub fn recording_of(heights: [F64]) -> Recording {
+  levels = heights.map(height => level_near(height * 100.0))
+  Recording { start: levels[0], steps: levels[1..].map(level => Step { length: 100_000, level }) }
+}
+
+// Adds a recorded leg, and gives its two stops the track's heights.
+pub fn record(edit route: Route, heights: [F64], to: Point, bends: [Point] = []) {
+  (from, recording) = (copy route.stops[route.stops.size - 1].at, recording_of(heights))
+  route.extend(bends, to, recording: recording)
+  set_height(edit route, from, nearest_height(recording.start))
+  set_height(edit route, to, nearest_height(recording.end()))
+}
+
+pub fn set_height(edit route: Route, at: Point, height: Height) {
+  stop = route.stop_at(at) else panic("there's a stop there")
+  route.describe(at, Place { ..route.stops[stop].place, height })
+}
+
+// One recorded leg, from (100, 300) to (700, 300).
+pub fn recorded_route(heights: [F64]) -> Route {
+  var route = route_through([(100, 300)])
+  record(edit route, heights, point(700, 300))
+  route
+}
+
+// Ten pixels are a kilometer.
+pub fn film_of(route: Route) -> Film {
+  Film.of(Trek { id: "test", route, map_width: 128 }) else panic("the route has stops")
 }

@@ -12,7 +12,7 @@ const rows = map_height / cell + 1
 
 const most_samples = 160
 
-// Levels run from 0 at the trek's lowest stop to 1 at its highest, and on beyond for the peaks.
+// Levels run from 0 at the trek's lowest point to 1 at its highest, and on beyond for the peaks.
 pub data Sample { x: F64, y: F64, level: F64 }
 
 // All that the landscape depends on, so that it isn't made again for a new name or a new timing.
@@ -27,8 +27,7 @@ pub fn samples(film: Film) -> List<Sample> {
     }
   }
 
-  heights = film.trek.route.stops.map(stop => Int(stop.place.height))
-  (lowest, highest) = (heights.min() else 0, heights.max() else 0)
+  (lowest, highest) = (film.figures.lowest, film.figures.highest)
 
   // A trek that hardly climbs stays in the valley's colors.
   range = F64(max(highest - lowest, 1500))

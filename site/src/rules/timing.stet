@@ -62,7 +62,7 @@ pub fn release_all(edit trek: Trek) {
 fn wishes_of(trek: Trek) -> List<Wish> {
   require not trek.route.stops.is_empty()
 
-  pacing.wishes(trek.route, Trail(trek.route).leg_lengths, trek.pacing)
+  pacing.wishes(trek.route, pacing.leg_lengths(trek, Trail(trek.route).leg_lengths), trek.pacing)
 }
 
 // This forgets any hold that was set aside.

@@ -1,6 +1,7 @@
 // One itinerary, as it's saved.
 import json { Json }
 import ./route { Route }
+import ./stage { stage_width }
 
 pub type Kilometers = Int where 1 <= it <= 5000
 pub const width_advice = "Enter a width from 1 to 5000 km."
@@ -15,13 +16,15 @@ pub data Trek {
   title: Text = "Untitled trek",
   route: Route = Route(),
   pacing: Pacing = :even,
-  // How much ground the map covers from side to side, which gives every distance.
+  // How much ground the map covers from side to side, which gives every drawn distance.
   map_width: Kilometers = 40,
   // The key of a stored picture of a map, to show in place of the invented landscape.
   picture: Text? = none,
 }
 
 pub Trek is Json
+
+pub fn Trek.kilometers(self, pixels: F64) -> F64 { pixels * F64(@map_width) / F64(stage_width) }
 
 pub fn Trek.name(self) -> Str {
   if @title.is_blank() { "Untitled trek" } else { @title.trim() }
