@@ -162,7 +162,7 @@ pub fn remove_selected() {
   if selection.bend is some(bend) {
     project.change(trek => trek.route.remove_bend(bend))
   } else if selection.stop is some(index) {
-    project.change(trek => trek.route.remove_stop(index))
+    project.change(trek => trek.route.remove_stop(index, trek.map_width))
   }
 
   selection.clear()

@@ -32,12 +32,8 @@ pub fn climbing(route: Route) -> Int {
   (tally.total + 50) / 100
 }
 
-// These begin with a step to where the leg starts.
 fn leg_steps(route: Route, to: Int) -> List<Step> {
-  if route.recorded_leg(to) is some(leg) {
-    return [Step { length: 0, level: leg.start }] + leg.steps
-  }
-
+  if route.recorded_leg(to) is some(leg) { return leg.all_steps() }
   [
     Step { length: 0, level: route.stops[to - 1].place.height * 100 },
     Step { length: 0, level: route.stops[to].place.height * 100, is_drawn: true },

@@ -25,7 +25,11 @@ test "a recorded leg has the track's figures, wherever its line is" {
 
 test "a piece of the line may stand for more of the track than another" {
   var route = route_through([(100, 300)])
-  route.extend([], point(700, 300), recording: Recording { ..recording_of(ridge), paces: [3, 1] })
+  route.extend([], point(700, 300), recording: Frozen.of(Recording {
+    ..recording_of(ridge),
+    paces: [3, 1],
+  }))
+
   set_height(edit route, point(100, 300), 1000)
   set_height(edit route, point(700, 300), 1500)
   expect figures_at(film_of(route), 50) == "1,750 m · 3.0 km"

@@ -22,7 +22,7 @@ const corner = [(200, 450), (700, 450), (700, 100)]
 
 test "straight legs stay straight when the stop at their corner is removed" {
   var route = route_through(corner)
-  route.remove_stop(1)
+  route.remove_stop(1, 128)
   expect route.stops.size == 2
   expect are_alike(Trail(route).points, corner.map(((x, y)) => point(x, y).vector()), 8.0)
 }
@@ -32,7 +32,7 @@ test "a way back that loses its stop still runs beside the way out" {
   route.describe(point(700, 450), Place { name: "Bridge", height: 1234 })
   route.walk_back()
   route.walk_back()
-  route.remove_stop(3)
+  route.remove_stop(3, 128)
   expect route.stops[1].place == Place { name: "Bridge", height: 1234 }
 
   trail = Trail(route)
@@ -42,7 +42,7 @@ test "a way back that loses its stop still runs beside the way out" {
 
 test "a stop on a straight way leaves no bend but its own" {
   var route = route_through([(100, 300), (400, 300), (700, 302)])
-  route.remove_stop(1)
+  route.remove_stop(1, 128)
   expect route.stops[1].bends == [point(400, 300)]
 }
 
@@ -53,7 +53,7 @@ fn center(route: Route, to: Int) -> List<Vector> {
 
 fn keeps_its_line(route: Route, index: Int) -> Bool {
   var after = route
-  after.remove_stop(index)
+  after.remove_stop(index, 128)
   are_alike(center(route, index) + center(route, index + 1), center(after, index), 8.0)
 }
 
@@ -94,7 +94,7 @@ fn keeps_its_corner(laps: Int, across: Int) -> Bool {
   }
 
   before = Trail(route)
-  route.remove_stop(1)
+  route.remove_stop(1, 128)
   are_alike(before.points[..before.marks[2] + 1], leg_line(Trail(route), 1), 8.0)
 }
 
@@ -120,7 +120,7 @@ fn keeps_its_lane(turn: Int, bow: Int, removed: Int) -> Bool {
   route.extend([], Point.near(middle - vec2(heading.cos(), heading.sin()) * 240.0))
   route.walk_back()
   route.walk_back()
-  route.remove_stop(removed)
+  route.remove_stop(removed, 128)
 
   trail = Trail(route)
   far_end = trail.marks[if removed == 1 { 1 } else { 2 }]

@@ -2,9 +2,14 @@
 // centimeters, so that cutting and joining legs loses nothing.
 import json { Json }
 import ./graph { Graph }
-import ./route { Height }
+import ./route { Height, drawn_height }
 
 pub const centimeters_per_kilometer = 100_000.0
+
+// These are about as fine as the trail and the profile are painted.
+const pixels_per_pace = 2.0
+const most_paces = 2500
+const drawn_steps = 16
 
 pub type Length = Int where 0 <= it <= 1_000_000_000_000
 
@@ -25,6 +30,10 @@ pub data Recording {
 
 pub Recording is Json
 
+pub fn length_near(centimeters: F64) -> Length {
+  centimeters.round().to_int_clamped(0, 1_000_000_000_000)
+}
+
 pub fn level_near(centimeters: F64) -> Level {
   centimeters.round().to_int_clamped(-50_000, 900_000)
 }
@@ -34,6 +43,9 @@ pub fn nearest_height(level: Level) -> Height { (level + 50).floor_div(100) }
 pub fn Recording.length(self) -> Int { @steps.sum(step => Int(step.length)) }
 pub fn Recording.kilometers(self) -> F64 { F64(@length()) / centimeters_per_kilometer }
 pub fn Recording.end(self) -> Level { @steps[@steps.size - 1].level }
+
+// These begin with a step to where the leg starts.
+pub fn Recording.all_steps(self) -> List<Step> { [Step { length: 0, level: @start }] + @steps }
 
 // The same leg between stops of these heights. Each difference fades evenly along it. A stop's
 // height is in whole meters, so less than half of one is no difference.
@@ -66,4 +78,80 @@ pub fn Recording.progress(self) -> Graph {
   }
 
   graph
+}
+
+// The paces for the part of a graph that's between two places on a line, which are in pixels.
+pub fn paces_of(progress: Graph, from: F64, to: F64) -> List<Length> {
+  count = ((to - from) / pixels_per_pace).ceil().to_int_clamped(1, most_paces)
+  passed = List.filled_by(count + 1, i => progress.at(from + (to - from) * F64(i) / F64(count)))
+  List.filled_by(count, i => length_near(passed[i + 1].round() - passed[i].round()))
+}
+
+pub fn Recording.reversed(self) -> Recording {
+  steps = List.filled_by(@steps.size, i => {
+    Step { ..@steps[i], level: if i == 0 { @start } else { @steps[i - 1].level } }
+  })
+
+  Recording { start: @end(), steps: steps.reversed(), paces: @paces.reversed() }
+}
+
+// A drawn leg's figures, to be joined to a recorded one's.
+pub fn Recording.of_drawn(kilometers: F64, from: Height, to: Height) -> Recording {
+  length = kilometers * centimeters_per_kilometer
+  steps = List.filled_by(drawn_steps, i => {
+    (before, part) = (F64(i) / F64(drawn_steps), F64(i + 1) / F64(drawn_steps))
+    Step {
+      length: length_near((length * part).round() - (length * before).round()),
+      level: level_near(drawn_height(F64(from), F64(to), part) * 100.0),
+      is_drawn: true,
+    }
+  })
+
+  Recording { start: from * 100, steps }
+}
+
+// This leg and then the next, whose lines on the map are so many pixels long.
+pub fn Recording.joined(self, next: Recording, pixels: F64, next_pixels: F64) -> Recording {
+  (line, next_line) = (max(pixels, 1.0), max(next_pixels, 1.0))
+  (first, second, length) = (@progress(), next.progress(), F64(@length()))
+  progress = Graph {
+    xs: first.xs.map(part => part * line) + second.xs.map(part => line + part * next_line),
+    ys: first.ys + second.ys.map(walked => length + walked),
+  }
+
+  paces = paces_of(progress, 0.0, line + next_line)
+  Recording { start: @start, steps: @steps + next.all_steps(), paces }
+}
+
+// The two legs that this becomes, if it's cut where `pixels` of its line are behind.
+pub fn Recording.cut(self, pixels: F64, pixels_ahead: F64) -> (Recording, Recording) {
+  (line, by_part) = (pixels + pixels_ahead, @progress())
+  progress = Graph { xs: by_part.xs.map(part => part * line), ys: by_part.ys }
+  var left = progress.at(pixels).round().to_int_clamped(0), at = 0
+  while at < @steps.size - 1 and left > @steps[at].length {
+    left -= @steps[at].length
+    at += 1
+  }
+
+  (behind, ahead) = @steps[at].cut(if at == 0 { @start } else { @steps[at - 1].level }, left)
+  (
+    Recording {
+      start: @start,
+      steps: @steps[..at] + [behind],
+      paces: paces_of(progress, 0.0, pixels),
+    },
+    Recording {
+      start: behind.level,
+      steps: [ahead] + @steps[at + 1..],
+      paces: paces_of(progress, pixels, line),
+    },
+  )
+}
+
+fn Step.cut(self, from: Level, after: Int) -> (Step, Step) {
+  require after >= 0
+
+  length = min(after, @length)
+  level = from + (@level - from) * length / max(@length, 1)
+  (Step { ..self, length, level }, Step { ..self, length: @length - length })
 }

@@ -1,10 +1,12 @@
 // A route is a list of stops, and the bends that lead to each. Stops at the same point are visits
 // to the same place, so they're named and moved together.
 import json { Json }
+import ./curve { pieces_per_span }
 import ./joins
-import ./recording { Recording }
-import ./stage { Point }
+import ./recording { Recording, nearest_height }
+import ./stage { Point, Vector, inside_map, margin }
 import ./timeline { ClipLength, most_clips }
+import ./trek { Kilometers, kilometers_of }
 
 // Each stop has a pause, and each but the first has a leg, and all those have to fit in the film.
 pub const most_stops = (most_clips + 1) / 2
@@ -77,6 +79,14 @@ pub fn Route.leg_points(self, to: Int) -> List<Point> {
   [@stops[to - 1].at] + @stops[to].bends + [@stops[to].at]
 }
 
+// The line of that leg, with lanes left aside.
+pub fn Route.center_line(self, to: Int) -> List<Vector> {
+  if to == 0 { return [@stops[0].at.vector()] }
+
+  // The bends are on the map, but the curve swings wide of them.
+  curve.smooth(@leg_points(to).map(Point.vector)).map(at => inside_map(at, margin))
+}
+
 // A drawn leg's heights are known only at its ends, so its profile is a curve that goes neither
 // above nor below them.
 pub fn drawn_height(from: F64, to: F64, part: F64) -> F64 {
@@ -90,17 +100,11 @@ pub fn Route.recorded_leg(self, to: Int) -> Recording? {
 }
 
 // Adds a stop at the end, unless the route is full.
-pub fn Route.extend(edit self, bends: [Point], to: Point, recording: Recording? = none) {
+pub fn Route.extend(edit self, bends: [Point], to: Point, recording: Frozen<Recording>? = none) {
   if @is_full() { return }
   place = @place_at(to, height: @stops.last()?.place.height else 2000)
   stop = Stop { at: to, place, day: @next_day() }
-  @stops.push(
-    if @stops.is_empty() {
-      stop
-    } else {
-      Stop { ..stop, bends, recording: recording.map(it => Frozen.of(it)) }
-    }
-  )
+  @stops.push(if @stops.is_empty() { stop } else { Stop { ..stop, bends, recording } })
 }
 
 // The place that's already at a point, or else a new camp whose number isn't in use.
@@ -127,8 +131,21 @@ pub fn Route.way_back(self) -> Int? {
 }
 
 pub fn Route.walk_back(edit self) {
-  previous = @way_back() else return
-  @extend(@stops[previous + 1].bends.reversed(), @stops[previous].at)
+  if @way_back() is some(previous) { @retrace(previous + 1, is_backward: true) }
+}
+
+// Walks the leg that leads to a stop once more, with any recording that it has.
+pub fn Route.retrace(edit self, to: Int, is_backward: Bool = false) {
+  (from, stop) = (copy @stops[to - 1].at, copy @stops[to])
+  if is_backward {
+    @extend(
+      stop.bends.reversed(),
+      from,
+      recording: stop.recording.map(it => Frozen.of(it.reversed())),
+    )
+  } else {
+    @extend(stop.bends, stop.at, recording: stop.recording)
+  }
 }
 
 pub fn Route.describe(edit self, point: Point, place: Place) {
@@ -159,30 +176,41 @@ pub fn Route.set_day(edit self, index: Int, day: Day) {
 }
 
 // A stop between two others stays on as a bend, and the trail stays where it was.
-pub fn Route.remove_stop(edit self, index: Int) {
+pub fn Route.remove_stop(edit self, index: Int, map_width: Kilometers) {
   require 0 <= index < @stops.size
   claim @stops.size == old @stops.size - 1
 
   // Only the leg that led on from it changes.
   claim every i in 0..@stops.size {
     was = (old @stops)[if i < index { i } else { i + 1 }]
-    identical(
-      @stops[i],
-      if i == index { Stop { ..was, bends: @stops[i].bends, held_leg: none } } else { was },
-    )
+    joined = Stop { ..was, bends: @stops[i].bends, recording: @stops[i].recording, held_leg: none }
+    identical(@stops[i], if i == index { joined } else { was })
   }
 
   if index + 1 < @stops.size {
-    bends = if index == 0 {
-      List<Point>()
-    } else {
-      joins.bends(@leg_points(index), @leg_points(index + 1))
+    var next = Stop { ..@stops[index + 1], bends: [], recording: none, held_leg: none }
+    if index > 0 {
+      next.bends = joins.bends(@leg_points(index), @leg_points(index + 1))
+      next.recording = @recording_through(index, map_width)
     }
 
-    @stops[index + 1] = Stop { ..@stops[index + 1], bends, held_leg: none }
+    @stops[index + 1] = next
   }
 
   _ = @stops.remove(index)
+}
+
+// One recording for the legs on both sides of a stop, unless both are drawn.
+fn Route.recording_through(self, stop: Int, map_width: Kilometers) -> Frozen<Recording>? {
+  if @stops[stop].recording is none and @stops[stop + 1].recording is none { return none }
+  (before, after) = (curve.length(@center_line(stop)), curve.length(@center_line(stop + 1)))
+  first = @leg_figures(stop, kilometers_of(before, map_width))
+  Frozen.of(first.joined(@leg_figures(stop + 1, kilometers_of(after, map_width)), before, after))
+}
+
+fn Route.leg_figures(self, to: Int, drawn_kilometers: F64) -> Recording {
+  @recorded_leg(to)
+    else Recording.of_drawn(drawn_kilometers, @stops[to - 1].place.height, @stops[to].place.height)
 }
 
 // Moves every stop and bend that's at `from`. Nothing can land on a stop, which would swallow it.
@@ -231,9 +259,20 @@ fn Route.split_leg(edit self, index: Int, point: Point) {
 
   next = copy @stops[index]
   at = next.bends.find(point) else panic("the leg has this bend")
-  place = @place_at(point, height: (@stops[index - 1].place.height + next.place.height) / 2)
-  @stops[index] = Stop { ..next, bends: next.bends[at + 1..], held_leg: none }
-  @stops.insert(index, Stop { at: point, place, day: next.day, bends: next.bends[..at] })
+  (line, tip) = (@center_line(index), (at + 1) * pieces_per_span)
+  parts = @recorded_leg(index)?.cut(curve.length(line[..tip + 1]), curve.length(line[tip..]))
+  height = parts.map(it => nearest_height(it.1.start))
+    else (@stops[index - 1].place.height + next.place.height) / 2
+  place = @place_at(point, height: height)
+  (behind, ahead) = (parts.map(it => Frozen.of(it.0)), parts.map(it => Frozen.of(it.1)))
+  @stops[index] = Stop { ..next, bends: next.bends[at + 1..], recording: ahead, held_leg: none }
+  @stops.insert(index, Stop {
+    at: point,
+    place,
+    day: next.day,
+    bends: next.bends[..at],
+    recording: behind,
+  })
 }
 
 pub fn Route.hold_leg(edit self, to: Int, length: ClipLength?) { @stops[to].held_leg = length }

@@ -50,9 +50,9 @@ test "a stretch that's walked twice is reshaped in both directions" {
 
 test "removing a stop keeps the trail through it, unless it's at an end" {
   var route = route_through([(100, 100), (200, 200), (300, 100), (400, 100)])
-  route.remove_stop(1)
+  route.remove_stop(1, 128)
   expect route.stops[1].bends == [point(189, 189), point(200, 200), point(211, 189)]
-  route.remove_stop(0)
+  route.remove_stop(0, 128)
   expect names(route) == ["Camp 2", "Camp 3"] and route.stops[0].bends.is_empty()
 }
 

@@ -45,7 +45,7 @@ pub fn route_after(edits: [Edit]) -> Route {
       :describe(cell, height, kind, priority) =>
         route.describe(cell.point(), Place { name: "At {height} m", height, kind, priority })
       :set_day(index, day) => if count > 0 { route.set_day(Int(index) % count, day) }
-      :remove_stop(index) => if count > 0 { route.remove_stop(Int(index) % count) }
+      :remove_stop(index) => if count > 0 { route.remove_stop(Int(index) % count, 128) }
       :move_point(from, to) => route.move_point(from.point(), to.point())
       :add_bend(a, b, bend) => route.add_bend((a.point(), b.point()), bend.point())
       :remove_bend(cell) => route.remove_bend(cell.point())
@@ -94,7 +94,7 @@ pub fn recording_of(heights: [F64]) -> Recording {
 // Adds a recorded leg, and gives its two stops the track's heights.
 pub fn record(edit route: Route, heights: [F64], to: Point, bends: [Point] = []) {
   (from, recording) = (copy route.stops[route.stops.size - 1].at, recording_of(heights))
-  route.extend(bends, to, recording: recording)
+  route.extend(bends, to, recording: Frozen.of(recording))
   set_height(edit route, from, nearest_height(recording.start))
   set_height(edit route, to, nearest_height(recording.end()))
 }

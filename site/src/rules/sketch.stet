@@ -20,19 +20,20 @@ pub fn draw(edit route: Route, stroke: [Point]) {
   to = snap(route, stroke.last() else return)
   is_click = stroke.all(point => point.distance(stroke[0]) <= reach)
   if is_click and to == from { return }
-  way = if is_click { known_way(route, from, to) } else { bends(from, stroke, to) }
+  if is_click { return walk_to(edit route, from, to) }
+  way = bends(from, stroke, to)
   if to != from or not way.is_empty() { route.extend(way, to) }
 }
 
-// The bends of a leg that already joins two stops, so that a click can walk it again.
-fn known_way(route: Route, from: Point, to: Point) -> List<Point> {
+// If a leg already joins the two stops, a click walks it again.
+fn walk_to(edit route: Route, from: Point, to: Point) {
   for i in 1..route.stops.size {
     ends = (route.stops[i - 1].at, route.stops[i].at)
-    if ends == (from, to) { return route.stops[i].bends }
-    if ends == (to, from) { return route.stops[i].bends.reversed() }
+    if ends == (from, to) { return route.retrace(i) }
+    if ends == (to, from) { return route.retrace(i, is_backward: true) }
   }
 
-  []
+  route.extend([], to)
 }
 
 fn bends(from: Point, stroke: [Point], to: Point) -> List<Point> {

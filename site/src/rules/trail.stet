@@ -2,7 +2,7 @@
 import ./curve { pieces_per_span }
 import ./lanes
 import ./route { Route }
-import ./stage { Point, Vector, inside_map, margin }
+import ./stage { Point, Vector, inside_map }
 
 const shortest_step = 3.0
 
@@ -39,7 +39,7 @@ pub fn Trail.new(route: Route) -> Trail {
     identical(result.points[result.marks[i]], route.stops[i].at.vector())
   }
 
-  legs = List.filled_by(route.stops.size, to => center_line(route, to))
+  legs = List.filled_by(route.stops.size, to => route.center_line(to))
   leg_lengths = legs.map(leg => curve.length(leg))
   step = max(shortest_step, leg_lengths.sum() / most_steps)
   between = in_lanes(route, legs, step)
@@ -57,13 +57,6 @@ pub fn Trail.new(route: Route) -> Trail {
   }
 
   Trail { points, marks, leg_lengths }
-}
-
-fn center_line(route: Route, to: Int) -> List<Vector> {
-  if to == 0 { return [route.stops[0].at.vector()] }
-
-  // The bends are on the map, but the curve swings wide of them.
-  curve.smooth(route.leg_points(to).map(Point.vector)).map(at => inside_map(at, margin))
 }
 
 // A hairpin whose tip is on a stop has no room to swerve round it, so its lane closes up there as

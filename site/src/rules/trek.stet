@@ -24,7 +24,11 @@ pub data Trek {
 
 pub Trek is Json
 
-pub fn Trek.kilometers(self, pixels: F64) -> F64 { pixels * F64(@map_width) / F64(stage_width) }
+pub fn kilometers_of(pixels: F64, map_width: Kilometers) -> F64 {
+  pixels * F64(map_width) / F64(stage_width)
+}
+
+pub fn Trek.kilometers(self, pixels: F64) -> F64 { kilometers_of(pixels, @map_width) }
 
 pub fn Trek.name(self) -> Str {
   if @title.is_blank() { "Untitled trek" } else { @title.trim() }
