@@ -1,0 +1,119 @@
+// Reads what a GPX file has to say of a trek.
+import xml
+import zone
+import ./globe { Position }
+
+// A height is none if it's missing or out of range.
+pub data Fix { at: Position, height: F64?, time: Moment? }
+pub data Waypoint { name: Text, at: Position, height: F64? }
+
+// The `tracks` are the file's routes if it has no others, and none is empty. Every waypoint is
+// named.
+pub data Gpx { tracks: List<List<Fix>>, waypoints: List<Waypoint> }
+
+pub type Fault = broken(why: Text) | impossible_position(latitude: Text, longitude: Text)
+
+// A file that's named otherwise may still be one, since phones often add ".xml".
+pub fn is_gpx(name: Str, file: [u8]) -> Bool {
+  name.lower_ascii().ends_with(".gpx") or (file.trim().starts_with("<") and file.contains("<gpx"))
+}
+
+pub fn read(file: [u8]) -> Gpx fails Fault {
+  text = text_of(file) else fail Fault.broken("its text can’t be read")
+  var reader = xml.new_reader(text, xml.Limits {})
+  read_document(edit reader) catch xml.ParseError(error) { fail Fault.broken("{error}") }
+}
+
+// Some older programs write Latin-1 or UTF-16.
+fn text_of(file: [u8]) -> Text? {
+  if file.utf8() is some(text) { return text }
+  if file.starts_with([0xff, 0xfe]) or file.starts_with([0xfe, 0xff]) {
+    return Text.from_utf16(List.filled_by(file.size / 2, i => {
+      (if file[0] == 0xff { file.le16(2 * i) } else { file.be16(2 * i) })
+        else panic("it's in range")
+    }))
+  }
+
+  declaration = file.cut('>').0.lower_ascii()
+  is_latin = declaration.contains("iso-8859-1") or declaration.contains("windows-1252")
+  if is_latin { Text.from_latin1(file) } else { none }
+}
+
+fn read_document(edit reader: xml.Reader) -> Gpx {
+  if not reader.next_child(0) or reader.local_name != "gpx" { fail Fault.broken("it isn’t GPX") }
+  var tracks = List<List<Fix>>(), routes = List<List<Fix>>(), waypoints = List<Waypoint>()
+  while reader.next_child(1) {
+    match reader.local_name {
+      "trk" => tracks.push(read_track(edit reader))
+      "rte" => routes.push(read_points(edit reader, "rtept"))
+      "wpt" => {
+        (fix, name) = read_point(edit reader)
+        if not name.is_empty() {
+          waypoints.push(Waypoint { name, at: fix.at, height: fix.height })
+        }
+      }
+      else => {}
+    }
+  }
+
+  // Anything more is a fault.
+  while reader.next() is not none {}
+
+  tracks.retain(track => not track.is_empty())
+  routes.retain(route => not route.is_empty())
+  Gpx { tracks: if tracks.is_empty() { routes } else { tracks }, waypoints }
+}
+
+fn read_track(edit reader: xml.Reader) -> List<Fix> {
+  var fixes = List<Fix>()
+  depth = reader.depth()
+  while reader.next_child(depth) {
+    if reader.local_name == "trkseg" { fixes.append(read_points(edit reader, "trkpt")) }
+  }
+
+  fixes
+}
+
+fn read_points(edit reader: xml.Reader, tag: Str) -> List<Fix> {
+  var fixes = List<Fix>()
+  depth = reader.depth()
+  while reader.next_child(depth) {
+    if reader.local_name == tag { fixes.push(read_point(edit reader).0) }
+  }
+
+  fixes
+}
+
+// Returns its name too.
+fn read_point(edit reader: xml.Reader) -> (Fix, Text) {
+  at = position(reader.attribute("lat") else "", reader.attribute("lon") else "")
+  var fix = Fix { at, height: none, time: none }, name = ""
+  depth = reader.depth()
+  while reader.next_child(depth) {
+    match reader.local_name {
+      "ele" => fix.height = number(reader.inner_text(), -500.0, 9000.0)
+      "time" => fix.time = moment(reader.inner_text().trim())
+      "name" => name = reader.inner_text().words().list().join(" ")
+      else => {}
+    }
+  }
+
+  (fix, name)
+}
+
+fn position(latitude: Str, longitude: Str) -> Position {
+  (some(north), some(east)) = (number(latitude, -90.0, 90.0), number(longitude, -180.0, 180.0))
+    else fail Fault.impossible_position(latitude, longitude)
+  Position { latitude: north, longitude: east }
+}
+
+fn number(text: Str, least: F64, most: F64) -> F64? {
+  value = try text.trim().to_float()
+  if least <= value <= most { value } else { none }
+}
+
+// GPX's times are in UTC unless they say otherwise.
+fn moment(text: Str) -> Moment? {
+  time = try zone.parse_iso8601(text)
+  time.moment() else time.local_time().date.at(time.local_time().time)
+}
