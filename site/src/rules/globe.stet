@@ -24,6 +24,10 @@ pub fn Position.beside(self, other: Position) -> Position {
 // Longitude and latitude, as a map has them from left to right and from top to bottom.
 pub fn Position.degrees(self) -> Vector { vec2(@longitude, -@latitude) }
 
+pub fn Position.at_degrees(degrees: Vector) -> Position {
+  Position { latitude: -degrees.y, longitude: degrees.x }
+}
+
 // How far it is here to go a degree each way.
 pub fn Position.meters_per_degree(self) -> Vector {
   vec2(@latitude.to_radians().cos(), 1.0) * radius.to_radians()
