@@ -58,6 +58,13 @@ pub fn length(line: [Vector]) -> F64 {
   total
 }
 
+// How far along a line each of its points is.
+pub fn lengths_along(line: [Vector]) -> List<F64> {
+  var lengths: List<F64> = [0.0]
+  for i in 1..line.size { lengths.push(lengths[i - 1] + (line[i] - line[i - 1]).length()) }
+  lengths
+}
+
 // The points that cut a line into this many equal steps, without its two ends.
 pub fn divide(line: [Vector], steps: Int) -> List<Vector> {
   step = length(line) / F64(steps)

@@ -1,4 +1,5 @@
 // Routes for the other tests to use, and ways to measure their trails.
+import ./curve
 import ./film { Film }
 import ./recording { Recording, Step, level_near, nearest_height }
 import ./route { Day, Height, Kind, Place, Priority, Route }
@@ -114,4 +115,25 @@ pub fn recorded_route(heights: [F64]) -> Route {
 // Ten pixels are a kilometer.
 pub fn film_of(route: Route) -> Film {
   Film.of(Trek { id: "test", route, map_width: 128 }) else panic("the route has stops")
+}
+
+fn in_steps(line: [Vector]) -> List<Vector> {
+  steps = (curve.length(line) / 2.0).ceil().to_int_clamped(1)
+  [line[0]] + curve.divide(line, steps) + [line[line.size - 1]]
+}
+
+// Whether two people could walk a line each, never stepping back, and never be `limit` apart.
+pub fn keep_together(one: [Vector], other: [Vector], limit: F64) -> Bool {
+  beside = in_steps(other)
+  var can_reach = List.filled_by(beside.size, i => i == 0)
+  for at in in_steps(one) {
+    var could_reach_last = false
+    for i in 0..beside.size {
+      has_way = can_reach[i] or could_reach_last or (i > 0 and can_reach[i - 1])
+      could_reach_last = can_reach[i]
+      can_reach[i] = has_way and (beside[i] - at).length() < limit
+    }
+  }
+
+  can_reach[beside.size - 1]
 }

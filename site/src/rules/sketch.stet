@@ -5,7 +5,7 @@ import ./stage { Point, Vector }
 import ./strokes
 
 // A stroke that ends this near a stop ends on it, and no two bends are closer than this.
-const reach = 14.0
+pub const reach = 14.0
 
 // The stop that's within reach, or else the point itself.
 pub fn snap(route: Route, point: Point) -> Point {

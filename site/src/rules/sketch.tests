@@ -1,6 +1,6 @@
 import random
 import vectors { vec2 }
-import ./routes { point, route_through }
+import ./routes { keep_together, point, route_through }
 
 test "the first stroke makes a trailhead and a leg, with a bend at its corner" {
   var route = Route()
@@ -53,27 +53,6 @@ test "a stretch that's walked twice has one set of handles" {
   expect handles(route).map(handle => handle.at.x) == [100, 300, 200]
   move_handle(edit route, handles(route)[2], point(200, 160))
   expect route.stops.map(stop => stop.bends.size) == [0, 1, 1]
-}
-
-fn in_steps(line: [Vector]) -> List<Vector> {
-  steps = (curve.length(line) / 2.0).ceil().to_int_clamped(1)
-  [line[0]] + curve.divide(line, steps) + [line[line.size - 1]]
-}
-
-// Whether two people could walk a line each, never stepping back, and never be `limit` apart.
-fn keep_together(one: [Vector], other: [Vector], limit: F64) -> Bool {
-  beside = in_steps(other)
-  var can_reach = List.filled_by(beside.size, i => i == 0)
-  for at in in_steps(one) {
-    var could_reach_last = false
-    for i in 0..beside.size {
-      has_way = can_reach[i] or could_reach_last or (i > 0 and can_reach[i - 1])
-      could_reach_last = can_reach[i]
-      can_reach[i] = has_way and (beside[i] - at).length() < limit
-    }
-  }
-
-  can_reach[beside.size - 1]
 }
 
 // Whether the line that's painted for a first stroke stays within `limit` of it.

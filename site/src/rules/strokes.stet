@@ -8,10 +8,17 @@ const tolerance = 4.0
 // No bend is within `spacing` of the next, or of the end that it's next to.
 pub fn bends(drawn: [Vector], spacing: F64) -> List<Vector> {
   stroke = filled_in(drawn)
-  var corners =
-    spaced(stroke, curve.corners_between(stroke, 0, stroke.size - 1, tolerance), spacing)
+  all = pinned(stroke, corners_of(stroke, spacing), spacing)
+  all[1..all.size - 1].map(at => stroke[at])
+}
 
-  // The line swings wide of a sharp corner, by more the longer its sides are, until it's pinned.
+// Which points of a stroke that's been filled in are its ends and its corners.
+pub fn corners_of(stroke: [Vector], spacing: F64) -> List<Int> {
+  spaced(stroke, curve.corners_between(stroke, 0, stroke.size - 1, tolerance), spacing)
+}
+
+// The line swings wide of a sharp corner, by more the longer its sides are, until it's pinned.
+pub fn pinned(stroke: [Vector], take corners: List<Int>, spacing: F64) -> List<Int> {
   loop {
     points = corners.map(at => stroke[at])
     var pins = List<Int>()
@@ -22,13 +29,13 @@ pub fn bends(drawn: [Vector], spacing: F64) -> List<Vector> {
       }
     }
 
-    if pins.is_empty() { return points[1..points.size - 1] }
+    if pins.is_empty() { return corners }
     corners = (corners + pins).sorted()
   }
 }
 
 // A quick hand leaves long gaps between points, where a pin may be needed.
-fn filled_in(drawn: [Vector]) -> List<Vector> {
+pub fn filled_in(drawn: [Vector]) -> List<Vector> {
   var stroke: List<Vector> = [drawn[0]]
   for i in 1..drawn.size {
     steps = ((drawn[i] - drawn[i - 1]).length() / tolerance).ceil().to_int_clamped(1)
