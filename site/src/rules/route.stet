@@ -107,13 +107,19 @@ pub fn Route.extend(edit self, bends: [Point], to: Point, recording: Frozen<Reco
   @stops.push(if @stops.is_empty() { stop } else { Stop { ..stop, bends, recording } })
 }
 
-// The place that's already at a point, or else a new camp whose number isn't in use.
+// The place that's already at a point, or else a new one.
 fn Route.place_at(self, point: Point, height: Height = 0) -> Place {
   if @stop_at(point) is some(visit) { return @stops[visit].place }
-  if @stops.is_empty() { return Place { name: "Trailhead", height, kind: :village } }
+  if @stops.is_empty() { return trailhead(height) }
+  new_camp(@stops.map(stop => stop.place.name), height)
+}
 
+pub fn trailhead(height: Height) -> Place { Place { name: "Trailhead", height, kind: :village } }
+
+// It has the first number that isn't in use.
+pub fn new_camp(names: [Text], height: Height) -> Place {
   var number = 1
-  while @stops.any(stop => stop.place.name == "Camp {number}") { number += 1 }
+  while names.has("Camp {number}") { number += 1 }
   Place { name: "Camp {number}", height }
 }
 

@@ -1,7 +1,7 @@
 // GPX tracks and files for the other tests to use.
 import time
 import ./globe { Position }
-import ./gpx { Fix }
+import ./gpx { Fix, Waypoint }
 
 pub fn fix(latitude: F64, longitude: F64, height: F64? = none) -> Fix {
   Fix { at: Position { latitude, longitude }, height, time: none }
@@ -23,3 +23,5 @@ pub fn timed(fixes: [Fix], from: Str, apart: Duration = 1m) -> List<Fix> {
   start = time.parse(from) else panic("that's a time")
   List.filled_by(fixes.size, i => Fix { ..fixes[i], time: start + apart * i })
 }
+
+pub fn waypoint(name: Str, at: Fix) -> Waypoint { Waypoint { name, at: at.at, height: at.height } }
