@@ -25,3 +25,33 @@ pub fn timed(fixes: [Fix], from: Str, apart: Duration = 1m) -> List<Fix> {
 }
 
 pub fn waypoint(name: Str, at: Fix) -> Waypoint { Waypoint { name, at: at.at, height: at.height } }
+
+pub fn ridge_waypoints() -> List<Waypoint> {
+  [
+    waypoint("High La", fix(28.05, 84.001)),
+    waypoint("Lodge", fix(28.1, 84.0)),
+    waypoint("Far Peak", fix(28.05, 84.01)),
+  ]
+}
+
+pub fn gpx_text(tracks: [List<Fix>], waypoints: [Waypoint] = []) -> Text {
+  var text = `<?xml version="1.0"?><gpx version="1.1" xmlns="http://www.topografix.com/GPX/1/1">`
+  for it in waypoints {
+    text.add(element("wpt", Fix { at: it.at, height: it.height, time: none }, "<name>{it.name}</name>"))
+  }
+
+  for fixes in tracks {
+    text.add("<trk><trkseg>")
+    for it in fixes { text.add(element("trkpt", it, "")) }
+    text.add("</trkseg></trk>")
+  }
+
+  text + "</gpx>"
+}
+
+fn element(tag: Str, it: Fix, more: Str) -> Text {
+  height = it.height.map(meters => "<ele>{meters}</ele>") else ""
+  moment = it.time.map(at => "<time>{at}</time>") else ""
+  (latitude, longitude) = (it.at.latitude.to_fixed(7), it.at.longitude.to_fixed(7))
+  "<{tag} lat=\"{latitude}\" lon=\"{longitude}\">{height}{moment}{more}</{tag}>\n"
+}

@@ -1,0 +1,190 @@
+import json
+import random
+import ./curve
+import ./film { Film }
+import ./gpx { Fix, Waypoint }
+import ./routes { crossings_of, leg_line }
+import ./tracks { fix, fix_at, gpx_text, ridge, ridge_waypoints, timed, waypoint }
+
+fn file(name: Str, fixes: [Fix], waypoints: [Waypoint] = []) -> ChosenFile {
+  ChosenFile { name, bytes: gpx_text([fixes.list()], waypoints: waypoints).into_bytes() }
+}
+
+fn film_of(files: [ChosenFile]) -> Film { Film.of(open(files).trek) else panic("it has stops") }
+
+fn stops(film: Film) -> List<Text> {
+  film.trek.route.stops.map(it => "{it.place.name} {it.place.height} m, day {it.day}")
+}
+
+fn pixels(film: Film) -> List<(Int, Int)> { film.trek.route.stops.map(it => (it.at.x, it.at.y)) }
+
+test "a track becomes a leg from a trailhead to a camp" {
+  film = film_of([file("Ridge.GPX", ridge())])
+  expect film.trek.title == "Ridge" and film.trek.map_width == 32
+  expect stops(film) == ["Trailhead 1000 m, day 1", "Camp 1 1500 m, day 1"]
+  expect pixels(film) == [(640, 507), (640, 63)] and film.stop(1).bends.is_empty()
+  expect film.summary() == "1 day · 11.1 km · 1,000 m of climbing"
+  expect film.shot(600).marker.figures() == "2,000 m · 5.6 km"
+}
+
+test "a waypoint has its own height or else the track's, and no camp takes its name" {
+  waypoints = [waypoint("Camp 1", fix(28.1, 84.0, height: 1700.0)), ridge_waypoints()[0]]
+  text = gpx_text([ridge()[..26].list(), ridge()[26..].list()], waypoints: waypoints)
+  film = film_of([ChosenFile { name: "", bytes: text.into_bytes() }])
+  expect stops(film) == [
+    "Trailhead 1000 m, day 1",
+    "Camp 2 1500 m, day 1",
+    "High La 2000 m, day 2",
+    "Camp 1 1700 m, day 2",
+  ]
+  expect pixels(film)[2] == (640, 285)
+}
+
+// The recorder stays on at the top, for nearly two days.
+fn two_days_apart(scatter: F64, count: Int) -> Film {
+  var rng = random.new(4)
+  stay = List.filled_by(count, _ => {
+    (turn, away) = (rng.float() * 6.283, scatter * rng.float().sqrt())
+    fix_at(turn.cos() * away, 5559.754 + turn.sin() * away, height: 2000.0)
+  })
+
+  film_of([
+    file(
+      "Ridge.gpx",
+      timed(ridge()[..51], "2026-05-01T03:00:00Z")
+        + timed(stay, "2026-05-01T03:50:01Z", apart: 100s)
+        + timed(ridge()[51..], "2026-05-02T23:30:00Z"),
+    ),
+  ])
+}
+
+const three_days: List<Text> = [
+  "Trailhead 1000 m, day 1",
+  "Camp 1 2000 m, day 1",
+  "Camp 2 1500 m, day 3",
+]
+
+test "days go by the sun, and a recorder that's left on changes nothing" {
+  film = two_days_apart(0.0, 0)
+  expect stops(film) == three_days and two_days_apart(8.0, 1500).trek == film.trek
+}
+
+test "wide jitter adds distance, but neither a stop nor a knot" {
+  film = two_days_apart(80.0, 1500)
+  expect stops(film) == three_days and film.distance() > 100.0
+  expect curve.length(film.motion.trail.points) < 446.0
+
+  // Halfway down, the marker's figures are still those of the ground that it's on.
+  trail = film.motion.trail
+  halfway = film.reading(2, (trail.position_of(1) + trail.position_of(2)) / 2)
+  expect halfway.height.is_near(1750.0, 10.0)
+}
+
+test "files are joined by their times, and the way back runs beside the way out" {
+  out = file("b.gpx", timed(ridge(), "2026-05-01T03:00:00Z"), waypoints: ridge_waypoints()[..1])
+  back = file("a.gpx", timed(ridge(longitude: 84.0001).reversed(), "2026-05-02T03:00:00Z"))
+  film = film_of([back, out])
+  expect film.trek.title == "b" and film.summary() == "2 days · 22.2 km · 1,500 m of climbing"
+  expect stops(film) == [
+    "Trailhead 1000 m, day 1",
+    "High La 2000 m, day 1",
+    "Camp 1 1500 m, day 1",
+    "Trailhead 1000 m, day 2",
+  ]
+
+  trail = film.motion.trail
+  (way_out, way_back) = (trail.points[..trail.marks[2] + 1], leg_line(trail, 3))
+  expect pixels(film)[3] == pixels(film)[0] and crossings_of(way_out, way_back) == 0
+  expect way_back[8..way_back.size - 8].all(at => 4.0 < curve.distance_to_line(at, way_out) < 12.0)
+}
+
+test "if any file has no time, they go by name, as a person would sort them" {
+  film = film_of([
+    file("Day 10.gpx", timed(ridge()[51..], "2026-05-01T03:00:00Z")),
+    file("day 2.gpx", ridge()[..51]),
+  ])
+
+  expect film.trek.title == "day 2" and stops(film)[2] == "Camp 2 1500 m, day 2"
+}
+
+test "small bumps aren't climbing, and a file with no heights is at 2,000 m" {
+  bumpy = List.filled_by(101, i => Fix { ..ridge()[i], height: F64(1000 + i % 2 * 8) })
+  expect film_of([file("", bumpy)]).figures.climb == 0 and open([file("", bumpy)]).has_heights
+
+  level = file("", ridge().map(it => Fix { ..it, height: none }))
+  expect stops(film_of([level])) == ["Trailhead 2000 m, day 1", "Camp 1 2000 m, day 1"]
+  expect not open([level]).has_heights
+}
+
+test "a track crosses the date line from left to right" {
+  film = film_of([file("", [fix(0.0, 179.95), fix(0.0, -179.95)])])
+  expect film.distance().to_fixed(1) == "11.1" and film.trek.map_width == 13
+  expect pixels(film) == [(93, 285), (1187, 285)]
+}
+
+fn reason(files: [ChosenFile]) -> Text {
+  _ = open(files) catch refusal { return refusal.reason }
+  "It opens."
+}
+
+test "a track that's too short, too wide or too long is refused with the reason" {
+  short = file("x.gpx", [fix_at(0.0, 0.0), fix_at(0.0, 199.0)])
+  expect reason([file("Ridge.gpx", ridge()), short]) == "x.gpx never gets 200 m from its start."
+  expect reason([file("x.gpx", [fix(0.0, 0.0), fix(16.0, 0.0)])])
+    == "x.gpx needs a map that’s over 5,000 km wide."
+
+  days = [364, 365].map(apart => {
+    reason([
+      file("x.gpx", timed([ridge()[0], ridge()[9]], "2026-05-01T03:00:00Z", apart: 24h * apart)),
+    ])
+  })
+
+  expect days == ["It opens.", "x.gpx lasts over 365 days."]
+
+  halves = [0, 60].map(first => {
+    fixes = List.filled_by(60, i => fix_at(0.0, F64(first + i) * 300.0))
+    file(
+      "x.gpx",
+      timed(
+        fixes,
+        if first == 0 { "2026-01-01T03:00:00Z" } else { "2026-05-01T03:00:00Z" },
+        apart: 24h,
+      ),
+    )
+  })
+
+  expect reason(halves) == "The track in these files needs over 100 stops, even without waypoints."
+}
+
+// These often come back to within 200 m of where they've been.
+type Offset = Int where -6 <= it <= 6
+data Spot { east: Offset, north: Offset, height: u8? }
+type Spots = List<Spot> where 1 <= it.size <= 5
+type Days = List<Spots> where 1 <= it.size <= 4
+
+fn Spot.fix(self, meters: F64) -> Fix {
+  fix_at(F64(@east) * meters, F64(@north) * meters, height: @height.map(it => F64(it) * 0.7))
+}
+
+test "any trek has all of its track's distance, one place at each point, and reads back" (
+  days: Days,
+  huts: Spots,
+  is_wide: Bool,
+) {
+  meters = if is_wide { 90_000.0 } else { 73.0 }
+  parts = days.map(day => day.map(it => it.fix(meters)))
+  text = gpx_text(parts, waypoints: huts.map(it => waypoint("Hut {it.east}", it.fix(meters))))
+  opened = open([ChosenFile { name: "x", bytes: text.into_bytes() }]) catch refusal {
+    expect refusal.reason == "x never gets 200 m from its start."
+    return
+  }
+
+  film = Film.of(opened.trek) else panic("it has stops")
+  walked = F64(Track(parts).points.last()?.walked else 0) / 100_000.0
+  expect film.stop_count() == 1 or film.distance().is_near(walked, 0.001)
+  expect Trek.read(json.encode(opened.trek)) == opened.trek
+
+  named =
+    Set.of(film.trek.route.stops.filter(it => it.place.name.starts_with("Hut")).map(it => it.at))
+  expect named.size + opened.left_out.size == huts.size
+}
