@@ -5,6 +5,7 @@ import ./editor/clip_form { ClipForm }
 import ./editor/clips { Clips }
 import ./editor/commands
 import ./editor/damaged { Damaged }
+import ./editor/gpx_report { GpxReport }
 import ./editor/overlay { Overlay }
 import ./editor/preview { Preview }
 import ./editor/project
@@ -24,6 +25,7 @@ view Page() {
           "This browser won’t let the page reach its saved treks, so changes aren’t being kept. Reload to try again, or save your work as a file."
         </p>
       }
+      <GpxReport/>
       <Toolbar/>
       <div class="stage-room"><div class="stage"><Preview/><Overlay/></div></div>
     </main>

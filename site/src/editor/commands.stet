@@ -75,7 +75,7 @@ pub view Help() {
     <ol>
       <li>
         <b>"Draw."</b>
-        " Each stroke or click adds a leg and a stop. End on an earlier stop to return to it."
+        " Each stroke or click adds a leg and a stop. End on an earlier stop to return to it. Or open a GPX file."
       </li>
       <li><b>"Name the stops,"</b>" and enter their heights and the days that they’re reached."</li>
       <li>

@@ -128,3 +128,30 @@ pub fn striped_picture(red_rows: Int = 8) -> List<u8> {
 pub fn shows_picture(tab: BrowserTab) -> Bool {
   color_at(tab, 640, 10) == blue and color_at(tab, 640, 560) == blue
 }
+
+// Presses at the first point and drags through the rest, without letting go.
+fn hold(tab: BrowserTab, path: [(Int, Int)]) {
+  for i, (x, y) in path {
+    tab.point_at("Map", F64(x), F64(y))
+    if i == 0 { tab.pointer_down() }
+  }
+}
+
+pub fn stroke(tab: BrowserTab, path: [(Int, Int)]) {
+  hold(tab, path)
+  tab.pointer_up()
+}
+
+pub fn handles(tab: BrowserTab, kind: Str) -> List<(Int, Int)> { circles(tab, ".handles .{kind}") }
+
+// Where some circles on the map are, to the nearest ten pixels.
+pub fn circles(tab: BrowserTab, selector: Str) -> List<(Int, Int)> {
+  map = tab.bounding_box("Map")
+  if tab.count(css(selector)) == 0 { return [] }
+  tab.bounding_boxes(css(selector)).map(
+    box => (
+      ((box.x + box.width / 2.0 - map.x) * 128.0 / map.width).round().to_int_clamped() * 10,
+      ((box.y + box.height / 2.0 - map.y) * 128.0 / map.width).round().to_int_clamped() * 10,
+    )
+  )
+}

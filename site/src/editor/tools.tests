@@ -1,36 +1,12 @@
-import test_tabs { BrowserTab, css, wait }
+import test_tabs { css, wait }
 import ../rules/route { Route }
 import ../rules/routes { point, route_through }
-import ./fixtures { clip_lengths, color_at, itinerary, open_with, picture, saved_file, short_route }
+import ./fixtures {
+  circles, clip_lengths, color_at, handles, itinerary, open_with, picture, saved_file, short_route,
+  stroke,
+}
 
 with test_tabs
-
-// Presses at the first point and drags through the rest, without letting go.
-fn hold(tab: BrowserTab, path: [(Int, Int)]) {
-  for i, (x, y) in path {
-    tab.point_at("Map", F64(x), F64(y))
-    if i == 0 { tab.pointer_down() }
-  }
-}
-
-fn stroke(tab: BrowserTab, path: [(Int, Int)]) {
-  hold(tab, path)
-  tab.pointer_up()
-}
-
-fn handles(tab: BrowserTab, kind: Str) -> List<(Int, Int)> { circles(tab, ".handles .{kind}") }
-
-// Where some circles on the map are, to the nearest ten pixels.
-fn circles(tab: BrowserTab, selector: Str) -> List<(Int, Int)> {
-  map = tab.bounding_box("Map")
-  if tab.count(css(selector)) == 0 { return [] }
-  tab.bounding_boxes(css(selector)).map(
-    box => (
-      ((box.x + box.width / 2.0 - map.x) * 128.0 / map.width).round().to_int_clamped() * 10,
-      ((box.y + box.height / 2.0 - map.y) * 128.0 / map.width).round().to_int_clamped() * 10,
-    )
-  )
-}
 
 test "a route is drawn with strokes and clicks, and walked back" {
   tab = open_with(Route())

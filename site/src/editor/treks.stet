@@ -6,10 +6,13 @@ import uploads
 import widgets/dialog
 import widgets/menus
 import widgets/toasts
+import ../rules/gpx { is_gpx }
+import ../rules/gpx_trek { ChosenFile, Opened }
 import ../rules/sample
 import ../rules/timeline { last_frame }
 import ../rules/trek { Trek }
 import ../rules/trek_file { Contents }
+import ./gpx_report { Report }
 import ./own_map
 import ./player
 import ./project
@@ -42,8 +45,8 @@ pub view TrekMenu() {
   <uploads.FileButton
     class="ghost"
     aria-label="Open a file"
-    accept=".json,application/json"
-    on.files={for file in value { open_file(file) }}
+    accept=".json,application/json,.gpx,application/gpx+xml,.xml"
+    on.files={open_files(value)}
   >
     <Icon name={icons.folder_open}/>
     <span class="wide-only">"Open a file"</span>
@@ -58,10 +61,11 @@ fn open(id: Str) {
 }
 
 // It gets an id of its own, so that opening an old file can't overwrite newer work.
-fn add(trek: Trek) {
+fn add(trek: Trek) -> ignorable Text {
   id = page.uuid()
   project.add(Trek { ..trek, id })
   open(id)
+  id
 }
 
 action delete() {
@@ -90,12 +94,31 @@ action save_file() {
   }
 }
 
-action open_file(file: File) {
+action open_files(files: List<File>) {
   queue if running
 
-  Contents { treks, picture } = trek_file.read(await Files.read_bytes(file) else [])
+  var tracks = List<ChosenFile>()
+  for file in files {
+    chosen = ChosenFile { name: Files.name(file), bytes: await Files.read_bytes(file) else [] }
+    if is_gpx(chosen.name, chosen.bytes) { tracks.push(chosen) } else { await open_saved(chosen) }
+  }
+
+  if not tracks.is_empty() { open_gpx(tracks) }
+}
+
+fn open_gpx(files: [ChosenFile]) {
+  Opened { trek, has_heights, left_out } = gpx_trek.open(files) catch refusal {
+    toasts.show(refusal.reason, kind: :error, duration: 15s)
+    return
+  }
+
+  gpx_report.show(Report { trek_id: add(trek), has_heights, left_out })
+}
+
+fn open_saved(file: ChosenFile) {
+  Contents { treks, picture } = trek_file.read(file.bytes)
   if treks.is_empty() {
-    toasts.show("{Files.name(file)} isn’t a trek that was saved from this page.", kind: :error)
+    toasts.show("{file.name} isn’t a trek that was saved from this page.", kind: :error)
     return
   }
 

@@ -11,9 +11,9 @@ pub data Site { point: TrackPoint, pixel: Point, waypoint: Waypoint? = none }
 pub data Visit { point: TrackPoint, site: Site }
 
 pub table Omission | label: Str {
-  too_far          | "Over 200 m from the track"
-  same_pixel       | "On another waypoint’s pixel"
-  too_many         | "No room among the 100 stops"
+  too_far          | "over 200 m from the track"
+  same_pixel       | "on another waypoint’s pixel"
+  too_many         | "to keep to 100 stops"
 }
 
 pub data Stops { visits: List<Visit>, left_out: List<(Text, Omission)> }
