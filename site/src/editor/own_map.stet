@@ -8,6 +8,7 @@ import extra/zoomable/cropper { Cropper }
 import widgets/dialog
 import widgets/toasts
 import ../paint/frame { picture_width }
+import ../rules/film { Film }
 import ../rules/pictures { Unused }
 import ../rules/stage { map_height, stage_width }
 import ../rules/trek_file { Picture }
@@ -63,10 +64,17 @@ view Framing(file: File, on.close) {
 
   <dialog.Dialog class="framing" aria-label="Frame the map" on.close={on.close()}>
     <h2>"Frame the map"</h2>
-    <p>"Drag and zoom until the frame holds the whole trek."</p>
-    <Cropper label="Your map" shape={F64(stage_width) / F64(map_height)} part={edit @part}>
-      <img file={file} alt=""/>
-    </Cropper>
+    if project.film is none {
+      <p>"Drag and zoom until the frame holds the whole trek."</p>
+    } else {
+      <p>"Drag and zoom until the picture lines up with the route."</p>
+    }
+    <div class="under-route">
+      <Cropper label="Your map" shape={F64(stage_width) / F64(map_height)} part={edit @part}>
+        <img file={file} alt=""/>
+      </Cropper>
+      if project.film is some(film) { <RouteOverPicture film={film}/> }
+    </div>
     <footer>
       <button on.click={on.close()}>"Cancel"</button>
       <button
@@ -80,6 +88,18 @@ view Framing(file: File, on.close) {
       </button>
     </footer>
   </dialog.Dialog>
+}
+
+// This leaves out the lanes, which aren't on the ground.
+view RouteOverPicture(film: Film) {
+  live line = List.filled_by(film.stop_count(), to => film.trek.route.center_line(to)).flatten()
+  live points = @line.map(at => "{at.x.to_fixed(1)},{at.y.to_fixed(1)}").join(" ")
+
+  <svg class="route" viewBox="0 0 {stage_width} {map_height}" role="img" aria-label="The route">
+    <polyline class="edge" points={@points}/>
+    <polyline points={@points}/>
+    for i, stop in film.trek.route.stops key i { <circle cx={stop.at.x} cy={stop.at.y} r="7"/> }
+  </svg>
 }
 
 fn keep(file: File, part: page.Rect) {

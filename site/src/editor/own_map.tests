@@ -1,8 +1,10 @@
 import test_tabs { BrowserTab, becomes_true, css, open_tab, wait }
+import vectors { vec2 }
+import ../rules/tracks { gpx_text, ridge, ridge_waypoints }
 import ../rules/trek { Trek }
 import ./fixtures {
-  blue, clip_lengths, color_at, delete, enter, itinerary, open_file, pick, saved_file, titles,
-  older_text, open_after_older_page, open_with, short_route, shows_picture, striped_picture,
+  blue, clip_lengths, color_at, delete, enter, itinerary, open_file, pick, picture, saved_file,
+  titles, older_text, open_after_older_page, open_with, short_route, shows_picture, striped_picture,
 }
 
 with test_tabs
@@ -143,4 +145,36 @@ test "a file whose picture is damaged, or can't be kept, opens without it and sa
   expect notices(tab).any(text => text.starts_with("The map’s picture is missing"))
   wait(2s)
   expect color_at(tab, 640, 10) != blue
+}
+
+test "a recorded route shows over the picture, and both go to another browser with a hold" {
+  set_time_limit(3m)
+  first = open_with(short_route())
+  open_file(first, gpx_text([ridge()], waypoints: ridge_waypoints()), name: "Ridge.gpx")
+  choose(first, striped_picture())
+  frame = first.bounding_box(css(".zoomable-frame"))
+  stops = first.bounding_boxes(css(".route circle")).map(box => {
+    (x, y) = (box.x + box.width / 2.0 - frame.x, box.y + box.height / 2.0 - frame.y)
+    vec2(x / frame.width * 1280.0, y / frame.height * 570.0)
+  })
+
+  expect stops.size == 3
+  for i, y in [507.0, 285.0, 63.0] { expect (stops[i] - vec2(640.0, y)).length() < 1.5 }
+  line = first.attribute(css(".route .edge"), "points") else ""
+  expect line.starts_with("640.0,507.0 ") and line.ends_with(" 640.0,63.0")
+
+  first.click("Use this map")
+  expect becomes_true(5s, () => shows_picture(first))
+  first.click(css(".clip:nth-child(2) button"))
+  enter(first, "Length in seconds", "3")
+  tab = open_tab("/", browser: "other")
+  open_file(tab, saved_file(first))
+  expect becomes_true(5s, () => shows_picture(tab))
+  expect clip_lengths(tab) == clip_lengths(first) and clip_lengths(tab)[1] == 90
+  for frame_shown in ["90", "700", "1199"] {
+    for it in [first, tab] { it.type("Playhead", frame_shown) }
+    expect picture(tab) == picture(first)
+  }
+
+  expect picture(tab) == "Day 1 · Lodge · 1,500 m · 11.1 km"
 }
