@@ -15,7 +15,8 @@ const longest_stay = 500_000
 // and are shared among the legs.
 const most_pixels = 150_000.0
 const most_bends = 2000
-const most_passes = 60
+const most_bends_together = 200
+const most_passes = 24
 const fewest_passes = 4
 
 // A point of a track on the map, and the centimeters that have been walked there.
@@ -35,8 +36,16 @@ pub fn trace(legs: [List<Mark>], place_radius: F64) -> List<Traced> {
     lines = walked.map(leg => without_laps(thinned(leg, grain), 4.0 * grain, passes))
     if lines.sum(line => curve.length(line.map(mark => mark.at))) > most_pixels { continue }
     traced = lines.map(line => follow(line))
-    if traced.sum(leg => leg.bends.size) <= most_bends { return traced }
+    if is_quick_to_edit(traced.flat_map(leg => leg.bends)) { return traced }
   }
+}
+
+// Lanes take longest where many bends are together.
+fn is_quick_to_edit(bends: [Point]) -> Bool {
+  bends.size <= most_bends
+    and bends
+      .group_by(at => square(at.vector(), 32.0))
+      .all((_, near) => near.size <= most_bends_together)
 }
 
 fn without_stays(leg: [Mark], radius: F64) -> List<Mark> {

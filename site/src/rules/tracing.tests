@@ -80,7 +80,7 @@ test "a recorder that's left on makes no knot, however large the map's scale" {
   expect curve.length(line_of(leg, traced)) < 990.0 + 160.0 / meters_per_pixel
 }
 
-test "of 300 laps, the line has about 60, and then the way on from them" {
+test "of 300 laps, the line has at least 24 but not half, and then the way on from them" {
   laps = List.filled_by(30_000, i => {
     turn = F64(i) * 0.0628
     vec2(640.0, 285.0) + vec2(turn.cos(), turn.sin()) * 50.0
@@ -88,12 +88,14 @@ test "of 300 laps, the line has about 60, and then the way on from them" {
 
   leg = laps + [vec2(900.0, 100.0), vec2(1100.0, 400.0)]
   line = line_of(leg, trace([marks(leg)], place_radius)[0])
-  expect 50.0 < curve.length(line) / 314.0 < 100.0
+  expect 24.0 < curve.length(line) / 314.0 < 150.0
   expect (laps[..100] + leg[30_000..]).all(at => curve.distance_to_line(at, line) < 8.0)
 }
 
 test "the worst tangle gets a line that can be edited" {
   set_time_limit(2m)
   leg = scattered(20_000, each(20.0, 220.0))
-  expect 10 < trace([marks(leg)], place_radius)[0].bends.size <= 2000
+  bends = copy trace([marks(leg)], place_radius)[0].bends
+  expect 10 < bends.size <= 2000
+    and bends.count(at => at.distance(Point { x: 656, y: 272 }) < 16.0) <= 200
 }
