@@ -33,9 +33,9 @@ export function addHands() {
     return found
   }
 
-  async function choose(selector, file) {
+  async function choose(selector, ...files) {
     const chosen = new DataTransfer()
-    chosen.items.add(file)
+    for (const file of files) chosen.items.add(file)
     const field = await until(() => all(selector)[0])
     field.files = chosen.files
     field.dispatchEvent(new Event("change", { bubbles: true }))

@@ -1,0 +1,119 @@
+#!/usr/bin/env node
+// Opens GPX files that are chosen together, and the largest ones, which have to be quick.
+import assert from "node:assert/strict"
+import { withPage } from "./support/chromium.mjs"
+import { addGpx } from "./support/gpx.mjs"
+import { addHands } from "./support/hands.mjs"
+
+// These run in the page.
+function addSteps() {
+  const painted = () => new Promise(resolve => requestAnimationFrame(() => requestAnimationFrame(resolve)))
+  const title = () => hands.all(".chooser")[0].textContent.trim()
+
+  async function seconds(work) {
+    const start = performance.now()
+    await work()
+    await painted()
+    return (performance.now() - start) / 1000
+  }
+
+  async function trek() {
+    await hands.control("Name of stop 1")
+    const stops = hands.all(".stop-table tr:has(input)").map(row => [...row.querySelectorAll("input")].map(it => it.value).join(" "))
+    await hands.click("Trek")
+    const totals = hands.all(".settings label small")[0].textContent
+    await hands.click("Stops")
+    return { title: title(), stops, totals, clips: hands.all(".clip").length, bends: hands.all(".handles .bend").length }
+  }
+
+  async function open(...files) {
+    await hands.control("Open a file")
+    const before = [title(), hands.all(".toast").length].join()
+    return seconds(async () => {
+      await hands.choose("header input[type=file]", ...files)
+      await hands.until(() => [title(), hands.all(".toast").length].join() !== before)
+    })
+  }
+
+  async function openAndEdit(file) {
+    const [opening, opened] = [await open(file), await trek()]
+    const renaming = await seconds(() => hands.type("Name of stop 1", "Renamed"))
+    const raising = await seconds(() => hands.type("Height of stop 1", "777"))
+    return { opening, editing: Math.max(renaming, raising), ...opened }
+  }
+
+  window.steps = { trek, open, openAndEdit }
+}
+
+async function thereAndBack() {
+  const out = gpx.file("b.gpx", gpx.timed(gpx.ridge(), "2026-05-01T03:00Z", 60), [["High La", 28.05, 84.001]])
+  await steps.open(gpx.file("a.gpx", gpx.timed(gpx.ridge(84.0001).reverse(), "2026-05-02T03:00Z", 60)), out)
+  return steps.trek()
+}
+
+async function withBadFiles() {
+  const ridge = gpx.file("Ridge.gpx", gpx.ridge())
+  await steps.open(ridge, new File([ridge.slice(0, ridge.size / 2)], "Cut.gpx"))
+  await steps.open(gpx.file("North.gpx", [...gpx.ridge(), [95, 84]]), ridge)
+  await steps.open(ridge, gpx.file("Huts.gpx", [], [["Lodge", 28.1, 84]]))
+  return [hands.all(".toast").map(toast => toast.textContent).sort(), await hands.titles(), await steps.trek()]
+}
+
+function leftOn(meters) {
+  return steps.openAndEdit(gpx.file(`Within ${meters} m.gpx`, [
+    ...gpx.timed(gpx.ridge().slice(0, 51), "2026-05-01T03:00Z", 60),
+    ...gpx.timed(gpx.scattered(150_000, meters, 5559.754), "2026-05-01T03:50:01Z", 1),
+    ...gpx.timed(gpx.ridge().slice(51), "2026-05-02T23:30Z", 60),
+  ]))
+}
+
+// Every point is kept, and most are the top of a bump or the bottom of a dip.
+function wandering(turn) {
+  let [east, north, heading] = [0, 0, 0]
+  const points = gpx.many(200_000, i => {
+    heading += (gpx.random() - 0.5) * turn
+    const height = 3000 + 1500 * Math.sin(i / 3000) + gpx.random() * 40
+    return gpx.at((east += 25 * Math.cos(heading)), (north += 25 * Math.sin(heading)), height)
+  })
+
+  const waypoints = gpx.many(2000, i => [`Hut ${i}`, ...points[i * 97]])
+  return steps.openAndEdit(gpx.file(`Turning by ${turn}.gpx`, gpx.timed(points, "2026-05-01T03:00Z", 20), waypoints))
+}
+
+function assertQuick({ title, opening, editing }) {
+  assert.ok(opening < 10 && editing < 1, `${title} took ${opening} s to open, and ${editing} s to edit`)
+}
+
+await withPage(async (run, killAndRestart) => {
+  const joined = await run(thereAndBack)
+  assert.deepEqual(joined, {
+    title: "b",
+    stops: ["Trailhead 1000 1", "High La 2000 1", "Camp 1 1500 1", "Trailhead 1000 2"],
+    totals: "2 days · 22.2 km · 1,500 m of climbing",
+    clips: 7,
+    bends: 0,
+  })
+
+  const [reasons, titles, stillOpen] = await run(withBadFiles)
+  assert.match(reasons.join(), /Cut.gpx is broken.*Huts.gpx has no track.*North.gpx has an impossible position/)
+  assert.deepEqual([titles, stillOpen], [["Everest and the Gokyo Lakes", "b"], joined])
+
+  for (const meters of [8, 80]) {
+    const trek = await run(leftOn, meters)
+    assertQuick(trek)
+    assert.deepEqual([trek.stops, trek.bends], [["Trailhead 1000 1", "Camp 1 2000 1", "Camp 2 1500 3"], 0])
+    assert.match(trek.totals, meters === 8 ? /^3 days · 11.1 km · 1,000 m/ : /^3 days · \d{5}\.\d km · 1,000 m/)
+  }
+
+  for (const turn of [0.4, 6]) {
+    const trek = await run(wandering, turn)
+    assertQuick(trek)
+    assert.equal(trek.clips, 199)
+  }
+
+  // The largest trek is on disk as soon as any other.
+  const before = await run(async () => (await hands.sleep(2000), steps.trek()))
+  await killAndRestart()
+  await run(title => hands.click("Treks", title), before.title)
+  assert.deepEqual(await run(() => steps.trek()), before)
+}, `() => [${addHands}, ${addGpx}, ${addSteps}].forEach(add => add())`)
