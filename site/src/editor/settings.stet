@@ -30,7 +30,11 @@ pub view Settings() {
         on.change={set_width(value)}
       />
       <small>
-        if project.film is some(film) { {film.summary()} } else { "This sets every drawn distance." }
+        if project.film is some(film) {
+          {film.summary()}
+        } else {
+          "This sets every drawn distance."
+        }
       </small>
     </label>
     <OwnMap/>

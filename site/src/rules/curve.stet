@@ -61,7 +61,10 @@ pub fn length(line: [Vector]) -> F64 {
 // How far along a line each of its points is.
 pub fn lengths_along(line: [Vector]) -> List<F64> {
   var lengths: List<F64> = [0.0]
-  for i in 1..line.size { lengths.push(lengths[i - 1] + (line[i] - line[i - 1]).length()) }
+  for i in 1..line.size {
+    lengths.push(lengths[i - 1] + (line[i] - line[i - 1]).length())
+  }
+
   lengths
 }
 

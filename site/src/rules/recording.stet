@@ -1,6 +1,9 @@
 // The distance and the heights of a leg that came from a recorded track. They're in whole
 // centimeters, so that cutting and joining legs loses nothing.
 import json { Json }
+import ./figure_promises {
+  climb_alike, cutting_is_harmless, faded, fitted_steps, length_of, steps_of,
+}
 import ./graph { Graph }
 import ./route { Height, drawn_height }
 
@@ -50,22 +53,35 @@ pub fn Recording.all_steps(self) -> List<Step> { [Step { length: 0, level: @star
 // The same leg between stops of these heights. Each difference fades evenly along it. A stop's
 // height is in whole meters, so less than half of one is no difference.
 pub fn Recording.fitted(self, from: Height, to: Height) -> Recording {
+  claim steps_of(result) == fitted_steps(self, from, to)
+  claim nearest_height(result.start) == from and nearest_height(result.end()) == to
+  claim length_of(result.steps) == length_of(@steps)
+
   (first, last) = (from - nearest_height(@start), to - nearest_height(@end()))
   if first == 0 and last == 0 { return self }
 
-  whole = F64(max(@length(), 1))
-  var steps = List<Step>(), passed = 0.0
-  for step in @steps[..@steps.size - 1] {
-    passed += F64(step.length)
-    lift = F64(first) + F64(last - first) * passed / whole
-    steps.push(Step { ..step, level: level_near(F64(step.level) + lift * 100.0) })
+  whole = @length()
+  var steps = List<Step>(), passed = 0
+  for i, step in @steps {
+    invariant steps.size == i and passed == length_of(@steps[..i]) and passed == length_of(steps)
+    invariant every done in 0..i { steps[done] == faded(steps_of(self), done + 1, first, last) }
+
+    passed += step.length
+    prove passed == length_of(steps_of(self)[..i + 2]) and whole == length_of(steps_of(self))
+    lift = if passed == whole {
+      last * 100
+    } else {
+      first * 100 + part_of((last - first) * 100, passed, whole)
+    }
+
+    steps.push(Step { ..step, level: lifted(step.level, lift) })
   }
 
-  steps.push(Step { ..@steps[@steps.size - 1], level: lifted(@end(), last) })
-  Recording { start: lifted(@start, first), steps, paces: @paces }
+  Recording { start: lifted(@start, first * 100), steps, paces: @paces }
 }
 
-fn lifted(level: Level, meters: Int) -> Level { (level + meters * 100).clamp(-50_000, 900_000) }
+fn lifted(level: Level, lift: Int) -> Level { (level + lift).clamp(-50_000, 900_000) }
+fn part_of(amount: Int, part: Int, whole: Int) -> Int { Int(i128(amount) * part / whole) }
 
 // From a part of the leg's line, between 0 and 1, to the centimeters that have been walked there.
 pub fn Recording.progress(self) -> Graph {
@@ -112,6 +128,10 @@ pub fn Recording.of_drawn(kilometers: F64, from: Height, to: Height) -> Recordin
 
 // This leg and then the next, whose lines on the map are so many pixels long.
 pub fn Recording.joined(self, next: Recording, pixels: F64, next_pixels: F64) -> Recording {
+  claim steps_of(result) == steps_of(self) + steps_of(next)
+  claim result.start == @start and result.end() == next.end()
+  claim length_of(result.steps) == length_of(@steps) + length_of(next.steps)
+
   (line, next_line) = (max(pixels, 1.0), max(next_pixels, 1.0))
   (first, second, length) = (@progress(), next.progress(), F64(@length()))
   progress = Graph {
@@ -125,6 +145,10 @@ pub fn Recording.joined(self, next: Recording, pixels: F64, next_pixels: F64) ->
 
 // The two legs that this becomes, if it's cut where `pixels` of its line are behind.
 pub fn Recording.cut(self, pixels: F64, pixels_ahead: F64) -> (Recording, Recording) {
+  claim result.0.start == @start and result.0.end() == result.1.start and result.1.end() == @end()
+  claim length_of(result.0.steps) + length_of(result.1.steps) == length_of(@steps)
+  claim climb_alike(steps_of(self), steps_of(result.0) + steps_of(result.1))
+
   (line, by_part) = (pixels + pixels_ahead, @progress())
   progress = Graph { xs: by_part.xs.map(part => part * line), ys: by_part.ys }
   var left = progress.at(pixels).round().to_int_clamped(0), at = 0
@@ -134,6 +158,7 @@ pub fn Recording.cut(self, pixels: F64, pixels_ahead: F64) -> (Recording, Record
   }
 
   (behind, ahead) = @steps[at].cut(if at == 0 { @start } else { @steps[at - 1].level }, left)
+  proof cutting_is_harmless(steps_of(self), at + 1, behind, ahead)
   (
     Recording {
       start: @start,

@@ -2,6 +2,7 @@
 // to the same place, so they're named and moved together.
 import json { Json }
 import ./curve { pieces_per_span }
+import ./figure_promises { have_same_recordings, have_same_totals, is_recorded, one_more_stop }
 import ./joins
 import ./recording { Recording, nearest_height }
 import ./stage { Point, Vector, inside_map, margin }
@@ -118,6 +119,8 @@ pub fn trailhead(height: Height) -> Place { Place { name: "Trailhead", height, k
 
 // It has the first number that isn't in use.
 pub fn new_camp(names: [Text], height: Height) -> Place {
+  claim result.height == height
+
   var number = 1
   while names.has("Camp {number}") { number += 1 }
   Place { name: "Camp {number}", height }
@@ -193,6 +196,12 @@ pub fn Route.remove_stop(edit self, index: Int, map_width: Kilometers) {
     identical(@stops[i], if i == index { joined } else { was })
   }
 
+  // Partway along a recorded track, that changes neither the distance nor the climbing.
+  claim if is_recorded(old self, index) and is_recorded(old self, index + 1) {
+    is_recorded(self, index) and have_same_totals(self, old self)
+  }
+
+  spec before = self
   if index + 1 < @stops.size {
     var next = Stop { ..@stops[index + 1], bends: [], recording: none, held_leg: none }
     if index > 0 {
@@ -204,6 +213,9 @@ pub fn Route.remove_stop(edit self, index: Int, map_width: Kilometers) {
   }
 
   _ = @stops.remove(index)
+  proof if is_recorded(before, index) and is_recorded(before, index + 1) {
+    one_more_stop(before, self, index, @stops.size)
+  }
 }
 
 // One recording for the legs on both sides of a stop, unless both are drawn.
@@ -221,6 +233,8 @@ fn Route.leg_figures(self, to: Int, drawn_kilometers: F64) -> Recording {
 
 // Moves every stop and bend that's at `from`. Nothing can land on a stop, which would swallow it.
 pub fn Route.move_point(edit self, from: Point, to: Point) {
+  claim have_same_recordings(self, old self)
+
   if @stop_at(to) is not none { return }
   @stops = @stops.map(stop => Stop {
     ..stop,
@@ -230,11 +244,15 @@ pub fn Route.move_point(edit self, from: Point, to: Point) {
 }
 
 pub fn Route.remove_bend(edit self, point: Point) {
+  claim have_same_recordings(self, old self)
+
   @stops = @stops.map(stop => Stop { ..stop, bends: stop.bends.filter(bend => bend != point) })
 }
 
 // Adds a bend wherever the route goes straight between two points, in either direction.
 pub fn Route.add_bend(edit self, ends: (Point, Point), bend: Point) {
+  claim have_same_recordings(self, old self)
+
   @stops = List.filled_by(@stops.size, i => {
     bends = if i == 0 { List<Point>() } else { bends_with(@leg_points(i), ends, bend) }
     Stop { ..@stops[i], bends }
@@ -263,6 +281,12 @@ pub fn Route.stop_at_bend(edit self, point: Point) {
 fn Route.split_leg(edit self, index: Int, point: Point) {
   require 1 <= index < @stops.size and not @is_full()
 
+  // That changes no recorded totals, unless the stop has to share another visit's height.
+  claim if is_recorded(old self, index) and (old self).stop_at(point) is none {
+    is_recorded(self, index) and is_recorded(self, index + 1) and have_same_totals(self, old self)
+  }
+
+  spec before = self
   next = copy @stops[index]
   at = next.bends.find(point) else panic("the leg has this bend")
   (line, tip) = (@center_line(index), (at + 1) * pieces_per_span)
@@ -279,6 +303,10 @@ fn Route.split_leg(edit self, index: Int, point: Point) {
     bends: next.bends[..at],
     recording: behind,
   })
+
+  proof if is_recorded(before, index) and before.stop_at(point) is none {
+    one_more_stop(self, before, index, before.stops.size)
+  }
 }
 
 pub fn Route.hold_leg(edit self, to: Int, length: ClipLength?) { @stops[to].held_leg = length }

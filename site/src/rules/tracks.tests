@@ -37,7 +37,9 @@ pub fn ridge_waypoints() -> List<Waypoint> {
 pub fn gpx_text(tracks: [List<Fix>], waypoints: [Waypoint] = []) -> Text {
   var text = `<?xml version="1.0"?><gpx version="1.1" xmlns="http://www.topografix.com/GPX/1/1">`
   for it in waypoints {
-    text.add(element("wpt", Fix { at: it.at, height: it.height, time: none }, "<name>{it.name}</name>"))
+    text.add(
+      element("wpt", Fix { at: it.at, height: it.height, time: none }, "<name>{it.name}</name>")
+    )
   }
 
   for fixes in tracks {
