@@ -116,16 +116,6 @@ proof fn agree_in_place(swing: Swing, before: [Step], one: [Step], other: [Step]
   swings_join(swing, before + other, rest)
 }
 
-proof fn cut_step_agrees(swing: Swing, step: Step, behind: Step, ahead: Step) {
-  require is_cut_of(swing.level, step, behind, ahead)
-
-  spec joint = Step { length: 0, level: behind.level }
-  claim agree_after(swing, [step], [behind, joint, ahead])
-
-  swings_join(swing, [behind], [joint])
-  swings_join(swing, [behind, joint], [ahead])
-}
-
 // A step may be cut in two at any level between its ends.
 pub spec fn is_cut_of(from: Level, step: Step, behind: Step, ahead: Step) -> Bool {
   min(from, step.level) <= behind.level <= max(from, step.level)
@@ -141,9 +131,7 @@ pub proof fn cutting_is_harmless(steps: [Step], at: Int, behind: Step, ahead: St
   spec parts = [behind, Step { length: 0, level: behind.level }, ahead]
   claim climb_alike(steps, before + parts + rest)
 
-  prove steps == before + [steps[at]] + rest
   prove every swing: Swing { agree_after(swing, steps, before + parts + rest) } by {
-    cut_step_agrees(swing_after(swing, before), steps[at], behind, ahead)
     agree_in_place(swing, before, [steps[at]], parts, rest)
   }
 }
