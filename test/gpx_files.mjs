@@ -80,6 +80,9 @@ function wandering(turn) {
   return steps.openAndEdit(gpx.file(`Turning by ${turn}.gpx`, gpx.timed(points, "2026-05-01T03:00Z", 20), waypoints))
 }
 
+// This once ran the search for corners out of stack.
+const sawtooth = () => steps.openAndEdit(gpx.file("Saw.gpx", gpx.many(5000, i => gpx.at(i * 20, (i % 2) * 900))))
+
 function assertQuick({ title, opening, editing }) {
   assert.ok(opening < 10 && editing < 1, `${title} took ${opening} s to open, and ${editing} s to edit`)
 }
@@ -105,6 +108,7 @@ await withPage(async (run, killAndRestart) => {
     assert.match(trek.totals, meters === 8 ? /^3 days · 11.1 km · 1,000 m/ : /^3 days · \d{5}\.\d km · 1,000 m/)
   }
 
+  assertQuick(await run(sawtooth))
   for (const turn of [0.4, 6]) {
     const trek = await run(wandering, turn)
     assertQuick(trek)

@@ -104,18 +104,29 @@ pub fn cut(line: [Vector], distances: [F64]) -> List<List<Vector>> {
   parts + [part]
 }
 
-// Which points between two others are corners, by Douglas and Peucker's method. Each is measured
-// from what's left of the straight way, so that doubling back along it counts too.
+// Which points between two others are corners, by Douglas and Peucker's method. It doesn't recurse,
+// since a long zigzag would go a level deeper for each of its corners.
 pub fn corners_between(line: [Vector], first: Int, last: Int, tolerance: F64) -> List<Int> {
-  var farthest = first, most = tolerance, reached = line[first]
+  var corners = List<Int>(), ahead = List<Int>(), from = first
+  loop {
+    if farthest_between(line, from, ahead.last() else last, tolerance) is some(corner) {
+      ahead.push(corner)
+    } else {
+      from = ahead.pop() else return corners
+      corners.push(from)
+    }
+  }
+}
+
+// Each point is measured from what's left of the straight way, so that doubling back along it
+// counts too.
+fn farthest_between(line: [Vector], first: Int, last: Int, tolerance: F64) -> Int? {
+  var farthest: Int? = none, most = tolerance, reached = line[first]
   for at in first + 1..last {
     reached = nearest_on_segment(line[at], reached, line[last])
     away = (line[at] - reached).length()
-    if away > most { (farthest, most) = (at, away) }
+    if away > most { (farthest, most) = (some(at), away) }
   }
 
-  if farthest == first { return [] }
-  corners_between(line, first, farthest, tolerance)
-    + [farthest]
-    + corners_between(line, farthest, last, tolerance)
+  farthest
 }

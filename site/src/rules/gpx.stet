@@ -15,7 +15,8 @@ pub type Fault = broken(why: Text) | impossible_position(latitude: Text, longitu
 
 // A file that's named otherwise may still be one, since phones often add ".xml".
 pub fn is_gpx(name: Str, file: [u8]) -> Bool {
-  name.lower_ascii().ends_with(".gpx") or (file.trim().starts_with("<") and file.contains("<gpx"))
+  text = file.strip_prefix("\u{feff}") else file
+  name.lower_ascii().ends_with(".gpx") or (text.trim().starts_with("<") and text.contains("<gpx"))
 }
 
 pub fn read(file: [u8]) -> Gpx fails Fault {

@@ -71,3 +71,8 @@ test "a position is refused unless it's on the Earth, even an unused one" {
 
   expect read(sample.replace(from, to)) fails Fault.impossible_position(_, _)
 }
+
+test "a file is taken for GPX by its name or by what's in it" {
+  expect is_gpx("Day 1.GPX", "") and is_gpx("Day 1.gpx.xml", "\u{feff}{sample}")
+  expect not is_gpx("Day 1.json", `{"id": "", "title": "<gpx"}`)
+}

@@ -11,8 +11,11 @@ import ./strokes
 // that was left on there.
 const longest_stay = 500_000
 
-// These keep an edit quick, however tangled the track is. The passes are over one piece of ground,
-// and are shared among the legs.
+// A point that's nearer than this many pixels to the last adds nothing to the line.
+const finest_grain = 2.0
+
+// These keep an edit quick, however tangled the track is. The passes are those of one leg over
+// one piece of ground.
 const most_pixels = 150_000.0
 const most_bends = 2000
 const most_bends_together = 200
@@ -27,16 +30,17 @@ pub data Traced { bends: List<Point>, paces: List<Length> }
 // Each leg begins and ends at a stop. A place is `place_radius` pixels round.
 pub fn trace(legs: [List<Mark>], place_radius: F64) -> List<Traced> {
   walked = legs.map(leg => without_stays(leg, place_radius))
-  passes = max(most_passes / max(legs.size, 1), fewest_passes)
 
   // Once the grain is coarser than the map, every leg is straight, and that always fits.
-  var grain = 1.0
+  var grain = finest_grain, passes = most_passes
   loop {
-    grain *= 2.0
     lines = walked.map(leg => without_laps(thinned(leg, grain), 4.0 * grain, passes))
-    if lines.sum(line => curve.length(line.map(mark => mark.at))) > most_pixels { continue }
-    traced = lines.map(line => follow(line))
-    if is_quick_to_edit(traced.flat_map(leg => leg.bends)) { return traced }
+    if lines.sum(line => curve.length(line.map(mark => mark.at))) <= most_pixels {
+      traced = lines.map(line => follow(line))
+      if is_quick_to_edit(traced.flat_map(leg => leg.bends)) { return traced }
+    }
+
+    (grain, passes) = (grain * 2.0, fewest_passes)
   }
 }
 

@@ -99,3 +99,10 @@ test "the worst tangle gets a line that can be edited" {
   expect 10 < bends.size <= 2000
     and bends.count(at => at.distance(Point { x: 656, y: 272 }) < 16.0) <= 200
 }
+
+test "a day of carrying loads to and fro keeps every pass, however many other days there are" {
+  loads = List.filled_by(2001, i => vec2(640.0, 100.0 + F64((i % 400 - 200).abs())))
+  others =
+    List.filled_by(50, i => marks([vec2(100.0 + F64(i), 400.0), vec2(101.0 + F64(i), 400.0)]))
+  expect keep_together(loads, line_of(loads, trace([marks(loads)] + others, place_radius)[0]), 8.0)
+}
