@@ -1,13 +1,13 @@
 # Animated Trek Map
 
-A page that turns a drawn route into a forty-second map animation. It runs in the browser, with no server. It's written in Stet, whose pages are experimental, and it has been tried only in Chromium.
+A page that turns a drawn or recorded route into a forty-second map animation. It runs in the browser, with no server. It's written in Stet, whose pages are experimental, and it has been tried only in Chromium.
 
     stet run --watch    # serves it at http://127.0.0.1:8080
     stet release        # writes the site to site/dist
 
 ## Using it
 
-It opens on a sample trek. Press **Play**, or **New trek** to begin your own.
+It opens on a sample trek. Press **Play**, or **New trek** to begin your own, or **Open a file** for one that was recorded.
 
 1. **Draw.** Each stroke or click adds a leg and a stop. End on an earlier stop to return to it, or press **Walk back**. **Adjust** moves stops and bends, and adds new ones.
 2. **Name the stops,** and enter their heights and days. Select one to set its kind and its name's priority.
@@ -37,13 +37,15 @@ The landscape is invented to suit the heights, so it isn't a real map. The Trek 
 - **A trek that can't be read hides no other.** A warning counts them, until they're discarded. It offers their text as files, which Open a file takes once they've been put right. Meanwhile their text is unchanged, and no picture is deleted.
 - **Text that can't be told apart into treks counts as one,** and so does text that an older page set aside. Any treks that are still whole in the first kind open too. Once its file is right, it opens as all the treks that it has.
 - **An older page's treks come across by themselves,** in order, and one that's then deleted stays deleted. That page's own copy is left in the browser, and it sees no later work. If it goes on to change a trek, that version comes across beside this page's, at the next start.
-- **A saved file has the framed picture,** byte for byte, which can make it 8 MB. If that's damaged or can't be kept, the route opens on the invented landscape, and the page says that the picture is missing. Saving a trek whose picture is missing warns too. An older page can't open a file that has a picture.
+- **A saved file has the framed picture,** byte for byte, which can make it 8 MB. So can 200,000 recorded points. If that's damaged or can't be kept, the route opens on the invented landscape, and the page says that the picture is missing. Saving a trek whose picture is missing warns too. An older page can't open a file that has a picture or a recorded leg, and if one that's still open changes a recorded trek, its legs become drawn ones.
 
 ## Limits
 
 - A gap in a recording is crossed in a straight line.
 - Jitter that's wider than 20 m adds distance, as when a recorder is left on at a camp.
 - Midnight splits a night's walk, with a stop.
+- 200,000 points open within ten seconds, and an edit then takes under one. For that, the line simplifies a tangle, though the figures keep all of it. It goes straight in and out of a place where the track runs for over 5 km within 200 m, and may leave out a leg's laps after the 24th. If it would still have over 2,000 bends, 200 in a square of 32 pixels, or 150,000 pixels of length, the whole line is made coarser until it doesn't.
+- The map's scale is that of the track's middle latitude, so a very long track, or one near a pole, is stretched. Its distance isn't.
 - Names are placed one at a time, so one may be reported though a different arrangement would have fitted them all. Raising its priority sometimes finds that.
 - The thin line from a distant name to its stop, and the ripple on arrival, may cross anything.
 - A file may have any number of bends. A hand-made one of 600 laps round a tiny circle takes seconds for each edit.
@@ -58,7 +60,7 @@ Most of the proofs are about a `Film`, which says what each frame shows, and the
 | Rule | Proved | Only tested |
 |-|-|-|
 | The length stays fixed | Every timeline is 1,200 frames, with no gap, and no clip under 6 frames. | Playback and the exported video last 40 seconds. |
-| The marker reaches each stop on the frame where its pause begins | It's short of the stop, along the trail, on every earlier frame, and on the stop's own point throughout the pause. It never goes backward. | It's painted there, and the caption has that stop's day, name and height. |
+| The marker reaches each stop on the frame where its pause begins | It's short of the stop, along the trail, on every earlier frame, and on the stop's own point, at the stop's height, throughout the pause. It never goes backward. | It's painted there, on the map and at the end of the profile's line, and the caption has that stop's day, name and height. |
 | Stretching a clip shares the rest among the others | The trek stores what was asked, unless that's too short or the free clips have no more to give, and its film has just that length. Other holds stay as they are, if they fitted and another clip is free. Releasing a clip leaves the others held as the timeline had them. Stretching and releasing change nothing in a trek but its holds. Free clips share the spare frames by weight, to within a frame. | Working out the weights, so that the days are even or go by distance. Turning a drag or typed seconds into frames, and saving the trek. |
 | Names stay clear of the trail ahead, and of each other | In every frame, a name's box is on the map, overlaps no other's, and is at least 9 pixels from the trail ahead and 12 from every stop. | The painted words keep clear too, even if they have to be narrowed. Names keep off the scale bar. |
 | A name with no clear space is reported | Each named place is either shown throughout one of its pauses, or is on the list to report, and never both. | A name is shown when there's room. The page shows the list, and paints each name for the time that it gives, with the right height. |
@@ -66,21 +68,26 @@ Most of the proofs are about a `Film`, which says what each frame shows, and the
 | Names never jump while visible | Each named place has just one label, however often it's visited. A label has at most one box for the whole film. | Its words are painted at the same point in every frame. |
 | Visits to one point are one place | In any trek that's opened, from a file or from the browser, they have the same name, height, kind and priority. | Which visit they come from, and that such a trek isn't refused or otherwise changed. The page's own edits keep them alike. |
 | The line follows the drawing, and stays on the map | An arrow key never puts a stop or a bend on another. | The line is within 8 pixels of a stroke with straight sides, and 18 of one with tight curls. The whole marker is always on the map. |
-| Removing a stop between two others leaves the trail where it was | No other stop changes, except the next one's bends and the hold on its leg. | Lanes aside, the old and new lines are each within 8 pixels of the other, on a trail of any length. A pass that loses its stop keeps to its lane. |
+| Removing a stop between two others leaves the trail where it was | No other stop changes, except the next one's bends, and its leg's recording and hold. | Lanes aside, the old and new lines are each within 8 pixels of the other, on a trail of any length. A pass that loses its stop keeps to its lane. |
+| Adding or removing a stop partway along a recorded track changes neither its distance nor its climbing | Removing a stop between two recorded legs, or cutting one leg at a bend where no stop is, keeps the route's recorded distance and its climbing, to the centimeter. Moving, adding or removing a point changes no recording and no stop's height. | Showing those totals. Where along the track a leg is cut. A bend that's passed twice, and a recorded leg that's joined to a drawn one. Walk back, and a change of width. |
+| A stop's difference in height fades evenly along a recorded leg | Each point is lifted by its share of the differences, by distance, within the range of heights. The leg's ends round to its stops' heights, and its length is unchanged. | Drawing the profile from that. That climbing ignores just the bumps and dips under 10 m, against a slow model. |
+| A GPX file gives its track, days and stops | | The ticket's cases, the rules above, and generated tracks. The line is within 8 pixels of straight sides, and 18 of tight curls. The sample's film is the one that it had before. |
+| Saving a trek keeps the list's order | After a save, the list has the same treks in the same order, with a new one at the end. | The menu shows that list. |
 | A trek is lost only if it's deleted or discarded | Saving or deleting a trek changes no other's entry, and discarding changes only the damaged ones that it's given. Bringing an older page's treks across changes no entry that's there, so it undoes no edit or deletion. Every kept trek is in the list, whatever else is damaged, and no deleted one is. Every damaged entry is counted. | Reading and writing the entries, and that they outlast a killed browser. That each of an older page's treks comes across, whole and in order. The warning, its files, and asking first. |
-| A saved file gives the same film, on the same map | | A file reads back as its trek and its picture, and gives the same pixels in a new browser. Damage to the picture is noticed, and spares the trek. |
+| A saved file gives the same film, on the same map | | A file reads back as its trek, with any recordings, and its picture, and gives the same pixels in a new browser. Damage to the picture is noticed, and spares the trek. |
 | A map's picture isn't deleted while it may be wanted | A picture is chosen for deletion only if it's out of use, and was first found so at least 30 days ago. | Finding which are out of use, and deleting only those chosen. |
 | Days never run backward | Every route keeps its days in order. | |
 | Stretches walked twice are offset, and the profile matches the map | However the lanes shift it, the line goes through every stop. | The rule for lanes, below, by examples and on generated routes. The profile is checked by examples and by reading back the canvas. |
 
-These are checked as the page runs: the range of each height, day and width that's typed or read from a file, a saved route's size and order of days, and that no trek is saved over a damaged one.
+These are checked as the page runs: the range of each height, day and width that's typed or read from a file, a saved route's size and order of days, and that no trek is saved over a damaged one, or under the key that hides the sample.
 
-Page tests cover drawing, stretching, the forms and their advice, interrupted gestures, undo, two tabs, files, damaged treks and a phone's screen. These scripts drive the built site, and need `chromium` on the PATH, or CHROME_PATH:
+Page tests cover drawing, stretching, the forms and their advice, interrupted gestures, undo, two tabs, files, GPX files, damaged treks and a phone's screen. These scripts drive the built site, and need `chromium` on the PATH, or CHROME_PATH:
 
 - test/painting.mjs watches what's sent to the canvas in all 1,200 frames of one crowded trek, and measures the names in their real font.
 - test/video.mjs exports the sample, plays the file back, and checks its length and the frame of one arrival.
 - test/killed.mjs and test/killed_after_any_change.mjs kill the browser two seconds after a change, and start it again.
 - test/cut_off.mjs has the browser refuse to read the treks, and checks that they're unharmed.
+- test/gpx_files.mjs opens several files together, and times the largest ones and their edits.
 - test/handing_over.mjs saves a trek with the largest picture, and compares its frames in a new browser.
 
 Another, test/closing.mjs, checks that they pass or fail by the page alone, however the browser shuts down.
@@ -116,15 +123,19 @@ In detail:
 - A stop that's removed from between two others stays on as a bend, with more bends beside it if the line needs them.
 - A curve that would swing within 32 pixels of the map's edge runs along that margin instead.
 - Heights are in meters. On a drawn leg they're known only at the stops, so the climbing leaves out any rises between them, and its distance comes from the map's width, in the Trek tab.
+- GPX files go by name as a person would sort them, so Day 2 is before Day 10. The trek has the first one's name. Each has to get 200 m from its own start. A time that can't be read counts as none, and one with no zone is in UTC. An ignored point's time and height are ignored too.
+- A waypoint's stop is a camp until its kind is changed. Of two on one pixel, the later in the file is left out. A day that ends on another stop's pixel is a visit to it, even from over 200 m away. If a trek's last two visits become one, what was walked between them stays in the last leg.
+- Clicking a stop to walk a recorded leg again keeps its figures, as Walk back does. Once a drawn leg is joined to a recorded one, its figures no longer follow the map.
+- A recorded rise counts, in full, once it reaches 10 m. Typed heights never lift a profile above 9,000 m or below -500.
 - A change in another tab clears this tab's undo. A picture that no trek uses is kept for at least 30 days.
 
 ## The code
 
-- **site/src/rules** has no vars or views. A `Trek` has a `Route`, which becomes a `Trail` and a `Timeline`. Those make a `Motion`, and with the labels, a `Film`. strokes.stet turns a stroke into bends, and joins.stet makes one leg of two. A trail's lanes come from survey.stet, stretches.stet, lane_order.stet, lanes.stet and hairpins.stet, in that order. name_promises.stet has the wording of its claims about names. library.stet has the kept treks, older_page.stet brings an older page's across, and trek_file.stet writes and reads files.
+- **site/src/rules** has no vars or views. A `Trek` has a `Route`, which becomes a `Trail` and a `Timeline`. Those make a `Motion`, and with the labels, a `Film`. strokes.stet turns a stroke into bends, and joins.stet makes one leg of two. A trail's lanes come from survey.stet, stretches.stet, lane_order.stet, lanes.stet and hairpins.stet, in that order. name_promises.stet has the wording of its claims about names. A leg may have a `Recording`, from which climbing.stet and figures.stet work out a film's figures, and figure_promises.stet words their claims. gpx_trek.stet makes a trek of GPX files, by gpx.stet, track.stet, projection.stet, stopping.stet and tracing.stet, in that order. library.stet has the kept treks, older_page.stet brings an older page's across, and trek_file.stet writes and reads files.
 - **site/src/paint** paints one frame of a film, for both the preview and the video.
 - **site/src/editor** has the state and the views. Every change goes through project.stet.
 
-It uses Stet's look, icons, data table, tabs, menus, dialogs, toasts, tooltips, shortcuts, file button, undo, cropper, and the panes' divider for a clip's edge. It leaves these parts:
+It uses Stet's look, icons, data table, tabs, menus, dialogs, toasts, tooltips, shortcuts, file button, undo, cropper, XML reader, and the panes' divider for a clip's edge. It leaves these parts:
 
 - `Panes`, since its divider takes room from the nearest pane, and a stretch takes it from all the free clips.
 - `Zoomable` round the map, since a drag there draws, and the preview should show the whole frame.
