@@ -131,11 +131,11 @@ In detail:
 
 ## The code
 
-- **site/src/rules** has no vars or views. A `Trek` has a `Route`, which becomes a `Trail` and a `Timeline`. Those make a `Motion`, and with the labels, a `Film`. strokes.stet turns a stroke into bends, and joins.stet makes one leg of two. A trail's lanes come from survey.stet, stretches.stet, lane_order.stet, lanes.stet and hairpins.stet, in that order. name_promises.stet has the wording of its claims about names. A leg may have a `Recording`, from which climbing.stet and figures.stet work out a film's figures, and figure_promises.stet words their claims. gpx_trek.stet makes a trek of GPX files, by gpx.stet, track.stet, projection.stet, stopping.stet and tracing.stet, in that order. library.stet has the kept treks, older_page.stet brings an older page's across, and trek_file.stet writes and reads files.
+- **site/src/rules** has no vars or views. A `Trek` has a `Route`, which becomes a `Trail` and a `Timeline`. Those make a `Motion`, and with the labels, a `Film`. strokes.stet turns a stroke into bends, and joins.stet makes one leg of two. A trail's lanes come from survey.stet, stretches.stet, lane_order.stet, lanes.stet and hairpins.stet, in that order. name_promises.stet has the wording of its claims about names. A leg may have a `Recording`, from which climbing.stet and figures.stet work out a film's figures, and figure_promises.stet words their claims. gpx_trek.stet makes a trek of GPX files, by gpx.stet, track.stet, projection.stet, stopping.stet and tracing.stet, in that order. This copy of Stet has no XML library, so xml_reader.stet reads what GPX needs. library.stet has the kept treks, older_page.stet brings an older page's across, and trek_file.stet writes and reads files.
 - **site/src/paint** paints one frame of a film, for both the preview and the video.
 - **site/src/editor** has the state and the views. Every change goes through project.stet.
 
-It uses Stet's look, icons, data table, tabs, menus, dialogs, toasts, tooltips, shortcuts, file button, undo, cropper, XML reader, and the panes' divider for a clip's edge. It leaves these parts:
+It uses Stet's look, icons, data table, tabs, menus, dialogs, toasts, tooltips, shortcuts, file button, undo, cropper, and the panes' divider for a clip's edge. It leaves these parts:
 
 - `Panes`, since its divider takes room from the nearest pane, and a stretch takes it from all the free clips.
 - `Zoomable` round the map, since a drag there draws, and the preview should show the whole frame.

@@ -93,7 +93,7 @@ test "a file that's refused says why, and changes nothing" {
   expect tab.texts(css(".toast")) == [
     "Ridge.gpx has no track or route. ×",
     "Ridge.gpx has an impossible position: latitude “95.0000000”, longitude “84.0000000”. ×",
-    "Ridge.gpx is broken: the document ends too soon, on line 50, column 57. ×",
+    "Ridge.gpx is broken: it ends too soon, on line 50. ×",
   ]
   expect titles(tab) == ["Over the Col"] and itinerary(tab) == before and tab.is_disabled("Undo")
 }

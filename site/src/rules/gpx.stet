@@ -1,7 +1,7 @@
 // Reads what a GPX file has to say of a trek.
-import xml
 import zone
 import ./globe { Position }
+import ./xml_reader { Malformed, Reader }
 
 // A height is none if it's missing or out of range.
 pub data Fix { at: Position, height: F64?, time: Moment? }
@@ -21,8 +21,10 @@ pub fn is_gpx(name: Str, file: [u8]) -> Bool {
 
 pub fn read(file: [u8]) -> Gpx fails Fault {
   text = text_of(file) else fail Fault.broken("its text can’t be read")
-  var reader = xml.new_reader(text, xml.Limits {})
-  read_document(edit reader) catch xml.ParseError(error) { fail Fault.broken("{error}") }
+  var reader = Reader(text)
+  read_document(edit reader) catch Malformed(fault) {
+    fail Fault.broken("{fault.why}, on line {fault.line}")
+  }
 }
 
 // Some older programs write Latin-1 or UTF-16.
@@ -40,62 +42,61 @@ fn text_of(file: [u8]) -> Text? {
   if is_latin { Text.from_latin1(file) } else { none }
 }
 
-fn read_document(edit reader: xml.Reader) -> Gpx {
-  if not reader.next_child(0) or reader.local_name != "gpx" { fail Fault.broken("it isn’t GPX") }
+fn read_document(edit reader: Reader) -> Gpx {
+  if not reader.next_child(0) or not reader.is_named("gpx") { fail Fault.broken("it isn’t GPX") }
   var tracks = List<List<Fix>>(), routes = List<List<Fix>>(), waypoints = List<Waypoint>()
   while reader.next_child(1) {
-    match reader.local_name {
-      "trk" => tracks.push(read_track(edit reader))
-      "rte" => routes.push(read_points(edit reader, "rtept"))
-      "wpt" => {
-        (fix, name) = read_point(edit reader)
-        if not name.is_empty() {
-          waypoints.push(Waypoint { name, at: fix.at, height: fix.height })
-        }
+    if reader.is_named("trk") {
+      tracks.push(read_track(edit reader))
+    } else if reader.is_named("rte") {
+      routes.push(read_points(edit reader, "rtept"))
+    } else if reader.is_named("wpt") {
+      (fix, name) = read_point(edit reader)
+      if not name.is_empty() {
+        waypoints.push(Waypoint { name, at: fix.at, height: fix.height })
       }
-      else => {}
     }
   }
 
-  // Anything more is a fault.
-  while reader.next() is not none {}
+  if reader.next_child(0) { fail Fault.broken("there’s more after its end") }
 
   tracks.retain(track => not track.is_empty())
   routes.retain(route => not route.is_empty())
   Gpx { tracks: if tracks.is_empty() { routes } else { tracks }, waypoints }
 }
 
-fn read_track(edit reader: xml.Reader) -> List<Fix> {
+fn read_track(edit reader: Reader) -> List<Fix> {
   var fixes = List<Fix>()
   depth = reader.depth()
   while reader.next_child(depth) {
-    if reader.local_name == "trkseg" { fixes.append(read_points(edit reader, "trkpt")) }
+    if reader.is_named("trkseg") { fixes.append(read_points(edit reader, "trkpt")) }
   }
 
   fixes
 }
 
-fn read_points(edit reader: xml.Reader, tag: Str) -> List<Fix> {
+fn read_points(edit reader: Reader, tag: Str) -> List<Fix> {
   var fixes = List<Fix>()
   depth = reader.depth()
   while reader.next_child(depth) {
-    if reader.local_name == tag { fixes.push(read_point(edit reader).0) }
+    if reader.is_named(tag) { fixes.push(read_point(edit reader).0) }
   }
 
   fixes
 }
 
 // Returns its name too.
-fn read_point(edit reader: xml.Reader) -> (Fix, Text) {
+fn read_point(edit reader: Reader) -> (Fix, Text) {
   at = position(reader.attribute("lat") else "", reader.attribute("lon") else "")
   var fix = Fix { at, height: none, time: none }, name = ""
   depth = reader.depth()
   while reader.next_child(depth) {
-    match reader.local_name {
-      "ele" => fix.height = number(reader.inner_text(), -500.0, 9000.0)
-      "time" => fix.time = moment(reader.inner_text().trim())
-      "name" => name = reader.inner_text().words().list().join(" ")
-      else => {}
+    if reader.is_named("ele") {
+      fix.height = number(reader.inner_text(), -500.0, 9000.0)
+    } else if reader.is_named("time") {
+      fix.time = moment(reader.inner_text().trim())
+    } else if reader.is_named("name") {
+      name = reader.inner_text().words().list().join(" ")
     }
   }
 
