@@ -17,6 +17,17 @@ It opens on a sample trek. Press **Play**, or **New trek** to begin your own, or
 
 The landscape is invented to suit the heights, so it isn't a real map. The Trek tab can put a picture of one in its place. Press `?` for the keys, which can reach every stop and bend.
 
+## Rest days
+
+A rest day is a day between two stops' days on which no stop is reached. It's spent at the earlier stop. **Show rest days,** in the Trek tab, starts clear, and is kept with the trek. When it's ticked:
+
+- **Each rest day gets a second,** in order, at the end of that stop's pause. The walking days share the rest of the time.
+- **The caption** has that day's number and color, the stop's height and distance, and "Rest day at Dingboche", or just "Rest day" if the stop has no name. The marker stays still, and the profile and the totals don't change.
+- **The row of days** lists each one, with its length.
+- **Stretching that pause** changes the part before its rest days, which is at least a fifth of a second. The length that's typed or shown is the whole clip's. Only the first part is held, so clearing the box takes the rest days off it.
+- **Holds that leave no room** for the rest days are set aside, the longest first, as when a stop is added.
+- **If forty seconds can't hold a second for each,** they're all shortened alike, to the most whole frames that leave every leg and pause its fifth of a second, and the Trek tab says so. With three stops, that begins at 40 rest days. With over 70 stops, there may be no frame for them at all.
+
 ## A route from a GPX file
 
 **Open a file** makes a new trek from a GPX file, titled with the file's name. It's edited like any other.
@@ -29,7 +40,7 @@ The landscape is invented to suit the heights, so it isn't a real map. The Trek 
 - **The page lists the waypoints that it leaves out:** those too far off, on another's pixel, or that would make over 100 stops, where the last in the file go first.
 - **A recorded leg keeps the track's distance over the ground, and its heights,** however its stops and bends are moved, and whatever the map's width. Walk back gives it in reverse. Where a stop's height differs from the track's, the difference fades evenly along each of its legs. Climbing follows the profile, but ignores recorded bumps and dips under 10 m.
 - **Adding or removing a stop partway along** changes neither the distance nor the climbing, unless two visits must share a height. Removing the stop between a recorded leg and a drawn one keeps the figures of both.
-- **A file is refused,** with the reason, if it's broken, has an impossible position, never gets 200 m from its start, or needs over 5,000 km of width, 365 days, or 100 stops without waypoints. So are the GPX files chosen with it, and nothing changes.
+- **A file is refused,** with the reason, if it's broken, has an impossible position, or has no track or route. So are the GPX files chosen with it, and nothing changes. They're also refused if the track that they make together never gets 200 m from its start, or needs over 5,000 km of width, 365 days, or 100 stops without waypoints. So a rest day's file can be chosen with the others.
 
 ## Keeping your work
 
@@ -37,7 +48,7 @@ The landscape is invented to suit the heights, so it isn't a real map. The Trek 
 - **A trek that can't be read hides no other.** A warning counts them, until they're discarded. It offers their text as files, which Open a file takes once they've been put right. Meanwhile their text is unchanged, and no picture is deleted.
 - **Text that can't be told apart into treks counts as one,** and so does text that an older page set aside. Any treks that are still whole in the first kind open too. Once its file is right, it opens as all the treks that it has.
 - **An older page's treks come across by themselves,** in order, and one that's then deleted stays deleted. That page's own copy is left in the browser, and it sees no later work. If it goes on to change a trek, that version comes across beside this page's, at the next start.
-- **A saved file has the framed picture,** byte for byte, which can make it 8 MB. So can 200,000 recorded points. If that's damaged or can't be kept, the route opens on the invented landscape, and the page says that the picture is missing. Saving a trek whose picture is missing warns too. An older page can't open a file that has a picture or a recorded leg, and if one that's still open changes a recorded trek, its legs become drawn ones.
+- **A saved file has the framed picture,** byte for byte, which can make it 8 MB. So can 200,000 recorded points. If that's damaged or can't be kept, the route opens on the invented landscape, and the page says that the picture is missing. Saving a trek whose picture is missing warns too. An older page can't open a file that has a picture or a recorded leg, or that shows rest days. If one that's still open changes such a trek, its legs become drawn ones, and Show rest days is cleared.
 
 ## Limits
 
@@ -112,7 +123,7 @@ In detail:
 
 ## Where the brief was silent
 
-- A stop's day is the day that it's reached. Changing it carries later stops along. A day with no stop gets no screen time.
+- A stop's day is the day that it's reached. Changing it carries later stops along. A day with no stop gets no screen time, unless rest days are shown.
 - Each day gets the same time, or time by distance if you choose. Pauses take 30% of a day, up to 1.5 seconds each. A first day with no walking gets only a pause, and a day with too many stops for its share borrows from the others.
 - A route has at most 100 stops, since no clip is under a fifth of a second.
 - Stretching the last free clip releases the others. If adding or removing a stop leaves holds that can't all be kept, the longest are set aside. They come back if a later change of route makes room, but the next stretch or release forgets them.
@@ -123,7 +134,7 @@ In detail:
 - A stop that's removed from between two others stays on as a bend, with more bends beside it if the line needs them.
 - A curve that would swing within 32 pixels of the map's edge runs along that margin instead.
 - Heights are in meters. On a drawn leg they're known only at the stops, so the climbing leaves out any rises between them, and its distance comes from the map's width, in the Trek tab.
-- GPX files go by name as a person would sort them, so Day 2 is before Day 10. The trek has the first one's name. Each has to get 200 m from its own start. A time that can't be read counts as none, and one with no zone is in UTC. An ignored point's time and height are ignored too.
+- GPX files go by name as a person would sort them, so Day 2 is before Day 10. The trek has the first one's name. A time that can't be read counts as none, and one with no zone is in UTC. An ignored point's time and height are ignored too.
 - A waypoint's stop is a camp until its kind is changed. Of two on one pixel, the later in the file is left out. A day that ends on another stop's pixel is a visit to it, even from over 200 m away. If a trek's last two visits become one, what was walked between them stays in the last leg.
 - Clicking a stop to walk a recorded leg again keeps its figures, as Walk back does. Once a drawn leg is joined to a recorded one, its figures no longer follow the map.
 - A recorded rise counts, in full, once it reaches 10 m. Typed heights never lift a profile above 9,000 m or below -500.
