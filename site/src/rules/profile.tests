@@ -57,3 +57,21 @@ test "a drawn trek has the film and the saved text that it always had" {
   text = json.encode(trek) + film.summary() + numbers.map(it => it.to_fixed(6)).join(" ")
   expect crc.crc32(0, text) == checksum
 }
+
+// These were taken before rest days could be shown.
+test "a trek that skips days has the film and the saved text that it always had" {
+  (pacing, checksum) = each((Pacing.even, 3417563146), (Pacing.distance, 1170696868))
+  var trek = Trek { ..sample.everest(""), pacing }
+  trek.route.set_day(1, 3)
+  trek.route.set_day(5, 10)
+  trek.route.hold_pause(4, 70)
+  film = Film.of(trek) else panic("the sample has stops")
+  var text = json.encode(trek) + film.summary()
+  for frame in 0..1200 {
+    shot = film.shot(frame)
+    shown = film.labels.filter_map(label => label.spot).count(spot => spot.has_frame(frame))
+    text.add("{film.stop(shot.stop).day} {film.clip_name(shot.clip)} {shot.position} {shown}\n")
+  }
+
+  expect crc.crc32(0, text) == checksum
+}
