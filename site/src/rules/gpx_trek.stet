@@ -22,7 +22,12 @@ pub fn open(chosen: [ChosenFile]) -> Opened fails Refusal {
 
   files = in_order(chosen.map(file => read(file)))
   subject = if files.size == 1 { files[0].name } else { "The track in these files" }
-  track = Track(files.flat_map(file => file.gpx.tracks))
+  parts = files.flat_map(file => file.gpx.tracks)
+  if not leaves_its_start(parts) {
+    fail Refusal { reason: "{subject} never gets 200 m from its start." }
+  }
+
+  track = Track(parts)
   projection = Projection.fitting(track.points.map(point => point.at))
     else fail Refusal { reason: "{subject} needs a map that’s over 5,000 km wide." }
   if Day.of(track.points[track.points.size - 1].day) is none {
@@ -49,10 +54,6 @@ fn read(file: ChosenFile) -> ReadFile fails Refusal {
   }
 
   if found.tracks.is_empty() { fail Refusal { reason: "{name} has no track or route." } }
-  if not leaves_its_start(found.tracks) {
-    fail Refusal { reason: "{name} never gets 200 m from its start." }
-  }
-
   first_time = found.tracks.filter_map(fixes => fixes.first_where(it => it.time is not none)?.time)
   ReadFile { name, first_time: first_time.first(), gpx: found }
 }

@@ -4,7 +4,7 @@ import ./curve
 import ./film { Film }
 import ./gpx { Fix, Waypoint }
 import ./routes { crossings_of, leg_line }
-import ./tracks { fix, fix_at, gpx_text, ridge, ridge_waypoints, timed, waypoint }
+import ./tracks { fix, fix_at, gpx_text, ridge, ridge_waypoints, timed, waypoint, with_a_rest_day }
 
 fn file(name: Str, fixes: [Fix], waypoints: [Waypoint] = []) -> ChosenFile {
   ChosenFile { name, bytes: gpx_text([fixes.list()], waypoints: waypoints).into_bytes() }
@@ -129,7 +129,8 @@ fn reason(files: [ChosenFile]) -> Text {
 
 test "a track that's too short, too wide or too long is refused with the reason" {
   short = file("x.gpx", [fix_at(0.0, 0.0), fix_at(0.0, 199.0)])
-  expect reason([file("Ridge.gpx", ridge()), short]) == "x.gpx never gets 200 m from its start."
+  expect reason([short]) == "x.gpx never gets 200 m from its start."
+  expect reason([short, short]) == "The track in these files never gets 200 m from its start."
   expect reason([file("x.gpx", [fix(0.0, 0.0), fix(16.0, 0.0)])])
     == "x.gpx needs a map that’s over 5,000 km wide."
 
@@ -154,6 +155,27 @@ test "a track that's too short, too wide or too long is refused with the reason"
   })
 
   expect reason(halves) == "The track in these files needs over 100 stops, even without waypoints."
+}
+
+test "a rest day's file opens with the others, but not alone" {
+  [up, rest, down] = with_a_rest_day() else panic("there are three days")
+  film = film_of([file("a.gpx", down), file("b.gpx", rest), file("c.gpx", up)])
+  expect stops(film) == three_days
+  expect film.summary() == "3 days · 11.3 km · 1,000 m of climbing"
+  expect reason([file("b.gpx", rest)]) == "b.gpx never gets 200 m from its start."
+}
+
+test "a short file may come first or last, and may have a single point" {
+  [up, rest, down] = with_a_rest_day() else panic("there are three days")
+  short = file("rest", rest[..each(1, 5)])
+  expect stops(film_of([file("up", up), short])) == three_days[..2]
+  expect stops(film_of([short, file("down", down)]))
+    == ["Trailhead 2000 m, day 1", "Camp 1 1500 m, day 2"]
+}
+
+test "files that are each too short open if they get 200 m together" {
+  first = file("a", [fix_at(0.0, 0.0), fix_at(0.0, 150.0)])
+  expect reason([first, file("b", [fix_at(0.0, 150.0), fix_at(0.0, 201.0)])]) == "It opens."
 }
 
 // These often come back to within 200 m of where they've been.

@@ -24,6 +24,16 @@ pub fn timed(fixes: [Fix], from: Str, apart: Duration = 1m) -> List<Fix> {
   List.filled_by(fixes.size, i => Fix { ..fixes[i], time: start + apart * i })
 }
 
+// Three days' tracks, of which the second only goes 90 m east and back.
+pub fn with_a_rest_day() -> List<List<Fix>> {
+  stroll = [0.0, 45.0, 90.0, 45.0, 0.0].map(east => fix_at(east, 5559.754, height: 2000.0))
+  [
+    timed(ridge()[..51], "2026-05-01T03:00:00Z"),
+    timed(stroll, "2026-05-02T03:00:00Z"),
+    timed(ridge()[50..], "2026-05-03T03:00:00Z"),
+  ]
+}
+
 pub fn waypoint(name: Str, at: Fix) -> Waypoint { Waypoint { name, at: at.at, height: at.height } }
 
 pub fn ridge_waypoints() -> List<Waypoint> {
