@@ -9,6 +9,7 @@ import ./name_promises {
 import ./names
 import ./pacing { holds_fit, stored_hold }
 import ./placement { Label }
+import ./rests
 import ./route { Stop, drawn_height }
 import ./stage { Point, Vector }
 import ./timeline { Frame, Timeline, Wish }
@@ -27,11 +28,19 @@ pub type Film {
     identical(@motion.trail.points[@motion.trail.marks[i]], @trek.route.stops[i].at.vector())
   }
 
-  // If the trek's holds fit, as they do after any stretch, each held clip has just that length.
-  claim if holds_fit(@trek.route) {
+  // If the trek's holds fit, as they do after any stretch, each held clip has just that length,
+  // and then its rest days.
+  claim if holds_fit(@trek) {
     every clip in 0..@motion.timeline.clip_count() {
-      if stored_hold(@trek.route, clip) is some(held) { @motion.timeline.length(clip) == held }
+      if stored_hold(@trek.route, clip) is some(held) {
+        @motion.timeline.length(clip) == held + rests.frames_in(@trek, clip)
+      }
     }
+  }
+
+  // However it's squeezed, a pause has all of its rest days, and a fifth of a second before them.
+  claim every clip in 0..@motion.timeline.clip_count() {
+    @motion.timeline.length(clip) >= 6 + rests.frames_in(@trek, clip)
   }
 
   // Each named place has one label, and so one box for the whole film. No two overlap in any frame.
@@ -62,7 +71,7 @@ pub fn Film.of(trek: Trek) -> Film? {
 
   if trek.route.stops.is_empty() { return none }
   trail = Trail(trek.route)
-  wishes = pacing.wishes(trek.route, pacing.leg_lengths(trek, trail.leg_lengths), trek.pacing)
+  wishes = pacing.wishes(trek, pacing.leg_lengths(trek, trail.leg_lengths))
   motion = Motion { trail, timeline: Timeline(wishes) }
   figures = Frozen.of(Figures(trek.route))
   Film { trek, wishes, motion, labels: names.labels(trek.route, motion), figures }

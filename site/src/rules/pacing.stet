@@ -1,6 +1,7 @@
-// How long each clip would like to be. The film is shared among the days, and each day's share
-// among its legs and pauses.
+// How long each clip would like to be. What the rest days leave of the film is shared among the
+// other days, and each day's share among its legs and pauses.
 import ./motion { is_pause, stop_of }
+import ./rests
 import ./route { Route }
 import ./sharing { share }
 import ./timeline {
@@ -44,24 +45,32 @@ pub spec fn stores_holds(route: Route, wishes: [Wish]) -> Bool {
     and every clip in 0..wishes.size { wishes[clip].held == stored_hold(route, clip) }
 }
 
+pub spec fn has_rests_of(trek: Trek, wishes: [Wish]) -> Bool {
+  wishes.size == 2 * trek.route.stops.size - 1
+    and every clip in 0..wishes.size { wishes[clip].rest == rests.frames_in(trek, clip) }
+}
+
 // The frames that the first `clips` clips need, if those that are free are at their shortest.
-pub spec fn frames_needed(route: Route, clips: Int) -> Int {
+pub spec fn frames_needed(trek: Trek, clips: Int) -> Int {
   if clips <= 0 { return 0 }
-  frames_needed(route, clips - 1) + (stored_hold(route, clips - 1) else shortest_clip)
+  frames_needed(trek, clips - 1)
+    + (stored_hold(trek.route, clips - 1) else shortest_clip)
+    + rests.frames_in(trek, clips - 1)
 }
 
 // Whether all the stored holds can be kept, with a free clip to take up the slack.
-pub spec fn holds_fit(route: Route) -> Bool {
-  clips = 2 * route.stops.size - 1
-  frames_needed(route, clips) <= total_frames
-    and any clip in 0..clips { stored_hold(route, clip) is none }
+pub spec fn holds_fit(trek: Trek) -> Bool {
+  clips = 2 * trek.route.stops.size - 1
+  frames_needed(trek, clips) <= total_frames
+    and any clip in 0..clips { stored_hold(trek.route, clip) is none }
 }
 
-pub proof fn needs_agree(route: Route, wishes: [Wish], clips: Int) {
-  require stores_holds(route, wishes) and 0 <= clips <= wishes.size
-  claim frames_needed(route, clips) == wishes[..clips].sum(Wish.least)
+pub proof fn needs_agree(trek: Trek, wishes: [Wish], clips: Int) {
+  require stores_holds(trek.route, wishes) and has_rests_of(trek, wishes)
+  require 0 <= clips <= wishes.size
+  claim frames_needed(trek, clips) == wishes[..clips].sum(Wish.least)
 
-  if clips > 0 { needs_agree(route, wishes, clips - 1) }
+  if clips > 0 { needs_agree(trek, wishes, clips - 1) }
 }
 
 const longest_leg = 1_000_000
@@ -79,44 +88,47 @@ pub fn leg_lengths(trek: Trek, pixels: [F64]) -> List<F64> {
 }
 
 // A wish for each clip, given the length of the leg that leads to each stop.
-pub fn wishes(route: Route, lengths: [F64], pacing: Pacing) -> List<Wish> {
-  require not route.stops.is_empty()
-  claim can_grant(result) and result.size == 2 * route.stops.size - 1
+pub fn wishes(trek: Trek, lengths: [F64]) -> List<Wish> {
+  require not trek.route.stops.is_empty()
+  claim can_grant(result) and has_rests_of(trek, result)
 
   // No hold is made up, and none is set aside if they all fit.
   claim every clip in 0..result.size {
-    result[clip].held is none or result[clip].held == stored_hold(route, clip)
+    result[clip].held is none or result[clip].held == stored_hold(trek.route, clip)
   }
 
-  claim if holds_fit(route) { stores_holds(route, result) }
+  claim if holds_fit(trek) { stores_holds(trek.route, result) }
 
+  route = trek.route
   distances = lengths.map(length => Size(length.round().to_int_clamped(1, longest_leg)))
-  naturals = natural_lengths(days_of(route), distances, pacing)
+  room = total_frames - rests.day_count(trek) * rests.day_length(trek)
+  naturals = natural_lengths(days_of(route), distances, trek.pacing, room)
   var all = List.filled_by(2 * route.stops.size - 1, clip => {
     stop = route.stops[stop_of(clip)]
     Wish {
       natural: naturals[clip],
       held: if is_pause(clip) { stop.held_pause } else { stop.held_leg },
+      rest: rests.frames_in(trek, clip),
     }
   })
 
-  proof needs_agree(route, all, all.size)
+  proof needs_agree(trek, all, all.size)
   settle(edit all)
   all
 }
 
-fn natural_lengths(days: [DayStops], distances: [Size], pacing: Pacing) -> List<Size> {
-  if distances.size == 1 { return [total_frames] }
+fn natural_lengths(days: [DayStops], distances: [Size], pacing: Pacing, room: Size) -> List<Size> {
+  if distances.size == 1 { return [room] }
 
   // A first day that's spent at the trailhead has nothing to show, so it gets only a pause.
-  var lengths: List<Size> = if days[0].end == 1 { [longest_pause] } else { [] }
+  var lengths: List<Size> = if days[0].end == 1 { [min(longest_pause, room / 2)] } else { [] }
   walking_days = days[lengths.size..]
   weights: List<Size> = walking_days.map(day => match pacing {
     :even => 1
     :distance => distances[max(day.first, 1)..day.end].sum()
   })
 
-  for i, frames in share(total_frames - lengths.sum(), weights) {
+  for i, frames in share(room - lengths.sum(), weights) {
     lengths += day_lengths(walking_days[i], frames, distances)
   }
 

@@ -3,7 +3,7 @@ import ./timeline { Timeline }
 import ./trail { Trail }
 
 fn lengths(route: Route, pacing: Pacing) -> List<Int> {
-  timeline = Timeline(wishes(route, Trail(route).leg_lengths, pacing))
+  timeline = Timeline(wishes(Trek { id: "", route, pacing }, Trail(route).leg_lengths))
   List.filled_by(timeline.clip_count(), clip => timeline.length(clip))
 }
 

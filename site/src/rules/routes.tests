@@ -16,6 +16,15 @@ pub fn route_through(points: [(Int, Int)]) -> Route {
   route
 }
 
+// The three stops of the rest days' ticket, on these days.
+pub fn lodge_route(days: [Day]) -> Route {
+  var route = route_through([(200, 300), (500, 300), (1100, 300)])
+  route.describe(point(500, 300), Place { name: "Lodge", height: 3000 })
+  route.describe(point(1100, 300), Place { name: "Top", height: 4000 })
+  for i, day in days { route.set_day(i, day) }
+  route
+}
+
 // A coarse grid makes generated routes cross and retrace themselves often.
 pub data Cell { column: Int, row: Int } where 0 <= column <= 5 and 0 <= row <= 3
 

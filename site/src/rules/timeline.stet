@@ -12,10 +12,12 @@ pub const most_clips = total_frames / shortest_clip
 pub type Frame = Int where 0 <= it < total_frames
 pub type ClipLength = Int where shortest_clip <= it <= total_frames
 
-// A clip would like its `natural` length, unless someone has stretched it, and so `held` it.
-pub data Wish { natural: Size, held: ClipLength? = none }
+// A clip would like its `natural` length, unless someone has stretched it, and so `held` it. Either
+// way, `rest` more frames are added to its end.
+pub data Wish { natural: Size, held: ClipLength? = none, rest: Size = 0 }
 
-pub fn Wish.least(self) -> Int { @held else shortest_clip }
+pub fn Wish.shortest(self) -> Int { shortest_clip + @rest }
+pub fn Wish.least(self) -> Int { (@held else shortest_clip) + @rest }
 
 // Free clips share the spare frames by how much they'd like beyond the least.
 fn Wish.weight(self) -> Size {
@@ -39,8 +41,10 @@ pub fn Timeline.new(wishes: [Wish]) -> Timeline {
   require can_grant(wishes)
   claim result.clip_count() == wishes.size
   claim every i in 0..wishes.size {
-    if wishes[i].held is some(held) { result.length(i) == held }
+    if wishes[i].held is some(held) { result.length(i) == held + wishes[i].rest }
   }
+
+  claim every i in 0..wishes.size { result.length(i) >= wishes[i].shortest() }
 
   // Beyond its least, each clip gets its part of the spare frames, to within one.
   spec whole = wishes.sum(Wish.weight)
@@ -86,16 +90,18 @@ pub fn Timeline.clip_at(self, frame: Frame) -> Int {
   clip
 }
 
-// Holds one clip at `frames`, or as near to that as the others allow. If all the others were held,
-// they're released, since something has to take up the slack.
+// Holds one clip so that it has `frames` in all, or as near to that as the others allow. If all the
+// others were held, they're released, since something has to take up the slack.
 pub fn stretch(edit wishes: List<Wish>, clip: Int, frames: Int) {
   require can_grant(wishes) and 0 <= clip < wishes.size and wishes.size >= 2
   claim can_grant(wishes) and wishes.size == old wishes.size
+  claim every i in 0..wishes.size { wishes[i].rest == (old wishes)[i].rest }
 
   // It gets what was asked, unless that's too short or the free clips have nothing left to give.
+  spec asked = frames - (old wishes)[clip].rest
   claim wishes[clip].held is some(held)
-    and (held == max(frames, shortest_clip)
-      or (held < frames and wishes.sum(Wish.least) == total_frames))
+    and (held == max(asked, shortest_clip)
+      or (held < asked and wishes.sum(Wish.least) == total_frames))
   claim if has_another_free(old wishes, clip) {
     every i in 0..wishes.size { i == clip or wishes[i] == (old wishes)[i] }
   } else {
@@ -104,7 +110,7 @@ pub fn stretch(edit wishes: List<Wish>, clip: Int, frames: Int) {
 
   if not has_another_free(wishes, clip) { wishes = wishes.map(wish => Wish { ..wish, held: none }) }
   room = total_frames - wishes.sum(Wish.least) + wishes[clip].least()
-  wishes[clip].held = frames.clamp(shortest_clip, room)
+  wishes[clip].held = frames.clamp(wishes[clip].shortest(), room) - wishes[clip].rest
 }
 
 fn has_another_free(wishes: [Wish], clip: Int) -> Bool {
@@ -118,10 +124,11 @@ fn has_another_free(wishes: [Wish], clip: Int) -> Bool {
 }
 
 // Releases held clips, the longest first, until the rest fit. Adding or removing a stop can call
-// for that.
+// for that, and so can a rest day.
 pub fn settle(edit wishes: List<Wish>) {
-  require 1 <= wishes.size <= most_clips
+  require not wishes.is_empty() and wishes.sum(Wish.shortest) <= total_frames
   claim can_grant(wishes) and wishes.size == old wishes.size
+  claim every i in 0..wishes.size { wishes[i].rest == (old wishes)[i].rest }
   claim if can_grant(old wishes) { wishes == old wishes }
   claim every i in 0..wishes.size { wishes[i].held is none or wishes[i] == (old wishes)[i] }
 

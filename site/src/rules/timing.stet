@@ -1,23 +1,26 @@
 // The changes that someone can make to a trek's timing.
 import ./motion { is_pause, stop_of }
-import ./pacing { frames_needed, holds_fit, stored_hold, stores_holds }
+import ./pacing { frames_needed, has_rests_of, holds_fit, stored_hold, stores_holds }
+import ./rests
 import ./timeline { Wish, can_grant, shortest_clip, total_frames }
 import ./route { Stop }
 import ./trail { Trail }
 import ./trek { Trek }
 
+// `frames` is for the whole clip, but only the part before any rest days is held.
 pub fn stretch(edit trek: Trek, clip: Int, frames: Int) {
   require trek.route.stops.size >= 2 and 0 <= clip < 2 * trek.route.stops.size - 1
   spec clips = 2 * (old trek).route.stops.size - 1
-  claim differ_only_in_holds(trek, old trek) and holds_fit(trek.route)
+  claim differ_only_in_holds(trek, old trek) and holds_fit(trek)
 
   // It gets what was asked, unless that's too short or the free clips have nothing left to give.
+  spec asked = frames - rests.frames_in(old trek, clip)
   claim stored_hold(trek.route, clip) is some(held)
-    and (held == max(frames, shortest_clip)
-      or (held < frames and frames_needed(trek.route, clips) == total_frames))
+    and (held == max(asked, shortest_clip)
+      or (held < asked and frames_needed(trek, clips) == total_frames))
 
   // No other clip gets a new hold, and none loses one if there's a free clip to take up the slack.
-  spec has_slack = holds_fit((old trek).route) and any other in 0..clips {
+  spec has_slack = holds_fit(old trek) and any other in 0..clips {
     other != clip and stored_hold((old trek).route, other) is none
   }
 
@@ -38,12 +41,12 @@ pub fn release(edit trek: Trek, clip: Int) {
   claim every other in 0..2 * trek.route.stops.size - 1 {
     other == clip
       or stored_hold(trek.route, other) == stored_hold((old trek).route, other)
-      or (stored_hold(trek.route, other) is none and not holds_fit((old trek).route))
+      or (stored_hold(trek.route, other) is none and not holds_fit(old trek))
   }
 
   // The other clips are held just as the timeline showed them, so none is pinned by surprise.
   spec shown = wishes_of(old trek)
-  claim holds_fit(trek.route) and every other in 0..shown.size {
+  claim holds_fit(trek) and every other in 0..shown.size {
     other == clip or stored_hold(trek.route, other) == shown[other].held
   }
 
@@ -62,14 +65,15 @@ pub fn release_all(edit trek: Trek) {
 fn wishes_of(trek: Trek) -> List<Wish> {
   require not trek.route.stops.is_empty()
 
-  pacing.wishes(trek.route, pacing.leg_lengths(trek, Trail(trek.route).leg_lengths), trek.pacing)
+  pacing.wishes(trek, pacing.leg_lengths(trek, Trail(trek.route).leg_lengths))
 }
 
 // This forgets any hold that was set aside.
 fn store(edit trek: Trek, wishes: [Wish]) {
   require can_grant(wishes) and wishes.size == 2 * trek.route.stops.size - 1
+  proved require has_rests_of(trek, wishes)
   claim differ_only_in_holds(trek, old trek) and stores_holds(trek.route, wishes)
-  claim holds_fit(trek.route) and frames_needed(trek.route, wishes.size) == wishes.sum(Wish.least)
+  claim holds_fit(trek) and frames_needed(trek, wishes.size) == wishes.sum(Wish.least)
 
   for i, wish in wishes {
     invariant every done in 0..i { stored_hold(trek.route, done) == wishes[done].held }
@@ -77,7 +81,7 @@ fn store(edit trek: Trek, wishes: [Wish]) {
     hold(edit trek, i, wish.held)
   }
 
-  proof pacing.needs_agree(trek.route, wishes, wishes.size)
+  proof pacing.needs_agree(trek, wishes, wishes.size)
 }
 
 fn hold(edit trek: Trek, clip: Int, length: timeline.ClipLength?) {

@@ -20,6 +20,9 @@ pub data Trek {
   map_width: Kilometers = 40,
   // The key of a stored picture of a map, to show in place of the invented landscape.
   picture: Text? = none,
+  // This is none and not false while it's clear, so that such a trek is saved as it always was. An
+  // older page can then open its file, and its checksum still says whether it has come across.
+  shows_rest_days: Bool? = none,
 }
 
 pub Trek is Json

@@ -1,0 +1,31 @@
+// The rest days that a film shows, and the frames that they take at the ends of its pauses.
+import ./motion { is_pause, stop_of }
+import ./timeline { frames_per_second, shortest_clip, total_frames }
+import ./trek { Trek }
+
+// How many are spent at a stop.
+pub fn days_at(trek: Trek, stop: Int) -> Size {
+  stops = trek.route.stops
+  if trek.shows_rest_days != true or stop + 1 >= stops.size { return 0 }
+  max(stops[stop + 1].day - stops[stop].day - 1, 0)
+}
+
+pub fn day_count(trek: Trek) -> Int {
+  List.filled_by(trek.route.stops.size, stop => days_at(trek, stop)).sum()
+}
+
+// Each gets a second. But the film can't grow, so if there are too many they all get less.
+pub fn day_length(trek: Trek) -> Size {
+  spec clips = 2 * trek.route.stops.size - 1
+  claim result <= 30 and day_count(trek) * result + clips * 6 <= 1200
+  claim result == 30 or day_count(trek) * (result + 1) + clips * 6 > 1200
+
+  spare = total_frames - (2 * trek.route.stops.size - 1) * shortest_clip
+  count = day_count(trek)
+  if count * frames_per_second <= spare { frames_per_second } else { spare / count }
+}
+
+pub fn frames_in(trek: Trek, clip: Int) -> Size {
+  days = if is_pause(clip) { days_at(trek, stop_of(clip)) } else { 0 }
+  if days == 0 { 0 } else { days * day_length(trek) }
+}
