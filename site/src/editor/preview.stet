@@ -26,5 +26,5 @@ pub view Preview() {
 
 fn describe(film: Film) -> Text {
   shot = film.shot(player.frame)
-  "Day {film.stop(shot.stop).day} · {film.clip_name(shot.clip)} · {shot.marker.figures()}"
+  "Day {shot.day} · {film.caption(shot)} · {shot.marker.figures()}"
 }

@@ -31,19 +31,18 @@ fn paint_caption(pen: Pen, film: Film, shot: Shot) {
   write(pen, film.trek.title, serif(24), paper, map_height + 40)
   write(pen, film.summary(), sans(13, weight: 400), muted, map_height + 61)
 
-  day = film.stop(shot.stop).day
   pen.begin_path()
   pen.round_rect(text_left, map_height + 80, 52, 48, 8)
-  fill(pen, day_color(day))
+  fill(pen, day_color(shot.day))
   pen.text_align = :center
   pen.fill_style = "#12161a"
   pen.font = sans(11)
   pen.fill_text("DAY", text_left + 26, map_height + 96)
   pen.font = sans(25)
-  pen.fill_text("{day}", text_left + 26, map_height + 120)
+  pen.fill_text("{shot.day}", text_left + 26, map_height + 120)
 
   pen.text_align = :left
-  write(pen, film.clip_name(shot.clip), sans(17), paper, map_height + 99, indent: 64)
+  write(pen, film.caption(shot), sans(17), paper, map_height + 99, indent: 64)
   write(pen, shot.marker.figures(), sans(15, weight: 400), muted, map_height + 121, indent: 64)
 }
 

@@ -7,7 +7,7 @@ import ./name_promises {
   is_one_for_each_name, is_there_for_a_pause,
 }
 import ./names
-import ./pacing { holds_fit, stored_hold }
+import ./pacing { DayStops, days_of, holds_fit, stored_hold }
 import ./placement { Label }
 import ./rests
 import ./route { Stop, drawn_height }
@@ -161,8 +161,30 @@ pub fn Film.reading(self, to: Int, position: Int) -> Reading {
   }
 }
 
-// What one frame shows. `stop` is the one that the marker is at, or is heading for.
-pub data Shot { frame: Frame, clip: Int, stop: Int, position: Int, marker: Reading }
+// The frame where a stop's rest days begin. With none, that's the end of its pause.
+pub fn Film.rest_start(self, stop: Int) -> Int {
+  @motion.pause_end(stop) - rests.frames_in(@trek, pause_clip(stop))
+}
+
+pub data DayLength { key day: Int, frames: Int, is_rest: Bool }
+
+// The days that the film shows, in order.
+pub fn Film.days(self) -> List<DayLength> {
+  var days = List<DayLength>()
+  for DayStops { day, first, end } in days_of(@trek.route) {
+    frames = @rest_start(end - 1) - @motion.timeline.start(max(leg_clip(first), 0))
+    days.push(DayLength { day, frames, is_rest: false })
+    for later in 1..=rests.days_at(@trek, end - 1) {
+      days.push(DayLength { day: day + later, frames: rests.day_length(@trek), is_rest: true })
+    }
+  }
+
+  days
+}
+
+// What one frame shows. `stop` is the one that the marker is at, or is heading for, and `day` is
+// that stop's own until its rest days begin.
+pub data Shot { frame: Frame, clip: Int, stop: Int, day: Int, position: Int, marker: Reading }
 
 pub fn Film.shot(self, frame: Frame) -> Shot {
   // Throughout a stop's pause, the marker is at the very point where that stop was drawn.
@@ -190,7 +212,15 @@ pub fn Film.shot(self, frame: Frame) -> Shot {
 
   clip = @motion.timeline.clip_at(frame)
   (stop, position) = (stop_of(clip), @motion.position(frame))
-  Shot { frame, clip, stop, position, marker: @reading(stop, position) }
+  rested = frame - @rest_start(stop)
+  day = @stop(stop).day + if rested < 0 { 0 } else { 1 + rested / rests.day_length(@trek) }
+  Shot { frame, clip, stop, day, position, marker: @reading(stop, position) }
+}
+
+pub fn Film.caption(self, shot: Shot) -> Text {
+  stop = @stop(shot.stop)
+  if shot.day == stop.day { return @clip_name(shot.clip) }
+  if stop.place.name.is_blank() { "Rest day" } else { "Rest day at {@stop_name(shot.stop)}" }
 }
 
 // A round number of kilometers for the scale bar, and how wide that is on the stage.

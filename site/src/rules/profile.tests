@@ -70,7 +70,7 @@ test "a trek that skips days has the film and the saved text that it always had"
   for frame in 0..1200 {
     shot = film.shot(frame)
     shown = film.labels.filter_map(label => label.spot).count(spot => spot.has_frame(frame))
-    text.add("{film.stop(shot.stop).day} {film.clip_name(shot.clip)} {shot.position} {shown}\n")
+    text.add("{shot.day} {film.caption(shot)} {shot.position} {shown}\n")
   }
 
   expect crc.crc32(0, text) == checksum

@@ -1,7 +1,8 @@
 import json
 import ./film { Film }
-import ./route { Day, Route }
-import ./routes { lodge_route, route_through }
+import ./profile { Profile }
+import ./route { Day, Place, Route }
+import ./routes { lodge_route, point, route_through }
 import ./sample
 import ./timing
 
@@ -82,4 +83,84 @@ test "the most stops leave the rest days six frames in all" {
   expect [100, 101, 105, 106, 365].map(last => day_length(long_trek(100, last))) == [6, 3, 1, 0, 0]
   expect lengths(long_trek(100, 100))[196..] == [12, 6, 6]
   expect lengths(long_trek(100, 365)).sum() == 1200
+}
+
+// Each caption, with the frame where it begins.
+fn captions(trek: Trek) -> List<Text> {
+  film = film_of(trek)
+  shots = List.filled_by(1200, frame => film.shot(frame))
+  shots
+    .chunks_by(shot => (shot.day, film.caption(shot)))
+    .map(run => "{run[0].frame}: Day {run[0].day}, {film.caption(run[0])}")
+}
+
+test "a rest day has its own caption, at the end of the earlier stop's pause" {
+  expect captions(ticked(lodge_route([1, 1, 3]))) == [
+    "0: Day 1, Trailhead",
+    "45: Day 1, Trailhead to Lodge",
+    "540: Day 1, Lodge",
+    "585: Day 2, Rest day at Lodge",
+    "615: Day 3, Lodge to Top",
+    "1155: Day 3, Top",
+  ]
+  expect captions(ticked(lodge_route([1, 3, 4])))[..3]
+    == ["0: Day 1, Trailhead", "45: Day 2, Rest day at Trailhead", "75: Day 3, Trailhead to Lodge"]
+}
+
+test "rest days come in order, and name no stop that has no name" {
+  var route = lodge_route([1, 1, 5])
+  route.describe(point(500, 300), Place { name: each("", "  "), height: 3000 })
+  expect captions(ticked(route))[2..7] == [
+    "510: Day 1, Stop 2",
+    "555: Day 2, Rest day",
+    "585: Day 3, Rest day",
+    "615: Day 4, Rest day",
+    "645: Day 5, Stop 2 to Top",
+  ]
+}
+
+// Most of these leave a second for each rest day, and the longest gap doesn't.
+table Gap | days: Int {
+  same    | 0
+  next    | 1
+  one     | 2
+  three   | 4
+  many    | 38
+}
+
+type Gaps = List<Gap> where 1 <= it.size <= 8
+type Stretches = List<(u8, u16)> where it.size <= 3
+
+test "the caption and the list of days agree with a plain count of the days" (
+  gaps: Gaps,
+  stretches: Stretches,
+  stretches_first: Bool,
+  pacing: trek.Pacing,
+) {
+  var route = route_through(List.filled_by(gaps.size + 1, i => (100 + i * i * 15, 100)))
+  for i, gap in gaps { route.set_day(i + 1, route.stops[i].day + gap.days) }
+  clips = 2 * gaps.size + 1
+  var made = Trek { id: "", route, pacing, shows_rest_days: not stretches_first }
+  for (clip, frames) in stretches { timing.stretch(edit made, Int(clip) % clips, Int(frames)) }
+  made.shows_rest_days = true
+  (film, plain) = (film_of(made), film_of(cleared(made)))
+
+  all_days = List.filled_by(route.stops[gaps.size].day, i => i + 1)
+  rest_days = all_days.filter(day => route.stops.all(stop => stop.day != day))
+  var length = 30
+  while rest_days.size * length + clips * 6 > 1200 { length -= 1 }
+
+  runs =
+    List.filled_by(1200, frame => film.shot(frame)).chunks_by(shot => shot.day).map(it => it.list())
+  expect runs.map(run => run[0].day) == all_days
+  expect film.days().map(it => (it.day, it.frames, it.is_rest))
+    == runs.map(run => (run[0].day, run.size, rest_days.has(run[0].day)))
+  for run in runs.filter(run => rest_days.has(run[0].day)) {
+    stop = route.stops.count(it => it.day < run[0].day) - 1
+    arrival = plain.shot(plain.motion.pause_start(stop))
+    expect run.size == length and run.all(shot => shot.marker == arrival.marker)
+    expect run.all(shot => film.caption(shot) == "Rest day at {route.stops[stop].place.name}")
+  }
+
+  expect film.summary() == plain.summary() and Profile(film) == Profile(plain)
 }
