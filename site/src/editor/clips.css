@@ -44,6 +44,10 @@
 .days b { white-space: nowrap; }
 .days span { white-space: nowrap; color: var(--muted-foreground); font-variant-numeric: tabular-nums; }
 
+/* A second is too narrow for one line, so a rest day has two small ones. */
+.days .rest { container-type: inline-size; line-height: 10px; text-indent: 0; text-align: center; }
+.days .rest b, .days .rest span { display: block; font-size: min(10px, 28cqw); letter-spacing: -0.03em; }
+
 .clips { display: flex; height: 50px; }
 .clip { position: relative; flex: none; container-type: inline-size; }
 .clip button {

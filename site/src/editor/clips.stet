@@ -4,8 +4,7 @@ import page
 import extra/panes/divider { Divider }
 import ../paint/pen { day_color }
 import ../rules/film { Film }
-import ../rules/motion { is_pause, leg_clip, pause_clip, stop_of }
-import ../rules/pacing { days_of }
+import ../rules/motion { is_pause, stop_of }
 import ../rules/timeline { frames_per_second, last_frame, shortest_clip, total_frames }
 import ../rules/timing
 import ./player { seconds }
@@ -50,13 +49,16 @@ view Ruler() {
 
 view Days(film: Film) {
   <ol class="days" aria-label="Days">
-    for day in days_of(film.trek.route) key day.day {
-      timeline = film.motion.timeline
-      frames = timeline.end(pause_clip(day.end - 1)) - timeline.start(max(leg_clip(day.first), 0))
-      <li style.width="{percent(frames)}%" style.--day={day_color(day.day)}>
+    for day in film.days() {
+      <li
+        class.rest={day.is_rest}
+        style.width="{percent(day.frames)}%"
+        style.--day={day_color(day.day)}
+        data-tip={if day.is_rest { some("Day {day.day}, a rest day, {seconds(day.frames)}") } else { none }}
+      >
         <b>"Day {day.day}"</b>
         " "
-        <span>{seconds(frames)}</span>
+        <span>{seconds(day.frames)}</span>
       </li>
     }
   </ol>

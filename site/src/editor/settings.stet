@@ -1,8 +1,11 @@
 // The settings that are for a whole trek.
 import widgets/toasts
 import ../rules/entry { whole_number }
+import ../rules/rests
+import ../rules/timeline { frames_per_second }
 import ../rules/trek { Kilometers, Pacing, width_advice }
 import ./own_map { OwnMap }
+import ./player { seconds }
 import ./project
 
 pub view Settings() {
@@ -21,6 +24,7 @@ pub view Settings() {
         for pacing in Pacing.all { <option value={pacing.name}>{pacing.label}</option> }
       </select>
     </label>
+    <RestDays/>
     <label>
       "Width of the map (km)"
       <input
@@ -39,6 +43,24 @@ pub view Settings() {
     </label>
     <OwnMap/>
   </div>
+}
+
+view RestDays() {
+  live length = rests.day_length(project.trek)
+
+  <label>
+    <input
+      type="checkbox"
+      checked={project.trek.shows_rest_days == true}
+      on.change={project.change(trek => trek.shows_rest_days = if checked { true } else { none })}
+    />
+    "Show rest days"
+  </label>
+  if @length < frames_per_second {
+    <p class="alert warning" role="status">
+      "Forty seconds can’t hold a second for each rest day, so each gets {seconds(@length)}."
+    </p>
+  }
 }
 
 fn set_width(typed: Str) {
