@@ -5,7 +5,7 @@ import extra/panes/divider { Divider }
 import ../paint/pen { day_color }
 import ../rules/film { Film }
 import ../rules/motion { is_pause, stop_of }
-import ../rules/timeline { frames_per_second, last_frame, shortest_clip, total_frames }
+import ../rules/timeline { frames_per_second, last_frame, total_frames }
 import ../rules/timing
 import ./player { seconds }
 import ./project
@@ -54,7 +54,9 @@ view Days(film: Film) {
         class.rest={day.is_rest}
         style.width="{percent(day.frames)}%"
         style.--day={day_color(day.day)}
-        data-tip={if day.is_rest { some("Day {day.day}, a rest day, {seconds(day.frames)}") } else { none }}
+        data-tip={
+          if day.is_rest { some("Day {day.day}, a rest day, {seconds(day.frames)}") } else { none }
+        }
       >
         <b>"Day {day.day}"</b>
         " "
@@ -86,13 +88,19 @@ view Clip(film: Film, clip: Int) {
       if @is_held { <Icon name={icons.pin}/> }
     </button>
     if film.wishes.size > 1 {
-      <Grip clip={clip} name={@name} frames={@frames} is_last={clip == film.wishes.size - 1}/>
+      <Grip
+        clip={clip}
+        name={@name}
+        frames={@frames}
+        least={film.wishes[clip].shortest()}
+        is_last={clip == film.wishes.size - 1}
+      />
     }
   </div>
 }
 
 // The last clip can't grow to the right, so its grip is on the left.
-view Grip(clip: Int, name: Str, frames: Int, is_last: Bool) {
+view Grip(clip: Int, name: Str, frames: Int, least: Int, is_last: Bool) {
   var frames_at_grab = 0
   var frames_per_pixel = 1.0
 
@@ -115,7 +123,7 @@ view Grip(clip: Int, name: Str, frames: Int, is_last: Bool) {
     class.leading={is_last}
     label="Stretch {name}"
     size={frames}
-    least={shortest_clip}
+    least={least}
     most={total_frames}
     step={3}
     on.grab={grab()}

@@ -1,5 +1,8 @@
 import test_tabs { BrowserTab, css, open_tab, wait }
-import ./fixtures { clip_lengths, enter, open_with, picture, short_route }
+import ../rules/routes { lodge_route }
+import ./fixtures {
+  clip_lengths, enter, open_file, open_with, pick, picture, saved_file, short_route,
+}
 
 with test_tabs
 
@@ -101,4 +104,54 @@ test "another tab's change shows here, ends a drag, and can't be undone from her
   tab.point_at(css("#track"), 900.0, 70.0)
   tab.pointer_up()
   expect clip_lengths(tab) == natural and tab.is_disabled("Undo")
+}
+
+fn open_with_rest_day() -> BrowserTab {
+  tab = open_with(lodge_route([1, 1, 3]))
+  tab.resize(1232, 800)
+  tab.click("Trek")
+  tab.click("Show rest days")
+  tab.click("Pause at Lodge, 2.50 s")
+  tab
+}
+
+// The pause at Lodge is 4 seconds, from frame 518. The other clips had 1,101 frames beyond their
+// least, and share 1,056.
+fn expect_stretched(tab: BrowserTab) {
+  tab.click("Trek")
+  expect tab.is_checked("Show rest days") and clip_lengths(tab) == [43, 475, 120, 518, 44]
+  for (frame, caption) in [(607, "Day 1 · Lodge"), (608, "Day 2 · Rest day at Lodge")] {
+    tab.type("Playhead", "{frame}")
+    expect picture(tab) == "{caption} · 3,000 m · 30.0 km"
+  }
+}
+
+test "a pause is stretched before its rest day, and stays so in a reload, a copy and a file" {
+  set_time_limit(2m)
+  tab = open_with_rest_day()
+  enter(tab, "Length in seconds", "4")
+  expect tab.value("Length in seconds") == "4"
+  expect_stretched(tab)
+  tab.reload()
+  expect_stretched(tab)
+  pick(tab, "Make a copy")
+  expect_stretched(tab)
+
+  other = open_tab("/", browser: "new")
+  open_file(other, saved_file(tab))
+  expect_stretched(other)
+}
+
+test "neither a drag nor a typed length takes anything from a rest day" {
+  tab = open_with_rest_day()
+  pull(tab, "Stretch Pause at Lodge", 20.0)
+  tab.pointer_up()
+  expect clip_lengths(tab)[2] == 95
+  pull(tab, "Stretch Pause at Lodge", -200.0)
+  tab.pointer_up()
+  expect clip_lengths(tab)[2] == 36 and tab.texts(css(".days li"))[1] == "Day 2 1.00 s"
+  expect tab.attribute("Stretch Pause at Lodge", "aria-valuemin") == "36"
+  enter(tab, "Length in seconds", "0.5")
+  expect clip_lengths(tab)[2] == 36
+  expect tab.is_visible("With its rest days, this pause can’t be shorter than 1.20 s.")
 }
