@@ -42,7 +42,15 @@ function addSteps() {
     return { opening, editing: Math.max(renaming, raising), ...opened }
   }
 
-  window.steps = { trek, open, openAndEdit }
+  async function addRestDays() {
+    await hands.type("Day of stop 2", "319")
+    await hands.click("Trek")
+    const editing = await seconds(() => hands.all(".settings [type=checkbox]")[0].click())
+    await hands.click("Stops")
+    return { editing, days: hands.all(".days li").length }
+  }
+
+  window.steps = { trek, open, openAndEdit, addRestDays }
 }
 
 async function thereAndBack() {
@@ -57,6 +65,24 @@ async function withBadFiles() {
   await steps.open(gpx.file("North.gpx", [...gpx.ridge(), [95, 84]]), ridge)
   await steps.open(ridge, gpx.file("Huts.gpx", [], [["Lodge", 28.1, 84]]))
   return [hands.all(".toast").map(toast => toast.textContent).sort(), await hands.titles(), await steps.trek()]
+}
+
+async function withRestDay() {
+  const day = (date, points) => gpx.file(`${date} May.gpx`, gpx.timed(points, `2026-05-0${date}T03:00Z`, 60))
+  const rest = day(2, [0, 45, 90, 45, 0].map(east => gpx.at(east, 5559.754, 2000)))
+  await steps.open(rest, day(3, gpx.ridge().slice(50)), day(1, gpx.ridge().slice(0, 51)))
+  const { stops } = await steps.trek()
+
+  await hands.click("Trek")
+  const box = hands.all(".settings [type=checkbox]")[0]
+  const wasTicked = box.checked
+  box.click()
+  await hands.type("Playhead", 585)
+  await hands.click("Stops")
+  const picture = hands.all("#preview")[0].ariaLabel
+
+  await steps.open(rest)
+  return { stops, wasTicked, picture, refusal: hands.all(".toast").map(it => it.textContent).join() }
 }
 
 function leftOn(meters) {
@@ -101,6 +127,14 @@ await withPage(async (run, killAndRestart) => {
   assert.match(reasons.join(), /Cut.gpx is broken.*Huts.gpx has no track.*North.gpx has an impossible position/)
   assert.deepEqual([titles, stillOpen], [["Everest and the Gokyo Lakes", "b"], joined])
 
+  const { refusal, ...rested } = await run(withRestDay)
+  assert.match(refusal, /2 May.gpx never gets 200 m from its start/)
+  assert.deepEqual(rested, {
+    stops: ["Trailhead 1000 1", "Camp 1 2000 1", "Camp 2 1500 3"],
+    wasTicked: false,
+    picture: "Day 2 · Rest day at Camp 1 · 2,000 m · 5.6 km",
+  })
+
   for (const meters of [8, 80]) {
     const trek = await run(leftOn, meters)
     assertQuick(trek)
@@ -114,6 +148,10 @@ await withPage(async (run, killAndRestart) => {
     assertQuick(trek)
     assert.equal(trek.clips, 199)
   }
+
+  // The largest trek has 47 days, and stays quick when rest days make that a year.
+  const resting = await run(() => steps.addRestDays())
+  assert.ok(resting.days === 365 && resting.editing < 1, JSON.stringify(resting))
 
   // The largest trek is on disk as soon as any other.
   const before = await run(async () => (await hands.sleep(2000), steps.trek()))

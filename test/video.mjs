@@ -1,9 +1,10 @@
 #!/usr/bin/env node
-// Exports the sample trek from the built site, and has Chromium play the file back.
+// Exports the sample trek and one with a rest day from the built site, and has Chromium play them back.
 import assert from "node:assert/strict"
 import { downloads, withPage } from "./support/chromium.mjs"
+import { addHands } from "./support/hands.mjs"
 
-// This runs in the page.
+// These run in the page.
 async function exportAndPlay() {
   const next = (target, event) => new Promise(resolve => target.addEventListener(event, resolve, { once: true }))
   const button = () => document.querySelector("[aria-label='Export video']")
@@ -45,6 +46,42 @@ async function exportAndPlay() {
   }
 }
 
+async function exportRestDay() {
+  const next = (target, event) => new Promise(resolve => target.addEventListener(event, resolve, { once: true }))
+  const stops = [[200, "Trailhead", 1], [500, "Lodge", 1], [1100, "Top", 3]]
+    .map(([x, name, day]) => ({ at: { x, y: 300 }, place: { name, height: 3000 }, day }))
+  const trek = { id: "rest", title: "Rest", route: { stops }, shows_rest_days: true }
+  await hands.choose("header input[type=file]", new File([JSON.stringify(trek)], "rest.json"))
+  await hands.until(() => hands.all(".days li").length === 3)
+
+  // A frame's caption follows the word "DAY". The preview's canvas is the only one in the page.
+  const words = [], { fillText } = CanvasRenderingContext2D.prototype
+  CanvasRenderingContext2D.prototype.fillText = function (text, ...place) {
+    if (!this.canvas.isConnected) words.push(text)
+    fillText.call(this, text, ...place)
+  }
+
+  const addressOf = URL.createObjectURL
+  const file = await new Promise(resolve => {
+    URL.createObjectURL = blob => (resolve(blob), addressOf(blob))
+    hands.click("Export video")
+  })
+  const captions = words.flatMap((word, i) => (word === "DAY" ? [words.slice(i + 1, i + 4).join(", ")] : []))
+  const video = Object.assign(document.createElement("video"), { src: addressOf(file) })
+  await next(video, "loadeddata")
+
+  const pen = new OffscreenCanvas(1280, 720).getContext("2d"), shown = []
+  for (const frame of [584, 585, 614, 615]) {
+    video.currentTime = (frame + 0.5) / 30
+    await next(video, "seeked")
+    pen.drawImage(video, 0, 0, 1280, 720)
+    const [red, green, blue] = pen.getImageData(37, 675, 1, 1).data
+    shown.push([blue > red ? "blue" : green > 110 ? "amber" : "red", captions[frame]])
+  }
+
+  return { seconds: video.duration, shown }
+}
+
 await withPage(async run => {
   assert.deepEqual(await run(exportAndPlay), {
     seconds: 40,
@@ -53,4 +90,14 @@ await withPage(async run => {
     marker: [false, true, false],
   })
   assert.deepEqual(downloads, ["Everest and the Gokyo Lakes.webm"])
-})
+
+  assert.deepEqual(await run(exportRestDay), {
+    seconds: 40,
+    shown: [
+      ["red", "1, Lodge, 3,000 m · 9.4 km"],
+      ["amber", "2, Rest day at Lodge, 3,000 m · 9.4 km"],
+      ["amber", "2, Rest day at Lodge, 3,000 m · 9.4 km"],
+      ["blue", "3, Lodge to Top, 3,000 m · 9.4 km"],
+    ],
+  })
+}, addHands)
