@@ -57,11 +57,13 @@ fn set_length(clip: Int, length: F64) {
   project.change(trek => timing.stretch(edit trek, clip, wanted))
   given = project.film?.motion.timeline.length(clip) else return
   if given > wanted {
-    toasts.show(if given > shortest_clip {
-      "With its rest days, this pause can’t be shorter than {seconds(given)}."
-    } else {
-      "No clip can be shorter than {seconds(shortest_clip)}."
-    })
+    toasts.show(
+      if given > shortest_clip {
+        "With its rest days, this pause can’t be shorter than {seconds(given)}."
+      } else {
+        "No clip can be shorter than {seconds(shortest_clip)}."
+      }
+    )
   }
 
   if given < wanted {

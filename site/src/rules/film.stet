@@ -166,6 +166,43 @@ pub fn Film.rest_start(self, stop: Int) -> Int {
   @motion.pause_end(stop) - rests.frames_in(@trek, pause_clip(stop))
 }
 
+fn Film.day_at(self, frame: Frame) -> Int {
+  // A leg has the day of the stop that it leads to, and so does a pause until its rest days begin.
+  claim every i in 0..@stop_count() {
+    if (i == 0 or frame >= @motion.pause_end(i - 1)) and frame < @rest_start(i) {
+      result == @stop(i).day
+    }
+  }
+
+  // Then each of those has its turn, for just its length.
+  claim every i in 0..@stop_count() {
+    if @rest_start(i) <= frame < @motion.pause_end(i) {
+      (earlier_days, length) = (result - @stop(i).day - 1, rests.day_length(@trek))
+      0 <= earlier_days < rests.days_at(@trek, i)
+        and earlier_days * length <= frame - @rest_start(i) < (earlier_days + 1) * length
+    }
+  }
+
+  stop = stop_of(@motion.timeline.clip_at(frame))
+  rested = frame - @rest_start(stop)
+  @stop(stop).day + if rested < 0 { 0 } else { 1 + rested / rests.day_length(@trek) }
+}
+
+pub proof fn day_never_runs_backward(film: Film, earlier: Frame, later: Frame) {
+  require earlier <= later
+  claim film.day_at(earlier) <= film.day_at(later)
+
+  first = stop_of(film.motion.timeline.clip_at(earlier))
+  second = stop_of(film.motion.timeline.clip_at(later))
+  prove first <= second
+  prove film.stop(second).day <= film.day_at(later)
+  if first < second {
+    prove film.day_at(earlier) <= film.stop(first + 1).day
+  } else if earlier >= film.rest_start(first) {
+    prove later < film.motion.pause_end(first)
+  }
+}
+
 pub data DayLength { key day: Int, frames: Int, is_rest: Bool }
 
 // The days that the film shows, in order.
@@ -210,11 +247,20 @@ pub fn Film.shot(self, frame: Frame) -> Shot {
   claim result.position == @motion.position(frame)
   claim identical(result.marker.at, @motion.trail.point_at(result.position))
 
+  // With the box clear, the day is always the stop's.
+  claim result.day == @day_at(frame)
+  claim @trek.shows_rest_days == true or result.day == @stop(result.stop).day
+
+  // On a day between two stops' days, the marker never moves from the earlier one.
+  claim every i in 1..@stop_count() {
+    if @stop(i - 1).day < result.day < @stop(i).day {
+      result.stop == i - 1 and @motion.pause_start(i - 1) <= frame < @motion.pause_end(i - 1)
+    }
+  }
+
   clip = @motion.timeline.clip_at(frame)
   (stop, position) = (stop_of(clip), @motion.position(frame))
-  rested = frame - @rest_start(stop)
-  day = @stop(stop).day + if rested < 0 { 0 } else { 1 + rested / rests.day_length(@trek) }
-  Shot { frame, clip, stop, day, position, marker: @reading(stop, position) }
+  Shot { frame, clip, stop, day: @day_at(frame), position, marker: @reading(stop, position) }
 }
 
 pub fn Film.caption(self, shot: Shot) -> Text {

@@ -52,7 +52,7 @@ pub spec fn has_rests_of(trek: Trek, wishes: [Wish]) -> Bool {
 
 // The frames that the first `clips` clips need, if those that are free are at their shortest.
 pub spec fn frames_needed(trek: Trek, clips: Int) -> Int {
-  if clips <= 0 { return 0 }
+  if not 0 < clips < 2 * trek.route.stops.size { return 0 }
   frames_needed(trek, clips - 1)
     + (stored_hold(trek.route, clips - 1) else shortest_clip)
     + rests.frames_in(trek, clips - 1)

@@ -12,9 +12,12 @@ pub const most_clips = total_frames / shortest_clip
 pub type Frame = Int where 0 <= it < total_frames
 pub type ClipLength = Int where shortest_clip <= it <= total_frames
 
+// The frames that rest days add to a pause. A trek lasts at most a year.
+pub type Rest = Int where 0 <= it <= 365 * frames_per_second
+
 // A clip would like its `natural` length, unless someone has stretched it, and so `held` it. Either
 // way, `rest` more frames are added to its end.
-pub data Wish { natural: Size, held: ClipLength? = none, rest: Size = 0 }
+pub data Wish { natural: Size, held: ClipLength? = none, rest: Rest = 0 }
 
 pub fn Wish.shortest(self) -> Int { shortest_clip + @rest }
 pub fn Wish.least(self) -> Int { (@held else shortest_clip) + @rest }
