@@ -194,13 +194,8 @@ pub proof fn day_never_runs_backward(film: Film, earlier: Frame, later: Frame) {
 
   first = stop_of(film.motion.timeline.clip_at(earlier))
   second = stop_of(film.motion.timeline.clip_at(later))
-  prove first <= second
   prove film.stop(second).day <= film.day_at(later)
-  if first < second {
-    prove film.day_at(earlier) <= film.stop(first + 1).day
-  } else if earlier >= film.rest_start(first) {
-    prove later < film.motion.pause_end(first)
-  }
+  if first < second { prove film.day_at(earlier) <= film.stop(first + 1).day }
 }
 
 pub data DayLength { key day: Int, frames: Int, is_rest: Bool }
