@@ -22,8 +22,8 @@ The landscape is invented to suit the heights, so it isn't a real map. The Trek 
 A rest day is a day between two stops' days on which no stop is reached. It's spent at the earlier stop. **Show rest days,** in the Trek tab, starts clear, and is kept with the trek. When it's ticked:
 
 - **Each rest day gets a second,** in order, at the end of that stop's pause. The walking days share the rest of the time.
-- **The caption** has that day's number and color, the stop's height and distance, and "Rest day at Dingboche", or just "Rest day" if the stop has no name. The marker stays still, and the profile and the totals don't change.
-- **The row of days** lists each one, with its length.
+- **The caption** has that day's number and color, the stop's height and distance, and "Rest day at Dingboche", or just "Rest day" if the stop has no name. The marker stays still, in the color of the day that it arrived, and the profile and the totals don't change.
+- **The row of days** lists each one, with its length. That's in small type, so pointing at one shows it too.
 - **Stretching that pause** changes the part before its rest days, which is at least a fifth of a second. The length that's typed or shown is the whole clip's. Only the first part is held, so clearing the box takes the rest days off it.
 - **Holds that leave no room** for the rest days are set aside, the longest first, as when a stop is added.
 - **If forty seconds can't hold a second for each,** they're all shortened alike, to the most whole frames that leave every leg and pause its fifth of a second, and the Trek tab says so. With three stops, that begins at 40 rest days. With over 70 stops, there may be no frame for them at all.
@@ -40,7 +40,7 @@ A rest day is a day between two stops' days on which no stop is reached. It's sp
 - **The page lists the waypoints that it leaves out:** those too far off, on another's pixel, or that would make over 100 stops, where the last in the file go first.
 - **A recorded leg keeps the track's distance over the ground, and its heights,** however its stops and bends are moved, and whatever the map's width. Walk back gives it in reverse. Where a stop's height differs from the track's, the difference fades evenly along each of its legs. Climbing follows the profile, but ignores recorded bumps and dips under 10 m.
 - **Adding or removing a stop partway along** changes neither the distance nor the climbing, unless two visits must share a height. Removing the stop between a recorded leg and a drawn one keeps the figures of both.
-- **A file is refused,** with the reason, if it's broken, has an impossible position, or has no track or route. So are the GPX files chosen with it, and nothing changes. They're also refused if the track that they make together never gets 200 m from its start, or needs over 5,000 km of width, 365 days, or 100 stops without waypoints. So a rest day's file can be chosen with the others.
+- **A file is refused,** with the reason, if it's broken, has an impossible position, or has no track or route. So are the GPX files chosen with it, and nothing changes. They're also refused if the track that they make together never gets 200 m from its start, or needs over 5,000 km of width, 365 days, or 100 stops without waypoints. So a rest day's file can be chosen with the others. If it goes over 200 m from the camp, that day is a walking day.
 
 ## Keeping your work
 
@@ -72,7 +72,7 @@ Most of the proofs are about a `Film`, which says what each frame shows, and the
 |-|-|-|
 | The length stays fixed | Every timeline is 1,200 frames, with no gap, and no clip under 6 frames. | Playback and the exported video last 40 seconds. |
 | The marker reaches each stop on the frame where its pause begins | It's short of the stop, along the trail, on every earlier frame, and on the stop's own point, at the stop's height, throughout the pause. It never goes backward. | It's painted there, on the map and at the end of the profile's line, and the caption has that stop's day, name and height. |
-| Stretching a clip shares the rest among the others | The trek stores what was asked, unless that's too short or the free clips have no more to give, and its film has just that length. Other holds stay as they are, if they fitted and another clip is free. Releasing a clip leaves the others held as the timeline had them. Stretching and releasing change nothing in a trek but its holds. Free clips share the spare frames by weight, to within a frame. | Working out the weights, so that the days are even or go by distance. Turning a drag or typed seconds into frames, and saving the trek. |
+| Stretching a clip shares the rest among the others | The trek stores what was asked, unless that's too short or the free clips have no more to give, and its film has just that length, counting any rest days. Other holds stay as they are, if they fitted and another clip is free. Releasing a clip leaves the others held as the timeline had them. Stretching and releasing change nothing in a trek but its holds. Free clips share the spare frames by weight, to within a frame. | Working out the weights, so that the days are even or go by distance. Turning a drag or typed seconds into frames, and saving the trek. |
 | Names stay clear of the trail ahead, and of each other | In every frame, a name's box is on the map, overlaps no other's, and is at least 9 pixels from the trail ahead and 12 from every stop. | The painted words keep clear too, even if they have to be narrowed. Names keep off the scale bar. |
 | A name with no clear space is reported | Each named place is either shown throughout one of its pauses, or is on the list to report, and never both. | A name is shown when there's room. The page shows the list, and paints each name for the time that it gives, with the right height. |
 | Lower priorities give way first | A name goes without only if each spot that it tried is taken by an obstacle, or by a name of at least its priority. Only those make it leave early. High is above Normal, and Normal above Low. | Making the 48 spots to try round each stop, and making no needless obstacles. |
@@ -87,18 +87,20 @@ Most of the proofs are about a `Film`, which says what each frame shows, and the
 | A trek is lost only if it's deleted or discarded | Saving or deleting a trek changes no other's entry, and discarding changes only the damaged ones that it's given. Bringing an older page's treks across changes no entry that's there, so it undoes no edit or deletion. Every kept trek is in the list, whatever else is damaged, and no deleted one is. Every damaged entry is counted. | Reading and writing the entries, and that they outlast a killed browser. That each of an older page's treks comes across, whole and in order. The warning, its files, and asking first. |
 | A saved file gives the same film, on the same map | | A file reads back as its trek, with any recordings, and its picture, and gives the same pixels in a new browser. Damage to the picture is noticed, and spares the trek. |
 | A map's picture isn't deleted while it may be wanted | A picture is chosen for deletion only if it's out of use, and was first found so at least 30 days ago. | Finding which are out of use, and deleting only those chosen. |
-| Days never run backward | Every route keeps its days in order. | |
+| Days never run backward | Every route keeps its days in order. No frame's day is before an earlier frame's. | The caption shows that day. |
+| Each rest day has a second, and the marker never moves on one | With the box ticked, the rest days are just the days between two stops' on which none is reached. Each has 30 frames, or else the most that fit. They end the earlier stop's pause, in order, after at least 6 frames of the stop's own day, however clips are stretched. On a day between two stops' days, the marker is on the earlier stop, at its height. | The caption's words, color and distance, in the preview and the video. The row of days. That the walking days share what's left, and the profile and the totals don't change. Keeping the box, and Undo. |
+| With the box clear, or no rest days, the film is as it was | With the box clear, no day counts as a rest day, and every frame has its stop's day. | Checksums from before rest days pin the film and the saved text of the sample, and of a trek that skips days. Ticking the box changes no frame of the sample, or of another trek with no rest day. |
 | Stretches walked twice are offset, and the profile matches the map | However the lanes shift it, the line goes through every stop. | The rule for lanes, below, by examples and on generated routes. The profile is checked by examples and by reading back the canvas. |
 
 These are checked as the page runs: the range of each height, day and width that's typed or read from a file, a saved route's size and order of days, and that no trek is saved over a damaged one, or under the key that hides the sample.
 
-Page tests cover drawing, stretching, the forms and their advice, interrupted gestures, undo, two tabs, files, GPX files, damaged treks and a phone's screen. These scripts drive the built site, and need `chromium` on the PATH, or CHROME_PATH:
+Page tests cover drawing, stretching, rest days, the forms and their advice, interrupted gestures, undo, two tabs, files, GPX files, damaged treks and a phone's screen. These scripts drive the built site, and need `chromium` on the PATH, or CHROME_PATH:
 
 - test/painting.mjs watches what's sent to the canvas in all 1,200 frames of one crowded trek, and measures the names in their real font.
-- test/video.mjs exports the sample, plays the file back, and checks its length and the frame of one arrival.
+- test/video.mjs exports the sample, plays the file back, and checks its length and the frame of one arrival. It does the same for the first and last frames of a rest day.
 - test/killed.mjs and test/killed_after_any_change.mjs kill the browser two seconds after a change, and start it again.
 - test/cut_off.mjs has the browser refuse to read the treks, and checks that they're unharmed.
-- test/gpx_files.mjs opens several files together, and times the largest ones and their edits.
+- test/gpx_files.mjs opens several files together, a rest day's among them, and times the largest ones and their edits.
 - test/handing_over.mjs saves a trek with the largest picture, and compares its frames in a new browser.
 
 Another, test/closing.mjs, checks that they pass or fail by the page alone, however the browser shuts down.
@@ -142,7 +144,7 @@ In detail:
 
 ## The code
 
-- **site/src/rules** has no vars or views. A `Trek` has a `Route`, which becomes a `Trail` and a `Timeline`. Those make a `Motion`, and with the labels, a `Film`. strokes.stet turns a stroke into bends, and joins.stet makes one leg of two. A trail's lanes come from survey.stet, stretches.stet, lane_order.stet, lanes.stet and hairpins.stet, in that order. name_promises.stet has the wording of its claims about names. A leg may have a `Recording`, from which climbing.stet and figures.stet work out a film's figures, and figure_promises.stet words their claims. gpx_trek.stet makes a trek of GPX files, by gpx.stet, track.stet, projection.stet, stopping.stet and tracing.stet, in that order. This copy of Stet has no XML library, so xml_reader.stet reads what GPX needs. library.stet has the kept treks, older_page.stet brings an older page's across, and trek_file.stet writes and reads files.
+- **site/src/rules** has no vars or views. A `Trek` has a `Route`, which becomes a `Trail` and a `Timeline`. Those make a `Motion`, and with the labels, a `Film`. rests.stet counts the rest days, and the frames that they add to each pause. strokes.stet turns a stroke into bends, and joins.stet makes one leg of two. A trail's lanes come from survey.stet, stretches.stet, lane_order.stet, lanes.stet and hairpins.stet, in that order. name_promises.stet has the wording of its claims about names. A leg may have a `Recording`, from which climbing.stet and figures.stet work out a film's figures, and figure_promises.stet words their claims. gpx_trek.stet makes a trek of GPX files, by gpx.stet, track.stet, projection.stet, stopping.stet and tracing.stet, in that order. This copy of Stet has no XML library, so xml_reader.stet reads what GPX needs. library.stet has the kept treks, older_page.stet brings an older page's across, and trek_file.stet writes and reads files.
 - **site/src/paint** paints one frame of a film, for both the preview and the video.
 - **site/src/editor** has the state and the views. Every change goes through project.stet.
 
