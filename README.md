@@ -48,7 +48,7 @@ A rest day is a day between two stops' days on which no stop is reached. It's sp
 - **A trek that can't be read hides no other.** A warning counts them, until they're discarded. It offers their text as files, which Open a file takes once they've been put right. Meanwhile their text is unchanged, and no picture is deleted.
 - **Text that can't be told apart into treks counts as one,** and so does text that an older page set aside. Any treks that are still whole in the first kind open too. Once its file is right, it opens as all the treks that it has.
 - **An older page's treks come across by themselves,** in order, and one that's then deleted stays deleted. That page's own copy is left in the browser, and it sees no later work. If it goes on to change a trek, that version comes across beside this page's, at the next start.
-- **A saved file has the framed picture,** byte for byte, which can make it 8 MB. So can 200,000 recorded points. If that's damaged or can't be kept, the route opens on the invented landscape, and the page says that the picture is missing. Saving a trek whose picture is missing warns too. An older page can't open a file that has a picture or a recorded leg, or that shows rest days. If one that's still open changes such a trek, its legs become drawn ones, and Show rest days is cleared.
+- **A saved file has the framed picture,** byte for byte, which can make it 8 MB. So can 200,000 recorded points. If that's damaged or can't be kept, the route opens on the invented landscape, and the page says that the picture is missing. Saving a trek whose picture is missing warns too. An older page can't open a file that has a picture or a recorded leg, or that shows rest days. If one that's still open changes such a trek, it drops what it doesn't know, so recorded legs become drawn ones, or Show rest days is cleared.
 
 ## Limits
 

@@ -242,7 +242,7 @@ pub fn Film.shot(self, frame: Frame) -> Shot {
   claim result.position == @motion.position(frame)
   claim identical(result.marker.at, @motion.trail.point_at(result.position))
 
-  // With the box clear, the day is always the stop's.
+  // It has the day that never runs backward. With the box clear, that's always the stop's.
   claim result.day == @day_at(frame)
   claim @trek.shows_rest_days == true or result.day == @stop(result.stop).day
 

@@ -28,6 +28,7 @@ pub fn days_at(trek: Trek, stop: Int) -> Days {
 pub fn day_count(trek: Trek) -> Int {
   claim never panics
   claim 0 <= result <= 365 * trek.route.stops.size
+  claim result == range_list(0, trek.route.stops.size).sum(stop => days_at(trek, stop))
 
   List.filled_by(trek.route.stops.size, stop => days_at(trek, stop)).sum()
 }
@@ -47,6 +48,7 @@ pub fn day_length(trek: Trek) -> Length {
 pub fn frames_in(trek: Trek, clip: Int) -> Rest {
   require 0 <= clip < 2 * trek.route.stops.size - 1
   claim never panics
+  claim result == if clip % 2 == 0 { days_at(trek, clip / 2) * day_length(trek) } else { 0 }
 
   days = if is_pause(clip) { days_at(trek, stop_of(clip)) } else { 0 }
   if days == 0 { 0 } else { days * day_length(trek) }
