@@ -66,31 +66,32 @@ A rest day is a day between two stops' days on which no stop is reached. It's sp
 
 ## The rules, and how they're checked
 
-Most of the proofs are about a `Film`, which says what each frame shows, and the functions that make it. They cover the calls that return, so they don't rule out a panic. What the page paints or lists from a film is only tested.
+The proofs are about the rules that work out what each frame shows, and how a trek or the list of treks changes. Two gaps apply to every row below. It's only tested that the page's controls use those rules, and that it paints, lists and stores their answers. And no proof here rules out a panic, where the code stops with an error and gives no answer.
 
 | Rule | Proved | Only tested |
 |-|-|-|
 | The length stays fixed | Every timeline is 1,200 frames, with no gap, and no clip under 6 frames. | Playback and the exported video last 40 seconds. |
-| The marker reaches each stop on the frame where its pause begins | It's short of the stop, along the trail, on every earlier frame, and on the stop's own point, at the stop's height, throughout the pause. It never goes backward. | It's painted there, on the map and at the end of the profile's line, and the caption has that stop's day, name and height. |
-| Stretching a clip shares the rest among the others | The trek stores what was asked, unless that's too short or the free clips have no more to give, and its film has just that length, counting any rest days. Other holds stay as they are, if they fitted and another clip is free. Releasing a clip leaves the others held as the timeline had them. Stretching and releasing change nothing in a trek but its holds. Free clips share the spare frames by weight, to within a frame. | Working out the weights, so that the days are even or go by distance. Turning a drag or typed seconds into frames, and saving the trek. |
+| The marker reaches each stop on the frame where its pause begins | On every earlier frame, it has some of the trail still to go. Throughout the pause, it's exactly on the stop, at the stop's height. It never goes backward. | It's painted there, on the map and at the end of the profile's line, and the caption has that stop's day, name and height. |
+| Stretching a clip shares the rest among the others | The clip gets the length that was asked for, counting any rest days, unless that's too short or the free clips have no more to give. Other held clips stay held, if they fitted and another clip is free. Releasing one clip changes no other hold that the timeline shows. Neither changes anything in a trek but its holds. Each free clip gets its share of the spare time, to within a frame. | Working out those shares, so that the days are even or go by distance. Turning a drag or typed seconds into frames. |
 | Names stay clear of the trail ahead, and of each other | In every frame, a name's box is on the map, overlaps no other's, and is at least 9 pixels from the trail ahead and 12 from every stop. | The painted words keep clear too, even if they have to be narrowed. Names keep off the scale bar. |
-| A name with no clear space is reported | Each named place is either shown throughout one of its pauses, or is on the list to report, and never both. | A name is shown when there's room. The page shows the list, and paints each name for the time that it gives, with the right height. |
-| Lower priorities give way first | A name goes without only if each spot that it tried is taken by an obstacle, or by a name of at least its priority. Only those make it leave early. High is above Normal, and Normal above Low. | Making the 48 spots to try round each stop, and making no needless obstacles. |
+| A name with no clear space is reported | Each named place is either shown throughout one of its pauses, or is reported, and never both. So a place that's visited twice may lack its name on one visit, with no report. | A name is shown when there's room. It's painted for the time that the Names tab gives, with the right height. |
+| Lower priorities give way first | A name never gives way to one of lower priority. It's left out only if each spot that it tried is blocked, by an obstacle or by a name of at least its priority. Only those make it leave early. High is above Normal, and Normal above Low. | It tries up to 48 spots round its stop. The only obstacles are the trail ahead, the stops and the scale bar. |
 | Names never jump while visible | Each named place has just one label, however often it's visited. A label has at most one box for the whole film. | Its words are painted at the same point in every frame. |
-| Visits to one point are one place | In any trek that's opened, from a file or from the browser, they have the same name, height, kind and priority. | Which visit they come from, and that such a trek isn't refused or otherwise changed. The page's own edits keep them alike. |
-| The line follows the drawing, and stays on the map | An arrow key never puts a stop or a bend on another. | The line is within 8 pixels of a stroke with straight sides, and 18 of one with tight curls. The whole marker is always on the map. |
-| Removing a stop between two others leaves the trail where it was | No other stop changes, except the next one's bends, and its leg's recording and hold. | Lanes aside, the old and new lines are each within 8 pixels of the other, on a trail of any length. A pass that loses its stop keeps to its lane. |
-| Adding or removing a stop partway along a recorded track changes neither its distance nor its climbing | Removing a stop between two recorded legs, or cutting one leg at a bend where no stop is, keeps the route's recorded distance and its climbing, to the centimeter. Moving, adding or removing a point changes no recording and no stop's height. | Showing those totals. Where along the track a leg is cut. A bend that's passed twice, and a recorded leg that's joined to a drawn one. Walk back, and a change of width. |
-| A stop's difference in height fades evenly along a recorded leg | Each point is lifted by its share of the differences, by distance, within the range of heights. The leg's ends round to its stops' heights, and its length is unchanged. | Drawing the profile from that. That climbing ignores just the bumps and dips under 10 m, against a slow model. |
+| Visits to one point are one place | In any trek that's opened, from a file or from the browser, they have the same name, height, kind and priority. | Which visit those come from, and that such a trek isn't refused or otherwise changed. The page's own edits keep the visits alike. |
+| The line follows the drawing, and stays on the map | | The line is within 8 pixels of a stroke with straight sides, and 18 of one with tight curls. The whole marker is always on the map. |
+| An arrow key never puts a stop or a bend on another | The point that it moves to has no stop or bend. | The stop or bend is moved there. |
+| Removing a stop between two others leaves the trail where it was | Every other stop and leg is unchanged, apart from the new leg that replaces its two. | That leg is within 8 pixels of the old line, and reaches all of it, leaving lanes aside, on a trail of any length. A pass that loses its stop keeps to its lane. |
+| Adding or removing a stop partway along a recorded track changes neither its distance nor its climbing | Both stay the same, to the centimeter, when a stop between two recorded legs is removed, or when a bend that's passed once, where no stop is, is made a stop. Moving a stop, or moving, adding or removing a bend, changes no recorded figure and no stop's height. | Where along the track the new stop falls. A bend that's passed twice, and a recorded leg that's joined to a drawn one. Walk back, and a change of width. |
+| Where a stop's height differs from the track's, the difference fades evenly along the leg | Each point is raised or lowered by its share of the difference, by distance, but stays within -500 to 9,000 m. The leg's ends round to its stops' heights, and its length is unchanged. | Drawing the profile from that. Climbing ignores just the bumps and dips under 10 m. |
 | A GPX file gives its track, days and stops | | The ticket's cases, the rules above, and generated tracks. The line is within 8 pixels of straight sides, and 18 of tight curls. The sample's film is the one that it had before. |
 | Saving a trek keeps the list's order | After a save, the list has the same treks in the same order, with a new one at the end. | The menu shows that list. |
-| A trek is lost only if it's deleted or discarded | Saving or deleting a trek changes no other's entry, and discarding changes only the damaged ones that it's given. Bringing an older page's treks across changes no entry that's there, so it undoes no edit or deletion. Every kept trek is in the list, whatever else is damaged, and no deleted one is. Every damaged entry is counted. | Reading and writing the entries, and that they outlast a killed browser. That each of an older page's treks comes across, whole and in order. The warning, its files, and asking first. |
+| A trek is lost only if it's deleted or discarded | Saving or deleting a trek changes no other, and discarding removes only the damaged ones that were chosen. Bringing an older page's treks across overwrites nothing. Every kept trek is listed, whatever else is damaged, and no deleted one is. Every trek that's found to be damaged is counted. | Finding which are damaged, and that treks outlast a killed browser. A copy or an opened file becomes a new trek, and replaces none. Each of an older page's treks comes across, whole and in order, and doesn't come across again once it's deleted. The warning, its files, and asking first. |
 | A saved file gives the same film, on the same map | | A file reads back as its trek, with any recordings, and its picture, and gives the same pixels in a new browser. Damage to the picture is noticed, and spares the trek. |
-| A map's picture isn't deleted while it may be wanted | A picture is chosen for deletion only if it's out of use, and was first found so at least 30 days ago. | Finding which are out of use, and deleting only those chosen. |
+| A map's picture isn't deleted while it may be wanted | A picture is chosen for deletion only if it's found to be out of use, and was first found so at least 30 days ago. | Finding which are out of use, and deleting only those chosen. |
 | Days never run backward | Every route keeps its days in order. No frame's day is before an earlier frame's. | The caption shows that day. |
-| Each rest day has a second, and the marker never moves on one | With the box ticked, the rest days are just the days between two stops' on which none is reached. Each has 30 frames, or else the most that fit. They end the earlier stop's pause, in order, after at least 6 frames of the stop's own day, however clips are stretched. On a day between two stops' days, the marker is on the earlier stop, at its height. | The caption's words, color and distance, in the preview and the video. The row of days. That the walking days share what's left, and the profile and the totals don't change. Keeping the box, and Undo. |
-| With the box clear, or no rest days, the film is as it was | With the box clear, no day counts as a rest day, and every frame has its stop's day. | Checksums from before rest days pin the film and the saved text of the sample, and of a trek that skips days. Ticking the box changes no frame of the sample, or of another trek with no rest day. |
-| Stretches walked twice are offset, and the profile matches the map | However the lanes shift it, the line goes through every stop. | The rule for lanes, below, by examples and on generated routes. The profile is checked by examples and by reading back the canvas. |
+| Each rest day has a second, and the marker never moves on one | With the box ticked, the rest days are just the days between two stops' days on which no stop is reached. Each has a second, or if there are too many, the most frames that fit, which may be none. However clips are stretched, they come in order at the end of the earlier stop's pause, after at least 6 frames of its own day. Throughout, the marker is on that stop, at its height. | The caption's words, color and distance, in the preview and the video. The row of days. The walking days share what's left, and the profile and the totals don't change. Keeping the box, and Undo. |
+| With the box clear, or no rest days, the film is as it was | With the box clear, there are no rest days, and each frame has the day of the stop that the marker is at or heading for. | The sample, and a trek that skips days, have the film and the saved text that they had before rest days. Ticking the box changes no frame of the sample, or of another trek with no rest day. |
+| Stretches walked twice are offset, and the profile matches the map | However the line is offset, it goes through every stop. | The offsets, whose rule is below, by examples and on generated routes. The profile is checked by examples and by reading back the canvas. |
 
 These are checked as the page runs: the range of each height, day and width that's typed or read from a file, a saved route's size and order of days, and that no trek is saved over a damaged one, or under the key that hides the sample.
 
