@@ -32,3 +32,35 @@ Each of these follows the rules, but could hurt a user. I saw them all, and the 
 7. **A name that has no room on the first visit isn't reported,** if it has room on a later one. A trek that circles its Base Camp before leaving first showed that name at 38.23 s, while the Names tab said "Every name has a clear space."
 8. **A recorded rest day at the end of a trek is dropped.** A walking day and then a rest day open as "1 day".
 9. **A waypoint's height of 0 is believed.** One on a track at 3,250 m took the climbing from 500 m to 3,500.
+
+## 2027-01-09, of 2c48159 (pictures, storage and names)
+
+This looked where the review above didn't, in the built site in Chromium, with real mouse, key and touch events. I tried map pictures (turned, transparent, dark, zoomed and missing), stored treks damaged in six ways, repairing one by hand, odd hand-made files, a killed browser, a frozen tab, and the Back button. I also tried 40 treks of 20,000 points each, 100 drawn stops, a stroke of 2,500 points, six passes along one path, unfinished typing, keys in dialogs and menus, Japanese input, the video's colors, and tracks at the date line and the South Pole. I saw no panic, nothing slow, and no proved rule broken. The code hasn't changed, so the two bugs above are still open.
+
+### Bugs
+
+**1. Two nearby stops can each be shown with the other's name.**
+- Input: press New trek, and click the map at (300, 100), (600, 300), (630, 300) and (900, 500). Then click the clip of the pause at Camp 2. The two middle stops are 0.9 km apart.
+- Right answer: a viewer can tell which name is whose, or else a name is reported. A map that names the wrong camp is wrong, and there's plenty of empty ground here.
+- What it did: "Camp 1" is right above Camp 2, where the marker is, and "Camp 2" is right below Camp 1. Each name is 13 pixels from the other stop and 18 from its own, and has no line to its own. They stay so to the end of the film, and the Names tab says "Every name has a clear space."
+- How often: through the rules, I tried 486 routes like this, with the middle stops 20 to 57 pixels apart. In 24, a name with no line was nearer the wrong stop, and in 6 of those both were.
+
+**2. Pressing Delete on a trek in the Treks menu removes a stop from another trek.**
+- Input: add a second trek, go back to the sample, and click Tengboche on the map. Open the Treks menu, move to the second trek with the Down arrow, and press Delete. Then press Enter, and go back to the sample.
+- Right answer: the sample is unchanged. The focus was in an open menu, on another trek's name. The same key does nothing while Help is open.
+- What it did: Tengboche was removed from the sample, with no message, while the menu stayed open. Opening the other trek then cleared Undo, so the stop's name, height and day were lost for good.
+
+### Gaps for the owner to decide
+
+Each of these could be meant, but could hurt a user. I saw them all.
+
+1. **A picture that shows the whole trek often can't be lined up with it.** Frame the map won't zoom out past the picture's width. A GPX track that runs 11 km north gets a map 32 km wide, so on a picture 20 km square, both of its ends stay outside the frame.
+2. **Typing the last clip's length throws away all the other lengths.** With three stops, type 2, 10, 3, 20 and 4 s for the five clips. The first four become 1.40, 15.87, 1.43 and 17.30 s. README.md gives this rule, but the page says nothing.
+3. **A typed height isn't kept until Enter is pressed or the field is left,** though a name is kept as it's typed. Type 4410, wait three seconds and reload: it's 2000 again.
+4. **A blank name is "Stop 3" in the film.** Clear Namche Bazaar's name to hide it, and the caption reads "Phakding to Stop 3".
+5. **The trail ahead all but vanishes on a dark picture,** such as a satellite view might be. I used plain #22331f.
+6. **On a phone, it's hard to return to a stop.** At a width of 390 pixels, a tap 5 pixels from the middle of the Trailhead made a new camp beside it.
+7. **A missing picture is reported only briefly.** Afterward the Trek tab says "Your picture is kept in this browser", and Export video doesn't warn that the landscape is invented.
+8. **If the site's data is cleared while the page is open,** it still lists its treks, with no warning. After a reload, only the one that was changed since is left.
+9. **An SVG map is refused** as not "a picture that this browser can read", though the browser can show it.
+10. **A short walk with a waypoint in the middle loses its whole track.** A straight 378 m opened as one stop and "0.0 km", with no warning.
