@@ -3,6 +3,7 @@ import vectors { vec2 }
 import ./placement { Rect }
 import ./route { Place, Priority, Route }
 import ./routes { Edits, film_of, point, route_after, route_through }
+import ./sample
 
 // Ten pixels are a kilometer, so this climbs for 30 km on day 1, and drops for 10 on day 2.
 fn over_a_hill() -> Film {
@@ -100,6 +101,36 @@ test "a name with the map to itself is shown, wherever its stop is" (at: Point, 
 fn distance(box: Rect, point: Vector) -> F64 {
   nearest = point.max(vec2(F64(box.left), F64(box.top))).min(vec2(F64(box.right), F64(box.bottom)))
   (point - nearest).length()
+}
+
+// The stops whose names might be taken for another's. A name's line begins 12 pixels from its stop.
+fn mistakable(film: Film) -> List<Int> {
+  film.labels.filter_map(label => {
+    (box, own) = ((try label.spot).box, film.stop(label.request.stop).at)
+    away = distance(box, own.vector())
+    is_nearest = film.trek.route.stops.all(other => {
+      other.at == own or away + 3.0 <= distance(box, other.at.vector())
+    })
+
+    if is_nearest or away - 12.0 >= 14.0 { none } else { label.request.stop }
+  })
+}
+
+test "nearby stops are all named, and none has another's name beside it" {
+  middle = each([(600, 300), (630, 300)].list(), [(575, 300), (600, 300), (625, 300)].list())
+  film = film_of(route_through([(300, 100)] + middle + [(900, 500)]))
+  expect film.labels.size == film.stop_count() and film.crowded_out().is_empty()
+  expect mistakable(film) == []
+}
+
+test "the sample's names are where they always were, and come at the same frames" {
+  film = Film.of(sample.everest("")) else panic("the sample has stops")
+  spots = film.labels.filter_map(label => label.spot)
+  expect spots.map(it => it.box.left)
+    == [12, 134, 267, 453, 715, 957, 1079, 1122, 798, 957, 823, 587]
+  expect spots.map(it => it.box.top) == [403, 301, 275, 437, 503, 349, 351, 481, 275, 179, 25, 129]
+  expect spots.map(it => it.from) == [0, 77, 162, 262, 362, 462, 527, 577, 762, 821, 877, 962]
+  expect spots.all(it => it.until == 1200) and mistakable(film) == []
 }
 
 test "no name is ever off the map, on a stop, or on the trail ahead" (edits: Edits) {
