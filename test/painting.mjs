@@ -52,7 +52,8 @@ async function watchFilm(trek) {
     const edge = isOutline ? pen.lineWidth / 2 : 0
     const from = onStage(pen, x - size.actualBoundingBoxLeft * squeeze - edge, y - size.actualBoundingBoxAscent - edge)
     const to = onStage(pen, x + size.actualBoundingBoxRight * squeeze + edge, y + size.actualBoundingBoxDescent + edge)
-    painted.words.push({ text, isOutline, from, to, opacity: pen.globalAlpha })
+    painted.words.push({ text, isOutline, from, to, opacity: pen.globalAlpha, line: painted.line })
+    painted.line = undefined
   }
 
   // A frame begins by filling in its background.
@@ -62,6 +63,7 @@ async function watchFilm(trek) {
   watch("beginPath", () => (path = []))
   watch("lineTo", (pen, x, y) => path.push([x, y]))
   watch("stroke", pen => pen.getLineDash().length && (painted.ahead = path.map(at => onStage(pen, ...at))))
+  watch("stroke", pen => path.length === 2 && (painted.line = path.map(at => onStage(pen, ...at))))
   watch("arc", (pen, x, y, radius) => painted.circles.push({ at: onStage(pen, x, y), radius }))
 
   await until(() => find("header input[type=file]"))
@@ -141,6 +143,19 @@ function checkClearance(frame, index, names) {
   }
 }
 
+// A name's line is the last that's drawn before its words. Without one, it's nearest its own stop.
+function checkOwner(frame, index, name) {
+  const label = labelIn(frame, name)
+  if (label.length === 0) return
+  const own = stops.find(stop => stop.place.name === name)
+  const away = at => Math.min(...label.map(words => distance(words, at)))
+  const apart = (a, b) => Math.hypot(a.x - b.x, a.y - b.y)
+  const [from, to] = label[0].line ?? []
+  const hasLine = from && apart(from, own.at) < 12.01 && apart(from, to) >= 14 && away(to) < 10
+  const isNearest = stops.every(stop => stop === own || away(own.at) < away(stop.at))
+  assert.ok(hasLine || isNearest, `in frame ${index}, ${name} could be another stop's name`)
+}
+
 function checkArrivals(frames, clips) {
   let start = 0
   for (const [i, stop] of stops.entries()) {
@@ -177,8 +192,10 @@ await withPage(async run => {
   // The checks below would miss too much if the trek lost its hard cases.
   assert.deepEqual(names.filter(name => times[name] === "No clear space"), ["The Lost Meadows"])
   assert.doesNotMatch(times["The Upper Meadows"], /the end/)
+  assert.ok(labelIn(frames[0], "The Upper Meadows")[0].line, "the crowded corner's first name has no line")
 
   for (const name of names) checkName(frames, name, times[name])
   frames.forEach((frame, index) => checkClearance(frame, index, names))
+  for (const name of names) frames.forEach((frame, index) => checkOwner(frame, index, name))
   checkArrivals(frames, clips)
 })

@@ -3,10 +3,9 @@ import browser
 import vectors { vec2 }
 import ../rules/film { Film }
 import ../rules/lettering { height_size, label_padding, meters, name_size }
-import ../rules/names { gaps, scale_bar }
+import ../rules/names { scale_bar }
 import ../rules/placement { Rect }
 import ../rules/route { Stop }
-import ../rules/stage { Vector }
 import ./pen { Pen, ink, sans, stroke, trace }
 
 const outline = "rgb(251 247 238 / 0.88)"
@@ -23,7 +22,11 @@ pub fn paint(pen: Pen, film: Film, frame: Int) {
 
 // The words line up along the side that's nearest the stop.
 fn paint_label(pen: Pen, stop: Stop, box: Rect) {
-  paint_leader(pen, stop.at.vector(), box)
+  if names.has_line(box, stop.at) {
+    trace(pen, names.line(box, stop.at))
+    stroke(pen, ink, 1.2)
+  }
+
   (left, right) = (box.left + label_padding, box.right - label_padding)
   var x = (left + right) / 2
   pen.text_align = :center
@@ -39,13 +42,6 @@ fn paint_label(pen: Pen, stop: Stop, box: Rect) {
   write(pen, stop.place.name.trim(), x, box.top + 16, right - left, ink)
   pen.font = sans(height_size)
   write(pen, meters(stop.place.height), x, box.top + 30, right - left, "#565049")
-}
-
-fn paint_leader(pen: Pen, stop: Vector, box: Rect) {
-  nearest = stop.max(vec2(F64(box.left), F64(box.top))).min(vec2(F64(box.right), F64(box.bottom)))
-  if (nearest - stop).length() < (gaps[0] + gaps[1]) / 2.0 { return }
-  trace(pen, [stop + (nearest - stop).normalize_or_zero() * 12.0, nearest])
-  stroke(pen, ink, 1.2)
 }
 
 fn write(pen: Pen, text: Str, x: Int, y: Int, widest: Int, color: Str) {

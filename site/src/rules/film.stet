@@ -4,7 +4,8 @@ import ./lettering { meters }
 import ./motion { Motion, is_pause, leg_clip, pause_clip, stop_of }
 import ./name_promises {
   are_apart, gives_way_fairly, is_inside_map, is_off_the_stops, is_off_the_trail_ahead,
-  is_one_for_each_name, is_there_for_a_pause,
+  is_one_for_each_name, is_plainly_its_own, is_there_for_a_pause, squared_distance,
+  squares_keep_order,
 }
 import ./names
 import ./pacing { DayStops, days_of, holds_fit, stored_hold }
@@ -58,6 +59,12 @@ pub type Film {
       is_there_for_a_pause(spot, label.request.stop, @trek.route, @motion)
     }
   }
+  // A viewer can tell whose name it is.
+  claim every label in @labels {
+    if label.spot is some(spot) {
+      is_plainly_its_own(spot.box, @trek.route.stops[label.request.stop].at, @trek.route)
+    }
+  }
 
 // There's no film until the route has a stop.
 pub fn Film.of(trek: Trek) -> Film? {
@@ -100,6 +107,28 @@ pub fn Film.crowded_out(self) -> List<Int> {
 pub spec fn Film.shows_name_at(self, at: Point) -> Bool {
   any label in @labels {
     @stop(label.request.stop).at == at and label.spot is not none
+  }
+}
+
+// The harm that a name can do: with no line to its own stop, it's taken for the nearest one's.
+pub proof fn a_name_with_no_line_is_nearest_its_stop(film: Film, label: Label) {
+  require film.labels.has(label)
+
+  spec own = film.stop(label.request.stop).at
+  claim if label.spot is some(spot) and not names.has_line(spot.box, own) {
+    every other in film.trek.route.stops {
+      other.at == own or squared_distance(spot.box, own) < squared_distance(spot.box, other.at)
+    }
+  }
+
+  if label.spot is some(spot) {
+    prove every other in film.trek.route.stops {
+      names.has_line(spot.box, own)
+        or other.at == own
+        or squared_distance(spot.box, own) < squared_distance(spot.box, other.at)
+    } by {
+      squares_keep_order(spot.box, own, other.at)
+    }
   }
 }
 

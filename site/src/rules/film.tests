@@ -103,7 +103,16 @@ fn distance(box: Rect, point: Vector) -> F64 {
   (point - nearest).length()
 }
 
-// The stops whose names might be taken for another's. A name's line begins 12 pixels from its stop.
+// Whether a name has a line of 14 pixels or more, from its box to the edge of its stop.
+fn is_tied(box: Rect, stop: Point) -> Bool {
+  [from, to] = names.line(box, stop)
+  names.has_line(box, stop)
+    and (from - stop.vector()).length() < 12.01
+    and distance(box, to) == 0.0
+    and (to - from).length() >= 14.0
+}
+
+// The stops whose names might be taken for another's.
 fn mistakable(film: Film) -> List<Int> {
   film.labels.filter_map(label => {
     (box, own) = ((try label.spot).box, film.stop(label.request.stop).at)
@@ -112,7 +121,7 @@ fn mistakable(film: Film) -> List<Int> {
       other.at == own or away + 3.0 <= distance(box, other.at.vector())
     })
 
-    if is_nearest or away - 12.0 >= 14.0 { none } else { label.request.stop }
+    if is_nearest or is_tied(box, own) { none } else { label.request.stop }
   })
 }
 
@@ -121,6 +130,21 @@ test "nearby stops are all named, and none has another's name beside it" {
   film = film_of(route_through([(300, 100)] + middle + [(900, 500)]))
   expect film.labels.size == film.stop_count() and film.crowded_out().is_empty()
   expect mistakable(film) == []
+}
+
+// Some of these stops have no name, and some are visited twice.
+type Offset = Int where -12 <= it <= 12
+type Huddle = List<(Offset, Offset, Letters?)> where 2 <= it.size <= 8
+
+test "however stops huddle, a viewer can tell whose each name is" (near: Point, huddle: Huddle) {
+  var route = Route()
+  for (x, y, letters) in huddle {
+    at = Point.near(near.vector() + vec2(F64(x), F64(y)) * 4.0)
+    route.extend([], at)
+    route.describe(at, Place { name: "n".repeat(letters else 0), height: 0 })
+  }
+
+  expect mistakable(film_of(route)) == []
 }
 
 test "the sample's names are where they always were, and come at the same frames" {

@@ -1,9 +1,10 @@
 // What a finished film promises about its names. These are the words of its claims, and never run.
 // Their numbers are written out, so that a slip in one of the code's constants is caught.
 import ./motion { Motion }
+import ./names
 import ./placement { Label, Rect, Spot }
 import ./route { Priority, Route }
-import ./stage { Vector }
+import ./stage { Point, Vector }
 import ./timeline { Frame }
 import ./trail { units_per_step }
 
@@ -51,6 +52,32 @@ pub spec fn is_off_the_stops(box: Rect, route: Route) -> Bool {
   every stop in route.stops {
     not comes_within(box, 12.0, stop.at.vector(), stop.at.vector())
   }
+}
+
+// A name has a line to its own stop, or else it's at least 3 pixels nearer that than any other.
+pub spec fn is_plainly_its_own(box: Rect, own: Point, route: Route) -> Bool {
+  names.has_line(box, own) or every other in route.stops {
+    other.at == own or distance(box, own) + 3.0 <= distance(box, other.at)
+  }
+}
+
+// From a box to the middle of a stop.
+pub spec fn distance(box: Rect, stop: Point) -> F64 { F64(squared_distance(box, stop)).sqrt() }
+
+pub spec fn squared_distance(box: Rect, stop: Point) -> Int {
+  across = max(max(box.left - stop.x, stop.x - box.right), 0)
+  down = max(max(box.top - stop.y, stop.y - box.bottom), 0)
+  across * across + down * down
+}
+
+pub proof fn squares_keep_order(box: Rect, near: Point, far: Point) {
+  require is_inside_map(box)
+  claim if distance(box, near) + 3.0 <= distance(box, far) {
+    squared_distance(box, near) < squared_distance(box, far)
+  }
+
+  prove 0 <= squared_distance(box, near) < 4_000_000
+  prove 0 <= squared_distance(box, far) < 4_000_000
 }
 
 // In each of its frames, a spot is clear of every step that the marker has yet to finish.

@@ -5,7 +5,8 @@ import ./lettering { label_height, label_width }
 import ./motion { Motion, never_goes_back }
 import ./name_promises {
   are_apart, comes_within, gives_way_fairly, is_inside_map, is_off_the_stops,
-  is_off_the_trail_ahead, is_one_for_each_name, is_past, is_there_for_a_pause, may_displace,
+  is_off_the_trail_ahead, is_one_for_each_name, is_past, is_plainly_its_own, is_there_for_a_pause,
+  may_displace,
 }
 import ./placement { Choice, Label, Rect, Request, Spot }
 import ./route { Route }
@@ -17,9 +18,10 @@ import ./trail { units_per_step }
 const trail_clearance = 9.0
 const stop_clearance = 12.0
 
-// How far a label may be from its stop. Any but the nearest gets a line to it.
-pub const gaps = [19.0, 34.0, 54.0]
+// How far a label may be from its stop. Any but the nearest has room for a line to it.
+const gaps = [19.0, 34.0, 54.0]
 const directions = 16
+const shortest_line = 14.0
 
 pub const scale_bar = Rect { left: 16, top: map_height - 28, right: 236, bottom: map_height }
 const map_edge = 6
@@ -47,6 +49,12 @@ pub fn labels(route: Route, motion: Motion) -> List<Label> {
   claim every label in result {
     if label.spot is some(spot) {
       is_off_the_stops(spot.box, route) and is_off_the_trail_ahead(spot, motion)
+    }
+  }
+
+  claim every label in result {
+    if label.spot is some(spot) {
+      is_plainly_its_own(spot.box, route.stops[label.request.stop].at, route)
     }
   }
 
@@ -280,6 +288,31 @@ fn is_on_map(box: Rect) -> Bool {
     and box.right <= stage_width - map_edge
     and box.top >= map_edge
     and box.bottom <= map_height - map_edge
+}
+
+// Whether a name has a line to its stop.
+pub fn has_line(box: Rect, stop: Point) -> Bool {
+  claim if is_inside_map(box) { result == (name_promises.distance(box, stop) >= 12.0 + 14.0) }
+
+  distance(box, stop) >= stop_clearance + shortest_line
+}
+
+// That line begins clear of the stop's symbol.
+pub fn line(box: Rect, stop: Point) -> [Vector; 2] {
+  (x, y) = nearest_point(box, stop)
+  (middle, end) = (stop.vector(), vec2(F64(x), F64(y)))
+  [middle + (end - middle).normalize_or_zero() * stop_clearance, end]
+}
+
+fn nearest_point(box: Rect, to: Point) -> (Int, Int) {
+  (to.x.clamp(box.left, box.right), to.y.clamp(box.top, box.bottom))
+}
+
+fn distance(box: Rect, to: Point) -> F64 {
+  claim if is_inside_map(box) { identical(result, name_promises.distance(box, to)) }
+
+  (x, y) = nearest_point(box, to)
+  F64((x - to.x) * (x - to.x) + (y - to.y) * (y - to.y)).sqrt()
 }
 
 // From 0 to 1. A name that's there at either end of the film doesn't fade there.
