@@ -74,8 +74,9 @@ The proofs are about the rules that work out what each frame shows, and how a tr
 | The marker reaches each stop on the frame where its pause begins | On every earlier frame, it has some of the trail still to go. Throughout the pause, it's exactly on the stop, at the stop's height. It never goes backward. | It's painted there, on the map and at the end of the profile's line, and the caption has that stop's day, name and height. |
 | Stretching a clip shares the rest among the others | The clip gets the length that was asked for, counting any rest days, unless that's too short or the free clips have no more to give. Other held clips stay held, if they fitted and another clip is free. Releasing one clip changes no other hold that the timeline shows. Neither changes anything in a trek but its holds. Each free clip gets its share of the spare time, to within a frame. | Working out those shares, so that the days are even or go by distance. Turning a drag or typed seconds into frames. |
 | Names stay clear of the trail ahead, and of each other | In every frame, a name's box is on the map, overlaps no other's, and is at least 9 pixels from the trail ahead and 12 from every stop. | The painted words keep clear too, even if they have to be narrowed. Names keep off the scale bar. |
+| A viewer can tell whose name it is | A name has a line to its stop just when its box is 26 pixels or more from it. Otherwise the box is at least 3 pixels nearer that stop than any other place's, named or not. So a name with no line is always nearest its own stop. | The line is painted, from 12 pixels off the stop's middle to the box, and so is at least 14 long. The painted words are nearest their stop too. The sample's names are where they were. |
 | A name with no clear space is reported | Each named place is either shown throughout one of its pauses, or is reported, and never both. So a place that's visited twice may lack its name on one visit, with no report. | A name is shown when there's room. It's painted for the time that the Names tab gives, with the right height. |
-| Lower priorities give way first | A name never gives way to one of lower priority. It's left out only if each spot that it tried is blocked, by an obstacle or by a name of at least its priority. Only those make it leave early. High is above Normal, and Normal above Low. | It tries up to 48 spots round its stop. The only obstacles are the trail ahead, the stops and the scale bar. |
+| Lower priorities give way first | A name never gives way to one of lower priority. It's left out only if each spot that it tried is blocked, by an obstacle or by a name of at least its priority. Only those make it leave early. High is above Normal, and Normal above Low. | It tries up to 48 spots round its stop, leaving out those where it could be taken for another place's. The only obstacles are the trail ahead, the stops and the scale bar. |
 | Names never jump while visible | Each named place has just one label, however often it's visited. A label has at most one box for the whole film. | Its words are painted at the same point in every frame. |
 | Visits to one point are one place | In any trek that's opened, from a file or from the browser, they have the same name, height, kind and priority. | Which visit those come from, and that such a trek isn't refused or otherwise changed. The page's own edits keep the visits alike. |
 | The line follows the drawing, and stays on the map | | The line is within 8 pixels of a stroke with straight sides, and 18 of one with tight curls. The whole marker is always on the map. |
@@ -133,6 +134,7 @@ In detail:
 - Stops at the same point are one place, with one name and height. A blank name gets no label.
 - When a trek is opened, every visit to a point takes the name, height, kind and priority of the first visit that has a name, or of the first visit if none has.
 - A name fades in just before the marker arrives, and stays until a name of at least its priority needs the room. Between equals, the later stop wins. If there's no room on the first visit, it tries the later ones.
+- A name is at least 3 pixels nearer its own stop than any other place's, from its box to each stop's middle, or else it has a line to its own, at least 14 pixels long. If no clear space allows either, it's reported.
 - As a last resort, a name lies over trail that has been walked.
 - A stop that's removed from between two others stays on as a bend, with more bends beside it if the line needs them.
 - A curve that would swing within 32 pixels of the map's edge runs along that margin instead.

@@ -22,6 +22,14 @@ test "a route is drawn with strokes and clicks, and walked back" {
   expect handles(tab, "bend") == [(250, 100), (280, 100), (300, 100), (300, 120), (300, 150)]
 }
 
+test "stops that are clicked close together all get their names" {
+  tab = open_with(Route())
+  for at in [(300, 100), (575, 300), (600, 300), (625, 300), (900, 500)] { stroke(tab, [at]) }
+  tab.click("Names")
+  expect tab.texts(css(".report li b")) == ["Trailhead", "Camp 1", "Camp 2", "Camp 3", "Camp 4"]
+  expect tab.texts(css(".report li small")).all(when => when.ends_with("to the end"))
+}
+
 test "a stop is dragged as one step, and can't leave the map" {
   tab = open_with(short_route())
   stroke(tab, [(1100, 300), (1000, 300), (900, 300)])

@@ -56,6 +56,7 @@ pub spec fn is_off_the_stops(box: Rect, route: Route) -> Bool {
 
 // A name has a line to its own stop, or else it's at least 3 pixels nearer that than any other.
 pub spec fn is_plainly_its_own(box: Rect, own: Point, route: Route) -> Bool {
+  if not is_inside_map(box) { return false }
   names.has_line(box, own) or every other in route.stops {
     other.at == own or distance(box, own) + 3.0 <= distance(box, other.at)
   }
@@ -65,6 +66,8 @@ pub spec fn is_plainly_its_own(box: Rect, own: Point, route: Route) -> Bool {
 pub spec fn distance(box: Rect, stop: Point) -> F64 { F64(squared_distance(box, stop)).sqrt() }
 
 pub spec fn squared_distance(box: Rect, stop: Point) -> Int {
+  claim if is_inside_map(box) { 0 <= result < 4_000_000 }
+
   across = max(max(box.left - stop.x, stop.x - box.right), 0)
   down = max(max(box.top - stop.y, stop.y - box.bottom), 0)
   across * across + down * down
@@ -75,9 +78,6 @@ pub proof fn squares_keep_order(box: Rect, near: Point, far: Point) {
   claim if distance(box, near) + 3.0 <= distance(box, far) {
     squared_distance(box, near) < squared_distance(box, far)
   }
-
-  prove 0 <= squared_distance(box, near) < 4_000_000
-  prove 0 <= squared_distance(box, far) < 4_000_000
 }
 
 // In each of its frames, a spot is clear of every step that the marker has yet to finish.

@@ -23,6 +23,9 @@ const gaps = [19.0, 34.0, 54.0]
 const directions = 16
 const shortest_line = 14.0
 
+// A label with no line is this much nearer its own stop than any other.
+const least_lead = 3.0
+
 pub const scale_bar = Rect { left: 16, top: map_height - 28, right: 236, bottom: map_height }
 const map_edge = 6
 
@@ -133,6 +136,7 @@ spec fn is_sound(asked: Request, route: Route, motion: Motion) -> Bool {
     and asked.rank == route.stops[asked.stop].place.priority.rank
     and every choice in asked.choices {
       is_inside_map(choice.spot.box)
+        and is_plainly_its_own(choice.spot.box, route.stops[asked.stop].at, route)
         and is_there_for_a_pause(choice.spot, asked.stop, route, motion)
     }
 }
@@ -236,6 +240,7 @@ fn request(route: Route, motion: Motion, first_visit: Int, trail: [Spot]) -> Req
     from = max(arrival - fade_frames, 0)
     until = min(max(motion.pause_end(visit), arrival + reading_frames) + fade_frames, total_frames)
     for (box, cost) in boxes {
+      if is_mistakable(box, stop.at, route) { continue }
       delay = (visit - first_visit) * cost_of_waiting
       choices.push(Choice { spot: Spot { box, from, until }, cost: cost + delay })
     }
@@ -288,6 +293,15 @@ fn is_on_map(box: Rect) -> Bool {
     and box.right <= stage_width - map_edge
     and box.top >= map_edge
     and box.bottom <= map_height - map_edge
+}
+
+// Whether a name here could be taken for another place's, even one that has no name.
+fn is_mistakable(box: Rect, own: Point, route: Route) -> Bool {
+  claim if is_inside_map(box) { result != is_plainly_its_own(box, own, route) }
+
+  if has_line(box, own) { return false }
+  least = distance(box, own) + least_lead
+  not route.stops.all(other => other.at == own or least <= distance(box, other.at))
 }
 
 // Whether a name has a line to its stop.
