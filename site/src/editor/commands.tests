@@ -1,5 +1,5 @@
-import test_tabs { css }
-import ./fixtures { clip_lengths, itinerary, open_with, picture, short_route }
+import test_tabs { css, open_tab, role }
+import ./fixtures { clip_lengths, itinerary, open_with, pick, picture, short_route, stroke }
 
 with test_tabs
 
@@ -41,6 +41,35 @@ test "Space pauses once, though the Play button has the focus" {
   tab.click("Play")
   tab.press("space")
   expect tab.is_visible("Play")
+}
+
+test "Delete and Undo do nothing in the Treks menu, and work again once it's closed" {
+  set_time_limit(2m)
+  tab = open_tab("/")
+  tab.click("New trek")
+  tab.press_in("Map", "enter")
+  pick(tab, "Everest and the Gokyo Lakes")
+  whole = itinerary(tab)
+  expect whole.size == 17 and whole[3] == "Tengboche 3860 3"
+
+  stroke(tab, [(566, 424)])
+  tab.click("Treks")
+  for key in ["down", "down"] { tab.press(key) }
+  expect tab.is_focused(role(:menuitemradio, "Untitled trek"))
+  for key in ["delete", "backspace"] { tab.press(key) }
+  tab.press("escape")
+  expect itinerary(tab) == whole
+
+  stroke(tab, [(566, 424)])
+  tab.press("delete")
+  tab.click("Treks")
+  tab.press("ctrl+z")
+  tab.press("escape")
+  expect itinerary(tab) == whole[..3] + whole[4..]
+  tab.press("ctrl+z")
+  expect itinerary(tab) == whole
+  pick(tab, "Untitled trek")
+  expect itinerary(tab) == ["Trailhead 2000 1"]
 }
 
 test "the help opens and closes" {
