@@ -1,5 +1,9 @@
-import test_tabs { css, open_tab, role }
-import ./fixtures { clip_lengths, itinerary, open_with, pick, picture, short_route, stroke }
+import test_tabs { BrowserTab, css, open_tab, role, wait }
+import ../rules/trek { Trek }
+import ./fixtures {
+  clip_lengths, itinerary, older_text, open_after_older_page, open_with, pick, picture, short_route,
+  striped_picture, stroke,
+}
 
 with test_tabs
 
@@ -70,6 +74,58 @@ test "Delete and Undo do nothing in the Treks menu, and work again once it's clo
   expect itinerary(tab) == whole
   pick(tab, "Untitled trek")
   expect itinerary(tab) == ["Trailhead 2000 1"]
+}
+
+// Each of the page's menus and dialogs.
+type Cover = treks | help | deleting | discarding | framing | exporting
+
+fn open(tab: BrowserTab, cover: Cover) {
+  match cover {
+    :treks => tab.click("Treks")
+    :help => tab.click("Help")
+    :deleting => pick(tab, "Delete this trek")
+    :discarding => tab.click("Discard it")
+    :framing => {
+      tab.click("Trek")
+      tab.add_file("map.bmp", "image/bmp", striped_picture())
+      tab.type(css(".settings input[type=file]"), "map.bmp")
+      wait(1s)
+    }
+    :exporting => tab.click("Export video")
+  }
+}
+
+// Every shortcut, the map's keys and the browser's own Redo, but none that picks or closes.
+fn keys_to_try() -> List<Text> {
+  shortcuts = (commands + aliases).map(command => command.keys.replace("mod", "ctrl"))
+  shortcuts.filter(key => key != "space" and key != "escape")
+    + ["left", "right", "up", "down", "ctrl+y"]
+}
+
+fn kept(tab: BrowserTab) -> Text {
+  (tab.stored_file("treks/short") else panic("it's kept")).text()
+}
+
+test "no key changes the trek behind a menu or a dialog" {
+  set_time_limit(3m)
+  sound = Trek { id: "short", route: short_route() }
+  tab = open_after_older_page(older_text([sound]).replace("[\{\"id", "[7,\{\"id"))
+
+  // A stop is selected, and both the page and the browser have something to undo and to redo.
+  tab.click("Name of stop 2")
+  for key in ["end", "x", "home", "y", "ctrl+z"] { tab.press(key) }
+  tab.press_in("Stretch Pause at Inn", "right")
+  tab.click("Undo")
+  tab.click("Name of stop 2")
+  before = kept(tab)
+  expect before.contains("Meadowx")
+
+  open(tab, each(Cover.all))
+  for key in keys_to_try() {
+    tab.press(key)
+    expect (key, kept(tab)) == (key, before)
+    expect tab.count(css("[role=menu], dialog")) == 1
+  }
 }
 
 test "the help opens and closes" {
