@@ -15,7 +15,7 @@ It opens on a sample trek. Press **Play**, or **New trek** to begin your own, or
 4. **Check the names.** Any that has no clear space is reported above the map, and in the Names tab.
 5. **Export video** saves a WebM file, at 1920 × 1080 and 30 frames a second.
 
-The landscape is invented to suit the heights, so it isn't a real map. The Trek tab can put a picture of one in its place. Press `?` for the keys, which can reach every stop and bend.
+The landscape is invented to suit the heights, so it isn't a real map. The Trek tab can put a picture of one in its place. Press `?` for the keys, which can reach every stop and bend. While a menu or a dialog is open, keys work only its own controls.
 
 ## Rest days
 
@@ -85,6 +85,7 @@ The proofs are about the rules that work out what each frame shows, and how a tr
 | Adding or removing a stop partway along a recorded track changes neither its distance nor its climbing | Both stay the same, to the centimeter, when a stop between two recorded legs is removed, or when a bend that's passed once, where no stop is, is made a stop. Moving a stop, or moving, adding or removing a bend, changes no recorded figure and no stop's height. | Where along the track the new stop falls. A bend that's passed twice, and a recorded leg that's joined to a drawn one. Walk back, and a change of width. |
 | Where a stop's height differs from the track's, the difference fades evenly along the leg | Each point is raised or lowered by its share of the difference, by distance, but stays within -500 to 9,000 m. The leg's ends round to its stops' heights, and its length is unchanged. | Drawing the profile from that. Climbing ignores just the bumps and dips under 10 m. |
 | A GPX file gives its track, days and stops | | The ticket's cases, the rules above, and generated tracks. The line is within 8 pixels of straight sides, and 18 of tight curls. The sample's film is the one that it had before. |
+| No key changes the trek behind a menu or a dialog | | Each shortcut but Space and Escape, the arrows, and the browser's own Undo and Redo, in the Treks menu and in each dialog. |
 | Saving a trek keeps the list's order | After a save, the list has the same treks in the same order, with a new one at the end. | The menu shows that list. |
 | A trek is lost only if it's deleted or discarded | Saving or deleting a trek changes no other, and discarding removes only the damaged ones that were chosen. Bringing an older page's treks across overwrites nothing. Every kept trek is listed, whatever else is damaged, and no deleted one is. Every trek that's found to be damaged is counted. | Finding which are damaged, and that treks outlast a killed browser. A copy or an opened file becomes a new trek, and replaces none. Each of an older page's treks comes across, whole and in order, and doesn't come across again once it's deleted. The warning, its files, and asking first. |
 | A saved file gives the same film, on the same map | | A file reads back as its trek, with any recordings, and its picture, and gives the same pixels in a new browser. Damage to the picture is noticed, and spares the trek. |

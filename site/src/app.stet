@@ -16,7 +16,12 @@ import ./editor/transport { Transport }
 
 view Page() {
   if not project.is_ready { return }
-  <div class="editor dark" on.keydown={commands.press(event)}>
+  <div
+    class="editor dark"
+    on.keydown={commands.press(event)}
+    // The browser's own Undo and Redo go to the last field that was typed in, even from a menu.
+    on.beforeinput={if commands.is_menu_open() { event.prevent_default() }}
+  >
     <TopBar/>
     <main>
       if not project.damaged.is_empty() { <Damaged/> }

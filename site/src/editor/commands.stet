@@ -1,4 +1,5 @@
 // The keyboard's shortcuts, and the help that lists them.
+import page
 import widgets/dialog
 import widgets/shortcuts { Command }
 import ./player
@@ -49,7 +50,11 @@ var is_helping = false
 
 pub fn show_help() { @is_helping = true }
 
+// No key may reach the trek behind a menu. A dialog shuts off the rest of the page by itself.
+pub fn is_menu_open() -> Bool { page.exists("[role=menu]") }
+
 pub fn press(event: KeyEvent) {
+  if is_menu_open() { return }
   pressed = @listener.press(event, commands + aliases) else return
   match pressed {
     :play => player.toggle()

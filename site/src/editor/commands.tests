@@ -76,6 +76,13 @@ test "Delete and Undo do nothing in the Treks menu, and work again once it's clo
   expect itinerary(tab) == ["Trailhead 2000 1"]
 }
 
+test "Space in the menu picks an item, and doesn't play" {
+  tab = open_with(short_route())
+  tab.click("Treks")
+  for key in ["down", "down", "space"] { tab.press(key) }
+  expect tab.texts(css(".chooser")) == ["Copy of Over the Col"] and tab.is_visible("Play")
+}
+
 // Each of the page's menus and dialogs.
 type Cover = treks | help | deleting | discarding | framing | exporting
 
