@@ -4,7 +4,9 @@ import ./curve
 import ./film { Film }
 import ./gpx { Fix, Waypoint }
 import ./routes { crossings_of, leg_line }
-import ./tracks { fix, fix_at, gpx_text, ridge, ridge_waypoints, timed, waypoint, with_a_rest_day }
+import ./tracks {
+  fix, fix_at, gpx_text, ridge, ridge_waypoints, timed, two_days_uphill, waypoint, with_a_rest_day,
+}
 
 fn file(name: Str, fixes: [Fix], waypoints: [Waypoint] = []) -> ChosenFile {
   ChosenFile { name, bytes: gpx_text([fixes.list()], waypoints: waypoints).into_bytes() }
@@ -176,6 +178,40 @@ test "a short file may come first or last, and may have a single point" {
 test "files that are each too short open if they get 200 m together" {
   first = file("a", [fix_at(0.0, 0.0), fix_at(0.0, 150.0)])
   expect reason([first, file("b", [fix_at(0.0, 150.0), fix_at(0.0, 201.0)])]) == "It opens."
+}
+
+test "a recording that's chosen twice counts once, in any order" {
+  (first, second) = two_days_uphill()
+  files = [file("1.gpx", first), file("1 (1).gpx", first), file("2.gpx", second)]
+  order = each([0, 1, 2], [0, 2, 1], [1, 0, 2], [1, 2, 0], [2, 0, 1], [2, 1, 0])
+  film = film_of(order.map(i => files[i]))
+  expect film.summary() == "2 days · 11.1 km · 1,000 m of climbing"
+  expect stops(film) == ["Trailhead 1000 m, day 1", "Camp 1 1500 m, day 1", "Camp 2 2000 m, day 2"]
+}
+
+test "a copy's waypoints are used, but one that both files have only once" {
+  (first, second) = two_days_uphill()
+  (lodge, spring) = (waypoint("Lodge", fix(28.05, 84.0)), waypoint("Spring", fix(28.02, 84.0)))
+  files = [
+    file("1.gpx", first, waypoints: [lodge]),
+    file("1 (1).gpx", first, waypoints: [lodge, spring]),
+    file("2.gpx", second),
+  ]
+
+  expect open(files).left_out.is_empty()
+  expect film_of(files).summary() == "2 days · 11.1 km · 1,000 m of climbing"
+  expect stops(film_of(files)) == [
+    "Trailhead 1000 m, day 1",
+    "Spring 1200 m, day 1",
+    "Lodge 1500 m, day 1",
+    "Camp 1 2000 m, day 2",
+  ]
+}
+
+test "the same walk on another day isn't a copy" {
+  first = two_days_uphill().0
+  film = film_of([file("1.gpx", first), file("2.gpx", timed(first, "2026-05-02T03:00:00Z"))])
+  expect film.summary() == "2 days · 16.7 km · 1,000 m of climbing"
 }
 
 // These often come back to within 200 m of where they've been.

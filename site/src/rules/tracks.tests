@@ -34,6 +34,12 @@ pub fn with_a_rest_day() -> List<List<Fix>> {
   ]
 }
 
+// Two days that each go 5.6 km north, and climb 500 m.
+pub fn two_days_uphill() -> (List<Fix>, List<Fix>) {
+  slope = List.filled_by(101, i => fix(28.0 + F64(i) / 1000.0, 84.0, height: F64(1000 + 10 * i)))
+  (timed(slope[..51], "2026-05-01T03:00:00Z"), timed(slope[50..], "2026-05-02T03:00:00Z"))
+}
+
 pub fn waypoint(name: Str, at: Fix) -> Waypoint { Waypoint { name, at: at.at, height: at.height } }
 
 pub fn ridge_waypoints() -> List<Waypoint> {
