@@ -246,3 +246,61 @@ test "any trek has all of its track's distance, one place at each point, and rea
     Set.of(film.trek.route.stops.filter(it => it.place.name.starts_with("Hut")).map(it => it.at))
   expect named.size + opened.left_out.size == huts.size
 }
+
+// The ways in which browsers and file managers name a copy.
+table CopyName | before: Str | after: Str {
+  same         | ""          | ""
+  numbered     | ""          | " (1)"
+  suffixed     | ""          | " - Copy"
+  prefixed     | "Copy of "  | ""
+}
+
+type Copies = List<(u8, CopyName)> where 1 <= it.size <= 3
+
+fn outcome(files: [ChosenFile]) -> (Trek, Bool, List<(Text, Omission)>)? {
+  opened = open(files) catch _ { return none }
+  (opened.trek, opened.has_heights, opened.left_out)
+}
+
+test "choosing copies of any files along with them changes nothing in the trek" (
+  days: Days,
+  huts: Spots,
+  copies: Copies,
+  has_times: Bool,
+) {
+  // Each day begins somewhere else, so that none of these is a copy of another.
+  files = List.filled_by(days.size, i => {
+    fixes = [fix_at(F64(i), 0.0)] + days[i].map(it => it.fix(173.0))
+    waypoints = huts[min(i, huts.size)..].map(it => waypoint("Hut {it.east}", it.fix(173.0)))
+    track = if has_times { timed(fixes, "2026-05-0{i + 1}T03:00:00Z") } else { fixes }
+    file("Day {i + 1}.gpx", track, waypoints: waypoints)
+  })
+
+  extras = copies.map(((index, style)) => {
+    original = files[Int(index) % files.size]
+    ChosenFile { ..original, name: "{style.before}{stem(original.name)}{style.after}.gpx" }
+  })
+
+  expect outcome(extras + files) == outcome(files) and outcome(files + extras) == outcome(files)
+}
+
+type Difference = latitude | longitude | height | no_height | time | no_time | one_point_more
+
+test "tracks that differ at all both count, even at a point that's too near another to keep" {
+  // The second point is 11 m from the first.
+  track =
+    timed([0.0, 11.0, 500.0, 1000.0].map(y => fix_at(0.0, y, height: 9.0)), "2026-05-01T03:00:00Z")
+  var other = track.list()
+  at = each(0..track.size)
+  match each(Difference.all) {
+    :latitude => other[at].at.latitude += 1e-7
+    :longitude => other[at].at.longitude += 1e-7
+    :height => other[at].height = 9.01
+    :no_height => other[at].height = none
+    :time => other[at].time = track[at].time.map(it => it + 1ms)
+    :no_time => other[at].time = none
+    :one_point_more => other.insert(at, track[at])
+  }
+
+  expect film_of([file("a.gpx", track), file("b.gpx", other)]).distance().to_fixed(1) == "3.0"
+}
