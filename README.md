@@ -33,6 +33,7 @@ A rest day is a day between two stops' days on which no stop is reached. It's sp
 **Open a file** makes a new trek from a GPX file, titled with the file's name. It's edited like any other.
 
 - **The track** is the file's tracks in order, or its routes if it has none. Files that are chosen together make one trek, in the order of their first times, or of their names if any has none. A point that's under 20 m from the last one kept is ignored.
+- **A copy counts once.** Of files whose whole tracks are the same, point for point in position, height and time, the one with the shortest name is the original, and the page says that the others are copies of it. It gains any waypoints that only they have, after its own. A waypoint is the same if its name, position and height are.
 - **A height** that's missing, or outside -500 to 9,000 m, is filled in evenly from its neighbors. With none at all it's 2,000 m, and the page says so.
 - **The map** has north up. The track is centered, on the smallest whole width that keeps it 60 pixels from every edge. **Frame the map** shows the route over a picture, to line them up.
 - **Days** go by the date in the first point's sun time, and never backward. Unless every point has a time, each track is a day.
@@ -54,6 +55,8 @@ A rest day is a day between two stops' days on which no stop is reached. It's sp
 
 - A gap in a recording is crossed in a straight line.
 - Jitter that's wider than 20 m adds distance, as when a recorder is left on at a camp.
+- Two recordings of one walk are added together, if they differ at all. So are a file of several days and a file of just one of them.
+- If files go by name, a copy that was given a shorter name than its original can change their order.
 - Midnight splits a night's walk, with a stop.
 - 200,000 points open within ten seconds, and an edit then takes under one. For that, the line simplifies a tangle, though the figures keep all of it. It goes straight in and out of a place where the track runs for over 5 km within 200 m, and may leave out a leg's laps after the 24th. If it would still have over 2,000 bends, 200 in a square of 32 pixels, or 150,000 pixels of length, the whole line is made coarser until it doesn't.
 - The map's scale is that of the track's middle latitude, so a very long track, or one near a pole, is stretched. Its distance isn't.
@@ -85,6 +88,7 @@ The proofs are about the rules that work out what each frame shows, and how a tr
 | Adding or removing a stop partway along a recorded track changes neither its distance nor its climbing | Both stay the same, to the centimeter, when a stop between two recorded legs is removed, or when a bend that's passed once, where no stop is, is made a stop. Moving a stop, or moving, adding or removing a bend, changes no recorded figure and no stop's height. | Where along the track the new stop falls. A bend that's passed twice, and a recorded leg that's joined to a drawn one. Walk back, and a change of width. |
 | Where a stop's height differs from the track's, the difference fades evenly along the leg | Each point is raised or lowered by its share of the difference, by distance, but stays within -500 to 9,000 m. The leg's ends round to its stops' heights, and its length is unchanged. | Drawing the profile from that. Climbing ignores just the bumps and dips under 10 m. |
 | A GPX file gives its track, days and stops | | The ticket's cases, the rules above, and generated tracks. The line is within 8 pixels of straight sides, and 18 of tight curls. The sample's film is the one that it had before. |
+| A copy of a GPX file changes no stop, day or figure | Once the copies are set aside, no two files that are left have the same track. | The trek is made of just those. Adding copies gives the same trek, and tracks that differ at all both count. A copy's own waypoints are used, and the page says which file it was. |
 | No key changes the trek behind a menu or a dialog | | Each shortcut but Space and Escape, the arrows, and the browser's own Undo and Redo, in the Treks menu and in each dialog. |
 | Saving a trek keeps the list's order | After a save, the list has the same treks in the same order, with a new one at the end. | The menu shows that list. |
 | A trek is lost only if it's deleted or discarded | Saving or deleting a trek changes no other, and discarding removes only the damaged ones that were chosen. Bringing an older page's treks across overwrites nothing. Every kept trek is listed, whatever else is damaged, and no deleted one is. Every trek that's found to be damaged is counted. | Finding which are damaged, and that treks outlast a killed browser. A copy or an opened file becomes a new trek, and replaces none. Each of an older page's treks comes across, whole and in order, and doesn't come across again once it's deleted. The warning, its files, and asking first. |
@@ -103,7 +107,7 @@ Page tests cover drawing, stretching, rest days, the forms and their advice, int
 - test/video.mjs exports the sample, plays the file back, and checks its length and the frame of one arrival. It does the same for the first and last frames of a rest day.
 - test/killed.mjs and test/killed_after_any_change.mjs kill the browser two seconds after a change, and start it again.
 - test/cut_off.mjs has the browser refuse to read the treks, and checks that they're unharmed.
-- test/gpx_files.mjs opens several files together, a rest day's among them, and times the largest ones and their edits.
+- test/gpx_files.mjs opens several files together, a rest day's and a copy among them, and times the largest ones and their edits.
 - test/handing_over.mjs saves a trek with the largest picture, and compares its frames in a new browser.
 
 Another, test/closing.mjs, checks that they pass or fail by the page alone, however the browser shuts down.

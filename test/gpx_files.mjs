@@ -85,6 +85,18 @@ async function withRestDay() {
   return { stops, wasTicked, picture, refusal: hands.all(".toast").map(it => it.textContent).join() }
 }
 
+async function withCopy() {
+  const slope = gpx.many(101, i => [28 + i / 1000, 84, 1000 + 10 * i])
+  const [first, lodge] = [gpx.timed(slope.slice(0, 51), "2026-05-01T03:00Z", 60), ["Lodge", 28.05, 84]]
+  await steps.open(
+    gpx.file("1 (1).gpx", first, [lodge, ["Spring", 28.02, 84]]),
+    gpx.file("2.gpx", gpx.timed(slope.slice(50), "2026-05-02T03:00Z", 60)),
+    gpx.file("1.gpx", first, [lodge]),
+  )
+  const { title, stops, totals } = await steps.trek()
+  return { title, stops, totals, report: hands.all(".gpx-report p").map(line => line.textContent) }
+}
+
 function leftOn(meters) {
   return steps.openAndEdit(gpx.file(`Within ${meters} m.gpx`, [
     ...gpx.timed(gpx.ridge().slice(0, 51), "2026-05-01T03:00Z", 60),
@@ -133,6 +145,13 @@ await withPage(async (run, killAndRestart) => {
     stops: ["Trailhead 1000 1", "Camp 1 2000 1", "Camp 2 1500 3"],
     wasTicked: false,
     picture: "Day 2 · Rest day at Camp 1 · 2,000 m · 5.6 km",
+  })
+
+  assert.deepEqual(await run(withCopy), {
+    title: "1",
+    stops: ["Trailhead 1000 1", "Spring 1200 1", "Lodge 1500 1", "Camp 1 2000 2"],
+    totals: "2 days · 11.1 km · 1,000 m of climbing",
+    report: ["1 (1).gpx is a copy of 1.gpx, so their track was counted once."],
   })
 
   for (const meters of [8, 80]) {

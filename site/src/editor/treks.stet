@@ -107,12 +107,12 @@ action open_files(files: List<File>) {
 }
 
 fn open_gpx(files: [ChosenFile]) {
-  Opened { trek, has_heights, left_out } = gpx_trek.open(files) catch refusal {
+  Opened { trek, has_heights, left_out, copies } = gpx_trek.open(files) catch refusal {
     toasts.show(refusal.reason, kind: :error, duration: 15s)
     return
   }
 
-  gpx_report.show(Report { trek_id: add(trek), has_heights, left_out })
+  gpx_report.show(Report { trek_id: add(trek), has_heights, left_out, copies })
 }
 
 fn open_saved(file: ChosenFile) {

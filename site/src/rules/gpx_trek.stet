@@ -1,6 +1,6 @@
 // Makes one trek of the GPX files that were chosen together.
 import extra/text_order
-import ./gpx { Gpx }
+import ./gpx { Fix, Gpx }
 import ./projection { Projection }
 import ./recording { Length, Recording, Step, level_near, nearest_height }
 import ./route { Day, Place, Route, most_stops, new_camp, trailhead }
@@ -11,8 +11,17 @@ import ./trek { Trek }
 
 pub data ChosenFile { name: Text, bytes: List<u8> }
 
+// A file that has the same track as another.
+pub data CopiedFile { name: Text, original: Text }
+
 // The trek has no id yet.
-pub data Opened { trek: Trek, has_heights: Bool, left_out: List<(Text, Omission)> }
+pub data Opened {
+  trek: Trek,
+  has_heights: Bool,
+  left_out: List<(Text, Omission)>,
+  copies: List<CopiedFile>,
+}
+
 pub data Refusal { reason: Text }
 
 data ReadFile { name: Text, gpx: Gpx, first_time: Moment? }
@@ -20,8 +29,9 @@ data ReadFile { name: Text, gpx: Gpx, first_time: Moment? }
 pub fn open(chosen: [ChosenFile]) -> Opened fails Refusal {
   require not chosen.is_empty()
 
-  files = in_order(chosen.map(file => read(file)))
-  subject = if files.size == 1 { files[0].name } else { "The track in these files" }
+  (originals, copies) = without_copies(chosen.map(file => read(file)))
+  files = in_order(originals)
+  subject = if chosen.size == 1 { files[0].name } else { "The track in these files" }
   parts = files.flat_map(file => file.gpx.tracks)
   if not leaves_its_start(parts) {
     fail Refusal { reason: "{subject} never gets 200 m from its start." }
@@ -38,7 +48,7 @@ pub fn open(chosen: [ChosenFile]) -> Opened fails Refusal {
     else fail Refusal { reason: "{subject} needs over {most_stops} stops, even without waypoints." }
   route = route_of(track, stops.visits, projection)
   trek = Trek { id: "", title: stem(files[0].name), route, map_width: projection.map_width }
-  Opened { trek, has_heights: track.has_heights, left_out: stops.left_out }
+  Opened { trek, has_heights: track.has_heights, left_out: stops.left_out, copies }
 }
 
 fn read(file: ChosenFile) -> ReadFile fails Refusal {
@@ -56,6 +66,42 @@ fn read(file: ChosenFile) -> ReadFile fails Refusal {
   if found.tracks.is_empty() { fail Refusal { reason: "{name} has no track or route." } }
   first_time = found.tracks.filter_map(fixes => fixes.first_where(it => it.time is not none)?.time)
   ReadFile { name, first_time: first_time.first(), gpx: found }
+}
+
+// A copy's name usually adds to its original's, so the shortest is kept. That matters, since names
+// give the title, and may give the order. The original gains any waypoints that only a copy has.
+fn without_copies(take files: List<ReadFile>) -> (List<ReadFile>, List<CopiedFile>) {
+  // No track is counted twice, and each file is either kept or listed as a copy.
+  claim every later in 0..result.0.size {
+    every earlier in 0..later {
+      result.0[earlier].gpx.tracks.flatten() != result.0[later].gpx.tracks.flatten()
+    }
+  }
+
+  claim result.0.size + result.1.size == (old files).size
+
+  files.sort_by(file => (file.name.char_count(), text_order.sort_key(file.name), file.name[..]))
+  var originals = List<ReadFile>(), tracks = List<List<Fix>>(), copies = List<CopiedFile>()
+  for file in take files {
+    invariant tracks.size == originals.size
+    invariant every i in 0..tracks.size { identical(tracks[i], originals[i].gpx.tracks.flatten()) }
+    invariant every later in 0..tracks.size {
+      every earlier in 0..later { tracks[earlier] != tracks[later] }
+    }
+
+    track = file.gpx.tracks.flatten()
+    if tracks.find(track) is some(index) {
+      edit original = originals[index]
+      more = file.gpx.waypoints.filter(it => not original.gpx.waypoints.has(it))
+      original.gpx.waypoints.append(more)
+      copies.push(CopiedFile { name: file.name, original: original.name })
+    } else {
+      tracks.push(track)
+      originals.push(file)
+    }
+  }
+
+  (originals, copies)
 }
 
 fn in_order(take files: List<ReadFile>) -> List<ReadFile> {

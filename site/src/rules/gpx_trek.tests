@@ -184,7 +184,9 @@ test "a recording that's chosen twice counts once, in any order" {
   (first, second) = two_days_uphill()
   files = [file("1.gpx", first), file("1 (1).gpx", first), file("2.gpx", second)]
   order = each([0, 1, 2], [0, 2, 1], [1, 0, 2], [1, 2, 0], [2, 0, 1], [2, 1, 0])
-  film = film_of(order.map(i => files[i]))
+  chosen = order.map(i => files[i])
+  film = film_of(chosen)
+  expect open(chosen).copies == [CopiedFile { name: "1 (1).gpx", original: "1.gpx" }]
   expect film.summary() == "2 days · 11.1 km · 1,000 m of climbing"
   expect stops(film) == ["Trailhead 1000 m, day 1", "Camp 1 1500 m, day 1", "Camp 2 2000 m, day 2"]
 }
@@ -302,5 +304,15 @@ test "tracks that differ at all both count, even at a point that's too near anot
     :one_point_more => other.insert(at, track[at])
   }
 
-  expect film_of([file("a.gpx", track), file("b.gpx", other)]).distance().to_fixed(1) == "3.0"
+  files = [file("a.gpx", track), file("b.gpx", other)]
+  expect film_of(files).distance().to_fixed(1) == "3.0" and open(files).copies.is_empty()
+}
+
+test "a copy may be written differently, and a waypoint that's too far off is listed once" {
+  whole = file("a.gpx", ridge(), waypoints: ridge_waypoints())
+  text = gpx_text([ridge()[..9].list(), ridge()[9..].list()], waypoints: ridge_waypoints())
+  opened =
+    open([whole, ChosenFile { name: "b.gpx", bytes: text.replace("00\"", "\"").into_bytes() }])
+  expect opened.trek == open([whole]).trek and opened.copies.map(it => it.name) == ["b.gpx"]
+  expect opened.left_out == [("Far Peak", Omission.too_far)]
 }
