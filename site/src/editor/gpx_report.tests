@@ -1,7 +1,7 @@
 // Opens GPX files in the page. Several at once are left to test/gpx_files.mjs.
 import test_tabs { BrowserTab, css }
 import ../rules/gpx { Fix }
-import ../rules/tracks { fix, gpx_text, ridge, ridge_waypoints }
+import ../rules/tracks { fix, gpx_text, ridge, ridge_waypoints, ridge_with_name }
 import ./fixtures {
   clip_lengths, color_at, enter, handles, itinerary, open_file, open_with, picture, short_route,
   stroke, titles,
@@ -76,6 +76,16 @@ test "a file with no heights says so, but not over another trek" {
   expect report(tab) == ["The file had no heights, so its track is at 2,000 m."]
   tab.click("New trek")
   expect report(tab).is_empty()
+}
+
+test "a name in Windows-1252 has its own punctuation and letters" {
+  name = concat(["Hillary", [0x92], "s Camp ", [0x96], " ", [0x8a], "krlatica H", [0xfc], "tte"])
+  declaration = "<?xml version=\"1.0\" encoding=\"{each("windows-1252", "ISO-8859-1")}\"?>"
+  tab = open_with(short_route())
+  open_file(tab, ridge_with_name(name, declaration), name: "Camp.gpx")
+  expect tab.value("Name of stop 2") == "Hillary’s Camp – Škrlatica Hütte"
+  tab.click("Pause at Hillary’s Camp – Škrlatica Hütte, 1.50 s")
+  expect picture(tab) == "Day 1 · Hillary’s Camp – Škrlatica Hütte · 2,000 m · 5.6 km"
 }
 
 test "a file that's refused says why, and changes nothing" {

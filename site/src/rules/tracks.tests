@@ -67,6 +67,12 @@ pub fn gpx_text(tracks: [List<Fix>], waypoints: [Waypoint] = []) -> Text {
   text + "</gpx>"
 }
 
+// Ridge, with a waypoint halfway along whose name is these bytes.
+pub fn ridge_with_name(name: [u8], declaration: Str) -> List<u8> {
+  text = gpx_text([[ridge()[0], ridge()[100]].list()], waypoints: [waypoint("NAME", ridge()[50])])
+  text.replace(`<?xml version="1.0"?>`, declaration).bytes.replace("NAME", name)
+}
+
 fn element(tag: Str, it: Fix, more: Str) -> Text {
   height = it.height.map(meters => "<ele>{meters}</ele>") else ""
   moment = it.time.map(at => "<time>{at}</time>") else ""
