@@ -34,6 +34,7 @@ A rest day is a day between two stops' days on which no stop is reached. It's sp
 
 - **The track** is the file's tracks in order, or its routes if it has none. Files that are chosen together make one trek, in the order of their first times, or of their names if any has none. A point that's under 20 m from the last one kept is ignored.
 - **A copy counts once.** Of files whose whole tracks are the same, point for point in position, height and time, the one with the shortest name is the original, and the page says that the others are copies of it. It gains any waypoints that only they have, after its own. A waypoint is the same if its name, position and height are.
+- **A file that declares Windows-1252 or ISO-8859-1** is read as Windows-1252, as browsers do, unless it begins with a byte order mark.
 - **A height** that's missing, or outside -500 to 9,000 m, is filled in evenly from its neighbors. With none at all it's 2,000 m, and the page says so.
 - **The map** has north up. The track is centered, on the smallest whole width that keeps it 60 pixels from every edge. **Frame the map** shows the route over a picture, to line them up.
 - **Days** go by the date in the first point's sun time, and never backward. Unless every point has a time, each track is a day.
@@ -87,7 +88,7 @@ The proofs are about the rules that work out what each frame shows, and how a tr
 | Removing a stop between two others leaves the trail where it was | Every other stop and leg is unchanged, apart from the new leg that replaces its two. | That leg is within 8 pixels of the old line, and reaches all of it, leaving lanes aside, on a trail of any length. A pass that loses its stop keeps to its lane. |
 | Adding or removing a stop partway along a recorded track changes neither its distance nor its climbing | Both stay the same, to the centimeter, when a stop between two recorded legs is removed, or when a bend that's passed once, where no stop is, is made a stop. Moving a stop, or moving, adding or removing a bend, changes no recorded figure and no stop's height. | Where along the track the new stop falls. A bend that's passed twice, and a recorded leg that's joined to a drawn one. Walk back, and a change of width. |
 | Where a stop's height differs from the track's, the difference fades evenly along the leg | Each point is raised or lowered by its share of the difference, by distance, but stays within -500 to 9,000 m. The leg's ends round to its stops' heights, and its length is unchanged. | Drawing the profile from that. Climbing ignores just the bumps and dips under 10 m. |
-| A GPX file gives its track, days and stops | | The ticket's cases, the rules above, and generated tracks. The line is within 8 pixels of straight sides, and 18 of tight curls. The sample's film is the one that it had before. |
+| A GPX file gives its track, days and stops | | The ticket's cases, the rules above, generated tracks, and every byte of Windows-1252. The line is within 8 pixels of straight sides, and 18 of tight curls. The sample's film is the one that it had before. |
 | A copy of a GPX file changes no stop, day or figure | Once the copies are set aside, no two files that are left have the same track. | The trek is made of just those. Adding copies gives the same trek, and tracks that differ at all both count. A copy's own waypoints are used, and the page says which file it was. |
 | No key changes the trek behind a menu or a dialog | | Each shortcut but Space and Escape, the arrows, and the browser's own Undo and Redo, in the Treks menu and in each dialog. |
 | Saving a trek keeps the list's order | After a save, the list has the same treks in the same order, with a new one at the end. | The menu shows that list. |
