@@ -1,7 +1,7 @@
 import test_tabs { BrowserTab, css, open_tab, wait }
 import ../rules/route { Day }
 import ../rules/routes { lodge_route }
-import ./fixtures { clip_lengths, color_at, enter, open_with, pick, picture, saved_file }
+import ./fixtures { clip_lengths, color_at, enter, open_with, pick, picture, saved_file, stroke }
 
 with test_tabs
 
@@ -47,6 +47,23 @@ test "ticking the box gives a rest day its second and its caption, until that's 
   tab.click("Redo")
   tab.type("Screen time", "By distance walked")
   expect days(tab) == ["Day 1 13.00 s", "Day 2 1.00 s", "Day 3 26.00 s"]
+}
+
+test "Space ticks and clears the box, and plays only once the focus has left it" {
+  tab = open_with(lodge_route([1, 1, 3]))
+  tab.click("Trek")
+  for _ in 0..5 {
+    if not tab.is_focused(box) { tab.press("tab") }
+  }
+
+  tab.press("space")
+  expect tab.is_checked(box) and days(tab).size == 3 and tab.is_visible("Play")
+  tab.press("space")
+  expect not tab.is_checked(box) and days(tab).size == 2 and tab.is_visible("Play")
+
+  stroke(tab, [(640, 100)])
+  tab.press("space")
+  expect tab.is_visible("Pause") and not tab.is_checked(box)
 }
 
 test "several rest days are listed in order, and follow their stop's name" {
