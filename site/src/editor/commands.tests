@@ -1,5 +1,7 @@
 import test_tabs { BrowserTab, css, open_tab, role, wait }
+import ../rules/routes { route_through }
 import ../rules/trek { Trek }
+import ./side_panel { Tab }
 import ./fixtures {
   clip_lengths, itinerary, older_text, open_after_older_page, open_with, pick, picture, short_route,
   striped_picture, stroke,
@@ -45,6 +47,32 @@ test "Space pauses once, though the Play button has the focus" {
   tab.click("Play")
   tab.press("space")
   expect tab.is_visible("Play")
+}
+
+// Space is the only key that works these.
+const focused_box = ":focus:is([type=checkbox], [type=radio], [role=checkbox], [role=switch])"
+
+test "Space works any box that Tab can reach, and doesn't play" {
+  set_time_limit(3m)
+  tab = open_with(route_through([(100, 300)]))
+  tab.click("Name of stop 1")
+  var boxes = 0
+  for side in Tab.all {
+    tab.click(side.label)
+    tab.press("tab")
+    while not tab.is_focused(role(:tab, side.label)) {
+      if tab.count(css(focused_box)) == 1 {
+        was_ticked = tab.is_checked(css(focused_box))
+        tab.press("space")
+        expect tab.is_checked(css(focused_box)) != was_ticked and tab.is_visible("Play")
+        boxes += 1
+      }
+
+      tab.press("tab")
+    }
+  }
+
+  expect boxes > 0
 }
 
 test "Delete and Undo do nothing in the Treks menu, and work again once it's closed" {
