@@ -19,7 +19,7 @@ The landscape is invented to suit the heights, so it isn't a real map. The Trek 
 
 ## Rest days
 
-A rest day is a day between two stops' days on which no stop is reached. It's spent at the earlier stop. **Show rest days,** in the Trek tab, starts clear, and is kept with the trek. When it's ticked:
+A rest day is a day between two stops' days on which no stop is reached. It's spent at the earlier stop. **Show rest days,** in the Trek tab, starts clear, and is kept with the trek. While it has the focus, Space ticks or clears it, and doesn't play. When it's ticked:
 
 - **Each rest day gets a second,** in order, at the end of that stop's pause. The walking days share the rest of the time.
 - **The caption** has that day's number and color, the stop's height and distance, and "Rest day at Dingboche", or just "Rest day" if the stop has no name. The marker stays still, in the color of the day that it arrived, and the profile and the totals don't change.
@@ -96,7 +96,7 @@ The proofs are about the rules that work out what each frame shows, and how a tr
 | A saved file gives the same film, on the same map | | A file reads back as its trek, with any recordings, and its picture, and gives the same pixels in a new browser. Damage to the picture is noticed, and spares the trek. |
 | A map's picture isn't deleted while it may be wanted | A picture is chosen for deletion only if it's found to be out of use, and was first found so at least 30 days ago. | Finding which are out of use, and deleting only those chosen. |
 | Days never run backward | Every route keeps its days in order. No frame's day is before an earlier frame's. | The caption shows that day. |
-| Each rest day has a second, and the marker never moves on one | With the box ticked, the rest days are just the days between two stops' days on which no stop is reached. Each has a second, or if there are too many, the most frames that fit, which may be none. However clips are stretched, they come in order at the end of the earlier stop's pause, after at least 6 frames of its own day. Throughout, the marker is on that stop, at its height. | The caption's words, color and distance, in the preview and the video. The row of days. The walking days share what's left, and the profile and the totals don't change. Keeping the box, and Undo. |
+| Each rest day has a second, and the marker never moves on one | With the box ticked, the rest days are just the days between two stops' days on which no stop is reached. Each has a second, or if there are too many, the most frames that fit, which may be none. However clips are stretched, they come in order at the end of the earlier stop's pause, after at least 6 frames of its own day. Throughout, the marker is on that stop, at its height. | The caption's words, color and distance, in the preview and the video. The row of days. The walking days share what's left, and the profile and the totals don't change. Keeping the box, ticking it with Space, and Undo. |
 | With the box clear, or no rest days, the film is as it was | With the box clear, there are no rest days, and each frame has the day of the stop that the marker is at or heading for. | The sample, and a trek that skips days, have the film and the saved text that they had before rest days. Ticking the box changes no frame of the sample, or of another trek with no rest day. |
 | Stretches walked twice are offset, and the profile matches the map | However the line is offset, it goes through every stop. | The offsets, whose rule is below, by examples and on generated routes. The profile is checked by examples and by reading back the canvas. |
 

@@ -53,6 +53,8 @@ view RestDays() {
       type="checkbox"
       checked={project.trek.shows_rest_days == true}
       on.change={project.change(trek => trek.shows_rest_days = if checked { true } else { none })}
+      // Anywhere else, Space plays the film.
+      on.keydown.space={event.stop_propagation()}
     />
     "Show rest days"
   </label>
