@@ -25,7 +25,7 @@ A rest day is a day between two stops' days on which no stop is reached. It's sp
 - **The caption** has that day's number and color, the stop's height and distance, and "Rest day at Dingboche", or just "Rest day" if the stop has no name. The marker stays still, in the color of the day that it arrived, and the profile and the totals don't change.
 - **The row of days** lists each one, with its length. That's in small type, so pointing at one shows it too.
 - **Stretching that pause** changes the part before its rest days, which is at least a fifth of a second. The length that's typed or shown is the whole clip's. Only the first part is held, so clearing the box takes the rest days off it.
-- **Holds that leave no room** for the rest days are set aside, the longest first, as when a stop is added.
+- **Holds that leave no room** for the rest days are set aside, the longest first, as when a stop is added. The page doesn't say so.
 - **If forty seconds can't hold a second for each,** they're all shortened alike, to the most whole frames that leave every leg and pause its fifth of a second, and the Trek tab says so. With three stops, that begins at 40 rest days. With over 70 stops, there may be no frame for them at all.
 
 ## A route from a GPX file
@@ -67,6 +67,24 @@ A rest day is a day between two stops' days on which no stop is reached. It's sp
 - The 9 pixels that decide whether two passes share a path are measured between smoothed lines. Smoothing moves a stroke by a few pixels, and cuts a curl that's under 14 pixels across.
 - Lines can still cross on very tight switchbacks that are traced back by hand, or at a stop where one of four or more passes turns back. In trials, that was 5% and 1% of such routes.
 - Release, like a stretch, may forget a hold that didn't fit.
+
+These were found in reviews, and stay as they are. REVIEWS.md has an example of each.
+
+- A day that was walked is shown as a rest day if it has no stop, as when its file is missing, its camp is removed, or a point is dated days ahead.
+- A waypoint near the camp can turn a recorded rest day's stroll into a walking day, with a full day's time.
+- A recorded rest day at the end of a trek is dropped.
+- One point with no time makes its whole track a single day, and a file's tracks that are out of date order can become one day too, with extra distance.
+- A waypoint's height of 0 is believed, and can add thousands of meters of climbing.
+- A short walk with a waypoint in the middle, such as a straight 378 m, can open as one stop and 0.0 km.
+- Typing too early a day pulls the earlier stops back to it, and correcting it leaves them there. Undo restores them.
+- A typed height isn't kept until Enter is pressed or the field is left.
+- A stop with a blank name is still called "Stop 3", or whatever its number is, in the caption.
+- On a phone, it's hard to return to a stop, since a tap 5 pixels from its middle can make a new one.
+- Frame the map won't zoom out past the picture's width, so a picture of the whole trek often can't be lined up with a track that runs north and south.
+- The trail ahead all but vanishes on a dark picture.
+- An SVG map is refused, as not a picture that the browser can read.
+- A missing picture is reported only briefly. The Trek tab then still says that it's kept, and Export video doesn't warn that the landscape is invented.
+- If the site's data is cleared while the page is open, it goes on listing its treks, with no warning, but only those that are changed afterward outlast a reload.
 
 ## The rules, and how they're checked
 
@@ -136,7 +154,7 @@ In detail:
 - A stop's day is the day that it's reached. Changing it carries later stops along. A day with no stop gets no screen time, unless rest days are shown.
 - Each day gets the same time, or time by distance if you choose. Pauses take 30% of a day, up to 1.5 seconds each. A first day with no walking gets only a pause, and a day with too many stops for its share borrows from the others.
 - A route has at most 100 stops, since no clip is under a fifth of a second.
-- Stretching the last free clip releases the others. If adding or removing a stop leaves holds that can't all be kept, the longest are set aside. They come back if a later change of route makes room, but the next stretch or release forgets them.
+- Stretching the last free clip, or typing its length, releases the others, with no message. If adding or removing a stop leaves holds that can't all be kept, the longest are set aside. They come back if a later change of route makes room, but the next stretch or release forgets them.
 - Stops at the same point are one place, with one name and height. A blank name gets no label.
 - When a trek is opened, every visit to a point takes the name, height, kind and priority of the first visit that has a name, or of the first visit if none has.
 - A name fades in just before the marker arrives, and stays until a name of at least its priority needs the room. Between equals, the later stop wins. If there's no room on the first visit, it tries the later ones.
