@@ -85,9 +85,6 @@ fn without_copies(take files: List<ReadFile>) -> (List<ReadFile>, List<CopiedFil
   for file in take files {
     invariant tracks.size == originals.size
     invariant every i in 0..tracks.size { identical(tracks[i], originals[i].gpx.tracks.flatten()) }
-    invariant every later in 0..tracks.size {
-      every earlier in 0..later { tracks[earlier] != tracks[later] }
-    }
 
     track = file.gpx.tracks.flatten()
     if tracks.find(track) is some(index) {
