@@ -97,6 +97,26 @@ async function withCopy() {
   return { title, stops, totals, report: hands.all(".gpx-report p").map(line => line.textContent) }
 }
 
+async function withEveryNotice() {
+  const ridge = name => gpx.file(name, [[28, 84], [28.1, 84]], [["Far Peak", 28.05, 84.01]])
+  await steps.open(ridge("Ridge.gpx"), ridge("Ridge (1).gpx"))
+  const { title, totals } = await steps.trek()
+  return { title, totals, report: hands.all(".gpx-report p").map(line => line.textContent) }
+}
+
+async function withSavedTrek() {
+  const ridge = gpx.file("Ridge.GPX.xml", [[28, 84], [28.1, 84]])
+  const alps = new File([JSON.stringify({ id: "alps", title: "Alps" })], "Alps.trek.json")
+  const current = () => hands.all(".chooser")[0].textContent.trim()
+  await hands.choose("header input[type=file]", ridge, alps)
+  await hands.until(() => current() === "Ridge")
+  const first = [await hands.titles(), current()]
+
+  await hands.choose("header input[type=file]", new File([ridge.slice(0, ridge.size / 2)], "Cut.gpx"), alps)
+  const refusal = (await hands.until(() => hands.all(".toast")[0])).textContent
+  return { first, second: [await hands.titles(), current()], refusal }
+}
+
 function leftOn(meters) {
   return steps.openAndEdit(gpx.file(`Within ${meters} m.gpx`, [
     ...gpx.timed(gpx.ridge().slice(0, 51), "2026-05-01T03:00Z", 60),
@@ -154,6 +174,16 @@ await withPage(async (run, killAndRestart) => {
     report: ["1 (1).gpx is a copy of 1.gpx, so their track was counted once."],
   })
 
+  assert.deepEqual(await run(withEveryNotice), {
+    title: "Ridge",
+    totals: "1 day · 11.1 km · 0 m of climbing",
+    report: [
+      "The file had no heights, so its track is at 2,000 m.",
+      "Ridge (1).gpx is a copy of Ridge.gpx, so their track was counted once.",
+      "Left out, over 200 m from the track: Far Peak",
+    ],
+  })
+
   for (const meters of [8, 80]) {
     const trek = await run(leftOn, meters)
     assertQuick(trek)
@@ -177,4 +207,13 @@ await withPage(async (run, killAndRestart) => {
   await killAndRestart()
   await run(title => hands.click("Treks", title), before.title)
   assert.deepEqual(await run(() => steps.trek()), before)
+
+  // A saved trek opens before the GPX files that it's chosen with, and whether or not they do.
+  await killAndRestart({ isNewBrowser: true })
+  const { refusal: broken, ...mixed } = await run(withSavedTrek)
+  assert.match(broken, /^Cut.gpx is broken/)
+  assert.deepEqual(mixed, {
+    first: [["Everest and the Gokyo Lakes", "Alps", "Ridge"], "Ridge"],
+    second: [["Everest and the Gokyo Lakes", "Alps", "Ridge", "Alps"], "Alps"],
+  })
 }, `() => [${addHands}, ${addGpx}, ${addSteps}].forEach(add => add())`)

@@ -1,8 +1,10 @@
 #!/usr/bin/env node
 // Steps the built site through every frame of a crowded trek, and judges what's sent to the canvas.
 // It knows nothing of the labels' boxes. Words are measured by the browser, in their real font.
+// It also reads the scale bar that's painted on the sample.
 import assert from "node:assert/strict"
 import { withPage } from "./support/chromium.mjs"
+import { addHands } from "./support/hands.mjs"
 
 const stops = [
   // These three are fenced in by the trail ahead. One leaves early, and one has no room.
@@ -22,7 +24,26 @@ const stops = [
   [860, 200, "Tarn", 0, 5],
 ].map(([x, y, name, height, day, priority = "normal"]) => ({ at: { x, y }, place: { name, height, priority }, day }))
 
-// This runs in the page.
+// These run in the page.
+async function scaleBars(widths) {
+  // The scale bar's words are the last that a frame paints.
+  let last
+  const { fillText } = CanvasRenderingContext2D.prototype
+  CanvasRenderingContext2D.prototype.fillText = function (text, ...place) {
+    last = text
+    fillText.call(this, text, ...place)
+  }
+
+  const painted = []
+  await hands.click("Trek")
+  for (const width of widths) {
+    last = null
+    await hands.type("Width of the map (km)", width)
+    painted.push(await hands.until(() => last))
+  }
+  return painted
+}
+
 async function watchFilm(trek) {
   const find = selector => document.querySelector(selector)
   const all = selector => [...document.querySelectorAll(selector)]
@@ -184,6 +205,8 @@ function checkArrivals(frames, clips) {
 }
 
 await withPage(async run => {
+  assert.deepEqual(await run(scaleBars, [1, 45, 5000]), ["0.1 km", "5 km", "500 km"])
+
   const { frames, clips, report } = JSON.parse(await run(watchFilm, { id: "crowded", route: { stops } }))
   const names = stops.map(stop => stop.place.name).filter(Boolean)
   const times = Object.fromEntries(report)
@@ -198,4 +221,4 @@ await withPage(async run => {
   frames.forEach((frame, index) => checkClearance(frame, index, names))
   for (const name of names) frames.forEach((frame, index) => checkOwner(frame, index, name))
   checkArrivals(frames, clips)
-})
+}, addHands)

@@ -1,7 +1,7 @@
 import test_tabs { BrowserTab, css, open_tab, wait }
 import ../rules/routes { lodge_route }
 import ./fixtures {
-  clip_lengths, enter, open_file, open_with, pick, picture, saved_file, short_route,
+  clip_lengths, enter, open_file, open_with, pick, picture, saved_file, short_route, stroke,
 }
 
 with test_tabs
@@ -27,6 +27,17 @@ test "each leg and pause has a clip as wide as it's long, and the days are even"
   expect clip_lengths(tab) == natural
   expect tab.bounding_boxes(css(".clip")).map(box => box.width.round().to_int_clamped()) == natural
   expect tab.texts(css(".days li")) == ["Day 1 20.00 s", "Day 2 20.00 s"]
+}
+
+test "a single stop has one clip, with no edge to drag" {
+  tab = open_tab("/")
+  tab.click("New trek")
+  stroke(tab, [(640, 285)])
+  expect tab.count(css(".clip")) == 1 and tab.count(css(".grip")) == 0
+  expect tab.name_of(css(".clip button")) == "Pause at Trailhead, 40.00 s"
+  expect tab.is_visible("Add a second stop to get a leg.")
+  tab.click("Trek")
+  expect tab.is_visible("1 day · 0.0 km · 0 m of climbing")
 }
 
 test "the marker is at a stop on its pause's first frame, and on its way the frame before" {

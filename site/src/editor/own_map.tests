@@ -2,6 +2,7 @@ import test_tabs { BrowserTab, becomes_true, css, open_tab, wait }
 import vectors { vec2 }
 import ../rules/tracks { gpx_text, ridge, ridge_waypoints }
 import ../rules/trek { Trek }
+import ../rules/trek_file
 import ./fixtures {
   blue, clip_lengths, color_at, delete, enter, itinerary, open_file, pick, picture, saved_file,
   titles, older_text, open_after_older_page, open_with, short_route, shows_picture, striped_picture,
@@ -126,6 +127,20 @@ test "a file takes its picture to another browser, where each copy has its own" 
 
   pick(tab, "Over the Col")
   expect becomes_true(5s, () => shows_picture(tab)) and notices(tab).is_empty()
+}
+
+test "a copy of a trek keeps the picture when the original is deleted" {
+  set_time_limit(3m)
+  tab = open_tab("/")
+  choose(tab, striped_picture(red_rows: 0))
+  tab.click("Use this map")
+  expect becomes_true(5s, () => shows_picture(tab))
+  pick(tab, "Make a copy")
+  delete(tab, "Everest and the Gokyo Lakes")
+  tab.reload()
+  expect titles(tab) == ["Copy of Everest and the Gokyo Lakes"]
+  expect becomes_true(5s, () => shows_picture(tab))
+  expect trek_file.read(saved_file(tab)).picture is :whole(_) and notices(tab).is_empty()
 }
 
 test "a file whose picture is damaged, or can't be kept, opens without it and says so" {

@@ -1,7 +1,11 @@
+import json
 import test_tabs { BrowserTab, css, wait }
 import ../rules/route { Place, Route }
 import ../rules/routes { point, route_through }
-import ./fixtures { clip_lengths, enter, itinerary, open_with, picture, short_route }
+import ../rules/trek { Trek }
+import ./fixtures {
+  circles, clip_lengths, enter, itinerary, open_file, open_with, picture, short_route,
+}
 
 with test_tabs
 
@@ -123,4 +127,35 @@ test "a name with no room is reported, until its rival's priority lets it have a
   expect tab.texts(css(".report li button"))
     == ["The Upper Meadows 0.00 s to 6.53 s", "The Lower Meadows 6.53 s to the end"]
   expect tab.count(css(".crowding button")) == 0
+}
+
+// Three names in that corner, on one day.
+fn overcrowded_corner() -> Route {
+  var route =
+    route_through([(32, 32), (32, 41), (32, 50), (32, 72), (600, 72), (600, 100), (32, 100)])
+  route.set_day(6, 1)
+  for stop in copy route.stops { route.describe(stop.at, Place { name: "", height: 2000 }) }
+  route.describe(point(32, 32), Place { name: "The Upper Meadows", height: 2000 })
+  route.describe(point(32, 41), Place { name: "The Lost Meadows", height: 2000, priority: :low })
+  route.describe(point(32, 50), Place { name: "The Lower Meadows", height: 2000, priority: :low })
+  route
+}
+
+test "several names with no room are counted, ringed, listed first and warned of in an export" {
+  set_time_limit(2m)
+  tab = open_with(short_route())
+  open_file(tab, json.encode(Trek { id: "", route: overcrowded_corner() }))
+  expect circles(tab, "circle.crowded") == [(30, 40), (30, 50)]
+  tab.click("No room for 2 names")
+  expect tab.texts(css(".report li button")) == [
+    "The Lost Meadows No clear space",
+    "The Lower Meadows No clear space",
+    "The Upper Meadows 0.00 s to the end",
+  ]
+
+  // A new height keeps the export waiting for the landscape, and so keeps its dialog open.
+  tab.click("Stops")
+  enter(tab, "Height of stop 5", "2100")
+  tab.click("Export video")
+  expect tab.is_visible("No room for 2 names, which will be left out.")
 }

@@ -1,4 +1,4 @@
-import test_tabs { css, open_blank_tab, wait }
+import test_tabs { css, open_blank_tab, open_tab, wait }
 import ./fixtures {
   clip_lengths, color_at, enter, itinerary, open_with, pick, picture, short_route, titles,
 }
@@ -15,6 +15,27 @@ test "a copy is changed on its own, and undo doesn't reach across treks" {
   pick(tab, "Over the Col")
   expect itinerary(tab)[0] == "Inn 1000 1" and tab.is_disabled("Undo")
   expect titles(tab) == ["Over the Col", "Copy of Over the Col"]
+}
+
+test "the sample is added afresh, whatever has been typed into the first" {
+  set_time_limit(2m)
+  tab = open_tab("/")
+  enter(tab, "Height of stop 1", "3,100")
+  expect itinerary(tab)[0] == "Lukla 3100 1"
+  enter(tab, "Height of stop 1", "31,00")
+  expect itinerary(tab)[0] == "Lukla 3100 1"
+  expect tab.is_visible("Enter a height from -500 to 9000 meters.")
+
+  pick(tab, "Add the sample trek")
+  expect titles(tab) == ["Everest and the Gokyo Lakes", "Everest and the Gokyo Lakes"]
+  expect itinerary(tab)[0] == "Lukla 2860 1"
+  tab.click("Trek")
+  expect tab.is_visible("12 days · 98.4 km · 3,594 m of climbing")
+
+  tab.click("Stops")
+  tab.click("Treks")
+  tab.click(css("[role=menuitemradio][aria-checked=false]"))
+  expect itinerary(tab)[0] == "Lukla 3100 1"
 }
 
 test "a trek is deleted only once that's confirmed, and deleting the last leaves a blank one" {
