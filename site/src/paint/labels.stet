@@ -3,9 +3,11 @@ import browser
 import vectors { vec2 }
 import ../rules/film { Film }
 import ../rules/lettering { height_size, label_padding, meters, name_size }
-import ../rules/names { scale_bar }
+import ../rules/name_look
+import ../rules/name_owners { has_line }
 import ../rules/placement { Rect }
 import ../rules/route { Stop }
+import ../rules/scale_bar
 import ./pen { Pen, ink, sans, stroke, trace }
 
 const outline = "rgb(251 247 238 / 0.88)"
@@ -13,7 +15,7 @@ const outline = "rgb(251 247 238 / 0.88)"
 pub fn paint(pen: Pen, film: Film, frame: Int) {
   for label in film.labels {
     spot = label.spot else continue
-    pen.global_alpha = names.opacity(spot, frame)
+    pen.global_alpha = name_look.opacity(spot, frame)
     if spot.has_frame(frame) { paint_label(pen, film.stop(label.request.stop), spot.box) }
   }
 
@@ -22,8 +24,8 @@ pub fn paint(pen: Pen, film: Film, frame: Int) {
 
 // The words line up along the side that's nearest the stop.
 fn paint_label(pen: Pen, stop: Stop, box: Rect) {
-  if names.has_line(box, stop.at) {
-    trace(pen, names.line(box, stop.at))
+  if has_line(box, stop.at) {
+    trace(pen, name_look.line(box, stop.at))
     stroke(pen, ink, 1.2)
   }
 
@@ -53,8 +55,9 @@ fn write(pen: Pen, text: Str, x: Int, y: Int, widest: Int, color: Str) {
 }
 
 pub fn paint_scale(pen: Pen, film: Film) {
-  (kilometers, width) = film.scale()
-  (left, y) = (F64(scale_bar.left + 8), F64(scale_bar.top + 17))
+  (kilometers, width) = scale_bar.length(film.trek)
+  box = scale_bar.box
+  (left, y) = (F64(box.left + 8), F64(box.top + 17))
   trace(pen, [
     vec2(left, y - 5.0),
     vec2(left, y),
@@ -65,5 +68,5 @@ pub fn paint_scale(pen: Pen, film: Film) {
   stroke(pen, ink, 1.6)
   pen.font = sans(12)
   pen.text_align = :left
-  write(pen, "{kilometers} km", (left + width).to_int_clamped() + 8, scale_bar.top + 18, 52, ink)
+  write(pen, "{kilometers} km", (left + width).to_int_clamped() + 8, box.top + 18, 52, ink)
 }

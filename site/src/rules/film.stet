@@ -2,10 +2,12 @@
 import ./figures { Figures }
 import ./lettering { meters }
 import ./motion { Motion, is_pause, leg_clip, pause_clip, stop_of }
+import ./name_obstacles { all_obstacles }
+import ./name_owners { has_line }
 import ./name_promises {
-  are_apart, gives_way_fairly, is_inside_map, is_off_the_stops, is_off_the_trail_ahead,
-  is_one_for_each_name, is_plainly_its_own, is_there_for_a_pause, squared_distance,
-  squares_keep_order,
+  are_apart, gives_way_fairly, is_far_enough_for_a_line, is_inside_map, is_off_the_stops,
+  is_off_the_trail_ahead, is_one_for_each_name, is_plainly_its_own, is_there_for_a_pause,
+  squared_distance, squares_keep_order,
 }
 import ./names
 import ./pacing { DayStops, days_of, holds_fit, stored_hold }
@@ -72,7 +74,7 @@ pub fn Film.of(trek: Trek) -> Film? {
   claim if result is some(film) { identical(film.trek, trek) }
   claim if result is some(film) {
     every label in film.labels {
-      gives_way_fairly(label, film.labels, trek.route, names.all_obstacles(trek.route, film.motion))
+      gives_way_fairly(label, film.labels, trek.route, all_obstacles(trek.route, film.motion))
     }
   }
 
@@ -115,15 +117,16 @@ pub proof fn a_name_with_no_line_is_nearest_its_stop(film: Film, label: Label) {
   require film.labels.has(label)
 
   spec own = film.stop(label.request.stop).at
-  claim if label.spot is some(spot) and not names.has_line(spot.box, own) {
+  claim if label.spot is some(spot) and not has_line(spot.box, own) {
     every other in film.trek.route.stops {
       other.at == own or squared_distance(spot.box, own) < squared_distance(spot.box, other.at)
     }
   }
 
   if label.spot is some(spot) {
+    prove has_line(spot.box, own) == is_far_enough_for_a_line(spot.box, own)
     prove every other in film.trek.route.stops {
-      names.has_line(spot.box, own)
+      has_line(spot.box, own)
         or other.at == own
         or squared_distance(spot.box, own) < squared_distance(spot.box, other.at)
     } by {
@@ -291,11 +294,4 @@ pub fn Film.caption(self, shot: Shot) -> Text {
   stop = @stop(shot.stop)
   if shot.day == stop.day { return @clip_name(shot.clip) }
   if stop.place.name.is_blank() { "Rest day" } else { "Rest day at {@stop_name(shot.stop)}" }
-}
-
-// A round number of kilometers for the scale bar, and how wide that is on the stage.
-pub fn Film.scale(self) -> (F64, F64) {
-  lengths = [0.1, 0.2, 0.5, 1.0, 2.0, 5.0, 10.0, 20.0, 50.0, 100.0, 200.0, 500.0]
-  kilometers = lengths.last_where(length => length <= @trek.kilometers(150.0)) else lengths[0]
-  (kilometers, kilometers / @trek.kilometers(1.0))
 }

@@ -1,5 +1,6 @@
 import json
 import vectors { vec2 }
+import ./name_look { line, opacity }
 import ./placement { Rect }
 import ./route { Place, Priority, Route }
 import ./routes { Edits, film_of, point, route_after, route_through }
@@ -27,7 +28,7 @@ test "halfway through a leg, the map and the profile are both halfway" {
 test "a name is fully there as the marker arrives, and a blank one is neither shown nor reported" {
   film = over_a_hill()
   spot = film.label_of(1)?.spot else panic("there's room")
-  expect [546, 547, 555, 1199].map(frame => names.opacity(spot, frame)) == [0.0, 0.125, 1.0, 1.0]
+  expect [546, 547, 555, 1199].map(frame => opacity(spot, frame)) == [0.0, 0.125, 1.0, 1.0]
   expect film.labels.size == 2 and film.crowded_out().is_empty()
   expect film.clip_name(3) == "Top to Stop 3"
 }
@@ -105,8 +106,8 @@ fn distance(box: Rect, point: Vector) -> F64 {
 
 // Whether a name has a line of 14 pixels or more, from its box to the edge of its stop.
 fn is_tied(box: Rect, stop: Point) -> Bool {
-  [from, to] = names.line(box, stop)
-  names.has_line(box, stop)
+  [from, to] = line(box, stop)
+  has_line(box, stop)
     and (from - stop.vector()).length() < 12.01
     and distance(box, to) == 0.0
     and (to - from).length() >= 14.0
@@ -186,12 +187,8 @@ test "each place's name is either shown through one of its pauses, or reported" 
     visits =
       List.filled_by(route.stops.size, i => i).filter(i => film.stop(i).at == film.stop(stop).at)
     expect visits.any(visit => {
-      names.opacity(spot, film.motion.pause_start(visit)) == 1.0
-        and names.opacity(spot, film.motion.pause_end(visit) - 1) == 1.0
+      opacity(spot, film.motion.pause_start(visit)) == 1.0
+        and opacity(spot, film.motion.pause_end(visit) - 1) == 1.0
     })
   }
-}
-
-test "the scale bar is the longest round distance that fits" {
-  expect over_a_hill().scale() == (10.0, 100.0)
 }

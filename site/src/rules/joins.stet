@@ -1,7 +1,7 @@
 // Joins two legs into one that has the same line. A line turns sharply at a stop, but swings round
 // a bend, so it's pinned with new bends wherever it would stray.
 import ./curve
-import ./stage { Point, Vector, inside_map, margin }
+import ./stage { Point, Vector, clamp_to_map, margin }
 
 const tolerance = 2.5
 
@@ -39,7 +39,7 @@ fn spans_of(leg: [Point]) -> List<Span> {
 }
 
 fn line_on_map(corners: [Vector], span: Int) -> List<Vector> {
-  curve.span_line(corners, span).map(at => inside_map(at, margin))
+  curve.span_line(corners, span).map(at => clamp_to_map(at, margin))
 }
 
 // This compares two lines at every pixel of their way. Lines that are a pixel long always pass, so

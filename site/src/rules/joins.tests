@@ -4,7 +4,7 @@ import vectors { vec2 }
 import ./curve
 import ./route { Place, Route }
 import ./routes { Edits, crossings_of, leg_line, point, route_after, route_through }
-import ./stage { Point, Vector, inside_map, margin }
+import ./stage { Point, Vector, clamp_to_map, margin }
 import ./trail { Trail }
 
 // Whether every pixel of one line is within `limit` of the other.
@@ -48,7 +48,7 @@ test "a stop on a straight way leaves no bend but its own" {
 
 // The line of a leg, with lanes left aside.
 fn center(route: Route, to: Int) -> List<Vector> {
-  curve.smooth(route.leg_points(to).map(Point.vector)).map(at => inside_map(at, margin))
+  curve.smooth(route.leg_points(to).map(Point.vector)).map(at => clamp_to_map(at, margin))
 }
 
 fn keeps_its_line(route: Route, index: Int) -> Bool {

@@ -1,7 +1,6 @@
 // What a finished film promises about its names. These are the words of its claims, and never run.
 // Their numbers are written out, so that a slip in one of the code's constants is caught.
 import ./motion { Motion }
-import ./names
 import ./placement { Label, Rect, Spot }
 import ./route { Priority, Route }
 import ./stage { Point, Vector }
@@ -57,9 +56,14 @@ pub spec fn is_off_the_stops(box: Rect, route: Route) -> Bool {
 // A name has a line to its own stop, or else it's at least 3 pixels nearer that than any other.
 pub spec fn is_plainly_its_own(box: Rect, own: Point, route: Route) -> Bool {
   if not is_inside_map(box) { return false }
-  names.has_line(box, own) or every other in route.stops {
+  is_far_enough_for_a_line(box, own) or every other in route.stops {
     other.at == own or distance(box, own) + 3.0 <= distance(box, other.at)
   }
+}
+
+// A line begins 12 pixels from the middle of its stop, and is at least 14 long.
+pub spec fn is_far_enough_for_a_line(box: Rect, stop: Point) -> Bool {
+  distance(box, stop) >= 12.0 + 14.0
 }
 
 // From a box to the middle of a stop.

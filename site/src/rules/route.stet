@@ -5,7 +5,7 @@ import ./curve { pieces_per_span }
 import ./figure_promises { have_same_recordings, have_same_totals, is_recorded, one_more_stop }
 import ./joins
 import ./recording { Recording, nearest_height }
-import ./stage { Point, Vector, inside_map, margin }
+import ./stage { Point, Vector, clamp_to_map, margin }
 import ./timeline { ClipLength, most_clips }
 import ./trek { Kilometers, kilometers_of }
 
@@ -85,7 +85,7 @@ pub fn Route.center_line(self, to: Int) -> List<Vector> {
   if to == 0 { return [@stops[0].at.vector()] }
 
   // The bends are on the map, but the curve swings wide of them.
-  curve.smooth(@leg_points(to).map(Point.vector)).map(at => inside_map(at, margin))
+  curve.smooth(@leg_points(to).map(Point.vector)).map(at => clamp_to_map(at, margin))
 }
 
 // A drawn leg's heights are known only at its ends, so its profile is a curve that goes neither

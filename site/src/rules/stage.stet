@@ -29,7 +29,7 @@ pub fn Point.vector(self) -> Vector { vec2(F64(@x), F64(@y)) }
 pub fn Point.distance(self, other: Point) -> F64 { (@vector() - other.vector()).length() }
 
 // The nearest position that's at least `gap` inside the map's edges.
-pub fn inside_map(at: Vector, gap: Int) -> Vector {
+pub fn clamp_to_map(at: Vector, gap: Int) -> Vector {
   at.max(vec2(F64(gap), F64(gap))).min(vec2(F64(stage_width - gap), F64(map_height - gap)))
 }
 

@@ -2,7 +2,7 @@
 import ./curve { pieces_per_span }
 import ./lanes
 import ./route { Route }
-import ./stage { Point, Vector, inside_map }
+import ./stage { Point, Vector, clamp_to_map }
 
 const shortest_step = 3.0
 
@@ -110,7 +110,7 @@ fn in_lanes(route: Route, legs: [List<Vector>], step: F64) -> List<List<Vector>>
       points += [placed[at]] + corners_of(steps[at]).map(corner => corner + shift)
     }
 
-    between.push(points[1..].map(at => inside_map(at, marker_radius)))
+    between.push(points[1..].map(at => clamp_to_map(at, marker_radius)))
   }
 
   between
