@@ -1,4 +1,5 @@
-// Everything about a trek's animation that doesn't depend on how it's painted.
+// Everything about a trek's animation that doesn't depend on how it's painted. This file makes a
+// film, and says what each frame shows. Its parts answer the other questions that are asked of one.
 import ./figures { Figures }
 import ./lettering { meters }
 import ./motion { Motion, is_pause, leg_clip, pause_clip, stop_of }
@@ -18,6 +19,8 @@ import ./stage { Point, Vector }
 import ./timeline { Frame, Timeline, Wish }
 import ./trail { Trail }
 import ./trek { Trek }
+
+part film/captions, film/crowding, film/days, film/readings
 
 pub type Film {
   pub readonly trek: Trek,
@@ -89,163 +92,6 @@ pub fn Film.of(trek: Trek) -> Film? {
 pub fn Film.stop(self, index: Int) -> read Stop { @trek.route.stops[index] }
 pub fn Film.stop_count(self) -> Int { @trek.route.stops.size }
 
-// The label of the place that a stop visits. A place with no name has none.
-pub fn Film.label_of(self, stop: Int) -> read Label? {
-  @labels.first_where(label => @stop(label.request.stop).at == @stop(stop).at)
-}
-
-// The stops whose names found no clear space.
-pub fn Film.crowded_out(self) -> List<Int> {
-  // No name goes missing unreported, and none is reported that's shown.
-  claim every stop in @trek.route.stops {
-    if not stop.place.name.is_blank() {
-      @shows_name_at(stop.at) != any reported in result { @stop(reported).at == stop.at }
-    }
-  }
-
-  @labels.filter(label => label.spot is none).map(label => label.request.stop)
-}
-
-pub spec fn Film.shows_name_at(self, at: Point) -> Bool {
-  any label in @labels {
-    @stop(label.request.stop).at == at and label.spot is not none
-  }
-}
-
-// The harm that a name can do: with no line to its own stop, it's taken for the nearest one's.
-pub proof fn a_name_with_no_line_is_nearest_its_stop(film: Film, label: Label) {
-  require film.labels.has(label)
-
-  spec own = film.stop(label.request.stop).at
-  claim if label.spot is some(spot) and not has_line(spot.box, own) {
-    every other in film.trek.route.stops {
-      other.at == own or squared_distance(spot.box, own) < squared_distance(spot.box, other.at)
-    }
-  }
-
-  if label.spot is some(spot) {
-    prove has_line(spot.box, own) == is_far_enough_for_a_line(spot.box, own)
-    prove every other in film.trek.route.stops {
-      has_line(spot.box, own)
-        or other.at == own
-        or squared_distance(spot.box, own) < squared_distance(spot.box, other.at)
-    } by {
-      squares_keep_order(spot.box, own, other.at)
-    }
-  }
-}
-
-pub fn Film.stop_name(self, stop: Int) -> Text {
-  name = @stop(stop).place.name
-  if name.is_blank() { "Stop {stop + 1}" } else { name.trim() }
-}
-
-pub fn Film.clip_name(self, clip: Int) -> Text {
-  to = stop_of(clip)
-  if is_pause(clip) { @stop_name(to) } else { "{@stop_name(to - 1)} to {@stop_name(to)}" }
-}
-
-pub fn Film.distance_to(self, stop: Int) -> F64 {
-  var drawn = 0.0, recorded = 0.0
-  for to, leg in @figures.recorded[..stop + 1] {
-    if leg is some(it) {
-      recorded += it.heights.end()
-    } else {
-      drawn += @motion.trail.leg_lengths[to]
-    }
-  }
-
-  @trek.kilometers(drawn) + recorded
-}
-
-pub fn Film.distance(self) -> F64 { @distance_to(@stop_count() - 1) }
-pub fn Film.day_count(self) -> Int { @stop(@stop_count() - 1).day - @stop(0).day + 1 }
-
-pub fn Film.summary(self) -> Text {
-  days = @day_count().with_noun("day", "days")
-  "{days} · {@distance().to_fixed(1)} km · {meters(@figures.climb)} of climbing"
-}
-
-// A point of the trail, as the map and the profile both show it.
-pub data Reading { at: Vector, kilometers: F64, height: F64 }
-
-pub fn Reading.figures(self) -> Text {
-  "{meters(@height.round().to_int_clamped())} · {@kilometers.to_fixed(1)} km"
-}
-
-// The reading at a position on the leg that leads to a stop.
-pub fn Film.reading(self, to: Int, position: Int) -> Reading {
-  trail = @motion.trail
-  from = max(to - 1, 0)
-  span = trail.position_of(to) - trail.position_of(from)
-  part = F64(position - trail.position_of(from)) / F64(max(span, 1))
-  (low, high) = (F64(@stop(from).place.height), F64(@stop(to).place.height))
-  (walked, height) = if @figures.recorded[to] is some(leg) {
-    (leg.kilometers(part), leg.heights.at(leg.kilometers(part)))
-  } else {
-    (@trek.kilometers(trail.leg_lengths[to]) * part, drawn_height(low, high, part))
-  }
-
-  Reading {
-    at: trail.point_at(position),
-    kilometers: @distance_to(from) + walked,
-    height: if position == trail.position_of(to) { high } else { height },
-  }
-}
-
-// The frame where a stop's rest days begin. With none, that's the end of its pause.
-pub fn Film.rest_start(self, stop: Int) -> Int {
-  @motion.pause_end(stop) - rests.frames_in(@trek, pause_clip(stop))
-}
-
-fn Film.day_at(self, frame: Frame) -> Int {
-  // A leg has the day of the stop that it leads to, and so does a pause until its rest days begin.
-  claim every i in 0..@stop_count() {
-    if (i == 0 or frame >= @motion.pause_end(i - 1)) and frame < @rest_start(i) {
-      result == @stop(i).day
-    }
-  }
-
-  // Then each of those has its turn, for just its length.
-  claim every i in 0..@stop_count() {
-    if @rest_start(i) <= frame < @motion.pause_end(i) {
-      (earlier_days, length) = (result - @stop(i).day - 1, rests.day_length(@trek))
-      0 <= earlier_days < rests.days_at(@trek, i)
-        and earlier_days * length <= frame - @rest_start(i) < (earlier_days + 1) * length
-    }
-  }
-
-  stop = stop_of(@motion.timeline.clip_at(frame))
-  rested = frame - @rest_start(stop)
-  @stop(stop).day + if rested < 0 { 0 } else { 1 + rested / rests.day_length(@trek) }
-}
-
-pub proof fn day_never_runs_backward(film: Film, earlier: Frame, later: Frame) {
-  require earlier <= later
-  claim film.day_at(earlier) <= film.day_at(later)
-
-  first = stop_of(film.motion.timeline.clip_at(earlier))
-  second = stop_of(film.motion.timeline.clip_at(later))
-  prove film.stop(second).day <= film.day_at(later)
-  if first < second { prove film.day_at(earlier) <= film.stop(first + 1).day }
-}
-
-pub data DayLength { key day: Int, frames: Int, is_rest: Bool }
-
-// The days that the film shows, in order.
-pub fn Film.days(self) -> List<DayLength> {
-  var days = List<DayLength>()
-  for DayStops { day, first, end } in days_of(@trek.route) {
-    frames = @rest_start(end - 1) - @motion.timeline.start(max(leg_clip(first), 0))
-    days.push(DayLength { day, frames, is_rest: false })
-    for later in 1..=rests.days_at(@trek, end - 1) {
-      days.push(DayLength { day: day + later, frames: rests.day_length(@trek), is_rest: true })
-    }
-  }
-
-  days
-}
-
 // What one frame shows. `stop` is the one that the marker is at, or is heading for, and `day` is
 // that stop's own until its rest days begin.
 pub data Shot { frame: Frame, clip: Int, stop: Int, day: Int, position: Int, marker: Reading }
@@ -288,10 +134,4 @@ pub fn Film.shot(self, frame: Frame) -> Shot {
   clip = @motion.timeline.clip_at(frame)
   (stop, position) = (stop_of(clip), @motion.position(frame))
   Shot { frame, clip, stop, day: @day_at(frame), position, marker: @reading(stop, position) }
-}
-
-pub fn Film.caption(self, shot: Shot) -> Text {
-  stop = @stop(shot.stop)
-  if shot.day == stop.day { return @clip_name(shot.clip) }
-  if stop.place.name.is_blank() { "Rest day" } else { "Rest day at {@stop_name(shot.stop)}" }
 }

@@ -25,6 +25,14 @@ pub fn lodge_route(days: [Day]) -> Route {
   route
 }
 
+// With ten pixels to a kilometer, this climbs for 30 km on day 1, and drops for 10 on day 2.
+pub fn over_a_hill() -> Route {
+  var route = route_through([(100, 200), (400, 200), (400, 300)])
+  route.describe(point(400, 200), Place { name: "Top", height: 3000 })
+  route.describe(point(400, 300), Place { name: " ", height: 2600 })
+  route
+}
+
 // A coarse grid makes generated routes cross and retrace themselves often.
 pub data Cell { column: Int, row: Int } where 0 <= column <= 5 and 0 <= row <= 3
 
