@@ -1,6 +1,7 @@
 // Reads what a GPX file has to say of a trek.
 import zone
 import ./globe { Position }
+import ./gpx_encoding
 import ./xml_reader { Malformed, Reader }
 
 // A height is none if it's missing or out of range.
@@ -20,57 +21,11 @@ pub fn is_gpx(name: Str, file: [u8]) -> Bool {
 }
 
 pub fn read(file: [u8]) -> Gpx fails Fault {
-  text = text_of(file) else fail Fault.broken("its text can’t be read")
+  text = gpx_encoding.decode(file) else fail Fault.broken("its text can’t be read")
   var reader = Reader(text)
   read_document(edit reader) catch Malformed(fault) {
     fail Fault.broken("{fault.why}, on line {fault.line}")
   }
-}
-
-// Some older programs write Windows-1252 or UTF-16. As in a browser, ISO-8859-1 means the first.
-fn text_of(file: [u8]) -> Text? {
-  declaration = file.cut('>').0.lower_ascii()
-  if encoding_in(declaration) is some("windows-1252" | "iso-8859-1") {
-    return from_windows_1252(file)
-  }
-
-  if file.utf8() is some(text) { return text }
-  if file.starts_with([0xff, 0xfe]) or file.starts_with([0xfe, 0xff]) {
-    return Text.from_utf16(List.filled_by(file.size / 2, i => {
-      (if file[0] == 0xff { file.le16(2 * i) } else { file.be16(2 * i) })
-        else panic("it's in range")
-    }))
-  }
-
-  // This lets in a near relation, such as ISO-8859-15, or a declaration that's badly written.
-  is_latin = declaration.contains("iso-8859-1") or declaration.contains("windows-1252")
-  if is_latin { Text.from_latin1(file) } else { none }
-}
-
-fn encoding_in(declaration: [u8]) -> Text? {
-  attributes = try (try declaration.trim().strip_prefix("<?xml")).utf8()
-  value = try attributes.cut_text("encoding").1
-  Text(try value.replace("'", "\"").split('"').list().get(1))
-}
-
-// Windows-1252 is Latin-1, but with these for the bytes from 0x80. This copy of Stet has no library
-// for it.
-const windows_extras = [
-  '€', '\u{81}', '‚', 'ƒ', '„', '…', '†', '‡', 'ˆ', '‰', 'Š', '‹', 'Œ', '\u{8d}', 'Ž', '\u{8f}',
-  '\u{90}', '‘', '’', '“', '”', '•', '–', '—', '˜', '™', 'š', '›', 'œ', '\u{9d}', 'ž', 'Ÿ',
-]
-
-// Nearly all of a file is ASCII, which is much quicker to take a run at a time.
-fn from_windows_1252(file: [u8]) -> Text {
-  var text = "", run_start = 0
-  for at, byte in file {
-    if byte < 0x80 { continue }
-    text.add(file[run_start..at].utf8_lossy())
-    text.push_char(windows_extras.get(Int(byte) - 0x80) else Char(byte))
-    run_start = at + 1
-  }
-
-  text + file[run_start..].utf8_lossy()
 }
 
 fn read_document(edit reader: Reader) -> Gpx {
