@@ -1,39 +1,33 @@
-// Says what a GPX file's trek had to do without, while that trek is open.
-import ../rules/gpx_trek { CopiedFile }
+// Shows the notices about a trek that was made from GPX files, while that trek is open.
+import ../rules/gpx_trek { Notices }
+import ../rules/lettering { meters }
 import ../rules/stopping { Omission }
 import ../rules/track { default_height }
-import ../rules/lettering { meters }
 import ./project
 
-pub data Report {
-  trek_id: Text,
-  has_heights: Bool,
-  left_out: List<(Text, Omission)>,
-  copies: List<CopiedFile>,
-}
+data Report { trek_id: Text, notices: Notices }
 
 var latest: Report? = none
 
-pub fn show(report: Report) {
-  is_all_well = report.has_heights and report.left_out.is_empty() and report.copies.is_empty()
-  @latest = if is_all_well { none } else { report }
+pub fn show(trek_id: Str, notices: Notices) {
+  @latest = if notices.is_empty() { none } else { Report { trek_id, notices } }
 }
 
 pub view GpxReport() {
-  report = @latest else return
+  Report { trek_id, notices } = @latest else return
 
-  if report.trek_id != project.trek.id { return }
+  if trek_id != project.trek.id { return }
 
   <div class="gpx-report alert warning" role="alert">
     <div class="lines" tabindex="0" role="group" aria-label="What the file lacked">
-      if not report.has_heights {
+      if not notices.has_heights {
         <p>"The file had no heights, so its track is at {meters(default_height)}."</p>
       }
-      for i, file in report.copies key i {
+      for i, file in notices.copies key i {
         <p><b>"{file.name} is a copy of {file.original},"</b>" so their track was counted once."</p>
       }
       for omission in Omission.all {
-        names = report.left_out.filter(it => it.1 == omission).map(it => it.0)
+        names = notices.left_out.filter(it => it.1 == omission).map(it => it.0)
         if names.is_empty() { continue }
         <p><b>"Left out, {omission.label}: "</b>{names.join(", ")}</p>
       }

@@ -7,12 +7,13 @@ import widgets/dialog
 import widgets/menus
 import widgets/toasts
 import ../rules/gpx { is_gpx }
-import ../rules/gpx_trek { ChosenFile, Opened }
+import ../rules/gpx_files { ChosenFile }
+import ../rules/gpx_trek { Opened }
 import ../rules/sample
 import ../rules/timeline { last_frame }
 import ../rules/trek { Trek }
 import ../rules/trek_file { Contents }
-import ./gpx_report { Report }
+import ./gpx_report
 import ./own_map
 import ./player
 import ./project
@@ -107,12 +108,12 @@ action open_files(files: List<File>) {
 }
 
 fn open_gpx(files: [ChosenFile]) {
-  Opened { trek, has_heights, left_out, copies } = gpx_trek.open(files) catch refusal {
+  Opened { trek, notices } = gpx_trek.open(files) catch refusal {
     toasts.show(refusal.reason, kind: :error, duration: 15s)
     return
   }
 
-  gpx_report.show(Report { trek_id: add(trek), has_heights, left_out, copies })
+  gpx_report.show(add(trek), notices)
 }
 
 fn open_saved(file: ChosenFile) {

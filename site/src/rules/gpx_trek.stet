@@ -1,6 +1,5 @@
 // Makes one trek of the GPX files that were chosen together.
-import extra/text_order
-import ./gpx { Fix, Gpx }
+import ./gpx_files { ChosenFile, CopiedFile, Refusal, stem }
 import ./projection { Projection }
 import ./recording { Length, Recording, Step, level_near, nearest_height }
 import ./route { Day, Place, Route, most_stops, new_camp, trailhead }
@@ -9,28 +8,20 @@ import ./tracing { Mark }
 import ./track { Track, TrackPoint, leaves_its_start, nearby }
 import ./trek { Trek }
 
-pub data ChosenFile { name: Text, bytes: List<u8> }
-
-// A file that has the same track as another.
-pub data CopiedFile { name: Text, original: Text }
-
 // The trek has no id yet.
-pub data Opened {
-  trek: Trek,
-  has_heights: Bool,
-  left_out: List<(Text, Omission)>,
-  copies: List<CopiedFile>,
+pub data Opened { trek: Trek, notices: Notices }
+
+// What someone should be told of the trek that their files made.
+pub data Notices { has_heights: Bool, copies: List<CopiedFile>, left_out: List<(Text, Omission)> }
+
+pub fn Notices.is_empty(self) -> Bool {
+  @has_heights and @copies.is_empty() and @left_out.is_empty()
 }
-
-pub data Refusal { reason: Text }
-
-data ReadFile { name: Text, gpx: Gpx, first_time: Moment? }
 
 pub fn open(chosen: [ChosenFile]) -> Opened fails Refusal {
   require not chosen.is_empty()
 
-  (originals, copies) = without_copies(chosen.map(file => read(file)))
-  files = in_order(originals)
+  (files, copies) = gpx_files.sort_out(chosen)
   subject = if chosen.size == 1 { files[0].name } else { "The track in these files" }
   parts = files.flat_map(file => file.gpx.tracks)
   if not leaves_its_start(parts) {
@@ -47,74 +38,10 @@ pub fn open(chosen: [ChosenFile]) -> Opened fails Refusal {
   stops = stopping.find(track, files.flat_map(file => file.gpx.waypoints), projection)
     else fail Refusal { reason: "{subject} needs over {most_stops} stops, even without waypoints." }
   route = route_of(track, stops.visits, projection)
-  trek = Trek { id: "", title: stem(files[0].name), route, map_width: projection.map_width }
-  Opened { trek, has_heights: track.has_heights, left_out: stops.left_out, copies }
-}
-
-fn read(file: ChosenFile) -> ReadFile fails Refusal {
-  name = file.name
-  found = gpx.read(file.bytes) catch fault {
-    fail Refusal {
-      reason: match fault {
-        :broken(why) => "{name} is broken: {why}."
-        :impossible_position(latitude, longitude) =>
-          "{name} has an impossible position: latitude “{latitude}”, longitude “{longitude}”."
-      },
-    }
+  Opened {
+    trek: Trek { id: "", title: stem(files[0].name), route, map_width: projection.map_width },
+    notices: Notices { has_heights: track.has_heights, copies, left_out: stops.left_out },
   }
-
-  if found.tracks.is_empty() { fail Refusal { reason: "{name} has no track or route." } }
-  first_time = found.tracks.filter_map(fixes => fixes.first_where(it => it.time is not none)?.time)
-  ReadFile { name, first_time: first_time.first(), gpx: found }
-}
-
-// A copy's name usually adds to its original's, so the shortest is kept. That matters, since names
-// give the title, and may give the order. The original gains any waypoints that only a copy has.
-fn without_copies(take files: List<ReadFile>) -> (List<ReadFile>, List<CopiedFile>) {
-  // No track is counted twice, and each file is either kept or listed as a copy.
-  claim every later in 0..result.0.size {
-    every earlier in 0..later {
-      result.0[earlier].gpx.tracks.flatten() != result.0[later].gpx.tracks.flatten()
-    }
-  }
-
-  claim result.0.size + result.1.size == (old files).size
-
-  files.sort_by(file => (file.name.char_count(), text_order.sort_key(file.name), file.name[..]))
-  var originals = List<ReadFile>(), tracks = List<List<Fix>>(), copies = List<CopiedFile>()
-  for file in take files {
-    invariant tracks.size == originals.size
-    invariant every i in 0..tracks.size { identical(tracks[i], originals[i].gpx.tracks.flatten()) }
-
-    track = file.gpx.tracks.flatten()
-    if tracks.find(track) is some(index) {
-      edit original = originals[index]
-      more = file.gpx.waypoints.filter(it => not original.gpx.waypoints.has(it))
-      original.gpx.waypoints.append(more)
-      copies.push(CopiedFile { name: file.name, original: original.name })
-    } else {
-      tracks.push(track)
-      originals.push(file)
-    }
-  }
-
-  (originals, copies)
-}
-
-fn in_order(take files: List<ReadFile>) -> List<ReadFile> {
-  files.sort_by(file => (text_order.sort_key(stem(file.name)), file.name[..]))
-  if files.all(file => file.first_time is not none) {
-    files.sort_by(file => file.first_time else Moment.epoch())
-  }
-
-  files
-}
-
-// Phones often add ".xml" to a file's name.
-fn stem(name: Str) -> Str { without(without(name, ".xml"), ".gpx") }
-
-fn without(name: Str, extension: Str) -> Str {
-  if name.lower_ascii().ends_with(extension) { name[..name.size - extension.size] } else { name }
 }
 
 fn route_of(track: Track, visits: [Visit], projection: Projection) -> Route {

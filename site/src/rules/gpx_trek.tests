@@ -1,3 +1,4 @@
+// These cover gpx_files.stet too, whose choices are judged by the trek that they give.
 import json
 import random
 import ./curve
@@ -111,11 +112,12 @@ test "if any file has no time, they go by name, as a person would sort them" {
 
 test "small bumps aren't climbing, and a file with no heights is at 2,000 m" {
   bumpy = List.filled_by(101, i => Fix { ..ridge()[i], height: F64(1000 + i % 2 * 8) })
-  expect film_of([file("", bumpy)]).figures.climb == 0 and open([file("", bumpy)]).has_heights
+  expect film_of([file("", bumpy)]).figures.climb == 0
+    and open([file("", bumpy)]).notices.has_heights
 
   level = file("", ridge().map(it => Fix { ..it, height: none }))
   expect stops(film_of([level])) == ["Trailhead 2000 m, day 1", "Camp 1 2000 m, day 1"]
-  expect not open([level]).has_heights
+  expect not open([level]).notices.has_heights
 }
 
 test "a track crosses the date line from left to right" {
@@ -186,7 +188,7 @@ test "a recording that's chosen twice counts once, in any order" {
   order = each([0, 1, 2], [0, 2, 1], [1, 0, 2], [1, 2, 0], [2, 0, 1], [2, 1, 0])
   chosen = order.map(i => files[i])
   film = film_of(chosen)
-  expect open(chosen).copies == [CopiedFile { name: "1 (1).gpx", original: "1.gpx" }]
+  expect open(chosen).notices.copies == [CopiedFile { name: "1 (1).gpx", original: "1.gpx" }]
   expect film.summary() == "2 days · 11.1 km · 1,000 m of climbing"
   expect stops(film) == ["Trailhead 1000 m, day 1", "Camp 1 1500 m, day 1", "Camp 2 2000 m, day 2"]
 }
@@ -200,7 +202,7 @@ test "a copy's waypoints are used, but one that both files have only once" {
     file("2.gpx", second),
   ]
 
-  expect open(files).left_out.is_empty()
+  expect open(files).notices.left_out.is_empty()
   expect film_of(files).summary() == "2 days · 11.1 km · 1,000 m of climbing"
   expect stops(film_of(files)) == [
     "Trailhead 1000 m, day 1",
@@ -246,7 +248,7 @@ test "any trek has all of its track's distance, one place at each point, and rea
 
   named =
     Set.of(film.trek.route.stops.filter(it => it.place.name.starts_with("Hut")).map(it => it.at))
-  expect named.size + opened.left_out.size == huts.size
+  expect named.size + opened.notices.left_out.size == huts.size
 }
 
 // The ways in which browsers and file managers name a copy.
@@ -261,7 +263,7 @@ type Copies = List<(u8, CopyName)> where 1 <= it.size <= 3
 
 fn outcome(files: [ChosenFile]) -> (Trek, Bool, List<(Text, Omission)>)? {
   opened = open(files) catch _ { return none }
-  (opened.trek, opened.has_heights, opened.left_out)
+  (opened.trek, opened.notices.has_heights, opened.notices.left_out)
 }
 
 test "choosing copies of any files along with them changes nothing in the trek" (
@@ -305,7 +307,7 @@ test "tracks that differ at all both count, even at a point that's too near anot
   }
 
   files = [file("a.gpx", track), file("b.gpx", other)]
-  expect film_of(files).distance().to_fixed(1) == "3.0" and open(files).copies.is_empty()
+  expect film_of(files).distance().to_fixed(1) == "3.0" and open(files).notices.copies.is_empty()
 }
 
 test "a copy may be written differently, and a waypoint that's too far off is listed once" {
@@ -313,6 +315,6 @@ test "a copy may be written differently, and a waypoint that's too far off is li
   text = gpx_text([ridge()[..9].list(), ridge()[9..].list()], waypoints: ridge_waypoints())
   opened =
     open([whole, ChosenFile { name: "b.gpx", bytes: text.replace("00\"", "\"").into_bytes() }])
-  expect opened.trek == open([whole]).trek and opened.copies.map(it => it.name) == ["b.gpx"]
-  expect opened.left_out == [("Far Peak", Omission.too_far)]
+  expect opened.trek == open([whole]).trek and opened.notices.copies.map(it => it.name) == ["b.gpx"]
+  expect opened.notices.left_out == [("Far Peak", Omission.too_far)]
 }
