@@ -1,5 +1,5 @@
 import test_tabs { BrowserTab, css, open_tab, wait }
-import ../rules/routes { lodge_route }
+import ../rules/route_fixtures { lodge_route }
 import ./fixtures {
   clip_lengths, enter, open_file, open_with, pick, picture, saved_file, short_route, stroke,
 }

@@ -1,5 +1,5 @@
 import test_tabs { BrowserTab, css, open_tab, role, wait }
-import ../rules/routes { route_through }
+import ../rules/route_fixtures { route_through }
 import ../rules/trek { Trek }
 import ./side_panel { Tab }
 import ./fixtures {

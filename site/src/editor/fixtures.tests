@@ -3,7 +3,7 @@ import json
 import test_tabs { BrowserTab, css, open_blank_tab, role, wait }
 import ../rules/older_page { OldLibrary }
 import ../rules/route { Place, Route }
-import ../rules/routes { point, route_through }
+import ../rules/route_fixtures { point, route_through }
 import ../rules/trek { Trek }
 
 // Ten pixels are a kilometer. Day 1 has a leg of 20 km, and day 2 has legs of 20 and 60.

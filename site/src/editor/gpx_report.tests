@@ -1,7 +1,7 @@
 // Opens GPX files in the page. Several at once are left to test/gpx_files.mjs.
 import test_tabs { BrowserTab, css }
 import ../rules/gpx { Fix }
-import ../rules/tracks { fix, gpx_text, ridge, ridge_waypoints, ridge_with_name }
+import ../rules/gpx_fixtures { fix, gpx_text, ridge, ridge_waypoints, ridge_with_name }
 import ./fixtures {
   clip_lengths, color_at, enter, handles, itinerary, open_file, open_with, picture, short_route,
   stroke, titles,

@@ -1,6 +1,6 @@
 import test_tabs { BrowserTab, becomes_true, css, open_tab, wait }
 import vectors { vec2 }
-import ../rules/tracks { gpx_text, ridge, ridge_waypoints }
+import ../rules/gpx_fixtures { gpx_text, ridge, ridge_waypoints }
 import ../rules/trek { Trek }
 import ../rules/trek_file
 import ./fixtures {

@@ -1,5 +1,5 @@
 import test_tabs { BrowserTab, wait }
-import ../rules/routes { point }
+import ../rules/route_fixtures { point }
 import ./fixtures { color_at, open_with, short_route }
 
 with test_tabs

@@ -1,6 +1,6 @@
 import test_tabs { BrowserTab, css, open_tab, wait }
 import ../rules/route { Day }
-import ../rules/routes { lodge_route }
+import ../rules/route_fixtures { lodge_route }
 import ./fixtures { clip_lengths, color_at, enter, open_with, pick, picture, saved_file, stroke }
 
 with test_tabs

@@ -1,7 +1,7 @@
 import json
 import test_tabs { BrowserTab, css, wait }
 import ../rules/route { Place, Route }
-import ../rules/routes { point, route_through }
+import ../rules/route_fixtures { point, route_through }
 import ../rules/trek { Trek }
 import ./fixtures {
   circles, clip_lengths, enter, itinerary, open_file, open_with, picture, short_route,

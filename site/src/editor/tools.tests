@@ -1,6 +1,6 @@
 import test_tabs { css, wait }
 import ../rules/route { Route }
-import ../rules/routes { point, route_through }
+import ../rules/route_fixtures { point, route_through }
 import ./fixtures {
   circles, clip_lengths, color_at, handles, itinerary, open_with, picture, saved_file, short_route,
   stroke,

@@ -1,4 +1,4 @@
-import ./routes { point, record, recorded_route, set_height }
+import ./route_fixtures { point, record, recorded_route, set_height }
 
 fn climbing_over(heights: [F64]) -> Int { climbing(recorded_route(heights)) }
 

@@ -3,7 +3,9 @@ import json
 import vectors
 import ./film { Film }
 import ./profile { Profile }
-import ./routes { film_of, point, record, recorded_route, recording_of, route_through, set_height }
+import ./route_fixtures {
+  film_of, point, record, recorded_route, recording_of, route_through, set_height,
+}
 import ./trek { Trek }
 
 const ridge = [1000.0, 1500.0, 2000.0, 1750.0, 1500.0]

@@ -1,4 +1,4 @@
-import ./routes { film_of, over_a_hill }
+import ./route_fixtures { film_of, over_a_hill }
 
 test "the totals count climbs and not descents" {
   film = film_of(over_a_hill())

@@ -1,5 +1,5 @@
 import ./gpx
-import ./tracks { ridge_with_name }
+import ./gpx_fixtures { ridge_with_name }
 
 // What the bytes from 0x80 mean, by the Encoding Standard's index. The rest are their own numbers.
 const code_points = [

@@ -4,8 +4,8 @@ import random
 import ./curve
 import ./film { Film }
 import ./gpx { Fix, Waypoint }
-import ./routes { crossings_of, leg_line }
-import ./tracks {
+import ./route_fixtures { crossings_of, leg_line }
+import ./gpx_fixtures {
   fix, fix_at, gpx_text, ridge, ridge_waypoints, timed, two_days_uphill, waypoint, with_a_rest_day,
 }
 

@@ -3,7 +3,7 @@ import random
 import vectors { vec2 }
 import ./curve
 import ./route { Place, Route }
-import ./routes { Edits, crossings_of, leg_line, point, route_after, route_through }
+import ./route_fixtures { Edits, crossings_of, leg_line, point, route_after, route_through }
 import ./stage { Point, Vector, clamp_to_map, margin }
 import ./trail { Trail }
 

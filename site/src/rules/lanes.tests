@@ -2,7 +2,7 @@
 import random
 import ./curve
 import ./route { Route }
-import ./routes { crossings, crossings_of, leg_line, point, route_through }
+import ./route_fixtures { crossings, crossings_of, leg_line, point, route_through }
 import ./sample
 import ./sketch
 import ./stage { Point }

@@ -1,5 +1,5 @@
 import ./pacing
-import ./routes { Edits, route_after }
+import ./route_fixtures { Edits, route_after }
 import ./trek { Trek }
 
 test "the marker never goes back, and is drawn on each stop as its pause begins" (edits: Edits) {

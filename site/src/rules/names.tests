@@ -6,7 +6,7 @@ import ./name_look { line, opacity }
 import ./name_owners { has_line }
 import ./placement { Rect }
 import ./route { Place, Priority }
-import ./routes { Edits, film_of, over_a_hill, point, route_after, route_through }
+import ./route_fixtures { Edits, film_of, over_a_hill, point, route_after, route_through }
 import ./sample
 import ./stage { Point, Vector }
 

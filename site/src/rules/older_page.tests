@@ -1,5 +1,5 @@
 import ./library { Entry }
-import ./routes { route_through }
+import ./route_fixtures { route_through }
 
 // With few ids and titles, an older page's treks often share them.
 type Few = Int where 0 <= it <= 3

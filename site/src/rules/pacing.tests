@@ -1,4 +1,4 @@
-import ./routes { Edits, route_after, route_through }
+import ./route_fixtures { Edits, route_after, route_through }
 import ./timeline { Timeline }
 import ./trail { Trail }
 

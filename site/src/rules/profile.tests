@@ -1,7 +1,7 @@
 import crc
 import json
 import ./route { Height, Place }
-import ./routes { point, route_through }
+import ./route_fixtures { point, route_through }
 import ./sample
 import ./terrain
 import ./trek { Pacing, Trek }

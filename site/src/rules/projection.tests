@@ -1,7 +1,7 @@
 import ./gpx
 import ./stage { Point }
 import ./track { Track }
-import ./tracks { fix, ridge }
+import ./gpx_fixtures { fix, ridge }
 
 fn laid_out(fixes: [gpx.Fix]) -> (Int, List<Vector>)? {
   positions = Track([fixes.list()]).points.map(point => point.at)

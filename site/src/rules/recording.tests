@@ -2,7 +2,7 @@
 import json
 import ./film { Reading }
 import ./route { Route }
-import ./routes { film_of, point, record, recorded_route, route_through, set_height }
+import ./route_fixtures { film_of, point, record, recorded_route, route_through, set_height }
 import ./sketch
 
 fn totals(route: Route) -> Text {

@@ -2,7 +2,7 @@ import json
 import ./film { Film }
 import ./profile { Profile }
 import ./route { Day, Place, Route }
-import ./routes { lodge_route, point, route_through }
+import ./route_fixtures { lodge_route, point, route_through }
 import ./sample
 import ./timing
 

@@ -1,5 +1,5 @@
 import json
-import ./routes { Edits, point, route_after, route_through }
+import ./route_fixtures { Edits, point, route_after, route_through }
 
 fn names(route: Route) -> List<Text> { route.stops.map(stop => stop.place.name) }
 fn days(route: Route) -> List<Int> { route.stops.map(stop => Int(stop.day)) }

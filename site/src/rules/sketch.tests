@@ -1,6 +1,6 @@
 import random
 import vectors { vec2 }
-import ./routes { keep_together, point, route_through }
+import ./route_fixtures { keep_together, point, route_through }
 
 test "the first stroke makes a trailhead and a leg, with a bend at its corner" {
   var route = Route()

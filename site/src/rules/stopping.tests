@@ -1,5 +1,5 @@
 import ./gpx { Fix }
-import ./tracks { fix, fix_at, ridge, waypoint }
+import ./gpx_fixtures { fix, fix_at, ridge, waypoint }
 
 fn stops_on(parts: [List<Fix>], waypoints: [Waypoint] = []) -> Stops? {
   track = Track(parts)

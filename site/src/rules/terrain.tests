@@ -1,5 +1,5 @@
 import ./route { Place }
-import ./routes { point, route_through }
+import ./route_fixtures { point, route_through }
 import ./trek { Trek }
 
 test "the land rises with the route, and stands above it to the side" {

@@ -1,6 +1,6 @@
 import json
 import ./film { Film }
-import ./routes { route_through }
+import ./route_fixtures { route_through }
 
 fn lengths(trek: Trek) -> List<Int> {
   film = Film.of(trek) else panic("the route has stops")

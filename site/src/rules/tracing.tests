@@ -1,5 +1,5 @@
 import random
-import ./routes { keep_together }
+import ./route_fixtures { keep_together }
 
 // On this map, a pixel is 25 m.
 const place_radius = 8.0

@@ -1,4 +1,4 @@
-import ./tracks { fix, fix_at, ridge, timed }
+import ./gpx_fixtures { fix, fix_at, ridge, timed }
 
 fn northward(meters: [F64]) -> List<Fix> { meters.map(north => fix_at(0.0, north)) }
 fn days(parts: [List<Fix>]) -> List<Int> { Track(parts).points.map(point => point.day) }

@@ -1,6 +1,6 @@
 import random
 import vectors { vec2 }
-import ./routes { Edits, crossings, leg_line, point, route_after, route_through }
+import ./route_fixtures { Edits, crossings, leg_line, point, route_after, route_through }
 
 fn middle_of_leg(trail: Trail, to: Int) -> Vector {
   trail.point_at((trail.position_of(to - 1) + trail.position_of(to)) / 2)

@@ -1,4 +1,4 @@
-import ./routes { Edits, route_after, route_through }
+import ./route_fixtures { Edits, route_after, route_through }
 
 fn alps() -> Trek {
   route = route_through([(100, 100), (200, 200)])

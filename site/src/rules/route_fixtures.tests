@@ -16,7 +16,7 @@ pub fn route_through(points: [(Int, Int)]) -> Route {
   route
 }
 
-// The three stops of the rest days' ticket, on these days.
+// Trailhead, Lodge and Top, on these days. Its legs of 300 and 600 pixels each climb 1,000 m.
 pub fn lodge_route(days: [Day]) -> Route {
   var route = route_through([(200, 300), (500, 300), (1100, 300)])
   route.describe(point(500, 300), Place { name: "Lodge", height: 3000 })

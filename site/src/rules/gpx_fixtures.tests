@@ -12,7 +12,7 @@ pub fn fix_at(east: F64, north: F64, height: F64? = none) -> Fix {
   fix(28.0 + north / 111_195.08, 84.0 + east / 98_179.43, height: height)
 }
 
-// This is the ticket's Ridge.gpx.
+// Ridge goes 11.1 km due north. It climbs from 1,000 m to 2,000 halfway, and drops to 1,500.
 pub fn ridge(longitude: F64 = 84.0) -> List<Fix> {
   List.filled_by(101, i => {
     fix(28.0 + F64(i) / 1000.0, longitude, height: F64(min(1000 + 20 * i, 2500 - 10 * i)))
