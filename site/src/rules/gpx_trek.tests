@@ -3,6 +3,7 @@ import json
 import random
 import ./curve
 import ./film { Film }
+import ./film_fixtures { film_of }
 import ./gpx { Fix, Waypoint }
 import ./route_fixtures { crossings_of, leg_line }
 import ./gpx_fixtures {
@@ -13,7 +14,7 @@ fn file(name: Str, fixes: [Fix], waypoints: [Waypoint] = []) -> ChosenFile {
   ChosenFile { name, bytes: gpx_text([fixes.list()], waypoints: waypoints).into_bytes() }
 }
 
-fn film_of(files: [ChosenFile]) -> Film { Film.of(open(files).trek) else panic("it has stops") }
+fn opened_film(files: [ChosenFile]) -> Film { film_of(open(files).trek) }
 
 fn stops(film: Film) -> List<Text> {
   film.trek.route.stops.map(it => "{it.place.name} {it.place.height} m, day {it.day}")
@@ -22,7 +23,7 @@ fn stops(film: Film) -> List<Text> {
 fn pixels(film: Film) -> List<(Int, Int)> { film.trek.route.stops.map(it => (it.at.x, it.at.y)) }
 
 test "a track becomes a leg from a trailhead to a camp" {
-  film = film_of([file("Ridge.GPX", ridge())])
+  film = opened_film([file("Ridge.GPX", ridge())])
   expect film.trek.title == "Ridge" and film.trek.map_width == 32
   expect stops(film) == ["Trailhead 1000 m, day 1", "Camp 1 1500 m, day 1"]
   expect pixels(film) == [(640, 507), (640, 63)] and film.stop(1).bends.is_empty()
@@ -33,7 +34,7 @@ test "a track becomes a leg from a trailhead to a camp" {
 test "a waypoint has its own height or else the track's, and no camp takes its name" {
   waypoints = [waypoint("Camp 1", fix(28.1, 84.0, height: 1700.0)), ridge_waypoints()[0]]
   text = gpx_text([ridge()[..26].list(), ridge()[26..].list()], waypoints: waypoints)
-  film = film_of([ChosenFile { name: "", bytes: text.into_bytes() }])
+  film = opened_film([ChosenFile { name: "", bytes: text.into_bytes() }])
   expect stops(film) == [
     "Trailhead 1000 m, day 1",
     "Camp 2 1500 m, day 1",
@@ -51,7 +52,7 @@ fn two_days_apart(scatter: F64, count: Int) -> Film {
     fix_at(turn.cos() * away, 5559.754 + turn.sin() * away, height: 2000.0)
   })
 
-  film_of([
+  opened_film([
     file(
       "Ridge.gpx",
       timed(ridge()[..51], "2026-05-01T03:00:00Z")
@@ -86,7 +87,7 @@ test "wide jitter adds distance, but neither a stop nor a knot" {
 test "files are joined by their times, and the way back runs beside the way out" {
   out = file("b.gpx", timed(ridge(), "2026-05-01T03:00:00Z"), waypoints: ridge_waypoints()[..1])
   back = file("a.gpx", timed(ridge(longitude: 84.0001).reversed(), "2026-05-02T03:00:00Z"))
-  film = film_of([back, out])
+  film = opened_film([back, out])
   expect film.trek.title == "b" and film.summary() == "2 days · 22.2 km · 1,500 m of climbing"
   expect stops(film) == [
     "Trailhead 1000 m, day 1",
@@ -102,7 +103,7 @@ test "files are joined by their times, and the way back runs beside the way out"
 }
 
 test "if any file has no time, they go by name, as a person would sort them" {
-  film = film_of([
+  film = opened_film([
     file("Day 10.gpx", timed(ridge()[51..], "2026-05-01T03:00:00Z")),
     file("day 2.gpx", ridge()[..51]),
   ])
@@ -112,16 +113,16 @@ test "if any file has no time, they go by name, as a person would sort them" {
 
 test "small bumps aren't climbing, and a file with no heights is at 2,000 m" {
   bumpy = List.filled_by(101, i => Fix { ..ridge()[i], height: F64(1000 + i % 2 * 8) })
-  expect film_of([file("", bumpy)]).figures.climb == 0
+  expect opened_film([file("", bumpy)]).figures.climb == 0
     and open([file("", bumpy)]).notices.has_heights
 
   level = file("", ridge().map(it => Fix { ..it, height: none }))
-  expect stops(film_of([level])) == ["Trailhead 2000 m, day 1", "Camp 1 2000 m, day 1"]
+  expect stops(opened_film([level])) == ["Trailhead 2000 m, day 1", "Camp 1 2000 m, day 1"]
   expect not open([level]).notices.has_heights
 }
 
 test "a track crosses the date line from left to right" {
-  film = film_of([file("", [fix(0.0, 179.95), fix(0.0, -179.95)])])
+  film = opened_film([file("", [fix(0.0, 179.95), fix(0.0, -179.95)])])
   expect film.distance().to_fixed(1) == "11.1" and film.trek.map_width == 13
   expect pixels(film) == [(93, 285), (1187, 285)]
 }
@@ -163,7 +164,7 @@ test "a track that's too short, too wide or too long is refused with the reason"
 
 test "a rest day's file opens with the others, but not alone" {
   [up, rest, down] = with_a_rest_day() else panic("there are three days")
-  film = film_of([file("a.gpx", down), file("b.gpx", rest), file("c.gpx", up)])
+  film = opened_film([file("a.gpx", down), file("b.gpx", rest), file("c.gpx", up)])
   expect stops(film) == three_days
   expect film.summary() == "3 days · 11.3 km · 1,000 m of climbing"
   expect reason([file("b.gpx", rest)]) == "b.gpx never gets 200 m from its start."
@@ -172,8 +173,8 @@ test "a rest day's file opens with the others, but not alone" {
 test "a short file may come first or last, and may have a single point" {
   [up, rest, down] = with_a_rest_day() else panic("there are three days")
   short = file("rest", rest[..each(1, 5)])
-  expect stops(film_of([file("up", up), short])) == three_days[..2]
-  expect stops(film_of([short, file("down", down)]))
+  expect stops(opened_film([file("up", up), short])) == three_days[..2]
+  expect stops(opened_film([short, file("down", down)]))
     == ["Trailhead 2000 m, day 1", "Camp 1 1500 m, day 2"]
 }
 
@@ -187,7 +188,7 @@ test "a recording that's chosen twice counts once, in any order" {
   files = [file("1.gpx", first), file("1 (1).gpx", first), file("2.gpx", second)]
   order = each([0, 1, 2], [0, 2, 1], [1, 0, 2], [1, 2, 0], [2, 0, 1], [2, 1, 0])
   chosen = order.map(i => files[i])
-  film = film_of(chosen)
+  film = opened_film(chosen)
   expect open(chosen).notices.copies == [CopiedFile { name: "1 (1).gpx", original: "1.gpx" }]
   expect film.summary() == "2 days · 11.1 km · 1,000 m of climbing"
   expect stops(film) == ["Trailhead 1000 m, day 1", "Camp 1 1500 m, day 1", "Camp 2 2000 m, day 2"]
@@ -203,8 +204,8 @@ test "a copy's waypoints are used, but one that both files have only once" {
   ]
 
   expect open(files).notices.left_out.is_empty()
-  expect film_of(files).summary() == "2 days · 11.1 km · 1,000 m of climbing"
-  expect stops(film_of(files)) == [
+  expect opened_film(files).summary() == "2 days · 11.1 km · 1,000 m of climbing"
+  expect stops(opened_film(files)) == [
     "Trailhead 1000 m, day 1",
     "Spring 1200 m, day 1",
     "Lodge 1500 m, day 1",
@@ -214,7 +215,7 @@ test "a copy's waypoints are used, but one that both files have only once" {
 
 test "the same walk on another day isn't a copy" {
   first = two_days_uphill().0
-  film = film_of([file("1.gpx", first), file("2.gpx", timed(first, "2026-05-02T03:00:00Z"))])
+  film = opened_film([file("1.gpx", first), file("2.gpx", timed(first, "2026-05-02T03:00:00Z"))])
   expect film.summary() == "2 days · 16.7 km · 1,000 m of climbing"
 }
 
@@ -241,7 +242,7 @@ test "any trek has all of its track's distance, one place at each point, and rea
     return
   }
 
-  film = Film.of(opened.trek) else panic("it has stops")
+  film = film_of(opened.trek)
   walked = F64(Track(parts).points.last()?.walked else 0) / 100_000.0
   expect film.stop_count() == 1 or film.distance().is_near(walked, 0.001)
   expect Trek.read(json.encode(opened.trek)) == opened.trek
@@ -307,7 +308,8 @@ test "tracks that differ at all both count, even at a point that's too near anot
   }
 
   files = [file("a.gpx", track), file("b.gpx", other)]
-  expect film_of(files).distance().to_fixed(1) == "3.0" and open(files).notices.copies.is_empty()
+  expect opened_film(files).distance().to_fixed(1) == "3.0"
+    and open(files).notices.copies.is_empty()
 }
 
 test "a copy may be written differently, and a waypoint that's too far off is listed once" {

@@ -2,11 +2,12 @@
 import json
 import vectors { vec2 }
 import ./film { Film }
+import ./film_fixtures { film_along, film_of }
 import ./name_look { line, opacity }
 import ./name_owners { has_line }
 import ./placement { Rect }
 import ./route { Place, Priority }
-import ./route_fixtures { Edits, film_of, over_a_hill, point, route_after, route_through }
+import ./route_fixtures { Edits, over_a_hill, point, route_after, route_through }
 import ./sample
 import ./stage { Point, Vector }
 
@@ -16,7 +17,7 @@ fn label_of(film: Film, stop: Int) -> read Label? {
 }
 
 test "a name is fully there as the marker arrives, and a blank one is neither shown nor reported" {
-  film = film_of(over_a_hill())
+  film = film_along(over_a_hill())
   spot = label_of(film, 1)?.spot else panic("there's room")
   expect [546, 547, 555, 1199].map(frame => opacity(spot, frame)) == [0.0, 0.125, 1.0, 1.0]
   expect film.labels.size == 2 and film.crowded_out().is_empty()
@@ -25,16 +26,16 @@ test "a name is fully there as the marker arrives, and a blank one is neither sh
 
 test "a name moves to the side that the trail doesn't leave by" {
   eastward =
-    film_of(route_through([(300, 200), (600, 200)])).labels[0].spot else panic("there's room")
+    film_along(route_through([(300, 200), (600, 200)])).labels[0].spot else panic("there's room")
   westward =
-    film_of(route_through([(300, 200), (50, 200)])).labels[0].spot else panic("there's room")
+    film_along(route_through([(300, 200), (50, 200)])).labels[0].spot else panic("there's room")
   expect eastward.box.bottom < 200 and westward.box.left > 300
 }
 
 test "a name keeps off the trail behind and the scale bar when it can" {
   arrival =
-    film_of(route_through([(600, 200), (300, 200)])).labels[1].spot else panic("there's room")
-  low = film_of(route_through([(100, 538)])).labels[0].spot else panic("there's room")
+    film_along(route_through([(600, 200), (300, 200)])).labels[1].spot else panic("there's room")
+  low = film_along(route_through([(100, 538)])).labels[0].spot else panic("there's room")
   expect arrival.box.bottom < 200 and low.box.bottom <= 542
 }
 
@@ -42,10 +43,10 @@ test "a name that's fenced in by the trail ahead waits for a later visit, when t
   var route = route_through([(300, 300)])
   zigzag = List.filled_by(20, i => point(40 + i % 2 * 600, 150 + i * 15))
   route.extend(zigzag, point(900, 300))
-  expect film_of(route).crowded_out() == [0]
+  expect film_along(route).crowded_out() == [0]
 
   route.extend([], point(300, 300))
-  film = film_of(route)
+  film = film_along(route)
   expect label_of(film, 2)?.spot?.from == film.motion.pause_start(2) - 8
 }
 
@@ -59,7 +60,7 @@ fn pen_for_one(first: Priority, second: Priority) -> Film {
   route.describe(point(32, 32), Place { name: "The first long name", height: 0, priority: first })
   route.describe(point(32, 50), Place { name: "The other long name", height: 0, priority: second })
   for stop in copy route.stops[2..] { route.describe(stop.at, Place { name: "", height: 0 }) }
-  film_of(route)
+  film_along(route)
 }
 
 test "when two names compete, the one with the lower priority is reported" {
@@ -76,7 +77,7 @@ test "between equal priorities, the later stop wins" {
 test "a place that a file names only on its second visit still gets its name" {
   text = json.encode(route_through([(100, 200), (400, 200), (100, 200)]))
   (before, some(after)) = text.cut_text("Trailhead") else panic("that's the first stop's name")
-  film = film_of(json.decode<Route>("{before}{after}"))
+  film = film_along(json.decode<Route>("{before}{after}"))
   expect label_of(film, 2)?.spot?.from == film.motion.pause_start(2) - 8
 }
 
@@ -86,7 +87,7 @@ type Letters = Int where 1 <= it <= 40
 test "a name with the map to itself is shown, wherever its stop is" (at: Point, letters: Letters) {
   var route = route_through([(at.x, at.y)])
   route.describe(at, Place { name: "富".repeat(letters), height: 0 })
-  expect label_of(film_of(route), 0)?.spot is not none
+  expect label_of(film_along(route), 0)?.spot is not none
 }
 
 fn distance(box: Rect, point: Vector) -> F64 {
@@ -118,7 +119,7 @@ fn mistakable(film: Film) -> List<Int> {
 
 test "nearby stops are all named, and none has another's name beside it" {
   middle = each([(600, 300), (630, 300)].list(), [(575, 300), (600, 300), (625, 300)].list())
-  film = film_of(route_through([(300, 100)] + middle + [(900, 500)]))
+  film = film_along(route_through([(300, 100)] + middle + [(900, 500)]))
   expect film.labels.size == film.stop_count() and film.crowded_out().is_empty()
   expect mistakable(film) == []
 }
@@ -135,11 +136,11 @@ test "however stops huddle, a viewer can tell whose each name is" (near: Point, 
     route.describe(at, Place { name: "n".repeat(letters else 0), height: 0 })
   }
 
-  expect mistakable(film_of(route)) == []
+  expect mistakable(film_along(route)) == []
 }
 
 test "the sample's names are where they always were, and come at the same frames" {
-  film = Film.of(sample.everest("")) else panic("the sample has stops")
+  film = film_of(sample.everest(""))
   spots = film.labels.filter_map(label => label.spot)
   expect spots.map(it => it.box.left)
     == [12, 134, 267, 453, 715, 957, 1079, 1122, 798, 957, 823, 587]
@@ -151,7 +152,7 @@ test "the sample's names are where they always were, and come at the same frames
 test "no name is ever off the map, on a stop, or on the trail ahead" (edits: Edits) {
   route = route_after(edits)
   if route.stops.is_empty() { return }
-  film = film_of(route)
+  film = film_along(route)
   trail = film.motion.trail
   for spot in film.labels.filter_map(label => label.spot) {
     box = spot.box
@@ -165,7 +166,7 @@ test "no name is ever off the map, on a stop, or on the trail ahead" (edits: Edi
 test "each place's name is either shown through one of its pauses, or reported" (edits: Edits) {
   route = route_after(edits)
   if route.stops.is_empty() { return }
-  film = film_of(route)
+  film = film_along(route)
   expect film.labels.size == Set.of(route.stops.map(stop => stop.at)).size
   for label in film.labels {
     stop = label.request.stop

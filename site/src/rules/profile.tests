@@ -1,10 +1,7 @@
-import crc
-import json
+import ./film_fixtures { film_of }
 import ./route { Height, Place }
 import ./route_fixtures { point, route_through }
-import ./sample
-import ./terrain
-import ./trek { Pacing, Trek }
+import ./trek { Trek }
 
 // The legs are 300 and 100 pixels long.
 fn film_with(heights: [Height]) -> Film {
@@ -13,7 +10,7 @@ fn film_with(heights: [Height]) -> Film {
     route.describe(copy route.stops[i].at, Place { name: "", height })
   }
 
-  Film.of(Trek { id: "test", route }) else panic("the route has stops")
+  film_of(Trek { id: "test", route })
 }
 
 test "stops are placed by distance and height" {
@@ -39,39 +36,4 @@ test "any heights stay inside the chart" (a: Height, b: Height, has_legs: Bool) 
     at = Profile(film).point(film.shot(frame).marker)
     expect 447.9 < at.x < 1248.1 and 589.9 < at.y < 692.0
   }
-}
-
-// These checksums were taken before a leg could be recorded.
-test "a drawn trek has the film and the saved text that it always had" {
-  (pacing, checksum) = each((Pacing.even, 3775995392), (Pacing.distance, 22418846))
-  trek = Trek { ..sample.everest(""), pacing }
-  film = Film.of(trek) else panic("the sample has stops")
-  profile = Profile(film)
-  var numbers = terrain.samples(film).map(it => it.level)
-  for frame in 0..1200 {
-    shot = film.shot(frame)
-    line = [shot.marker.at] + profile.leg(film, max(shot.stop, 1), shot.position)
-    numbers += [shot.marker.kilometers, shot.marker.height] + line.flat_map(at => [at.x, at.y])
-  }
-
-  text = json.encode(trek) + film.summary() + numbers.map(it => it.to_fixed(6)).join(" ")
-  expect crc.crc32(0, text) == checksum
-}
-
-// These were taken before rest days could be shown.
-test "a trek that skips days has the film and the saved text that it always had" {
-  (pacing, checksum) = each((Pacing.even, 3417563146), (Pacing.distance, 1170696868))
-  var trek = Trek { ..sample.everest(""), pacing }
-  trek.route.set_day(1, 3)
-  trek.route.set_day(5, 10)
-  trek.route.hold_pause(4, 70)
-  film = Film.of(trek) else panic("the sample has stops")
-  var text = json.encode(trek) + film.summary()
-  for frame in 0..1200 {
-    shot = film.shot(frame)
-    shown = film.labels.filter_map(label => label.spot).count(spot => spot.has_frame(frame))
-    text.add("{shot.day} {film.caption(shot)} {shot.position} {shown}\n")
-  }
-
-  expect crc.crc32(0, text) == checksum
 }

@@ -1,12 +1,13 @@
 // Edits to recorded legs are judged by the film that they leave.
 import json
 import ./film { Reading }
+import ./film_fixtures { film_along }
 import ./route { Route }
-import ./route_fixtures { film_of, point, record, recorded_route, route_through, set_height }
+import ./route_fixtures { point, record, recorded_route, route_through, set_height }
 import ./sketch
 
 fn totals(route: Route) -> Text {
-  film = film_of(route)
+  film = film_along(route)
   "{film.distance().to_fixed(5)} km, {film.figures.climb} m"
 }
 
@@ -15,7 +16,7 @@ test "Walk back and a click give a recorded leg again" {
   if each(true, false) { route.walk_back() } else { sketch.draw(edit route, [point(100, 300)]) }
   sketch.draw(edit route, [point(700, 300)])
   expect totals(route) == "9.00000 km, 2500 m"
-  expect film_of(route).figures.recorded[2]?.heights.ys == [1500.0, 1800.0, 2000.0, 1000.0]
+  expect film_along(route).figures.recorded[2]?.heights.ys == [1500.0, 1800.0, 2000.0, 1000.0]
 }
 
 test "a stop that's made of a bend has the profile's height there" {
@@ -23,7 +24,7 @@ test "a stop that's made of a bend has the profile's height there" {
   set_height(edit route, point(700, 300), 1700)
   route.add_bend((point(100, 300), point(700, 300)), point(250, 300))
   route.stop_at_bend(point(250, 300))
-  expect route.stops[1].place.height == 1550 and film_of(route).distance_to(1).is_near(0.5, 1e-4)
+  expect route.stops[1].place.height == 1550 and film_along(route).distance_to(1).is_near(0.5, 1e-4)
   expect totals(route) == "2.00000 km, 1100 m"
 }
 
@@ -38,7 +39,7 @@ test "removing the stop between a recorded leg and a drawn one keeps the figures
   }
 
   route.remove_stop(1, 128)
-  film = film_of(route)
+  film = film_along(route)
   expect totals(route) == if is_drawn_first { "22.00000 km, 500 m" } else { "22.00000 km, 1006 m" }
 
   // The ridge is still at 400 on the map, and the drawn part is still halfway at 800.

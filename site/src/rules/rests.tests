@@ -1,31 +1,23 @@
 import json
-import ./film { Film }
+import ./film_fixtures { film_of, lengths_of, trek_along }
 import ./profile { Profile }
 import ./route { Day, Place, Route }
 import ./route_fixtures { lodge_route, point, route_through }
 import ./sample
 import ./timing
 
-fn ticked(route: Route) -> Trek {
-  Trek { id: "", route, map_width: 128, shows_rest_days: true }
-}
+fn ticked(route: Route) -> Trek { Trek { ..trek_along(route), shows_rest_days: true } }
 
 fn cleared(trek: Trek) -> Trek { Trek { ..trek, shows_rest_days: none } }
-fn film_of(trek: Trek) -> Film { Film.of(trek) else panic("the route has stops") }
-
-fn lengths(trek: Trek) -> List<Int> {
-  timeline = film_of(trek).motion.timeline
-  List.filled_by(timeline.clip_count(), clip => timeline.length(clip))
-}
 
 test "each rest day adds a second to its stop's pause, and the walking days share the rest" {
   trek = ticked(lodge_route([1, 1, 3]))
-  expect lengths(cleared(trek)) == [45, 510, 45, 555, 45]
-  expect lengths(Trek { ..trek, shows_rest_days: false }) == [45, 510, 45, 555, 45]
-  expect lengths(trek) == [45, 495, 75, 540, 45]
-  expect lengths(Trek { ..trek, pacing: :distance }) == [45, 300, 75, 735, 45]
-  expect lengths(ticked(lodge_route([1, 1, 5]))) == [45, 465, 135, 510, 45]
-  expect lengths(ticked(lodge_route([1, 3, 4]))) == [75, 517, 45, 518, 45]
+  expect lengths_of(cleared(trek)) == [45, 510, 45, 555, 45]
+  expect lengths_of(Trek { ..trek, shows_rest_days: false }) == [45, 510, 45, 555, 45]
+  expect lengths_of(trek) == [45, 495, 75, 540, 45]
+  expect lengths_of(Trek { ..trek, pacing: :distance }) == [45, 300, 75, 735, 45]
+  expect lengths_of(ticked(lodge_route([1, 1, 5]))) == [45, 465, 135, 510, 45]
+  expect lengths_of(ticked(lodge_route([1, 3, 4]))) == [75, 517, 45, 518, 45]
 }
 
 test "with no rest day, ticking the box changes no frame" {
@@ -38,38 +30,38 @@ test "with no rest day, ticking the box changes no frame" {
 test "a stretch holds the part of a pause before its rest days, and a file keeps both" {
   var trek = ticked(lodge_route([1, 1, 3]))
   timing.stretch(edit trek, 2, 120)
-  expect lengths(trek)[2] == 120 and lengths(cleared(trek))[2] == 90
+  expect lengths_of(trek)[2] == 120 and lengths_of(cleared(trek))[2] == 90
   expect Trek.read(json.encode(trek)) == trek
   trek.route.set_day(2, 4)
-  expect lengths(trek)[2] == 150
+  expect lengths_of(trek)[2] == 150
   timing.stretch(edit trek, 2, 0)
-  expect lengths(trek)[2] == 66
+  expect lengths_of(trek)[2] == 66
   timing.stretch(edit trek, 2, 1200)
-  expect lengths(trek) == [6, 6, 1176, 6, 6]
+  expect lengths_of(trek) == [6, 6, 1176, 6, 6]
   timing.release(edit trek, 2)
-  expect lengths(trek)[2] == 105
+  expect lengths_of(trek)[2] == 105
 }
 
 test "stretching another clip takes nothing from a rest day" {
   var trek = ticked(lodge_route([1, 1, 3]))
   timing.stretch(edit trek, 1, 1200)
-  expect lengths(trek) == [6, 1146, 36, 6, 6]
+  expect lengths_of(trek) == [6, 1146, 36, 6, 6]
 }
 
 test "a hold that leaves no room for a rest day is set aside, until the box is cleared" {
   var trek = cleared(ticked(lodge_route([1, 1, 3])))
   timing.stretch(edit trek, 1, 1147)
   trek.shows_rest_days = true
-  expect lengths(trek) == [45, 495, 75, 540, 45] and lengths(cleared(trek))[1] == 1147
+  expect lengths_of(trek) == [45, 495, 75, 540, 45] and lengths_of(cleared(trek))[1] == 1147
 }
 
 test "rest days are shortened only if forty seconds can't hold them" {
   expect [41, 42, 365].map(last => day_length(ticked(lodge_route([1, 1, last])))) == [30, 29, 3]
-  expect lengths(ticked(lodge_route([1, 1, 41]))) == [6, 6, 1176, 6, 6]
-  expect lengths(ticked(lodge_route([1, 41, 41]))) == [1176, 6, 6, 6, 6]
+  expect lengths_of(ticked(lodge_route([1, 1, 41]))) == [6, 6, 1176, 6, 6]
+  expect lengths_of(ticked(lodge_route([1, 41, 41]))) == [1176, 6, 6, 6, 6]
 
   // Forty rest days of 29 frames leave 20 for each walking day.
-  expect lengths(ticked(lodge_route([1, 1, 42]))) == [6, 7, 7 + 1160, 13, 7]
+  expect lengths_of(ticked(lodge_route([1, 1, 42]))) == [6, 7, 7 + 1160, 13, 7]
 }
 
 // A stop a day, and then the last one on this day.
@@ -81,8 +73,8 @@ fn long_trek(stops: Int, last: Day) -> Trek {
 
 test "the most stops leave the rest days six frames in all" {
   expect [100, 101, 105, 106, 365].map(last => day_length(long_trek(100, last))) == [6, 3, 1, 0, 0]
-  expect lengths(long_trek(100, 100))[196..] == [12, 6, 6]
-  expect lengths(long_trek(100, 365)).sum() == 1200
+  expect lengths_of(long_trek(100, 100))[196..] == [12, 6, 6]
+  expect lengths_of(long_trek(100, 365)).sum() == 1200
 }
 
 // Each caption, with the frame where it begins.

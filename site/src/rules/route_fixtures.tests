@@ -1,11 +1,9 @@
 // Routes for the other tests to use, and ways to measure their trails.
 import ./curve
-import ./film { Film }
 import ./recording { Recording, Step, level_near, nearest_height }
 import ./route { Day, Height, Kind, Place, Priority, Route }
 import ./stage { Point, Vector }
 import ./trail { Trail }
-import ./trek { Trek }
 
 pub fn point(x: Int, y: Int) -> Point { Point { x, y } }
 
@@ -127,11 +125,6 @@ pub fn recorded_route(heights: [F64]) -> Route {
   var route = route_through([(100, 300)])
   record(edit route, heights, point(700, 300))
   route
-}
-
-// Ten pixels are a kilometer.
-pub fn film_of(route: Route) -> Film {
-  Film.of(Trek { id: "test", route, map_width: 128 }) else panic("the route has stops")
 }
 
 fn in_steps(line: [Vector]) -> List<Vector> {

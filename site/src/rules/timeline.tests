@@ -1,35 +1,32 @@
-fn lengths(wishes: [Wish]) -> List<Int> {
-  timeline = Timeline(wishes)
-  List.filled_by(wishes.size, clip => timeline.length(clip))
-}
+import ./film_fixtures { lengths_in }
 
 fn free(naturals: [Size]) -> List<Wish> { naturals.map(natural => Wish { natural }) }
 
 test "clips get their natural lengths when those fill the film" {
-  expect lengths(free([106, 806, 288])) == [106, 806, 288]
+  expect lengths_in(Timeline(free([106, 806, 288]))) == [106, 806, 288]
 }
 
 test "stretching one clip shares the rest in proportion" {
   var wishes = free([106, 788, 306])
   stretch(edit wishes, 1, 988)
-  expect lengths(wishes) == [56, 988, 156]
+  expect lengths_in(Timeline(wishes)) == [56, 988, 156]
   stretch(edit wishes, 1, 388)
-  expect lengths(wishes) == [206, 388, 606]
+  expect lengths_in(Timeline(wishes)) == [206, 388, 606]
 }
 
 test "a stretch stops where the others are at their shortest, and leaves held clips alone" {
   var wishes = free([300, 300, 300, 300])
   stretch(edit wishes, 0, 100)
   stretch(edit wishes, 2, 5000)
-  expect lengths(wishes) == [100, 6, 1088, 6]
+  expect lengths_in(Timeline(wishes)) == [100, 6, 1088, 6]
   stretch(edit wishes, 2, -40)
-  expect lengths(wishes) == [100, 547, 6, 547]
+  expect lengths_in(Timeline(wishes)) == [100, 547, 6, 547]
 }
 
 test "stretching the last free clip releases the others" {
   var wishes = free([400, 400, 400])
   for clip in 0..3 { stretch(edit wishes, clip, 100) }
-  expect lengths(wishes) == [550, 550, 100]
+  expect lengths_in(Timeline(wishes)) == [550, 550, 100]
 }
 
 test "holds that don't fit are released, the longest first" {
@@ -46,5 +43,6 @@ test "a frame on a cut belongs to the clip that begins there" {
 }
 
 test "the most clips that fit all get the shortest length" {
-  expect lengths(free(List.filled(most_clips, 50))).all(length => length == shortest_clip)
+  expect lengths_in(Timeline(free(List.filled(most_clips, 50))))
+    .all(length => length == shortest_clip)
 }

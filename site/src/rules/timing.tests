@@ -1,11 +1,6 @@
 import json
-import ./film { Film }
+import ./film_fixtures { film_of, lengths_of }
 import ./route_fixtures { route_through }
-
-fn lengths(trek: Trek) -> List<Int> {
-  film = Film.of(trek) else panic("the route has stops")
-  List.filled_by(film.wishes.size, clip => film.motion.timeline.length(clip))
-}
 
 fn two_legs() -> Trek {
   Trek { id: "test", route: route_through([(100, 100), (200, 100), (300, 100)]) }
@@ -16,9 +11,9 @@ test "a stretch is kept in a saved file, until it's released" {
 
   // The others had 666 frames beyond their least, and are left with a third of that.
   stretch(edit trek, 1, 954)
-  expect Trek.read(json.encode(trek)).map(lengths) == some([19, 954, 19, 189, 19])
+  expect Trek.read(json.encode(trek)).map(lengths_of) == some([19, 954, 19, 189, 19])
   release(edit trek, 1)
-  expect lengths(trek) == [45, 510, 45, 555, 45]
+  expect lengths_of(trek) == [45, 510, 45, 555, 45]
 }
 
 test "a hold that no longer fits is set aside, and a later stretch doesn't bring it back" {
@@ -27,12 +22,11 @@ test "a hold that no longer fits is set aside, and a later stretch doesn't bring
   stretch(edit trek, 1, 1200)
   trek.route.walk_back()
   stretch(edit trek, 0, 6)
-  expect trek.route.stops[1].held_leg is none and lengths(trek)[0] == 6
+  expect trek.route.stops[1].held_leg is none and lengths_of(trek)[0] == 6
 }
 
 fn holds_shown(trek: Trek) -> List<timeline.ClipLength?> {
-  film = Film.of(trek) else panic("the route has stops")
-  film.wishes.map(wish => wish.held)
+  film_of(trek).wishes.map(wish => wish.held)
 }
 
 test "releasing one clip doesn't bring back a hold that was set aside" {
