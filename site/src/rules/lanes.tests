@@ -40,6 +40,95 @@ fn is_one_lane(gaps: [F64]) -> Bool {
   gaps.all(gap => gap.is_near(9.0, 0.3)) or gaps.all(gap => gap.is_near(-9.0, 0.3))
 }
 
+fn middle_of_leg(trail: Trail, to: Int) -> Vector {
+  trail.point_at((trail.position_of(to - 1) + trail.position_of(to)) / 2)
+}
+
+// How far down the stage the middle of each leg is.
+fn lanes_of(points: [(Int, Int)]) -> List<F64> {
+  trail = Trail(route_through(points))
+  List.filled_by(points.size - 1, leg => middle_of_leg(trail, leg + 1).y.round_to(1))
+}
+
+test "the way out and the way back lie side by side" {
+  expect lanes_of([(100, 200), (400, 200), (100, 200)]) == [204.5, 195.5]
+}
+
+test "three passes get three lanes" {
+  expect lanes_of([(100, 200), (400, 200), (100, 200), (400, 200)]) == [209.0, 191.0, 200.0]
+}
+
+test "a stretch that's walked twice in the same direction gets two lanes" {
+  found = lanes_of([(100, 200), (400, 200), (250, 450), (100, 200), (400, 200)])
+  expect (found[0], found[3]) == (204.5, 195.5)
+}
+
+test "a way back that's drawn a little to either side gets the same gap, on that side" {
+  for miss in [-5, 5] {
+    found = lanes_of([(100, 200), (400, 200), (400, 200 + miss), (100, 200 + miss)])
+    expect (found[2] - found[0]).is_near(if miss > 0 { 9.0 } else { -9.0 }, 0.2)
+  }
+}
+
+// Whether the first two legs never cross, and are a lane apart from six steps off their ends. That
+// begins nearer the stops than `lie_apart` does.
+fn is_unbraided(route: Route) -> Bool {
+  trail = Trail(route)
+  (out, back) = (leg_line(trail, 1), leg_line(trail, 2))
+  crossings(trail, 1, 2) == 0
+    and out[6..out.size - 6].all(at => back.all(other => (at - other).length() > 7.0))
+}
+
+test "a way back that bows to either side isn't braided with the way out" {
+  expect is_unbraided(back_by([(400, each(270..331))]))
+}
+
+test "a way back that leaves the way out only in the middle keeps to that side throughout" {
+  bends = [(600, 300), (500, 300), (400, each(270, 330)), (300, 300), (200, 300)]
+  var route = route_through([(100, 300), (700, 300)])
+  for (x, y) in bends { route.extend([], point(x, y)) }
+  trail = Trail(route)
+  for leg in 2..=6 { expect crossings(trail, 1, leg) == 0 }
+}
+
+test "a way back that was drawn across the way out crosses it once, if it gets 9 pixels away" {
+  miss = each(-20, -9, -8, -3, 3, 8, 9, 20)
+  route = back_by([(550, 300 + miss), (260, 300 - miss)])
+  expect crossings(Trail(route), 1, 2) == if miss.abs() >= 9 { 1 } else { 0 }
+}
+
+test "a traced way back that's walked again makes three lanes that don't cross" {
+  bend = (400, each(280, 288, 296, 304, 312, 320))
+  var route = back_by([bend])
+  walk(edit route, [bend], (700, 300))
+  trail = Trail(route)
+  expect [crossings(trail, 1, 2), crossings(trail, 1, 3), crossings(trail, 2, 3)] == [0, 0, 0]
+}
+
+type Bow = Int where -80 <= it <= 80
+type Miss = Int where -20 <= it <= 20
+
+test "a curve that's traced back in any direction isn't braided" (turn: u8, bow: Bow, miss: Miss) {
+  (middle, along) = (vec2(640.0, 285.0), vec2(F64(turn).cos(), F64(turn).sin()))
+  (start, end) = (Point.near(middle - along * 200.0), Point.near(middle + along * 200.0))
+  var route = route_through([(start.x, start.y)])
+  route.extend([Point.near(middle + along.perpendicular() * F64(bow))], end)
+  route.extend([Point.near(middle + along.perpendicular() * F64(bow + miss))], start)
+  expect is_unbraided(route)
+}
+
+test "trails that only cross aren't moved" {
+  trail = Trail(route_through([(100, 300), (500, 300), (300, 100), (300, 500)]))
+  expect (middle_of_leg(trail, 1) - vec2(300.0, 300.0)).length() < 1e-6
+}
+
+test "a winding way back keeps clear of the way out, except at the stops" {
+  var route = route_through([(100, 300)])
+  route.extend([point(180, 220), point(260, 330), point(350, 240)], point(450, 300))
+  route.walk_back()
+  expect is_unbraided(route)
+}
+
 test "a way back that wobbles across the way out is a lane from it" {
   (below, above) = each((302, 298), (306, 294), (308, 292))
   trail = Trail(back_by([(600, below), (500, above), (400, below), (300, above), (200, below)]))
@@ -215,7 +304,7 @@ fn wander(edit route: Route, edit rng: random.Rng, path: Path, from: Int, stops:
 }
 
 // Walks to and fro, with a list of stops for each pass, and says whether all lie side by side.
-fn are_side_by_side(path: Path, seed: Int, passes: [List<Int>], least: F64) -> Bool {
+fn passes_lie_apart(path: Path, seed: Int, passes: [List<Int>], least: F64) -> Bool {
   var route = Route(), rng = random.new(seed), ends: List<Int> = [0], along = 0
   route.extend([], path.point(0, 0))
   for stops in passes {
@@ -243,17 +332,17 @@ test "passes that wobble lie side by side, through the stops that they share" (
   camp: Camp,
 ) {
   passes = List.filled_by(count, i => List<Int>() + [camp * 40, if i % 2 == 0 { 440 } else { 0 }])
-  expect are_side_by_side(path, seed, passes, 8.0)
+  expect passes_lie_apart(path, seed, passes, 8.0)
 }
 
 test "passes make way for a stop that only one of them visits" (path: Path, seed: u16, camp: Camp) {
   var passes: List<List<Int>> = [[440], [0], [440]]
   passes[each(0..3)].insert(0, camp * 40)
-  expect are_side_by_side(path, seed, passes, 8.0)
+  expect passes_lie_apart(path, seed, passes, 8.0)
 }
 
 test "a pass that turns back halfway keeps its side" (path: Path, seed: u16, camp: Camp) {
-  expect are_side_by_side(path, seed, [[440], [camp * 40], [440]], 8.0)
+  expect passes_lie_apart(path, seed, [[440], [camp * 40], [440]], 8.0)
 }
 
 // Bends from one end of the way out to the other, at most `most` pixels from it.
@@ -292,7 +381,7 @@ test "four passes that are each wholly to one side keep the order that they were
 test "the passes of a trail so long that its steps grow still don't cross" {
   set_time_limit(2m)
   passes = List.filled_by(24, i => List<Int>() + [if i % 2 == 0 { 440 } else { 0 }])
-  expect are_side_by_side(Path { turn: 1 }, 7, passes, 1.0)
+  expect passes_lie_apart(Path { turn: 1 }, 7, passes, 1.0)
 }
 
 test "two stops that are abreast are passed on the sides that they were put on" {

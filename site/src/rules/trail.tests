@@ -1,109 +1,12 @@
+// The line as a whole. Its lanes are in lanes.tests.
 import random
 import vectors { vec2 }
-import ./route_fixtures { Edits, crossings, leg_line, point, route_after, route_through }
-
-fn middle_of_leg(trail: Trail, to: Int) -> Vector {
-  trail.point_at((trail.position_of(to - 1) + trail.position_of(to)) / 2)
-}
-
-// How far down the stage the middle of each leg is.
-fn lanes_of(points: [(Int, Int)]) -> List<F64> {
-  trail = Trail(route_through(points))
-  List.filled_by(points.size - 1, leg => middle_of_leg(trail, leg + 1).y.round_to(1))
-}
+import ./route_fixtures { Edits, point, route_after, route_through }
 
 test "a stretch that's walked once stays where it was drawn" {
   trail = Trail(route_through([(100, 200), (400, 200), (400, 500)]))
   expect trail.leg_lengths.map(length => length.round()) == [0.0, 300.0, 300.0]
   expect trail.points.all(at => at.y.is_near(200.0, 1e-6) or at.x.is_near(400.0, 1e-6))
-}
-
-test "the way out and the way back lie side by side" {
-  expect lanes_of([(100, 200), (400, 200), (100, 200)]) == [204.5, 195.5]
-}
-
-test "three passes get three lanes" {
-  expect lanes_of([(100, 200), (400, 200), (100, 200), (400, 200)]) == [209.0, 191.0, 200.0]
-}
-
-test "a stretch that's walked twice in the same direction gets two lanes" {
-  found = lanes_of([(100, 200), (400, 200), (250, 450), (100, 200), (400, 200)])
-  expect (found[0], found[3]) == (204.5, 195.5)
-}
-
-test "a way back that's drawn a little to either side gets the same gap, on that side" {
-  for miss in [-5, 5] {
-    found = lanes_of([(100, 200), (400, 200), (400, 200 + miss), (100, 200 + miss)])
-    expect (found[2] - found[0]).is_near(if miss > 0 { 9.0 } else { -9.0 }, 0.2)
-  }
-}
-
-// Whether the first two legs never cross, and are a lane apart except near the stops.
-fn are_side_by_side(route: Route) -> Bool {
-  trail = Trail(route)
-  (out, back) = (leg_line(trail, 1), leg_line(trail, 2))
-  crossings(trail, 1, 2) == 0
-    and out[6..out.size - 6].all(at => back.all(other => (at - other).length() > 7.0))
-}
-
-fn out_and_back_by(bends: [Point]) -> Route {
-  var route = route_through([(100, 300), (700, 300)])
-  route.extend(bends, point(100, 300))
-  route
-}
-
-test "a way back that bows to either side isn't braided with the way out" {
-  expect are_side_by_side(out_and_back_by([point(400, each(270..331))]))
-}
-
-test "a way back that leaves the way out only in the middle keeps to that side throughout" {
-  bends = [(600, 300), (500, 300), (400, each(270, 330)), (300, 300), (200, 300)]
-  var route = route_through([(100, 300), (700, 300)])
-  for (x, y) in bends { route.extend([], point(x, y)) }
-  trail = Trail(route)
-  for leg in 2..=6 { expect crossings(trail, 1, leg) == 0 }
-}
-
-test "a way back that was drawn across the way out crosses it once, if it gets 9 pixels away" {
-  miss = each(-20, -9, -8, -3, 3, 8, 9, 20)
-  route = out_and_back_by([point(550, 300 + miss), point(260, 300 - miss)])
-  expect crossings(Trail(route), 1, 2) == if miss.abs() >= 9 { 1 } else { 0 }
-}
-
-test "a traced way back that's walked again makes three lanes that don't cross" {
-  bend = point(400, each(280, 288, 296, 304, 312, 320))
-  var route = out_and_back_by([bend])
-  route.extend([bend], point(700, 300))
-  trail = Trail(route)
-  expect [crossings(trail, 1, 2), crossings(trail, 1, 3), crossings(trail, 2, 3)] == [0, 0, 0]
-}
-
-type Bow = Int where -80 <= it <= 80
-type Miss = Int where -20 <= it <= 20
-
-test "a curve that's traced back in any direction isn't braided" (turn: u8, bow: Bow, miss: Miss) {
-  (middle, along) = (vec2(640.0, 285.0), vec2(F64(turn).cos(), F64(turn).sin()))
-  (start, end) = (Point.near(middle - along * 200.0), Point.near(middle + along * 200.0))
-  var route = route_through([(start.x, start.y)])
-  route.extend([Point.near(middle + along.perpendicular() * F64(bow))], end)
-  route.extend([Point.near(middle + along.perpendicular() * F64(bow + miss))], start)
-  expect are_side_by_side(route)
-}
-
-test "trails that only cross aren't moved" {
-  trail = Trail(route_through([(100, 300), (500, 300), (300, 100), (300, 500)]))
-  expect (middle_of_leg(trail, 1) - vec2(300.0, 300.0)).length() < 1e-6
-}
-
-test "a winding way back keeps clear of the way out, except at the stops" {
-  var route = route_through([(100, 300)])
-  route.extend([point(180, 220), point(260, 330), point(350, 240)], point(450, 300))
-  route.walk_back()
-  trail = Trail(route)
-  back = trail.points[trail.marks[1]..]
-  for out in trail.points[6..trail.marks[1] - 6] {
-    expect back.all(other => (out - other).length() > 7.0)
-  }
 }
 
 // Neighbors are a step apart, give or take what joining a lane adds.
