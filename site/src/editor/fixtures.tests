@@ -17,6 +17,9 @@ pub fn short_route() -> Route {
   route
 }
 
+// Opens the page with just this trek. It comes as an older page's text, which a test can store
+// before the first visit, and which keeps the sample away. This page's own records can only be
+// stored once it's open, and would take a reload.
 pub fn open_with(route: Route) -> BrowserTab {
   open_after_older_page(older_text([
     Trek { id: "short", title: "Over the Col", route, map_width: 128 },
@@ -68,6 +71,11 @@ pub fn itinerary(tab: BrowserTab) -> List<Text> {
     ["Name", "Height", "Day"].map(field => tab.value("{field} of stop {i + 1}")).join(" ")
   })
 }
+
+// The days' colors are written out, so that a slip in the painter's table is caught.
+pub const first_day = (0xe4, 0x43, 0x2d)
+pub const second_day = (0xf2, 0x9a, 0x0e)
+pub const third_day = (0x25, 0x83, 0xe0)
 
 // The color of the preview at a point of the stage.
 pub fn color_at(tab: BrowserTab, x: Int, y: Int) -> (Int, Int, Int) {

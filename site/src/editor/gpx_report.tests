@@ -3,8 +3,8 @@ import test_tabs { BrowserTab, css }
 import ../rules/gpx { Fix }
 import ../rules/gpx_fixtures { fix, gpx_text, ridge, ridge_waypoints, ridge_with_name }
 import ./fixtures {
-  clip_lengths, color_at, enter, handles, itinerary, open_file, open_with, picture, short_route,
-  stroke, titles,
+  clip_lengths, color_at, enter, first_day, handles, itinerary, open_file, open_with, picture,
+  short_route, stroke, titles,
 }
 
 with test_tabs
@@ -33,7 +33,7 @@ test "a GPX file opens as a new trek, which can be walked back and given a new h
   expect totals(tab) == "1 day · 11.1 km · 1,000 m of climbing"
 
   // The profile peaks halfway, at the top of its chart.
-  expect color_at(tab, 848, 590) == (0xe4, 0x43, 0x2d)
+  expect color_at(tab, 848, 590) == first_day
 
   tab.click("Draw")
   tab.click("Walk back")

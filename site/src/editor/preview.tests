@@ -1,12 +1,8 @@
 import test_tabs { BrowserTab, wait }
 import ../rules/route_fixtures { point }
-import ./fixtures { color_at, open_with, short_route }
+import ./fixtures { color_at, first_day, open_with, second_day, short_route, third_day }
 
 with test_tabs
-
-const first_day = (0xe4, 0x43, 0x2d)
-const second_day = (0xf2, 0x9a, 0x0e)
-const third_day = (0x25, 0x83, 0xe0)
 
 fn seek(tab: BrowserTab, frame: Int) {
   tab.type("Playhead", "{frame}")

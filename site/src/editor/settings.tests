@@ -1,7 +1,10 @@
 import test_tabs { BrowserTab, css, open_tab, wait }
 import ../rules/route { Day }
 import ../rules/route_fixtures { lodge_route }
-import ./fixtures { clip_lengths, color_at, enter, open_with, pick, picture, saved_file, stroke }
+import ./fixtures {
+  clip_lengths, color_at, enter, first_day, open_with, pick, picture, saved_file, second_day,
+  stroke, third_day,
+}
 
 with test_tabs
 
@@ -31,11 +34,11 @@ test "ticking the box gives a rest day its second and its caption, until that's 
   expect tab.is_visible("3 days · 90.0 km · 2,000 m of climbing")
   expect tab.count(css(".settings .alert")) == 0
   for (frame, caption, color) in [
-    (540, "Day 1 · Lodge", (0xe4, 0x43, 0x2d)),
-    (584, "Day 1 · Lodge", (0xe4, 0x43, 0x2d)),
-    (585, "Day 2 · Rest day at Lodge", (0xf2, 0x9a, 0x0e)),
-    (614, "Day 2 · Rest day at Lodge", (0xf2, 0x9a, 0x0e)),
-    (615, "Day 3 · Lodge to Top", (0x25, 0x83, 0xe0)),
+    (540, "Day 1 · Lodge", first_day),
+    (584, "Day 1 · Lodge", first_day),
+    (585, "Day 2 · Rest day at Lodge", second_day),
+    (614, "Day 2 · Rest day at Lodge", second_day),
+    (615, "Day 3 · Lodge to Top", third_day),
   ] {
     expect picture_at(tab, frame) == "{caption} · 3,000 m · 30.0 km"
     expect color_at(tab, 37, 675) == color

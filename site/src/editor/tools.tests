@@ -2,8 +2,8 @@ import test_tabs { css, wait }
 import ../rules/route { Route }
 import ../rules/route_fixtures { point, route_through }
 import ./fixtures {
-  circles, clip_lengths, color_at, handles, itinerary, open_with, picture, saved_file, short_route,
-  stroke,
+  circles, clip_lengths, color_at, handles, itinerary, open_with, picture, saved_file, second_day,
+  short_route, stroke,
 }
 
 with test_tabs
@@ -75,9 +75,9 @@ test "removing a stop at a corner leaves the line there, and is undone in one st
   expect itinerary(tab).size == 2 and clip_lengths(tab).size == 3
   expect clip_lengths(tab).sum() == 1200
 
-  // The one leg that's left is in the second day's color.
+  // The one leg that's left ends on the second day.
   for (x, y) in [(300, 450), (550, 450), (698, 449), (700, 330), (700, 180)] {
-    expect color_at(tab, x, y) == (0xf2, 0x9a, 0x0e)
+    expect color_at(tab, x, y) == second_day
   }
 
   tab.click("Undo")

@@ -1,6 +1,7 @@
-import test_tabs { css, open_blank_tab, open_tab, wait }
+import test_tabs { css, open_blank_tab, open_tab }
 import ./fixtures {
-  clip_lengths, color_at, enter, itinerary, open_with, pick, picture, short_route, titles,
+  clip_lengths, color_at, enter, itinerary, open_file, open_with, pick, picture, second_day,
+  short_route, titles,
 }
 
 with test_tabs
@@ -59,9 +60,7 @@ test "a saved file opens as another trek, with its timing" {
   file = tab.downloads()[0]
   expect file.name == "Over the Col.trek.json"
   tab.click("Reset timing")
-  tab.add_file(file.name, "application/json", file.body)
-  tab.type(css("header input[type=file]"), file.name)
-  wait(100ms)
+  open_file(tab, file.body, name: file.name)
   expect clip_lengths(tab) == lengths and titles(tab).size == 2
 }
 
@@ -76,14 +75,12 @@ const lukla_and_airstrip = """
 
 test "a file's visits to one point open as one place" {
   tab = open_with(short_route())
-  tab.add_file("edited.json", "application/json", lukla_and_airstrip)
-  tab.type(css("header input[type=file]"), "edited.json")
-  wait(100ms)
+  open_file(tab, lukla_and_airstrip, name: "edited.json")
   expect itinerary(tab) == ["Lukla 2860 1", "Namche 3440 1", "Lukla 2860 2"]
   expect picture(tab) == "Day 2 · Lukla · 2,860 m · 37.5 km"
 
   // The marker ends in the second day's color, at 2,860 m on an axis from 2,800 to 3,600.
-  expect color_at(tab, 1248, 684) == (0xf2, 0x9a, 0x0e)
+  expect color_at(tab, 1248, 684) == second_day
 }
 
 test "a trek that's kept in the browser opens with its visits to one point as one place" {
@@ -96,9 +93,7 @@ test "a trek that's kept in the browser opens with its visits to one point as on
 
 test "a file that isn't a trek is refused" {
   tab = open_with(short_route())
-  tab.add_file("notes.json", "application/json", `{"id": "7", "name": "Something else"}`)
-  tab.type(css("header input[type=file]"), "notes.json")
-  wait(100ms)
+  open_file(tab, `{"id": "7", "name": "Something else"}`, name: "notes.json")
   expect tab.is_visible("notes.json isn’t a trek that was saved from this page.")
   expect titles(tab) == ["Over the Col"]
 }
