@@ -96,11 +96,10 @@ pub fn handle_near(route: Route, at: Vector, within: F64) -> Handle? {
   if (nearest.at.vector() - at).length() <= within { nearest } else { none }
 }
 
-// Returns false if there's a stop in the way.
-pub fn move_handle(edit route: Route, handle: Handle, to: Point) -> ignorable Bool {
-  if route.stop_at(to) is not none { return false }
+// Nothing moves if there's a stop in the way.
+pub fn move_handle(edit route: Route, handle: Handle, to: Point) {
+  if route.stop_at(to) is not none { return }
   if handle.role is :gap(ends) { route.add_bend(ends, to) } else { route.move_point(handle.at, to) }
-  true
 }
 
 const longest_hop = 4
