@@ -13,7 +13,7 @@ pub view ClipForm(film: Film) {
   live held = film.wishes.count(wish => wish.held is not none)
 
   <div class="clip-form">
-    if film.wishes.size == 1 {
+    if film.clip_count() == 1 {
       <p class="muted">"Add a second stop to get a leg."</p>
     } else if selection.clip is some(clip) {
       <Length key={clip} film={film} clip={clip}/>

@@ -19,7 +19,7 @@ pub view Clips() {
     if project.film is some(film) {
       <Days film={film}/>
       <div class="clips" role="group" aria-label="Clips">
-        for clip in 0..film.wishes.size { <Clip film={film} clip={clip}/> }
+        for clip in 0..film.clip_count() { <Clip film={film} clip={clip}/> }
       </div>
     } else {
       <p class="no-clips">"Each leg and pause that you draw will get a clip here."</p>
@@ -87,13 +87,13 @@ view Clip(film: Film, clip: Int) {
       if not is_pause(clip) { <span>{film.stop_name(stop_of(clip))}</span> }
       if @is_held { <Icon name={icons.pin}/> }
     </button>
-    if film.wishes.size > 1 {
+    if film.clip_count() > 1 {
       <Grip
         clip={clip}
         name={@name}
         frames={@frames}
         least={film.wishes[clip].shortest()}
-        is_last={clip == film.wishes.size - 1}
+        is_last={clip == film.clip_count() - 1}
       />
     }
   </div>

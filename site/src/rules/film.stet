@@ -83,7 +83,7 @@ pub fn Film.of(trek: Trek) -> Film? {
 
   if trek.route.stops.is_empty() { return none }
   trail = Trail(trek.route)
-  wishes = pacing.wishes(trek, pacing.leg_lengths(trek, trail.leg_lengths))
+  wishes = pacing.wishes(trek, trail)
   motion = Motion { trail, timeline: Timeline(wishes) }
   figures = Frozen.of(Figures(trek.route))
   Film { trek, wishes, motion, labels: names.labels(trek.route, motion), figures }
@@ -91,6 +91,7 @@ pub fn Film.of(trek: Trek) -> Film? {
 
 pub fn Film.stop(self, index: Int) -> read Stop { @trek.route.stops[index] }
 pub fn Film.stop_count(self) -> Int { @trek.route.stops.size }
+pub fn Film.clip_count(self) -> Int { @trek.route.clip_count() }
 
 // What one frame shows. `stop` is the one that the marker is at, or is heading for, and `day` is
 // that stop's own until its rest days begin.

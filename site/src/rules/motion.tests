@@ -6,7 +6,7 @@ test "the marker never goes back, and is drawn on each stop as its pause begins"
   route = route_after(edits)
   if route.stops.is_empty() { return }
   trail = Trail(route)
-  wishes = pacing.wishes(Trek { id: "", route }, trail.leg_lengths)
+  wishes = pacing.wishes(Trek { id: "", route }, trail)
   motion = Motion { trail, timeline: Timeline(wishes) }
   for frame in 1..1200 { expect motion.position(frame - 1) <= motion.position(frame) }
   for i, stop in route.stops {

@@ -2,11 +2,12 @@
 // other days, and each day's share among its legs and pauses.
 import ./motion { is_pause, stop_of }
 import ./rests
-import ./route { Route }
+import ./route { Route, clips_in }
 import ./sharing { share }
 import ./timeline {
   ClipLength, Wish, can_grant, frames_per_second, settle, shortest_clip, total_frames,
 }
+import ./trail { Trail }
 import ./trek { Pacing, Trek }
 
 // Pauses take this much of a day, but none is longer than it takes to read a name.
@@ -41,12 +42,12 @@ pub spec fn stored_hold(route: Route, clip: Int) -> ClipLength? {
 }
 
 pub spec fn stores_holds(route: Route, wishes: [Wish]) -> Bool {
-  wishes.size == 2 * route.stops.size - 1
+  wishes.size == clips_in(route)
     and every clip in 0..wishes.size { wishes[clip].held == stored_hold(route, clip) }
 }
 
 pub spec fn has_rests_of(trek: Trek, wishes: [Wish]) -> Bool {
-  wishes.size == 2 * trek.route.stops.size - 1
+  wishes.size == clips_in(trek.route)
     and every clip in 0..wishes.size { wishes[clip].rest == rests.frames_in(trek, clip) }
 }
 
@@ -60,7 +61,7 @@ pub spec fn frames_needed(trek: Trek, clips: Int) -> Int {
 
 // Whether all the stored holds can be kept, with a free clip to take up the slack.
 pub spec fn holds_fit(trek: Trek) -> Bool {
-  clips = 2 * trek.route.stops.size - 1
+  clips = clips_in(trek.route)
   frames_needed(trek, clips) <= total_frames
     and any clip in 0..clips { stored_hold(trek.route, clip) is none }
 }
@@ -76,7 +77,7 @@ pub proof fn needs_agree(trek: Trek, wishes: [Wish], clips: Int) {
 const longest_leg = 1_000_000
 
 // How long the legs are beside each other, given their lines' lengths on the map.
-pub fn leg_lengths(trek: Trek, pixels: [F64]) -> List<F64> {
+fn leg_lengths(trek: Trek, pixels: [F64]) -> List<F64> {
   stops = trek.route.stops
   if stops.all(stop => stop.recording is none) { return pixels }
   lengths = List.filled_by(stops.size, to => {
@@ -87,8 +88,8 @@ pub fn leg_lengths(trek: Trek, pixels: [F64]) -> List<F64> {
   if whole > 0.0 { lengths.map(length => length / whole * F64(longest_leg)) } else { lengths }
 }
 
-// A wish for each clip, given the length of the leg that leads to each stop.
-pub fn wishes(trek: Trek, lengths: [F64]) -> List<Wish> {
+// A wish for each clip. The trail is the trek's own, which a film has made already.
+pub fn wishes(trek: Trek, trail: Trail) -> List<Wish> {
   require not trek.route.stops.is_empty()
   claim can_grant(result) and has_rests_of(trek, result)
 
@@ -100,10 +101,11 @@ pub fn wishes(trek: Trek, lengths: [F64]) -> List<Wish> {
   claim if holds_fit(trek) { stores_holds(trek.route, result) }
 
   route = trek.route
+  lengths = leg_lengths(trek, trail.leg_lengths)
   distances = lengths.map(length => Size(length.round().to_int_clamped(1, longest_leg)))
   room = total_frames - rests.day_count(trek) * rests.day_length(trek)
   naturals = natural_lengths(days_of(route), distances, trek.pacing, room)
-  var all = List.filled_by(2 * route.stops.size - 1, clip => {
+  var all = List.filled_by(route.clip_count(), clip => {
     stop = route.stops[stop_of(clip)]
     Wish {
       natural: naturals[clip],

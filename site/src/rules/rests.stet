@@ -1,5 +1,6 @@
 // The rest days that a film shows, and the frames that they take at the ends of its pauses.
 import ./motion { is_pause, stop_of }
+import ./route { clips_in }
 import ./timeline { Rest, frames_per_second, shortest_clip, total_frames }
 import ./trek { Trek }
 
@@ -35,18 +36,18 @@ pub fn day_count(trek: Trek) -> Int {
 
 // Each gets a second. But the film can't grow, so if there are too many they all get less.
 pub fn day_length(trek: Trek) -> Length {
-  spec clips = 2 * trek.route.stops.size - 1
+  spec clips = clips_in(trek.route)
   claim never panics
   claim day_count(trek) * result + clips * 6 <= 1200
   claim result == 30 or day_count(trek) * (result + 1) + clips * 6 > 1200
 
-  spare = total_frames - (2 * trek.route.stops.size - 1) * shortest_clip
+  spare = total_frames - trek.route.clip_count() * shortest_clip
   count = day_count(trek)
   if count * frames_per_second <= spare { frames_per_second } else { spare / count }
 }
 
 pub fn frames_in(trek: Trek, clip: Int) -> Rest {
-  require 0 <= clip < 2 * trek.route.stops.size - 1
+  require 0 <= clip < trek.route.clip_count()
   claim never panics
   claim result == if clip % 2 == 0 { days_at(trek, clip / 2) * day_length(trek) } else { 0 }
 

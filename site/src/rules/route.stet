@@ -58,6 +58,16 @@ pub Route is Json
 pub fn Route.new() -> Route { Route {} }
 pub fn Route.is_full(self) -> Bool { @stops.size >= most_stops }
 
+// A pause at each stop, and a leg between each two. A route with no stops has no film to count.
+pub fn Route.clip_count(self) -> Int {
+  claim result == clips_in(self)
+
+  2 * @stops.size - 1
+}
+
+// Claims count the clips for themselves, so that a slip in `clip_count` is caught.
+pub spec fn clips_in(route: Route) -> Int { 2 * route.stops.size - 1 }
+
 // The first visit to this point.
 pub fn Route.stop_at(self, point: Point) -> Int? { @stops.find_where(stop => stop.at == point) }
 

@@ -2,15 +2,15 @@
 import ./motion { is_pause, stop_of }
 import ./pacing { frames_needed, has_rests_of, holds_fit, stored_hold, stores_holds }
 import ./rests
+import ./route { Stop, clips_in }
 import ./timeline { Wish, can_grant, shortest_clip, total_frames }
-import ./route { Stop }
 import ./trail { Trail }
 import ./trek { Trek }
 
 // `frames` is for the whole clip, but only the part before any rest days is held.
 pub fn stretch(edit trek: Trek, clip: Int, frames: Int) {
-  require trek.route.stops.size >= 2 and 0 <= clip < 2 * trek.route.stops.size - 1
-  spec clips = 2 * (old trek).route.stops.size - 1
+  require trek.route.stops.size >= 2 and 0 <= clip < trek.route.clip_count()
+  spec clips = clips_in((old trek).route)
   claim differ_only_in_holds(trek, old trek) and holds_fit(trek)
 
   // It gets what was asked, unless that's too short or the free clips have nothing left to give.
@@ -36,9 +36,9 @@ pub fn stretch(edit trek: Trek, clip: Int, frames: Int) {
 }
 
 pub fn release(edit trek: Trek, clip: Int) {
-  require 0 <= clip < 2 * trek.route.stops.size - 1
+  require 0 <= clip < trek.route.clip_count()
   claim differ_only_in_holds(trek, old trek) and stored_hold(trek.route, clip) is none
-  claim every other in 0..2 * trek.route.stops.size - 1 {
+  claim every other in 0..clips_in(trek.route) {
     other == clip
       or stored_hold(trek.route, other) == stored_hold((old trek).route, other)
       or (stored_hold(trek.route, other) is none and not holds_fit(old trek))
@@ -57,37 +57,45 @@ pub fn release(edit trek: Trek, clip: Int) {
 
 pub fn release_all(edit trek: Trek) {
   claim differ_only_in_holds(trek, old trek)
-  claim every clip in 0..2 * trek.route.stops.size - 1 { stored_hold(trek.route, clip) is none }
+  claim every clip in 0..clips_in(trek.route) { stored_hold(trek.route, clip) is none }
 
-  for clip in 0..2 * trek.route.stops.size - 1 { hold(edit trek, clip, none) }
+  for clip in 0..trek.route.clip_count() { hold(edit trek, clip, none) }
 }
 
 fn wishes_of(trek: Trek) -> List<Wish> {
   require not trek.route.stops.is_empty()
 
-  pacing.wishes(trek, pacing.leg_lengths(trek, Trail(trek.route).leg_lengths))
+  pacing.wishes(trek, Trail(trek.route))
 }
 
 // This forgets any hold that was set aside.
 fn store(edit trek: Trek, wishes: [Wish]) {
-  require can_grant(wishes) and wishes.size == 2 * trek.route.stops.size - 1
+  require can_grant(wishes) and wishes.size == trek.route.clip_count()
   proved require has_rests_of(trek, wishes)
   claim differ_only_in_holds(trek, old trek) and stores_holds(trek.route, wishes)
   claim holds_fit(trek) and frames_needed(trek, wishes.size) == wishes.sum(Wish.least)
 
+  spec before = trek
   for i, wish in wishes {
     invariant every done in 0..i { stored_hold(trek.route, done) == wishes[done].held }
 
     hold(edit trek, i, wish.held)
   }
 
+  // Holds don't change the rest days.
+  prove every stop in 0..trek.route.stops.size {
+    rests.days_at(trek, stop) == rests.days_at(before, stop)
+  }
+
+  prove rests.day_count(trek) == rests.day_count(before)
+  prove rests.day_length(trek) == rests.day_length(before)
   proof pacing.needs_agree(trek, wishes, wishes.size)
 }
 
 fn hold(edit trek: Trek, clip: Int, length: timeline.ClipLength?) {
-  require 0 <= clip < 2 * trek.route.stops.size - 1
+  require 0 <= clip < trek.route.clip_count()
   claim differ_only_in_holds(trek, old trek) and stored_hold(trek.route, clip) == length
-  claim every other in 0..2 * trek.route.stops.size - 1 {
+  claim every other in 0..clips_in(trek.route) {
     other == clip or stored_hold(trek.route, other) == stored_hold((old trek).route, other)
   }
 
