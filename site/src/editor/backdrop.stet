@@ -1,9 +1,9 @@
 // The ground that the route is drawn on.
 import browser
 import worker
-import widgets/toasts
 import ../rules/stage { map_height, stage_width }
 import ../rules/terrain { Sample }
+import ./picture_store
 import ./project
 
 const not_here = "This trek’s map picture isn’t in this browser, so the landscape is invented."
@@ -16,9 +16,8 @@ pub var image: ImageBitmap? = none
 pub var version = 0
 
 var shown: Source? = none
-var lost_pictures: List<Text> = []
 
-live source: Source = if project.trek.picture is some(key) and not @lost_pictures.has(key) {
+live source: Source = if project.trek.picture is some(key) and not picture_store.lost.has(key) {
   :picture(key)
 } else {
   :landscape(project.film.map(film => terrain.samples(film)) else [])
@@ -32,22 +31,13 @@ task prepare {
 
   wanted = copy @source
   made = match wanted {
-    :picture(key) => await load(key) else return report_lost(key, not_here)
+    :picture(key) =>
+      await picture_store.read_image(key) else return picture_store.report_lost(key, not_here)
     :landscape(samples) => await grow(samples)
   }
 
   (@image, @shown) = (made, some(wanted))
   @version += 1
-}
-
-fn load(key: Str) -> ImageBitmap? {
-  :found(file) = await Storage.get_file(key) else return none
-  await window.create_image_bitmap(file) catch _ { return none }
-}
-
-pub fn report_lost(key: Str, notice: Str) {
-  @lost_pictures.push(key)
-  toasts.show(notice, kind: :warning)
 }
 
 fn grow(samples: List<Sample>) -> ImageBitmap? {

@@ -1,10 +1,10 @@
-import test_tabs { BrowserTab, css, open_tab, role, wait }
+import test_tabs { BrowserTab, css, open_tab, role }
 import ../rules/route_fixtures { route_through }
 import ../rules/trek { Trek }
 import ./side_panel { Tab }
 import ./fixtures {
-  clip_lengths, itinerary, older_text, open_after_older_page, open_with, pick, picture, short_route,
-  striped_picture, stroke,
+  choose_picture, clip_lengths, itinerary, older_text, open_after_older_page, open_with, pick,
+  picture, short_route, striped_picture, stroke,
 }
 
 with test_tabs
@@ -120,12 +120,7 @@ fn open(tab: BrowserTab, cover: Cover) {
     :help => tab.click("Help")
     :deleting => pick(tab, "Delete this trek")
     :discarding => tab.click("Discard it")
-    :framing => {
-      tab.click("Trek")
-      tab.add_file("map.bmp", "image/bmp", striped_picture())
-      tab.type(css(".settings input[type=file]"), "map.bmp")
-      wait(1s)
-    }
+    :framing => choose_picture(tab, striped_picture())
     :exporting => tab.click("Export video")
   }
 }

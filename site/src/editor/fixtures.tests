@@ -1,6 +1,6 @@
 // What the page tests share.
 import json
-import test_tabs { BrowserTab, css, open_blank_tab, role, wait }
+import test_tabs { BrowserTab, becomes_true, css, open_blank_tab, role, wait }
 import ../rules/older_page { OldLibrary }
 import ../rules/route { Place, Route }
 import ../rules/route_fixtures { point, route_through }
@@ -135,6 +135,22 @@ pub fn striped_picture(red_rows: Int = 8) -> List<u8> {
 
 pub fn shows_picture(tab: BrowserTab) -> Bool {
   color_at(tab, 640, 10) == blue and color_at(tab, 640, 560) == blue
+}
+
+// This goes as far as the dialog that frames it.
+pub fn choose_picture(tab: BrowserTab, bytes: [u8]) {
+  tab.click("Trek")
+  tab.add_file("map.bmp", "image/bmp", bytes)
+  tab.type(css(".settings input[type=file]"), "map.bmp")
+  wait(1s)
+}
+
+pub fn open_with_picture() -> BrowserTab {
+  tab = open_with(short_route())
+  choose_picture(tab, striped_picture())
+  tab.click("Use this map")
+  expect becomes_true(5s, () => shows_picture(tab))
+  tab
 }
 
 // Presses at the first point and drags through the rest, without letting go.

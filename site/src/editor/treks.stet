@@ -14,7 +14,7 @@ import ../rules/timeline { last_frame }
 import ../rules/trek { Trek }
 import ../rules/trek_file { Contents }
 import ./gpx_report
-import ./own_map
+import ./picture_store
 import ./player
 import ./project
 import ./selection
@@ -88,7 +88,7 @@ action save_file() {
   queue if running
 
   trek = copy project.trek
-  picture = if trek.picture is some(key) { await own_map.stored_bytes(key) } else { none }
+  picture = if trek.picture is some(key) { await picture_store.read_bytes(key) } else { none }
   Files.download(File([trek_file.write(trek, picture)], trek.file_name("trek.json")))
   if trek.picture is not none and picture is none {
     toasts.show("The map’s picture is missing, so the file was saved without it.", kind: :warning)
@@ -123,6 +123,6 @@ fn open_saved(file: ChosenFile) {
     return
   }
 
-  key = await own_map.keep_from_file(picture)
+  key = await picture_store.keep_from_file(picture)
   for trek in treks { add(Trek { ..trek, picture: key else trek.picture }) }
 }
