@@ -5,13 +5,12 @@ import { withPage } from "./support/chromium.mjs"
 import { addHands } from "./support/hands.mjs"
 
 // The refusal is over by the time that there's something to save.
-const prelude = `() => {
-  (${addHands})()
+function refuseIfAsked() {
   if (!location.search.includes("refuse")) return
   const open = indexedDB.open
   indexedDB.open = () => { throw new DOMException("Refused", "UnknownError") }
   window.relent = () => (indexedDB.open = open)
-}`
+}
 
 const firstName = async () => (await hands.control("Name of stop 1")).value
 
@@ -29,4 +28,4 @@ await withPage(async (run, killAndRestart) => {
   assert.equal(await run(firstName), "Not kept")
   await killAndRestart()
   assert.equal(await run(firstName), "Kept")
-}, prelude)
+}, addHands, refuseIfAsked)

@@ -7,13 +7,10 @@ import { addHands } from "./support/hands.mjs"
 
 // These run in the page.
 function addSteps() {
-  const painted = () => new Promise(resolve => requestAnimationFrame(() => requestAnimationFrame(resolve)))
-  const title = () => hands.all(".chooser")[0].textContent.trim()
-
   async function seconds(work) {
     const start = performance.now()
     await work()
-    await painted()
+    await hands.painted()
     return (performance.now() - start) / 1000
   }
 
@@ -23,15 +20,15 @@ function addSteps() {
     await hands.click("Trek")
     const totals = hands.all(".settings label small")[0].textContent
     await hands.click("Stops")
-    return { title: title(), stops, totals, clips: hands.all(".clip").length, bends: hands.all(".handles .bend").length }
+    return { title: hands.title(), stops, totals, clips: hands.all(".clip").length, bends: hands.all(".handles .bend").length }
   }
 
   async function open(...files) {
     await hands.control("Open a file")
-    const before = [title(), hands.all(".toast").length].join()
+    const before = [hands.title(), hands.all(".toast").length].join()
     return seconds(async () => {
-      await hands.choose("header input[type=file]", ...files)
-      await hands.until(() => [title(), hands.all(".toast").length].join() !== before)
+      await hands.open(...files)
+      await hands.until(() => [hands.title(), hands.all(".toast").length].join() !== before)
     })
   }
 
@@ -107,14 +104,13 @@ async function withEveryNotice() {
 async function withSavedTrek() {
   const ridge = gpx.file("Ridge.GPX.xml", [[28, 84], [28.1, 84]])
   const alps = new File([JSON.stringify({ id: "alps", title: "Alps" })], "Alps.trek.json")
-  const current = () => hands.all(".chooser")[0].textContent.trim()
-  await hands.choose("header input[type=file]", ridge, alps)
-  await hands.until(() => current() === "Ridge")
-  const first = [await hands.titles(), current()]
+  await hands.open(ridge, alps)
+  await hands.until(() => hands.title() === "Ridge")
+  const first = [await hands.titles(), hands.title()]
 
-  await hands.choose("header input[type=file]", new File([ridge.slice(0, ridge.size / 2)], "Cut.gpx"), alps)
+  await hands.open(new File([ridge.slice(0, ridge.size / 2)], "Cut.gpx"), alps)
   const refusal = (await hands.until(() => hands.all(".toast")[0])).textContent
-  return { first, second: [await hands.titles(), current()], refusal }
+  return { first, second: [await hands.titles(), hands.title()], refusal }
 }
 
 function leftOn(meters) {
@@ -216,4 +212,4 @@ await withPage(async (run, killAndRestart) => {
     first: [["Everest and the Gokyo Lakes", "Alps", "Ridge"], "Ridge"],
     second: [["Everest and the Gokyo Lakes", "Alps", "Ridge", "Alps"], "Alps"],
   })
-}, `() => [${addHands}, ${addGpx}, ${addSteps}].forEach(add => add())`)
+}, addHands, addGpx, addSteps)

@@ -19,14 +19,8 @@ async function drawOnNoise() {
   await hands.control("Remove it")
 }
 
-async function save() {
-  const addressOf = URL.createObjectURL
-  const file = new Promise(resolve => (URL.createObjectURL = blob => (resolve(blob), addressOf(blob))))
-  await hands.click("Treks", "Save as a file")
-  return (await file).text()
-}
-
-const open = text => hands.choose("header input[type=file]", new File([text], "trek.json"))
+const save = async () => (await hands.download("Treks", "Save as a file")).text()
+const open = text => hands.open(new File([text], "trek.json"))
 
 // A digest of the last frame, and of the first frame of each clip, once the map is noise.
 async function film() {
@@ -39,7 +33,7 @@ async function film() {
   const digests = []
   for (const clip of [null, ...hands.all(".clip button")]) {
     clip?.click()
-    await new Promise(resolve => requestAnimationFrame(() => requestAnimationFrame(resolve)))
+    await hands.painted()
     const pixels = canvas.getContext("2d").getImageData(0, 0, canvas.width, canvas.height).data
     digests.push(new Uint32Array(await crypto.subtle.digest("SHA-1", pixels))[0])
   }

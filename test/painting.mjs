@@ -28,11 +28,7 @@ const stops = [
 async function scaleBars(widths) {
   // The scale bar's words are the last that a frame paints.
   let last
-  const { fillText } = CanvasRenderingContext2D.prototype
-  CanvasRenderingContext2D.prototype.fillText = function (text, ...place) {
-    last = text
-    fillText.call(this, text, ...place)
-  }
+  hands.watch("fillText", (pen, text) => (last = text))
 
   const painted = []
   await hands.click("Trek")
@@ -45,19 +41,7 @@ async function scaleBars(widths) {
 }
 
 async function watchFilm(trek) {
-  const find = selector => document.querySelector(selector)
-  const all = selector => [...document.querySelectorAll(selector)]
-  async function until(condition) {
-    while (!condition()) await new Promise(resolve => setTimeout(resolve))
-  }
-
-  function watch(method, note) {
-    const real = CanvasRenderingContext2D.prototype[method]
-    CanvasRenderingContext2D.prototype[method] = function (...values) {
-      note(this, ...values)
-      return real.apply(this, values)
-    }
-  }
+  const { all, until, watch } = hands
 
   function onStage(pen, x, y) {
     const { a, b, c, d, e, f } = pen.getTransform()
@@ -87,21 +71,16 @@ async function watchFilm(trek) {
   watch("stroke", pen => path.length === 2 && (painted.line = path.map(at => onStage(pen, ...at))))
   watch("arc", (pen, x, y, radius) => painted.circles.push({ at: onStage(pen, x, y), radius }))
 
-  await until(() => find("header input[type=file]"))
-  const chosen = new DataTransfer()
-  chosen.items.add(new File([JSON.stringify(trek)], "crowded.json", { type: "application/json" }))
-  find("header input[type=file]").files = chosen.files
-  find("header input[type=file]").dispatchEvent(new Event("change", { bubbles: true }))
+  await hands.open(new File([JSON.stringify(trek)], "crowded.json"))
   await until(() => all(".clip").length === 2 * trek.route.stops.length - 1)
-  all("[role=tab]").find(tab => tab.textContent === "Names").click()
-  await until(() => find(".report li"))
+  await hands.click("Names")
+  await until(() => all(".report li")[0])
 
   const frames = []
   for (let frame = 0; frame < 1200; frame++) {
     painted = null
-    find("[aria-label=Playhead]").value = frame
-    find("[aria-label=Playhead]").dispatchEvent(new Event("input", { bubbles: true }))
-    await until(() => painted && find(".clock").textContent.includes(`frame ${frame + 1} of`))
+    await hands.type("Playhead", frame)
+    await until(() => painted && all(".clock")[0].textContent.includes(`frame ${frame + 1} of`))
     frames.push(painted)
   }
 

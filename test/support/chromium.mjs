@@ -69,14 +69,15 @@ async function openPage({ call }, prelude, query = "") {
   // The page itself never plays a video, so its content policy doesn't allow that.
   await call("Page.setBypassCSP", { enabled: true }, sessionId)
   await call("Page.enable", {}, sessionId)
-  await call("Page.addScriptToEvaluateOnNewDocument", { source: `(${prelude})()` }, sessionId)
+  await call("Page.addScriptToEvaluateOnNewDocument", { source: prelude }, sessionId)
   await call("Page.navigate", { url: `http://127.0.0.1:${server.address().port}/${query}` }, sessionId)
   return sessionId
 }
 
 // Gives `steps` a function that runs another in the page, and one that kills the browser and opens
-// the page again. Each time, a `prelude` runs in the page before its own code does.
-export async function withPage(steps, prelude = () => {}) {
+// the page again. Each time, the `preludes` run in the page before its own code does.
+export async function withPage(steps, ...preludes) {
+  const prelude = preludes.map(code => `(${code})();`).join("")
   let browser = startChromium(), session
 
   async function run(code, argument) {
